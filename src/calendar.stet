@@ -61,6 +61,11 @@ pub fn last_day_until(slot: Int) -> Day {
   min(slot, month * slots_per_month + month_length(month) - 1)
 }
 
+pub spec fn day_after(day: Day) -> Int {
+  month = day.floor_div(slots_per_month)
+  if day_of_month(day) < month_length(month) { day + 1 } else { (month + 1) * slots_per_month }
+}
+
 // Carried limits can reach back before AD 1.
 pub fn year_text(day: Day) -> Text {
   year = year_of(day)
@@ -81,6 +86,21 @@ pub spec fn Range.has(self, day: Day) -> Bool {
   (if @earliest is some(earliest) { earliest <= day })
     and (if @latest is some(latest) { day <= latest })
 }
+
+pub fn Range.text(self) -> Text {
+  match (@earliest, @latest) {
+    (none, none) => "at any time"
+    (some(earliest), none) => "on or after {day_text(earliest)}"
+    (none, some(latest)) => "on or before {day_text(latest)}"
+    (some(earliest), some(latest)) if earliest == latest => day_text(earliest)
+    (some(earliest), some(latest)) if earliest < latest =>
+      "{day_text(earliest)} to {day_text(latest)}"
+    (some(earliest), some(latest)) =>
+      "no day fits: not before {day_text(earliest)}, yet not after {day_text(latest)}"
+  }
+}
+
+pub fn Period.range(self) -> Range { Range { earliest: @first, latest: @last } }
 
 // Ages in completed months, so "aged 40" is at least 480 and under 492.
 pub data Ages { at_least: Int = 0, under: Int? = none }

@@ -4,8 +4,7 @@ fn birthdays_text(age: Int, year: Int, month: Int, day: Int) -> Text {
   on = date(year, month, day) else return "no such day"
   range =
     birthdays(Ages { at_least: age * 12, under: age * 12 + 12 }, Period { first: on, last: on })
-  (some(earliest), some(latest)) = (range.earliest, range.latest) else return "open"
-  "{day_text(earliest)} to {day_text(latest)}"
+  range.text()
 }
 
 expect birthdays_text(40, 1851, 3, 30) == "31 Mar 1810 to 30 Mar 1811"

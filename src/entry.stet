@@ -1,0 +1,101 @@
+// A cell of the grid: the transcription as it was typed, and the clues that were read from it.
+import unicode
+import ./calendar { Ages, Range }
+import ./clue { Clue }
+import ./mistake { mistake }
+import ./phrases { Length, Unit }
+
+pub type Entry { pub readonly text: Text, pub readonly clues: List<Clue> }
+
+// Semicolons separate clues, and anything in [square brackets] is a note.
+pub fn Entry.parse(text: Str) -> Entry {
+  claim if succeeds { result.text == text }
+
+  var clues = List<Clue>()
+  for phrase in without_notes(text).split(';') {
+    words = phrases.words(phrase)
+    if not words.is_empty() { clues.push(read_clue(words, unicode.trim(phrase))) }
+  }
+
+  Entry { text, clues }
+}
+
+fn without_notes(text: Str) -> Text {
+  var outside = "", depth = 0
+  for char in text.chars {
+    if char == '[' { depth += 1 }
+    outside.push_char(if depth == 0 { char } else { ' ' })
+    if char == ']' and depth > 0 { depth -= 1 }
+  }
+
+  if depth > 0 { fail mistake("A note needs its closing ].") }
+  outside
+}
+
+fn read_clue(words: [Text], phrase: Str) -> Clue {
+  match words {
+    ["alive" | "living"] => :aged(Ages {})
+    ["deceased" | "dead"] | ["already", "deceased" | "dead"] => :deceased
+    ["died"] | ["died", "aged", ..] =>
+      fail mistake("Say when, as in died 3 May 1880 aged 72, or else write deceased.")
+    ["born", ..] => :born(read_dates(words[1..]))
+    ["died", ..] if words.find("aged") is some(at) => :died_aged(
+      phrases.read_period(without_preposition(words[1..at])),
+      read_ages(words[at..]) else fail not_understood(phrase),
+    )
+    ["died", ..] => :died(read_dates(words[1..]))
+    else => :aged(read_ages(words) else fail not_understood(phrase))
+  }
+}
+
+fn not_understood(phrase: Str) -> mistake.Mistake {
+  mistake("\"{phrase}\" isn't a clue. Put any other words in [square brackets].")
+}
+
+fn without_preposition(words: [Text]) -> [Text] {
+  if words is ["on" | "in", ..] { words[1..] } else { words }
+}
+
+fn read_dates(words: [Text]) -> Range {
+  match words {
+    ["before", ..] => Range {
+      latest: calendar.last_day_until(phrases.read_period(words[1..]).first - 1),
+    }
+    ["after", ..] => Range {
+      earliest: calendar.first_day_from(phrases.read_period(words[1..]).last + 1),
+    }
+    ["by", ..] => Range { latest: phrases.read_period(words[1..]).last }
+    else => phrases.read_period(without_preposition(words)).range()
+  }
+}
+
+fn read_ages(words: [Text]) -> Ages? {
+  match words {
+    ["aged" | "age", "aged" | "age", ..] => none
+    ["aged" | "age", ..] => read_ages(words[1..])
+    ["under", ..] => {
+      under = (try read_age(words[1..])).months
+      if under > 0 { Ages { under } } else { none }
+    }
+    ["over", ..] => Ages { at_least: (try read_age(words[1..])).months }
+    ["at", "least", ..] => Ages { at_least: (try read_age(words[2..])).months }
+    _ if words.find("to") is some(at) => {
+      oldest = try read_age(words[at + 1..])
+      ages_through(try read_age(words[..at], oldest.unit), oldest)
+    }
+    else => ages_through(try read_age(words), try read_age(words))
+  }
+}
+
+fn read_age(words: [Text], usual_unit: Unit = :years) -> Length? {
+  phrases.read_length(
+    if words.last() == "old" { words[..words.size - 1] } else { words },
+    usual_unit,
+  )
+}
+
+// Someone stays 40 for a year, and 3 months old for a month.
+fn ages_through(youngest: Length, oldest: Length) -> Ages? {
+  under = oldest.months + oldest.unit.in_months
+  if youngest.months < under { Ages { at_least: youngest.months, under } } else { none }
+}

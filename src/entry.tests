@@ -1,0 +1,60 @@
+import ./clue { Reading }
+
+// Returns what the text says about the birth and the death, in a census of 30 March 1851.
+fn meaning(text: Str) -> Text {
+  reading = Reading { dated: phrases.read_period(phrases.words("30 Mar 1851")), tolerance: 0 }
+  entry = Entry.parse(text) catch refusal { return "refused: {refusal.message}" }
+  entry.clues
+    .map(clue => "{clue.range(reading, :birth).text()} / {clue.range(reading, :death).text()}")
+    .join("; ")
+}
+
+fn births(text: Str) -> Text { meaning(text).trim_suffix(" / on or after 30 Mar 1851") }
+
+expect births(each("40", "aged forty", "Age 40", "40 years old")) == "31 Mar 1810 to 30 Mar 1811"
+expect births(each("under twenty-one", "aged under 21")) == "31 Mar 1830 to 30 Mar 1851"
+expect births(each("over 21", "at least 21")) == "on or before 30 Mar 1830"
+expect births(each("40-44", "aged 40 to 44")) == "31 Mar 1806 to 30 Mar 1811"
+expect births("aged 3 months") == "1 Dec 1850 to 30 Dec 1850"
+expect births("1 to 18 months") == "31 Aug 1849 to 28 Feb 1851"
+expect births("0") == "31 Mar 1850 to 30 Mar 1851"
+expect births("alive") == "on or before 30 Mar 1851"
+
+expect meaning(each("already deceased", "Dead.")) == "at any time / on or before 30 Mar 1851"
+expect meaning("born on 2 May 1810") == "2 May 1810 / at any time"
+expect meaning("born before 1810") == "on or before 31 Dec 1809 / at any time"
+expect meaning("died after Feb 1810") == "at any time / on or after 1 Mar 1810"
+expect meaning("died by 1810") == "at any time / on or before 31 Dec 1810"
+expect meaning("died 3 May 1840, aged 72") == "4 May 1767 to 3 May 1768 / 3 May 1840"
+
+test "a cell can hold several clues, and notes" {
+  expect meaning("born 1810 [or 16?; blotted [sic]]; dead")
+    == "1 Jan 1810 to 31 Dec 1810 / at any time; at any time / on or before 30 Mar 1851"
+  expect meaning("[illegible]") == ""
+}
+
+test "what isn't understood is refused, and never guessed at" {
+  text = each(
+    "1810",
+    "about 40",
+    "40 widow",
+    "44-40",
+    "under 0",
+    "aged",
+    "born",
+    "died",
+    "died aged 72",
+    "born 30 Feb 1810",
+    "40 [widow",
+    "40]",
+    "40; widow",
+    "died before 1840 aged 3",
+  )
+  expect meaning(text).starts_with("refused")
+}
+
+test "no run of words makes the reader panic" (choices: List<u8>) {
+  vocabulary = "aged age under over at least to old born died before after by in 40 0 999 twenty one hundred and months years Mar 30 1851 9999 0001 ; [ ] - é".words()
+    .list()
+  _ = meaning(choices.map(choice => vocabulary[choice % vocabulary.size]).join(" "))
+}

@@ -1,6 +1,6 @@
 // The state of the interface, and what the user can do to it. It knows nothing about the screen.
 import ./form { Form }
-import ./grid { Grid, PersonId }
+import ./grid { Cell, Grid, PersonId }
 
 // What's open in front of the grid.
 pub type Dialog = form(Form)
@@ -9,7 +9,11 @@ pub type App {
   // Frozen, because the whole App is copied at every key.
   pub readonly grid: Frozen<Grid>,
   pub readonly row: Size = 0,
+  // Column 0 has the names, and the sources follow it.
+  pub readonly column: Size = 0,
   pub dialog: Dialog? = none,
+  // A message that lasts until the next key.
+  pub notice: Text = "",
 }
 
 pub fn App.new(take grid: Grid) -> App { App { grid: Frozen.of(grid) } }
@@ -19,8 +23,18 @@ pub fn App.person(self) -> PersonId? {
   if @row < @grid.people.size { @grid.people.key_at(@row) } else { none }
 }
 
+// Returns the position of the source in the cursor's column.
+pub fn App.source(self) -> Size? { Size.of(@column - 1) }
+
+pub fn App.cell(self) -> Cell? { Cell { person: try @person(), source: try @source() } }
+
 // Moves the cursor, which stops at the edges.
-pub fn App.go_to(edit self, row: Int) { @row = row.clamp(0, max(@grid.people.size - 1, 0)) }
+pub fn App.go_to(edit self, row: Int, column: Int) {
+  @row = row.clamp(0, max(@grid.people.size - 1, 0))
+  @column = column.clamp(0, @grid.sources.size)
+}
+
+pub fn App.move_by(edit self, rows: Int, columns: Int) { @go_to(@row + rows, @column + columns) }
 
 // Every change to the grid goes through here. One that fails changes nothing.
 fn App.change<R, E>(edit self, apply: fn(edit Grid) -> R fails E) -> R {
@@ -32,9 +46,32 @@ fn App.change<R, E>(edit self, apply: fn(edit Grid) -> R fails E) -> R {
 
 pub fn App.add_person(edit self) { @dialog = :form(form.new_person()) }
 
-pub fn App.edit_cell(edit self) {
-  person = @person() else return
+pub fn App.add_source(edit self) { @dialog = :form(form.new_source()) }
+
+pub fn App.edit_person(edit self) {
+  person = @person() else return @ask_for_person()
   @dialog = :form(form.person(@grid.value, person))
+}
+
+pub fn App.edit_source(edit self) {
+  source = @source() else return @ask_for_source()
+  @dialog = :form(form.source(@grid.value, source))
+}
+
+pub fn App.edit_cell(edit self) {
+  cell = @cell() else return @edit_person()
+  @dialog = :form(form.entry(@grid.value, cell))
+}
+
+pub fn App.toggle_set_aside(edit self) {
+  source = @source() else return @ask_for_source()
+  @change((edit grid) => grid.set_aside(source, not grid.sources[source].is_set_aside))
+}
+
+fn App.ask_for_person(edit self) { @notice = "Add a person first, with p." }
+
+fn App.ask_for_source(edit self) {
+  @notice = "Move to a source's column first, or add one with s."
 }
 
 // Applies the open form and closes it, or else leaves it open with the reason.
@@ -46,5 +83,5 @@ pub fn App.submit_form(edit self) {
   }
 
   @dialog = none
-  @go_to(place.row else @row)
+  @go_to(place.row else @row, place.source.map(source => source + 1) else @column)
 }

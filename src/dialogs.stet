@@ -4,7 +4,7 @@ import extra/tui { Style }
 import ./app { App }
 import ./form { Form }
 
-const width: ui.Length = :fixed(74)
+const width: ui.Length = :fixed(78)
 const muted = Style { dim: true }
 
 // What the last key did to a dialog.
@@ -37,6 +37,7 @@ fn show_form(edit form: Form) -> Outcome {
       })
     }
 
+    if not form.help.is_empty() { ui.text("\n{form.help}", style: muted) }
     if not form.problem.is_empty() { ui.text(form.problem, style: Style { color: :red }) }
     enter = if ui.has_focus("field {last}") { "save" } else { "next field" }
     ui.label("Enter {enter}   Esc cancel", style: muted)

@@ -1,7 +1,11 @@
 // The forms that the user fills in, and what each does to the grid.
-import ./grid { Grid, PersonId }
+import ./calendar { Months }
+import ./clue { Reading }
+import ./grid { Cell, Grid, PersonId }
+import ./mistake { mistake }
+import ./phrases
 
-pub type Purpose = new_person | person(PersonId)
+pub type Purpose = new_person | person(PersonId) | new_source | source(Size) | entry(Cell)
 
 pub data Field { label: Text, text: Text = "", example: Text = "" }
 
@@ -9,6 +13,7 @@ pub data Form {
   purpose: Purpose,
   title: Text,
   fields: List<Field>,
+  help: Text = "",
   // Why the form was refused, if it was.
   problem: Text = "",
 }
@@ -22,8 +27,65 @@ pub fn person(grid: Grid, id: PersonId) -> Form {
   Form { purpose: :person(id), title: "Rename", fields }
 }
 
-// The row that a form added or changed, for the cursor to go to.
-pub data Place { row: Size? = none }
+const source_help =
+  "The tolerance is how far off the ages and dates in this source may be, either way."
+
+fn source_fields(title: Str, date: Str, tolerance: Str) -> List<Field> {
+  [
+    Field { label: "Title", text: title, example: "Census, Ely" },
+    Field { label: "Date", text: date, example: "30 Mar 1851, or Mar 1851, or 1851" },
+    Field { label: "Tolerance", text: tolerance, example: "none, or 2 years, or 6 months" },
+  ]
+}
+
+pub fn new_source() -> Form {
+  Form {
+    purpose: :new_source,
+    title: "New source",
+    fields: source_fields("", "", ""),
+    help: source_help,
+  }
+}
+
+pub fn source(grid: Grid, at: Size) -> Form {
+  reading = grid.sources[at].reading
+  tolerance = if reading.tolerance == 0 { "" } else { phrases.length_text(reading.tolerance) }
+  fields = source_fields(grid.sources[at].title, phrases.period_text(reading.dated), tolerance)
+  Form { purpose: :source(at), title: "Source", fields, help: source_help }
+}
+
+const clue_help = """
+  aged forty · 40-44 · 3 months · under 21 · over 21 · alive · deceased
+  born 2 May 1810 · born before 1812 · died after 1860 · died 1880 aged 72
+  Put ; between clues, and any other words in [square brackets].
+  """
+
+pub fn entry(grid: Grid, cell: Cell) -> Form {
+  Form {
+    purpose: :entry(cell),
+    title: "{grid.people[cell.person].name} in {grid.sources[cell.source].title}",
+    fields: [Field { label: "Says", text: grid.entry(cell)?.text else "" }],
+    help: clue_help,
+  }
+}
+
+fn read_tolerance(text: Str) -> Months {
+  words = phrases.words(text)
+  if words is [] | ["none"] { return 0 }
+  length = phrases.read_length(words, :years)
+    else fail mistake("Write a tolerance such as 2 years or 6 months, or leave it empty.")
+  length.months
+}
+
+fn Form.reading(self) -> Reading {
+  Reading {
+    dated: phrases.read_period(phrases.words(@fields[1].text)),
+    tolerance: read_tolerance(@fields[2].text),
+  }
+}
+
+// The row or the source that a form added or moved, for the cursor to go to.
+pub data Place { row: Size? = none, source: Size? = none }
 
 pub fn Form.apply(self, edit grid: Grid) -> Place {
   match @purpose {
@@ -32,6 +94,9 @@ pub fn Form.apply(self, edit grid: Grid) -> Place {
       return Place { row: grid.people.position(id) }
     }
     :person(id) => grid.rename_person(id, @fields[0].text)
+    :new_source => return Place { source: grid.add_source(@fields[0].text, @reading()) }
+    :source(at) => return Place { source: grid.describe_source(at, @fields[0].text, @reading()) }
+    :entry(cell) => grid.transcribe(cell, @fields[0].text)
   }
 
   Place {}

@@ -1,14 +1,28 @@
 // Everything that the genealogist has entered, and the ways to change it.
 import unicode
+import ./clue { Reading }
+import ./entry { Entry }
 import ./mistake { mistake }
 
 pub type PersonId = distinct Int where it >= 1
 
 pub data Person { name: Text }
 
+pub data Source {
+  title: Text,
+  reading: Reading,
+  is_set_aside: Bool = false,
+  entries: Map<PersonId, Entry> = Map(),
+}
+
+// Where a person's row meets a source's column.
+pub data Cell { person: PersonId, source: Size }
+
 pub type Grid {
   // In the order of their rows.
   pub readonly people: Map<PersonId, Person> = Map(),
+  // In the order of their dates.
+  pub readonly sources: List<Source> = [],
 }
 
 pub fn Grid.new() -> Grid { Grid {} }
@@ -27,3 +41,62 @@ pub fn Grid.add_person(edit self, name: Str) -> PersonId {
 }
 
 pub fn Grid.rename_person(edit self, id: PersonId, name: Str) { @people[id].name = read_name(name) }
+
+fn read_title(typed: Str) -> Text {
+  title = unicode.trim(typed)
+  if title.is_empty() { fail mistake("A source needs a title.") }
+  title
+}
+
+// Returns the source's position.
+fn Grid.insert_by_date(edit self, take source: Source) -> Size {
+  first = source.reading.dated.first
+  at = @sources.find_where(other => other.reading.dated.first > first) else @sources.size
+  @sources.insert(at, source)
+  at
+}
+
+// Returns the new source's position.
+pub fn Grid.add_source(edit self, title: Str, reading: Reading) -> Size {
+  @insert_by_date(Source { title: read_title(title), reading })
+}
+
+// Returns the source's position, which a new date may change.
+pub fn Grid.describe_source(edit self, at: Size, title: Str, reading: Reading) -> Size {
+  described = Source { ..@sources[at], title: read_title(title), reading }
+  if reading.dated.first == @sources[at].reading.dated.first {
+    @sources[at] = described
+    return at
+  }
+
+  _ = @sources.remove(at)
+  @insert_by_date(described)
+}
+
+// Sets a source aside, or brings it back.
+pub fn Grid.set_aside(edit self, at: Size, is_set_aside: Bool) {
+  // Only the mark changes, so no transcription is lost.
+  claim @sources.size == old @sources.size
+    and identical(self, Grid { ..old self, sources: @sources })
+  claim every i, was in old @sources {
+    identical(@sources[i], if i == at { Source { ..was, is_set_aside } } else { was })
+  }
+
+  @sources[at].is_set_aside = is_set_aside
+}
+
+pub fn Grid.entry(self, cell: Cell) -> read Entry? {
+  @sources[cell.source].entries.get(cell.person)
+}
+
+// Blank text empties the cell.
+pub fn Grid.transcribe(edit self, cell: Cell, text: Str) {
+  require @people.has(cell.person)
+
+  edit entries = @sources[cell.source].entries
+  if text.is_blank() {
+    entries.retain((person, _) => person != cell.person)
+  } else {
+    entries[cell.person] = Entry.parse(text)
+  }
+}

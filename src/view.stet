@@ -7,6 +7,11 @@ import ./grid_view
 
 // This runs again after every key, so it changes the state only inside a handler.
 pub fn show(edit app: App) {
+  ui.intercept_keys(_ => {
+    app.notice.clear()
+    false
+  })
+
   ui.label(" Family Evidence Grid", style: Style { bold: true, reverse: true })
   ui.with_size((_, rows) => {
     ui.canvas((edit frame) => grid_view.draw(edit frame, app))
@@ -14,19 +19,32 @@ pub fn show(edit app: App) {
   })
 
   command_keys(edit app)
-  ui.key_help()
+  if app.notice.is_empty() {
+    ui.key_help()
+  } else {
+    ui.label(app.notice, style: Style { color: :yellow })
+  }
+
   dialogs.show(edit app)
 }
 
 fn movement_keys(edit app: App, page: Int) {
-  if ui.is_pressed(:up) or ui.is_pressed(:char('k')) { app.go_to(app.row - 1) }
-  if ui.is_pressed(:down) or ui.is_pressed(:char('j')) { app.go_to(app.row + 1) }
-  if ui.is_pressed(:page_up) { app.go_to(app.row - page) }
-  if ui.is_pressed(:page_down) { app.go_to(app.row + page) }
+  if ui.is_pressed(:up) or ui.is_pressed(:char('k')) { app.move_by(-1, 0) }
+  if ui.is_pressed(:down) or ui.is_pressed(:char('j')) { app.move_by(1, 0) }
+  if ui.is_pressed(:left) or ui.is_pressed(:char('h')) { app.move_by(0, -1) }
+  if ui.is_pressed(:right) or ui.is_pressed(:char('l')) { app.move_by(0, 1) }
+  if ui.is_pressed(:page_up) { app.move_by(-page, 0) }
+  if ui.is_pressed(:page_down) { app.move_by(page, 0) }
+  if ui.is_pressed(:home) { app.go_to(app.row, 0) }
+  if ui.is_pressed(:end) { app.go_to(app.row, app.grid.sources.size) }
 }
 
 fn command_keys(edit app: App) {
   if ui.is_pressed(:enter, help: "edit") { app.edit_cell() }
   if ui.is_pressed(:char('p'), help: "person") { app.add_person() }
+  if ui.is_pressed(:char('P')) { app.edit_person() }
+  if ui.is_pressed(:char('s'), help: "source") { app.add_source() }
+  if ui.is_pressed(:char('S')) { app.edit_source() }
+  if ui.is_pressed(:char('x'), help: "aside") { app.toggle_set_aside() }
   if ui.is_pressed(:char('q'), help: "quit") { ui.quit() }
 }

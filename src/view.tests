@@ -36,9 +36,57 @@ test "a form that's refused says why and stays open, and Esc changes nothing" {
   expect desk.app.dialog is none and desk.names() == ["Ann"]
 }
 
-test "a long table turns to the cursor's page" {
+test "a long table scrolls to the cursor's row" {
   var desk = Desk.new()
   for number in 1..=50 { desk.press("pChild {number}\r") }
   expect desk.press("").contains("Child 50") and not desk.press("").contains("Child 10")
   expect desk.press("\x1b[5~".repeat(9)).contains("Child 1") and desk.app.row == 0
+}
+
+fn Desk.titles(self) -> List<Text> { @app.grid.sources.map(source => source.title) }
+
+test "sources stand in the order of their dates, and keep their entries when they move" {
+  var desk = Desk.new()
+  desk.press("pAnn\rsCensus\r30 Mar 1851\r2\r\raged forty\rsWill\r1840\r\r")
+  expect desk.titles() == ["Will", "Census"] and desk.app.column == 1
+
+  screen = desk.press("lS\r{clear_field}1831\r\r")
+  expect desk.titles() == ["Census", "Will"] and desk.app.column == 1
+  expect screen.contains("aged forty") and screen.contains("±2 years")
+}
+
+test "a source needs a title, a date and a tolerance that can be read" {
+  expect Desk.new().press("s\r1851\r\r").contains("needs a title")
+  expect Desk.new().press("sCensus\r31 Apr 1851\r\r").contains("Write a real date")
+  expect Desk.new().press("sCensus\r1851\r-1\r").contains("Write a tolerance")
+}
+
+test "a transcription that's refused stays in its form, to be corrected" {
+  var desk = Desk.new()
+  screen = desk.press("pAnn\rsCensus\r1851\r\r\r40 widow\r")
+  expect screen.contains("isn't a clue") and desk.app.grid.sources[0].entries.is_empty()
+  expect desk.press("{"\x7f".repeat(5)}[widow]\r").contains("40 [widow]")
+  expect not desk.press("\r{clear_field}\r").contains("40")
+}
+
+test "a source that's set aside still shows what it says" {
+  var desk = Desk.new()
+  desk.press("pAnn\rsCensus\r1851\r\r\raged forty\r")
+  before = desk.app.grid.value
+  screen = desk.press("x")
+  expect screen.contains("set aside") and screen.contains("aged forty")
+  expect not desk.press("x").contains("set aside") and desk.app.grid.value == before
+}
+
+test "a key that has nothing to act on says so, until the next key" {
+  var desk = Desk.new()
+  expect desk.press("x").contains("Move to a source's column")
+  expect not desk.press("j").contains("Move to a source's column")
+}
+
+test "a wide table scrolls to the cursor's column" {
+  var desk = Desk.new()
+  for number in 10..30 { desk.press("sRoll {number}\r18{number}\r\r") }
+  expect desk.press("").contains("Roll 29") and not desk.press("").contains("Roll 10")
+  expect desk.press("\x1b[H").contains("Roll 10")
 }

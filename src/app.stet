@@ -1,9 +1,10 @@
 // The state of the interface, and what the user can do to it. It knows nothing about the screen.
 import ./form { Form }
-import ./grid { Cell, Grid, PersonId }
+import ./grid { Cell, Grid, PersonId, Role }
+import ./picker { Picker }
 
 // What's open in front of the grid.
-pub type Dialog = form(Form)
+pub type Dialog = form(Form) | picker(Picker)
 
 pub type App {
   // Frozen, because the whole App is copied at every key.
@@ -63,6 +64,13 @@ pub fn App.edit_cell(edit self) {
   @dialog = :form(form.entry(@grid.value, cell))
 }
 
+pub fn App.find_person(edit self) { @dialog = :picker(Picker { purpose: :find }) }
+
+pub fn App.choose_parent(edit self, role: Role) {
+  child = @person() else return @ask_for_person()
+  @dialog = :picker(Picker { purpose: :parent(child, role) })
+}
+
 pub fn App.toggle_set_aside(edit self) {
   source = @source() else return @ask_for_source()
   @change((edit grid) => grid.set_aside(source, not grid.sources[source].is_set_aside))
@@ -74,14 +82,44 @@ fn App.ask_for_source(edit self) {
   @notice = "Move to a source's column first, or add one with s."
 }
 
-// Applies the open form and closes it, or else leaves it open with the reason.
-pub fn App.submit_form(edit self) {
-  some(:form(filled)) = copy @dialog else return
+// Closes the dialog, and does what it says.
+pub fn App.accept_dialog(edit self) {
+  dialog = @dialog.take() else return
+  match dialog {
+    :form(filled) => @submit_form(filled)
+    :picker(picked) => @submit_choice(picked)
+  }
+}
+
+// A form that's refused opens again, with the reason.
+fn App.submit_form(edit self, filled: Form) {
   place = @change((edit grid) => filled.apply(edit grid)) catch refusal {
     @dialog = :form(Form { ..filled, problem: refusal.message })
     return
   }
 
-  @dialog = none
   @go_to(place.row else @row, place.source.map(source => source + 1) else @column)
+}
+
+fn App.submit_choice(edit self, picked: Picker) {
+  choices = picked.choices(@grid.value)
+  choice = choices.get(picked.selected) else return
+  match picked.purpose {
+    :find => if choice is :person(id) { @go_to_person(id) }
+    :parent(child, role) => @change((edit grid) => {
+      parent: PersonId? = match choice {
+        :person(id) => id
+        :new_person => grid.add_person(picked.typed)
+        :nobody => none
+      }
+
+      grid.set_parent(child, role, parent)
+    }) catch refusal {
+      @notice = refusal.message
+    }
+  }
+}
+
+fn App.go_to_person(edit self, id: PersonId) {
+  @go_to(@grid.people.position(id) else panic("an id comes from the grid"), @column)
 }

@@ -3,6 +3,8 @@ import extra/term_ui as ui
 import extra/tui { Style }
 import ./app { App }
 import ./form { Form }
+import ./grid { Grid }
+import ./picker { Picker }
 
 const width: ui.Length = :fixed(78)
 const muted = Style { dim: true }
@@ -14,11 +16,12 @@ pub fn show(edit app: App) {
   edit dialog = app.dialog else return
   outcome = match edit dialog {
     :form(form) => show_form(edit form)
+    :picker(picker) => show_picker(edit picker, app.grid.value)
   }
 
   match outcome {
     :open => {}
-    :accepted => app.submit_form()
+    :accepted => app.accept_dialog()
     :canceled => app.dialog = none
   }
 }
@@ -41,6 +44,25 @@ fn show_form(edit form: Form) -> Outcome {
     if not form.problem.is_empty() { ui.text(form.problem, style: Style { color: :red }) }
     enter = if ui.has_focus("field {last}") { "save" } else { "next field" }
     ui.label("Enter {enter}   Esc cancel", style: muted)
+    if ui.is_pressed(:escape) { outcome = :canceled }
+  })
+
+  outcome
+}
+
+fn show_picker(edit picker: Picker, grid: Grid) -> Outcome {
+  var outcome = Outcome.open
+  ui.dialog("picker", picker.title(grid), width: width, height: :fixed(14), () => {
+    before = copy picker.typed
+    if ui.text_input("name", edit picker.typed, placeholder: "Type a name") { outcome = :accepted }
+    if picker.typed != before { picker.selected = 0 }
+
+    choices = picker.choices(grid)
+    picker.selected = ui.list("choices", choices.size, picker.selected, takes_focus: false, at => {
+      ui.label(picker.choice_text(grid, choices[at]))
+    })
+
+    ui.label("↑↓ move   Enter choose   Esc cancel", style: muted)
     if ui.is_pressed(:escape) { outcome = :canceled }
   })
 

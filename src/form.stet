@@ -63,7 +63,7 @@ const clue_help = """
 pub fn entry(grid: Grid, cell: Cell) -> Form {
   Form {
     purpose: :entry(cell),
-    title: "{grid.people[cell.person].name} in {grid.sources[cell.source].title}",
+    title: "{grid.label(cell.person)} in {grid.sources[cell.source].title}",
     fields: [Field { label: "Says", text: grid.entry(cell)?.text else "" }],
     help: clue_help,
   }

@@ -6,7 +6,16 @@ import ./mistake { mistake }
 
 pub type PersonId = distinct Int where it >= 1
 
-pub data Person { name: Text }
+pub type Role = mother | father
+
+pub data Person { name: Text, mother: PersonId? = none, father: PersonId? = none }
+
+pub fn Person.parent(self, role: Role) -> PersonId? {
+  match role {
+    :mother => @mother
+    :father => @father
+  }
+}
 
 pub data Source {
   title: Text,
@@ -23,6 +32,8 @@ pub type Grid {
   pub readonly people: Map<PersonId, Person> = Map(),
   // In the order of their dates.
   pub readonly sources: List<Source> = [],
+  // The names that several people have.
+  shared_names: Set<Text> = Set(),
 }
 
 pub fn Grid.new() -> Grid { Grid {} }
@@ -37,10 +48,56 @@ fn read_name(typed: Str) -> Text {
 pub fn Grid.add_person(edit self, name: Str) -> PersonId {
   id = PersonId((@people.map((taken, _) => Int(taken)).max() else 0) + 1)
   @people[id] = Person { name: read_name(name) }
+  @find_shared_names()
   id
 }
 
-pub fn Grid.rename_person(edit self, id: PersonId, name: Str) { @people[id].name = read_name(name) }
+pub fn Grid.rename_person(edit self, id: PersonId, name: Str) {
+  @people[id].name = read_name(name)
+  @find_shared_names()
+}
+
+fn Grid.find_shared_names(edit self) {
+  var seen = Set<Text>()
+  @shared_names.clear()
+  for _, person in @people {
+    if seen.has(person.name) { @shared_names.add(person.name) } else { seen.add(person.name) }
+  }
+}
+
+// Families reuse names, so namesakes are told apart by a number.
+pub fn Grid.label(self, id: PersonId) -> Text {
+  name = @people[id].name
+  if @shared_names.has(name) { "{name} #{Int(id)}" } else { name }
+}
+
+pub fn Grid.set_parent(edit self, child: PersonId, role: Role, parent: PersonId?) {
+  var person = copy @people[child]
+  match role {
+    :mother => person.mother = parent
+    :father => person.father = parent
+  }
+
+  @check_parents(child, person)
+  @people[child] = person
+}
+
+fn Grid.check_parents(self, id: PersonId, person: Person) {
+  for role in Role.all {
+    parent = person.parent(role) else continue
+    if parent == id {
+      fail mistake("{person.name} can't be their own {role.name}.")
+    }
+
+    if not @people.has(parent) {
+      fail mistake("The {role.name} of {person.name} isn't in the grid.")
+    }
+  }
+
+  if person.mother is not none and person.mother == person.father {
+    fail mistake("One person can't be both parents of {person.name}.")
+  }
+}
 
 fn read_title(typed: Str) -> Text {
   title = unicode.trim(typed)

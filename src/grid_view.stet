@@ -52,7 +52,7 @@ fn draw_people(edit frame: Frame, app: App, rows: (Size, Size)) -> Int {
   )
   for row in top..end {
     style = Style { bold: row == app.row, reverse: row == app.row and app.column == 0 }
-    name = app.grid.people.value_at(row).name
+    name = app.grid.label(app.grid.people.key_at(row))
     put_fitted(edit frame, 0, header_rows + row - top, name_width - 1, name, style)
   }
 

@@ -2,6 +2,7 @@
 import ./grid { Grid }
 
 const up = "\x1b[A"
+const down = "\x1b[B"
 const escape = "\x1b"
 const clear_field = "\x15"
 
@@ -89,4 +90,33 @@ test "a wide table scrolls to the cursor's column" {
   for number in 10..30 { desk.press("sRoll {number}\r18{number}\r\r") }
   expect desk.press("").contains("Roll 29") and not desk.press("").contains("Roll 10")
   expect desk.press("\x1b[H").contains("Roll 10")
+}
+
+fn Desk.parents(self) -> List<Text> {
+  child = @app.grid.people.value_at(@app.row)
+  [child.mother, child.father].map(parent => parent.map(id => @app.grid.label(id)) else "?")
+}
+
+test "a parent is chosen by part of a name, added on the spot, or taken away" {
+  var desk = Desk.new()
+  desk.press("pÉlise Hart\rpBo\rméli\rfTom\r")
+  expect desk.parents() == ["Élise Hart", "Tom"] and desk.names() == ["Élise Hart", "Bo", "Tom"]
+  desk.press("m\rf{down}\r")
+  expect desk.parents() == ["Élise Hart", "?"]
+}
+
+test "nobody is their own parent, or both parents of a child" {
+  var desk = Desk.new()
+  expect desk.press("pAnn\rpBo\rmAnn\rfAnn\r").contains("can't be both parents")
+  desk.press("fBo\r")
+  expect desk.parents() == ["Ann", "Bo #3"]
+}
+
+test "namesakes are numbered, and can be found" {
+  var desk = Desk.new()
+  expect desk.press("pJohn\rpJohn\rpAnn\r").contains("John #2")
+  desk.press("/john #2\r")
+  expect desk.app.row == 1
+  desk.press("/nobody\r")
+  expect desk.app.row == 1 and not desk.press("Pny\r").contains("#")
 }

@@ -64,6 +64,8 @@ pub fn App.edit_cell(edit self) {
   @dialog = :form(form.entry(@grid.value, cell))
 }
 
+pub fn App.edit_assumptions(edit self) { @dialog = :form(form.assumptions(@grid.assumptions)) }
+
 pub fn App.find_person(edit self) { @dialog = :picker(Picker { purpose: :find }) }
 
 pub fn App.choose_parent(edit self, role: Role) {

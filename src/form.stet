@@ -1,11 +1,18 @@
 // The forms that the user fills in, and what each does to the grid.
+import ./assumptions { Assumptions, ParentAges }
 import ./calendar { Months }
 import ./clue { Reading }
 import ./grid { Cell, Grid, PersonId }
 import ./mistake { mistake }
 import ./phrases
 
-pub type Purpose = new_person | person(PersonId) | new_source | source(Size) | entry(Cell)
+pub type Purpose =
+  | new_person
+  | person(PersonId)
+  | new_source
+  | source(Size)
+  | entry(Cell)
+  | assumptions
 
 pub data Field { label: Text, text: Text = "", example: Text = "" }
 
@@ -69,6 +76,41 @@ pub fn entry(grid: Grid, cell: Cell) -> Form {
   }
 }
 
+pub fn assumptions(assumed: Assumptions) -> Form {
+  Form {
+    purpose: :assumptions,
+    title: "Assumptions",
+    fields: [
+      Field { label: "Youngest mother, in years", text: "{assumed.mother.youngest}" },
+      Field { label: "Oldest mother, in years", text: "{assumed.mother.oldest}" },
+      Field { label: "Youngest father, in years", text: "{assumed.father.youngest}" },
+      Field { label: "Oldest father, in years", text: "{assumed.father.oldest}" },
+      Field { label: "Longest life, in years", text: "{assumed.longest_life}" },
+      Field {
+        label: "Birth after father's death, in months",
+        text: "{assumed.after_fathers_death}",
+      },
+    ],
+    help: "Years run to the birthday, so an oldest mother of 50 has her last child by the day that she turns 50.",
+  }
+}
+
+type SmallNumber = Int where 0 <= it <= 999
+
+fn Field.number(self) -> SmallNumber {
+  if @text.trim().parse_digits(10) is some(number) and number <= 999 { return number }
+  fail mistake("{@label}: write a whole number below 1000.")
+}
+
+fn Form.assumed(self) -> Assumptions {
+  Assumptions {
+    mother: ParentAges { youngest: @fields[0].number(), oldest: @fields[1].number() },
+    father: ParentAges { youngest: @fields[2].number(), oldest: @fields[3].number() },
+    longest_life: @fields[4].number(),
+    after_fathers_death: @fields[5].number(),
+  }
+}
+
 fn read_tolerance(text: Str) -> Months {
   words = phrases.words(text)
   if words is [] | ["none"] { return 0 }
@@ -97,6 +139,7 @@ pub fn Form.apply(self, edit grid: Grid) -> Place {
     :new_source => return Place { source: grid.add_source(@fields[0].text, @reading()) }
     :source(at) => return Place { source: grid.describe_source(at, @fields[0].text, @reading()) }
     :entry(cell) => grid.transcribe(cell, @fields[0].text)
+    :assumptions => grid.assume(@assumed())
   }
 
   Place {}

@@ -1,5 +1,6 @@
 // Everything that the genealogist has entered, and the ways to change it.
 import unicode
+import ./assumptions { Assumptions }
 import ./clue { Reading }
 import ./entry { Entry }
 import ./mistake { mistake }
@@ -32,6 +33,7 @@ pub type Grid {
   pub readonly people: Map<PersonId, Person> = Map(),
   // In the order of their dates.
   pub readonly sources: List<Source> = [],
+  pub readonly assumptions: Assumptions = Assumptions {},
   // The names that several people have.
   shared_names: Set<Text> = Set(),
 }
@@ -156,4 +158,9 @@ pub fn Grid.transcribe(edit self, cell: Cell, text: Str) {
   } else {
     entries[cell.person] = Entry.parse(text)
   }
+}
+
+pub fn Grid.assume(edit self, assumptions: Assumptions) {
+  assumptions.check()
+  @assumptions = assumptions
 }

@@ -47,6 +47,7 @@ fn command_keys(edit app: App) {
   if ui.is_pressed(:char('S')) { app.edit_source() }
   if ui.is_pressed(:char('m'), help: "mother") { app.choose_parent(:mother) }
   if ui.is_pressed(:char('f'), help: "father") { app.choose_parent(:father) }
+  if ui.is_pressed(:char('a'), help: "assume") { app.edit_assumptions() }
   if ui.is_pressed(:char('/')) { app.find_person() }
   if ui.is_pressed(:char('x'), help: "aside") { app.toggle_set_aside() }
   if ui.is_pressed(:char('q'), help: "quit") { ui.quit() }

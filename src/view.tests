@@ -120,3 +120,25 @@ test "namesakes are numbered, and can be found" {
   desk.press("/nobody\r")
   expect desk.app.row == 1 and not desk.press("Pny\r").contains("#")
 }
+
+// Returns the keys that fill in the form of assumptions.
+fn assume(numbers: Str) -> Text {
+  "a" + numbers.words().map(number => "{clear_field}{number}\r").join("")
+}
+
+test "each assumption can be changed, and the form shows them again" {
+  var desk = Desk.new()
+  desk.press(assume("15 45 18 70 99 9") + "a" + down.repeat(5) + "\r")
+  assumed = desk.app.grid.assumptions
+  expect desk.app.dialog is none
+  expect (assumed.mother.youngest, assumed.mother.oldest) == (15, 45)
+  expect (assumed.father.youngest, assumed.father.oldest) == (18, 70)
+  expect (assumed.longest_life, assumed.after_fathers_death) == (99, 9)
+}
+
+test "assumptions that nobody could meet are refused" {
+  expect Desk.new().press(assume("46 45 18 70 99 9")).contains("older than the oldest")
+  expect Desk.new().press(assume("15 45 0 70 99 9")).contains("at least a year older")
+  expect Desk.new().press(assume("15 45 18 70 17 9")).contains("too short")
+  expect Desk.new().press(assume("15 45 18 70 1000 9")).contains("below 1000")
+}

@@ -9,6 +9,10 @@ pub type Dialog = form(Form) | picker(Picker)
 pub type App {
   // Frozen, because the whole App is copied at every key.
   pub readonly grid: Frozen<Grid>,
+  // This goes up whenever the grid changes.
+  pub readonly version: Int = 0,
+  // Why the latest changes aren't saved, if a save has failed.
+  pub save_problem: Text? = none,
   pub readonly row: Size = 0,
   // Column 0 has the names, and the sources follow it.
   pub readonly column: Size = 0,
@@ -42,6 +46,7 @@ fn App.change<R, E>(edit self, apply: fn(edit Grid) -> R fails E) -> R {
   var changed = copy @grid.value
   outcome = apply(edit changed)
   @grid = Frozen.of(changed)
+  @version += 1
   outcome
 }
 

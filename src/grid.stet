@@ -40,6 +40,14 @@ pub type Grid {
 
 pub fn Grid.new() -> Grid { Grid {} }
 
+pub fn Grid.with_people(take people: Map<PersonId, Person>) -> Grid {
+  var grid = Grid { people }
+  for _, edit person in grid.people { person.name = read_name(person.name) }
+  for id, person in grid.people { grid.check_parents(id, person) }
+  grid.find_shared_names()
+  grid
+}
+
 fn read_name(typed: Str) -> Text {
   name = unicode.trim(typed)
   if name.is_empty() { fail mistake("A person needs a name.") }
@@ -48,7 +56,8 @@ fn read_name(typed: Str) -> Text {
 
 // Adds a row at the bottom.
 pub fn Grid.add_person(edit self, name: Str) -> PersonId {
-  id = PersonId((@people.map((taken, _) => Int(taken)).max() else 0) + 1)
+  var id = PersonId(@people.size + 1)
+  while @people.has(id) { id = PersonId(Int(id) + 1) }
   @people[id] = Person { name: read_name(name) }
   @find_shared_names()
   id

@@ -1,42 +1,111 @@
-// evidence-grid
+// evidence-grid FOLDER
 //
-// Shows a genealogist's table on the terminal until she quits.
+// Shows the grid that's kept in FOLDER until the user quits, and saves each change there.
 import cli
 import io
 import screen_io { ScreenIo }
+import system
 import terminal
 import extra/term_ui as ui
 import ./app { App }
 import ./grid { Grid }
+import ./grid_file
 import ./view
 
-// Works out birth and death ranges from what old records say.
-data Options is cli.Cli {}
+// Works out birth and death ranges from what old records say. The grid is kept in FOLDER, which is
+// made if it's new.
+data Options { folder: cli.File }
+
+Options is cli.Cli { folder as "FOLDER" }
 
 // How long the program has to finish after a signal such as SIGTERM.
 const time_to_stop = 5s
+const save_delay = 100ms
+const retry_delay = 2s
+
+type Failure { message: LogLine }
+
+// `saved_version` is the version of the grid that the folder holds.
+type State { app: App, saved_version: Int }
+
+fn grid_path(folder: Path) -> Path { "{folder}/grid.json" }
+
+// Two copies of the program would overwrite each other's work.
+fn reserve(folder: Path) -> io.Lock {
+  io.make_folders(folder) catch e { fail Failure { message: "can't make the folder: {e}" } }
+  io.lock("{folder}/", 0s) catch e {
+    if e.reason is :busy {
+      fail Failure { message: "that grid is already open in another window" }
+    }
+
+    fail Failure { message: "can't use the folder: {e}" }
+  }
+}
+
+// Returns none if nothing has been saved yet.
+fn load(folder: Path) -> Grid? {
+  bytes = io.read(grid_path(folder)) catch e {
+    if e.reason is :missing { return none }
+    fail Failure { message: "can't read the grid: {e}" }
+  }
+
+  grid_file.decode(bytes) catch refusal {
+    fail Failure { message: "can't read grid.json: {system.unquoted_line(refusal.message)}" }
+  }
+}
+
+fn save_changes(folder: Path, edit state: State) {
+  if state.saved_version == state.app.version { return }
+  io.save(grid_path(folder), grid_file.encode(state.app.grid.value))
+  state.saved_version = state.app.version
+  state.app.save_problem = none
+}
+
+// Work goes on after a failure, under a warning, and the save is tried again.
+fn autosave(folder: Path, edit state: State) {
+  delay = if state.app.save_problem is none { save_delay } else { retry_delay }
+  if state.saved_version != state.app.version and ui.every("save", delay) {
+    save_changes(folder, edit state) catch e { state.app.save_problem = "{e}" }
+  }
+}
 
 // Takes over the terminal, runs the view until it ends, and then puts the terminal back.
-fn run_on_screen(edit app: App) -> ui.Ending {
+fn run_on_screen(folder: Path, edit state: State) -> ui.Ending {
+  // With the mouse off, the terminal lets the user select and copy text.
+  options = ui.Options { uses_mouse: false, uses_alt: false }
   (ending, received) = terminal.full_screen(time_to_stop, screen => with ScreenIo = screen.io() {
-    ui.run(edit app, (edit draft, edit provider) => with ui.View = edit provider {
-      view.show(edit draft)
+    ui.run(edit state, options, (edit draft, edit provider) => with ui.View = edit provider {
+      view.show(edit draft.app)
+      autosave(folder, edit draft)
     })
-  })
+  }) catch e {
+    fail Failure { message: "can't use the terminal: {e}" }
+  }
 
   // If a signal stopped the program, it exits by that signal once main has returned.
   if received is some(signal) { Signals.exit_with_signal(signal) }
   ending
 }
 
-fn main() -> u8 {
-  _ = cli.read<Options>("evidence-grid") catch e { return cli.report(e) }
-  var app = App.new(Grid.new())
-  ending = run_on_screen(edit app) catch e {
-    return io.report(1, "evidence-grid: can't use the terminal: {e}")
+fn edit_grid(folder: Path) -> ui.Ending {
+  _lock = reserve(folder)
+  app = App.new(load(folder) else Grid.new())
+  var state = State { saved_version: app.version, app }
+  ending = run_on_screen(folder, edit state)
+  save_changes(folder, edit state) catch e {
+    Console.print(grid_file.encode(state.app.grid.value))
+    fail Failure { message: "can't save, so the text of grid.json is printed above: {e}" }
   }
 
-  // Save the user's work however it ended, but act on what they chose only after a quit.
+  ending
+}
+
+fn main() -> u8 {
+  options = cli.read<Options>("evidence-grid") catch e { return cli.report(e) }
+  ending = edit_grid(options.folder.path()) catch failure {
+    return io.report(1, "evidence-grid: {failure.message}")
+  }
+
   match ending {
     :quit => 0
     :interrupted => 130  // as a shell reports Ctrl-C

@@ -1,38 +1,102 @@
-// These tests run the real main on a fake terminal. Time is simulated, so waiting takes no time.
-import sockets { FakeSignals }
-import system { FakeEnv, FakeLog, FakeStdin, FakeStdout }
-import unix { FakeTerminal }
-
-with Env = FakeEnv.new(),
-  Log = FakeLog.new(),
-  Signals = FakeSignals.new(),
-  Stdin = FakeStdin { input: [], stays_open: true },
-  Stdout, Console = FakeStdout.new(),
-  Terminal = FakeTerminal.new()
-
-test "q quits, and the terminal is put back" {
-  // If the q were lost, the program would rightly keep running.
-  run_as_written()
-  Stdin.after(1s, "pAnn\r")
-  Stdin.after(2s, "q")
-  expect main() == 0 and Terminal.mode is :normal
-  expect Stdout.out.contains("Ann")
+// These tests run the real main on a simulated machine, where waiting takes no time.
+import extra/tui
+import server/scenarios {
+  HostProcess, becomes_true, main_host, read_file, run_command, start_command, write_file,
 }
 
-test "Ctrl-C isn't a success" {
-  run_as_written()
-  Stdin.after(1s, "\x03")
-  expect main() == 130
+const census = "pAnn\rsCensus\r30 Mar 1851\r\r\raged forty\r"
+
+fn screen(app: HostProcess) -> Text {
+  var pane = tui.Pane.new(80, 24, 0)
+  _ = pane.push(app.terminal_output().bytes)
+  pane.frame(0).text()
 }
 
-test "the terminal is put back after SIGTERM" {
-  run_as_written()  // If the signal were lost, the program would rightly keep running.
-  Signals.after(1s, :term)
-  _ = main()
-  expect Terminal.mode is :normal and Signals.exit_signal == :term
+// Types the keys, and waits for the screen to show the text.
+fn press(app: HostProcess, keys: Str, expected: Str) {
+  app.type_text(keys)
+  expect becomes_true(5s, () => screen(app).contains(expected))
 }
 
-test "it says so if there's no terminal" {
-  Terminal.attached = false
-  expect main() == 1 and Log.lines.any(line => line.contains("can't use the terminal"))
+fn open() -> HostProcess {
+  app = start_command("family", has_terminal: true)
+  press(app, "", "Person")
+  app
+}
+
+fn saved() -> Text { read_file("family/grid.json") else "" }
+
+test "work is saved however the program is ended, and is there next time" with scenarios {
+  scenarios.run(main, autostart: false, () => {
+    app = open()
+    (key, exit_code) = each(("q", 0), ("\x03", 130))
+    app.type_text(census + "x" + key)
+    expect app.wait_for_exit(5s) == exit_code
+    press(open(), "", "set aside")
+    expect saved().contains("aged forty")
+  })
+}
+
+test "work is saved as it's done, so a signal or a kill loses nothing" with scenarios {
+  scenarios.run(main, autostart: false, () => {
+    app = open()
+    press(app, census, "aged forty")
+    expect becomes_true(1s, () => saved().contains("aged forty"))
+    app.signal(each(:kill, :term))
+    _ = app.wait_for_exit(5s)
+    press(open(), "", "aged forty")
+  })
+}
+
+test "of two windows that open a grid at once, only one gets it" with scenarios {
+  scenarios.run(main, autostart: false, () => {
+    apps = [
+      start_command("family", has_terminal: true),
+      start_command("family", has_terminal: true),
+    ]
+    expect becomes_true(5s, () => apps.count(app => screen(app).contains("Person")) == 1)
+    for at, app in apps {
+      if screen(app).contains("Person") {
+        expect apps[1 - at].wait_for_exit(5s) == 1
+        press(app, census, "aged forty")
+      }
+    }
+  })
+}
+
+test "a save that fails is shown, and is tried again" with scenarios {
+  scenarios.run(main, autostart: false, () => {
+    app = open()
+    main_host().edit_disk(disk => disk.free_bytes = 0)
+    press(app, census, "NOT SAVED")
+    main_host().edit_disk(disk => disk.free_bytes = 1 << 30)
+    expect becomes_true(5s, () => not screen(app).contains("NOT SAVED"))
+    expect saved().contains("aged forty")
+  })
+}
+
+test "work that still can't be saved at the end is printed" with scenarios {
+  scenarios.run(main, autostart: false, () => {
+    app = open()
+    main_host().edit_disk(disk => disk.free_bytes = 0)
+    app.type_text(census + "q")
+    expect app.wait_for_exit(5s) == 1
+    expect app.terminal_output().contains(`"says": "aged forty"`)
+  })
+}
+
+test "a file that isn't a grid is left alone" with scenarios {
+  scenarios.run(main, autostart: false, () => {
+    write_file("family/grid.json", "shopping list")
+    result = run_command("family")
+    expect result.exit_code == 1 and result.stderr.contains("can't read grid.json")
+    expect saved() == "shopping list"
+  })
+}
+
+test "it says so if there's no terminal" with scenarios {
+  scenarios.run(main, autostart: false, () => {
+    result = run_command("family")
+    expect result.exit_code == 1 and result.stderr.contains("can't use the terminal")
+  })
 }

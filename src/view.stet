@@ -13,6 +13,10 @@ pub fn show(edit app: App) {
   })
 
   ui.label(" Family Evidence Grid", style: Style { bold: true, reverse: true })
+  if app.save_problem is some(problem) {
+    ui.label(" NOT SAVED: {problem}", style: Style { color: :red, bold: true, reverse: true })
+  }
+
   ui.with_size((_, rows) => {
     ui.canvas((edit frame) => grid_view.draw(edit frame, app))
     movement_keys(edit app, page: grid_view.people_per_page(rows))

@@ -1,0 +1,45 @@
+import ./assumptions { ParentAges }
+
+fn sample() -> Grid {
+  var family = Grid.new()
+  ann = family.add_person("Ann \"Nan\" Ó Dálaigh")
+  family.set_parent(ann, :mother, family.add_person("Ann"))
+  family.set_parent(ann, :father, family.add_person("Ann"))
+  family.assume(Assumptions { father: ParentAges { youngest: 16, oldest: 70 } })
+  for tolerance, date in ["1851", "2 May 1840 to Jun 1841", "1851"] {
+    reading = Reading { dated: phrases.read_period(phrases.words(date)), tolerance: tolerance % 12 }
+    source = family.add_source("Roll {tolerance}", reading)
+    family.transcribe(Cell { person: ann, source }, " Aged  FORTY [née \\ ?] ")
+  }
+
+  family.set_aside(1, true)
+  family
+}
+
+fn refusal(text: Str) -> Text {
+  _ = decode(text) catch refused { return refused.message }
+  "accepted"
+}
+
+test "a grid reads back exactly, with the transcriptions of a source that's set aside" {
+  expect decode(encode(sample())) == sample()
+  expect decode(encode(Grid.new())) == Grid.new()
+}
+
+test "an edited file that breaks a rule is refused, with the reason" {
+  (from, to, reason) = each(
+    (`"id": 2`, `"id": 1`, "Two people have the id 1"),
+    (`"mother": 2`, `"mother": 9`, "isn't in the grid"),
+    (`"mother": 2`, `"mother": 1`, "their own mother"),
+    (`"mother": 2`, `"mother": 3`, "both parents"),
+    (`"name": "Ann"`, `"name": " "`, "needs a name"),
+    (`"person": 1`, `"person": 9`, "Nobody has the id 9"),
+    (`"entries": [`, `"entries": [{"person": 1, "says": "3"},`, "two entries"),
+    ("FORTY", "FORTYISH", "isn't a clue"),
+    ("2 May", "32 May", "real date"),
+    (`"youngest": 16`, `"youngest": 71`, "older than the oldest"),
+    (`"tolerance_months": 1`, `"tolerance_months": -1`, "tolerance_months"),
+    (`"title"`, `"colour": "red", "title"`, "isn't known"),
+  )
+  expect refusal(encode(sample()).replace(from, to)).contains(reason)
+}

@@ -1,0 +1,152 @@
+// Carries one side's limits through the premises, until no bound can be tightened.
+//
+// The two sides are worked out separately, and neither stops when it crosses the other. So each
+// bound depends only on the evidence that pushes it, and less evidence can only loosen it, even in
+// a family that's full of contradictions.
+import ./calendar { Day, slots_per_month }
+import ./evidence { Limit, Side }
+import ./premise { Event, Gap, History, Premise }
+
+// An earliest day is carried forward through a gap, and a latest day backward.
+pub fn start_of(gap: Gap, side: Side) -> Event {
+  if side == :earliest { gap.from } else { gap.to }
+}
+
+pub fn end_of(gap: Gap, side: Side) -> Event {
+  if side == :earliest { gap.to } else { gap.from }
+}
+
+pub fn carry(gap: Gap, side: Side, day: Day) -> Day {
+  match side {
+    :earliest => calendar.first_day_from(day + gap.months * slots_per_month)
+    :latest => calendar.last_day_until(day - gap.months * slots_per_month)
+  }
+}
+
+// A bound for each event that has one.
+pub type Days = Map<Event, Day>
+
+pub spec fn is_as_tight(days: Days, side: Side, event: Event, day: Day) -> Bool {
+  days.get(event) is some(bound) and side.allows(day, bound)
+}
+
+pub spec fn is_carried(days: Days, side: Side, gap: Gap) -> Bool {
+  if days.get(start_of(gap, side)) is some(day) {
+    days.get(end_of(gap, side)) is some(bound) and match side {
+      :earliest => bound >= day + gap.months * slots_per_month
+      :latest => bound <= day - gap.months * slots_per_month
+    }
+  }
+}
+
+// Every limit has been applied, and carried as far as it goes.
+pub spec fn is_settled(days: Days, side: Side, limits: [Limit], gaps: [Gap]) -> Bool {
+  (every limit in limits { is_as_tight(days, side, limit.event, limit.day) })
+    and (every gap in gaps { is_carried(days, side, gap) })
+}
+
+pub spec fn is_no_tighter(days: Days, side: Side, other: Days) -> Bool {
+  every event, day in days { is_as_tight(other, side, event, day) }
+}
+
+pub spec fn allows(days: Days, side: Side, history: History) -> Bool {
+  every event, day in days { side.allows(day, history.day(event)) }
+}
+
+spec fn agrees(history: History, side: Side, limits: [Limit], gaps: [Gap]) -> Bool {
+  (every limit in limits { side.allows(limit.day, history.day(limit.event)) })
+    and (every gap in gaps { gap.is_kept(history) })
+}
+
+// How a bound was reached: from the limit at position `origin`, and then perhaps by carrying an
+// earlier step through a gap.
+data Step { day: Day, origin: Size, carried: Carried? }
+data Carried { step: Size, gap: Size }
+
+pub type Bounds {
+  pub readonly days: Days = Map(),
+  steps: List<Step> = [],
+  last_steps: Map<Event, Size> = Map(),
+}
+
+fn Bounds.would_tighten(self, side: Side, event: Event, day: Day) -> Bool {
+  not (@days.get(event) is some(bound) and side.allows(day, bound))
+}
+
+fn Bounds.record(edit self, event: Event, step: Step) {
+  @days[event] = step.day
+  @last_steps[event] = @steps.size
+  @steps.push(step)
+}
+
+// Returns true if that tightened a bound.
+fn Bounds.carry_through(edit self, side: Side, gap: Gap, position: Size) -> Bool {
+  claim result != is_carried(old @days, side, gap)
+  claim if not result { identical(@days, old @days) }
+  claim is_no_tighter(old @days, side, @days)
+  claim every other: Days {
+    if is_no_tighter(old @days, side, other) and is_carried(other, side, gap) {
+      is_no_tighter(@days, side, other)
+    }
+  }
+
+  claim every history: History {
+    if allows(old @days, side, history) and gap.is_kept(history) { allows(@days, side, history) }
+  }
+
+  (start, end) = (start_of(gap, side), end_of(gap, side))
+  day = carry(gap, side, @days.get(start) else return false)
+  if not @would_tighten(side, end, day) { return false }
+
+  step = @last_steps[start]
+  @record(end, Step { day, origin: @steps[step].origin, carried: Carried { step, gap: position } })
+  true
+}
+
+// The gaps mustn't form a loop that adds up to more than zero, or this would never end.
+pub fn settle(side: Side, limits: [Limit], gaps: [Gap]) -> Bounds {
+  claim is_settled(result.days, side, limits, gaps)
+
+  // No bound is tighter than the limits force it to be.
+  claim every other: Days {
+    if is_settled(other, side, limits, gaps) { is_no_tighter(result.days, side, other) }
+  }
+
+  claim every history: History {
+    if agrees(history, side, limits, gaps) { allows(result.days, side, history) }
+  }
+
+  var bounds = Bounds {}
+  for origin, limit in limits {
+    if bounds.would_tighten(side, limit.event, limit.day) {
+      bounds.record(limit.event, Step { day: limit.day, origin, carried: none })
+    }
+  }
+
+  loop {
+    var has_changed = false
+    for position, gap in gaps {
+      if bounds.carry_through(side, gap, position) { has_changed = true }
+    }
+
+    if not has_changed { return bounds }
+  }
+}
+
+// The way from a limit to a bound. `origin` and `gap` are positions in what `settle` was given, and
+// `day` is the bound that the hop reached.
+pub data Trail { origin: Size, hops: List<Hop> }
+pub data Hop { gap: Size, day: Day }
+
+pub fn Bounds.origin(self, event: Event) -> Size? { @steps[try @last_steps.get(event)].origin }
+
+pub fn Bounds.trail(self, event: Event) -> Trail? {
+  var step = @steps[try @last_steps.get(event)], hops = List<Hop>()
+  while step.carried is some(carried) {
+    hops.push(Hop { gap: carried.gap, day: step.day })
+    step = @steps[carried.step]
+  }
+
+  hops.reverse()
+  Trail { origin: step.origin, hops }
+}

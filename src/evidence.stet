@@ -1,0 +1,67 @@
+// The limits that the sources in use put on births and deaths.
+import ./calendar { Day, Range }
+import ./clue { Clue, Milestone, Reading }
+import ./grid { Cell, Source }
+import ./premise { Event, History }
+
+// An end of a range.
+pub type Side = earliest | latest
+
+pub fn Side.opposite(self) -> Side {
+  if self == :earliest { :latest } else { :earliest }
+}
+
+pub fn Side.of(self, range: Range) -> Day? {
+  if self == :earliest { range.earliest } else { range.latest }
+}
+
+// Says whether `day` is on the right side of a limit. Of two limits, the one that's allowed by the
+// other is at least as tight.
+pub fn Side.allows(self, limit: Day, day: Day) -> Bool {
+  if self == :earliest { day >= limit } else { day <= limit }
+}
+
+// One clue, in its place in the grid.
+pub data Statement { cell: Cell, clue: Clue, reading: Reading }
+
+pub spec fn Statement.is_true(self, history: History) -> Bool {
+  opaque
+  @clue.is_true(@reading, history.life(@cell.person))
+}
+
+pub type Limit {
+  pub readonly statement: Statement,
+  pub readonly event: Event,
+  pub readonly side: Side,
+  pub readonly day: Day,
+}
+  claim every history: History {
+    if @statement.is_true(history) { @side.allows(@day, history.day(@event)) }
+  }
+
+fn Statement.limit(self, milestone: Milestone, side: Side) -> Limit? {
+  day = try side.of(@clue.range(@reading, milestone))
+  Limit { statement: self, event: Event { person: @cell.person, milestone }, side, day }
+}
+
+pub fn source_limits(source: Source, at: Size, side: Side) -> List<Limit> {
+  var found = List<Limit>()
+  for person, entry in source.entries {
+    for clue in entry.clues {
+      statement = Statement { cell: Cell { person, source: at }, clue, reading: source.reading }
+      if statement.limit(:birth, side) is some(limit) { found.push(limit) }
+      if statement.limit(:death, side) is some(limit) { found.push(limit) }
+    }
+  }
+
+  found
+}
+
+pub fn limits(sources: [Source], side: Side) -> List<Limit> {
+  var found = List<Limit>()
+  for at, source in sources {
+    if not source.is_set_aside { found.append(source_limits(source, at, side)) }
+  }
+
+  found
+}

@@ -1,0 +1,65 @@
+// Finds the family links that contradict the assumptions whatever the dates are, as when someone is
+// their own grandfather. Limits would go round such a loop for ever, so its links are left out.
+import ./premise { Event, Link, Premise }
+
+pub data Untangled {
+  // Each premise's gap begins where the one before it ends, and together they add up to more than
+  // zero.
+  loops: List<List<Premise>>,
+  // The premises that are left, which have no such loop.
+  usable: List<Premise>,
+}
+
+// How many months after its start an event has been pushed, and by which premise.
+data Push { months: Int, premise: Premise }
+
+// This is Bellman and Ford's search for longest paths. If the latest pushes form a circle, it's an
+// impossible loop, and as long as there is such a loop, they come to form one.
+pub fn untangle(take premises: List<Premise>) -> Untangled {
+  var usable = premises, loops = List<List<Premise>>(), pushes = Map<Event, Push>()
+  while push_once(edit pushes, usable) {
+    found = circles(pushes)
+    if found.is_empty() { continue }
+
+    broken = Set.of(found.flat_map(circle => circle.filter_map(premise => premise.link())))
+    usable.retain(premise => not (premise.link() is some(link) and broken.has(link)))
+    loops.append(found)
+    pushes.clear()
+  }
+
+  Untangled { loops, usable }
+}
+
+// Returns true if any event was pushed.
+fn push_once(edit pushes: Map<Event, Push>, premises: [Premise]) -> Bool {
+  var has_moved = false
+  for premise in premises {
+    gap = premise.gap()
+    months = (pushes.get(gap.from)?.months else 0) + gap.months
+    if months > (pushes.get(gap.to)?.months else 0) {
+      pushes[gap.to] = Push { months, premise }
+      has_moved = true
+    }
+  }
+
+  has_moved
+}
+
+// Walks back from each event, until it meets its own path or an earlier one.
+fn circles(pushes: Map<Event, Push>) -> List<List<Premise>> {
+  var found = List<List<Premise>>(), visited = Set<Event>()
+  for start, _ in pushes {
+    var event = start, path = List<Premise>()
+    while not visited.has(event) and pushes.get(event) is some(push) {
+      visited.add(event)
+      path.push(push.premise)
+      event = push.premise.gap().from
+    }
+
+    if path.find_where(premise => premise.gap().to == event) is some(at) {
+      found.push(path[at..].reversed())
+    }
+  }
+
+  found
+}

@@ -54,8 +54,7 @@ pub spec fn allows(days: Days, side: Side, history: History) -> Bool {
 }
 
 spec fn agrees(history: History, side: Side, limits: [Limit], gaps: [Gap]) -> Bool {
-  (every limit in limits { side.allows(limit.day, history.day(limit.event)) })
-    and (every gap in gaps { gap.is_kept(history) })
+  evidence.are_kept(limits, side, history) and (every gap in gaps { gap.is_kept(history) })
 }
 
 // How a bound was reached: from the limit at position `origin`, and then perhaps by carrying an

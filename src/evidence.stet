@@ -44,7 +44,25 @@ fn Statement.limit(self, milestone: Milestone, side: Side) -> Limit? {
   Limit { statement: self, event: Event { person: @cell.person, milestone }, side, day }
 }
 
+spec fn is_true(source: Source, history: History) -> Bool {
+  every person, entry in source.entries {
+    every clue in entry.clues { clue.is_true(source.reading, history.life(person)) }
+  }
+}
+
+pub spec fn are_true(sources: [Source], history: History) -> Bool {
+  every source in sources { source.is_set_aside or is_true(source, history) }
+}
+
+pub spec fn are_kept(limits: [Limit], side: Side, history: History) -> Bool {
+  every limit in limits { side.allows(limit.day, history.day(limit.event)) }
+}
+
 pub fn source_limits(source: Source, at: Size, side: Side) -> List<Limit> {
+  claim every history: History {
+    if is_true(source, history) { are_kept(result, side, history) }
+  }
+
   var found = List<Limit>()
   for person, entry in source.entries {
     for clue in entry.clues {
@@ -58,6 +76,21 @@ pub fn source_limits(source: Source, at: Size, side: Side) -> List<Limit> {
 }
 
 pub fn limits(sources: [Source], side: Side) -> List<Limit> {
+  claim every history: History {
+    if are_true(sources, history) { are_kept(result, side, history) }
+  }
+
+  // They're the limits of the sources in use, and no others.
+  claim every at, source in sources {
+    source.is_set_aside or every limit in source_limits(source, at, side) { result.has(limit) }
+  }
+
+  claim every limit in result {
+    any at, source in sources {
+      not source.is_set_aside and source_limits(source, at, side).has(limit)
+    }
+  }
+
   var found = List<Limit>()
   for at, source in sources {
     if not source.is_set_aside { found.append(source_limits(source, at, side)) }

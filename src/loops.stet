@@ -16,6 +16,8 @@ data Push { months: Int, premise: Premise }
 // This is Bellman and Ford's search for longest paths. If the latest pushes form a circle, it's an
 // impossible loop, and as long as there is such a loop, they come to form one.
 pub fn untangle(take premises: List<Premise>) -> Untangled {
+  claim every premise in result.usable { (old premises).has(premise) }
+
   var usable = premises, loops = List<List<Premise>>(), pushes = Map<Event, Push>()
   while push_once(edit pushes, usable) {
     found = circles(pushes)

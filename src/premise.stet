@@ -75,7 +75,6 @@ pub fn Premise.link(self) -> Link? {
   }
 }
 
-// The sources play no part in this, so setting one aside can't change it.
 pub fn premises(people: Map<PersonId, Person>, assumed: Assumptions) -> List<Premise> {
   var found = List<Premise>()
   for child, person in people {

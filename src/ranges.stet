@@ -1,0 +1,122 @@
+// Each person's birth and death ranges, from the whole grid.
+import ./bounds { Bounds }
+import ./calendar { Day, Range }
+import ./evidence { Limit, Side }
+import ./grid { Grid, Source }
+import ./loops { Untangled }
+import ./premise { Event, Gap, History, Premise }
+
+// The limits on one side of the ranges, and the bounds that follow from them.
+pub type Half { pub readonly limits: List<Limit>, bounds: Bounds }
+
+// Its bounds are the loosest that are settled.
+spec fn Half.is_solved(self, side: Side, gaps: [Gap]) -> Bool {
+  opaque
+  bounds.is_settled(@bounds.days, side, @limits, gaps) and every other: bounds.Days {
+    if bounds.is_settled(other, side, @limits, gaps) {
+      bounds.is_no_tighter(@bounds.days, side, other)
+    }
+  }
+}
+
+pub type Ranges {
+  // The family links that were left out, as `loops.untangle` found them.
+  pub readonly loops: List<List<Premise>>,
+  premises: List<Premise>,
+  gaps: List<Gap>,
+  earliest: Half,
+  latest: Half,
+}
+
+spec fn is_true(grid: Grid, history: History) -> Bool {
+  evidence.are_true(grid.sources, history)
+    and every premise in premise.premises(grid.people, grid.assumptions) {
+      premise.is_true(history)
+    }
+}
+
+fn settle(sources: [Source], side: Side, gaps: [Gap]) -> Half {
+  limits = evidence.limits(sources, side)
+  Half { bounds: bounds.settle(side, limits, gaps), limits }
+}
+
+// The sources play no part in this, so setting one aside can't change it.
+fn family_of(grid: Grid) -> Untangled {
+  loops.untangle(premise.premises(grid.people, grid.assumptions))
+}
+
+fn gaps_of(family: Untangled) -> List<Gap> { family.usable.map(premise => premise.gap()) }
+
+pub fn Ranges.of(grid: Grid) -> Ranges {
+  // If the entries in use and the assumptions are true, so are the ranges.
+  claim every history: History, event: Event {
+    if is_true(grid, history) { result.range(event).has(history.day(event)) }
+  }
+
+  claim result.gaps == gaps_of(family_of(grid))
+  claim result.earliest.limits == evidence.limits(grid.sources, :earliest)
+  claim result.latest.limits == evidence.limits(grid.sources, :latest)
+  claim result.earliest.is_solved(:earliest, result.gaps)
+    and result.latest.is_solved(:latest, result.gaps)
+
+  family = family_of(grid)
+  gaps = gaps_of(family)
+  Ranges {
+    earliest: settle(grid.sources, :earliest, gaps),
+    latest: settle(grid.sources, :latest, gaps),
+    loops: family.loops,
+    premises: family.usable,
+    gaps,
+  }
+}
+
+pub fn Ranges.range(self, event: Event) -> Range {
+  Range { earliest: @earliest.bounds.days.get(event), latest: @latest.bounds.days.get(event) }
+}
+
+// This holds for each end by itself, so it also covers a range whose ends have crossed.
+pub fn setting_aside_never_narrows(grid: Grid, source: Size, event: Event) -> ProofOnly<Bool> {
+  claim result
+
+  var changed = copy grid
+  changed.set_aside(source, true)
+  (before, after) = (Ranges.of(grid), Ranges.of(changed))
+  prove before.gaps == after.gaps
+  prove every limit in after.earliest.limits { before.earliest.limits.has(limit) }
+  prove every limit in after.latest.limits { before.latest.limits.has(limit) }
+  proof fewer_limits_loosen(before.earliest, after.earliest, :earliest, before.gaps)
+  proof fewer_limits_loosen(before.latest, after.latest, :latest, before.gaps)
+
+  (was, now) = (before.range(event), after.range(event))
+  proof_only(
+    (if now.earliest is some(day) { was.earliest is some(old_day) and day <= old_day })
+      and (if now.latest is some(day) { was.latest is some(old_day) and day >= old_day }),
+  )
+}
+
+proof fn fewer_limits_loosen(more: Half, fewer: Half, side: Side, gaps: [Gap]) {
+  require more.is_solved(side, gaps), fewer.is_solved(side, gaps)
+  require every limit in fewer.limits { more.limits.has(limit) }
+  claim bounds.is_no_tighter(fewer.bounds.days, side, more.bounds.days)
+
+  prove bounds.is_settled(more.bounds.days, side, fewer.limits, gaps)
+}
+
+pub fn Ranges.half(self, side: Side) -> read Half {
+  if side == :earliest { @earliest } else { @latest }
+}
+
+// The reasoning behind a bound: a limit, and the premises that carried it.
+pub data Chain { limit: Limit, steps: List<Step> }
+
+// `day` is the bound that the premise led to.
+pub data Step { premise: Premise, day: Day }
+
+pub fn Ranges.chain(self, event: Event, side: Side) -> Chain? {
+  half = @half(side)
+  trail = try half.bounds.trail(event)
+  Chain {
+    limit: half.limits[trail.origin],
+    steps: trail.hops.map(hop => Step { premise: @premises[hop.gap], day: hop.day }),
+  }
+}

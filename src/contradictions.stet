@@ -1,0 +1,141 @@
+// Finds the entries and links that can't all be true.
+//
+// A search proposes each contradiction, and a small check decides. Only the check is proved, so a
+// mistake in the search could stop it, but couldn't accuse an entry wrongly.
+import ./bounds
+import ./calendar { slots_per_month }
+import ./evidence { Limit, Side }
+import ./grid { Cell }
+import ./premise { Event, History, Premise }
+import ./ranges { Ranges }
+
+pub type Argument =
+  // The premises carry the earliest day to another event, where it falls after the latest day.
+  | clash(earliest: Limit, premises: List<Premise>, latest: Limit)
+  // The premises put an event after itself.
+  | circle(List<Premise>)
+
+spec fn are_true(premises: [Premise], history: History) -> Bool {
+  every premise in premises { premise.is_true(history) }
+}
+
+// All that the argument names is true.
+spec fn Argument.is_met_by(self, history: History) -> Bool {
+  match self {
+    :clash(earliest, premises, latest) => earliest.statement.is_true(history)
+      and are_true(premises, history)
+      and latest.statement.is_true(history)
+    :circle(premises) => are_true(premises, history)
+  }
+}
+
+pub type Contradiction { pub readonly argument: Argument }
+  claim every history: History { not @argument.is_met_by(history) }
+
+fn is_clash(earliest: Limit, premises: [Premise], latest: Limit) -> Bool {
+  claim every history: History {
+    if result {
+      not (earliest.statement.is_true(history)
+        and are_true(premises, history)
+        and latest.statement.is_true(history))
+    }
+  }
+
+  if earliest.side != :earliest or latest.side != :latest { return false }
+  var event = earliest.event, day = earliest.day
+  for premise in premises {
+    invariant every history: History {
+      if earliest.statement.is_true(history) and are_true(premises, history) {
+        history.day(event) >= day
+      }
+    }
+
+    gap = premise.gap()
+    if gap.from != event { return false }
+    (event, day) = (gap.to, bounds.carry(gap, :earliest, day))
+  }
+
+  event == latest.event and day > latest.day
+}
+
+fn is_circle(premises: [Premise]) -> Bool {
+  claim every history: History {
+    if result { not are_true(premises, history) }
+  }
+
+  start = (premises.first() else return false).gap().from
+  var event = start, months = 0
+  for premise in premises {
+    invariant every history: History {
+      if are_true(premises, history) {
+        history.day(event) >= history.day(start) + months * slots_per_month
+      }
+    }
+
+    gap = premise.gap()
+    if gap.from != event { return false }
+    (event, months) = (gap.to, months + gap.months)
+  }
+
+  event == start and months > 0
+}
+
+fn Contradiction.checked(take argument: Argument) -> Contradiction? {
+  is_sound = match argument {
+    :clash(earliest, premises, latest) => is_clash(earliest, premises, latest)
+    :circle(premises) => is_circle(premises)
+  }
+
+  if is_sound { Contradiction { argument } } else { none }
+}
+
+pub fn Contradiction.premises(self) -> [Premise] {
+  match @argument {
+    :clash(_, premises, _) | :circle(premises) => premises
+  }
+}
+
+// Returns the entries that it names, from left to right. A cell can contradict itself.
+pub fn Contradiction.cells(self) -> List<Cell> {
+  :clash(earliest, _, latest) = @argument else return []
+  var cells: List<Cell> = [earliest.statement.cell, latest.statement.cell]
+  cells.dedup()
+  cells.sort_by(cell => (cell.source, Int(cell.person)))
+  cells
+}
+
+// Returns the case against a limit, if the tightest bound from the other side has passed it.
+fn argument_against(limit: Limit, ranges: Ranges) -> Argument? {
+  other_side = limit.side.opposite()
+  if limit.side.allows(limit.day, try other_side.of(ranges.range(limit.event))) { return none }
+
+  chain = try ranges.chain(limit.event, other_side)
+  premises = chain.steps.map(step => step.premise)
+  match limit.side {
+    :earliest => :clash(limit, premises.reversed(), chain.limit)
+    :latest => :clash(chain.limit, premises, limit)
+  }
+}
+
+// Every entry that disagrees with anything is named at least once, beside the one that it disagrees
+// with most. Impossible loops come first, and then the shortest arguments.
+pub fn find(ranges: Ranges) -> List<Contradiction> {
+  var clashes = List<Contradiction>(), named = Set<List<Cell>>()
+  for side in Side.all {
+    for limit in ranges.half(side).limits {
+      clashes.push(confirmed(argument_against(limit, ranges) else continue))
+    }
+  }
+
+  clashes.sort_by(clash => clash.premises().size)
+  var found = ranges.loops.map(premises => confirmed(:circle(premises)))
+  for clash in take clashes {
+    if named.add(clash.cells()) { found.push(clash) }
+  }
+
+  found
+}
+
+fn confirmed(take argument: Argument) -> Contradiction {
+  Contradiction.checked(argument) else panic("the search proposed a contradiction that isn't one")
+}

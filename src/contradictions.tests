@@ -1,0 +1,74 @@
+import ./grid { Grid }
+import ./helpers { link, source }
+
+// Lists each contradiction's entries, and how many premises it needs.
+fn summary(family: Grid) -> List<Text> {
+  find(Ranges.of(family)).map(found => {
+    entries =
+      found.cells().map(cell => "{family.label(cell.person)}/{family.sources[cell.source].title}")
+    "{entries.join(" ")} +{found.premises().size}"
+  })
+}
+
+test "two ages contradict each other only if they leave no birthday" {
+  var family = Grid.new()
+  source(edit family, "A", "30 Mar 1851", [("Ann", "40")])
+  source(edit family, "B", "31 Mar 1861", [("Ann", "51")])
+  source(edit family, "C", "30 Mar 1871", [("Ann", "60")])
+  expect summary(family).is_empty()
+
+  source(edit family, "D", "31 Mar 1881", [("Ann", "70")])
+  expect summary(family) == ["Ann/B Ann/D +0"]
+  family.set_aside(each(1, 3), true)
+  expect summary(family).is_empty()
+}
+
+test "a tolerance can reconcile two sources" {
+  var family = Grid.new()
+  source(edit family, "A", "30 Mar 1851", [("Ann", "40")])
+  tolerance: calendar.Months = each(12, 13)
+  source(edit family, "B", "30 Mar 1861", [("Ann", "48")], tolerance)
+  expect summary(family).is_empty() == (tolerance == 13)
+}
+
+test "every entry that disagrees is named, and one that fits them all isn't" {
+  var family = Grid.new()
+  source(edit family, "A", "1900", [("Ann", "born 1810")])
+  source(edit family, "B", "1901", [("Ann", "born 1810")])
+  source(edit family, "C", "1902", [("Ann", "born 1815")])
+  source(edit family, "D", "1903", [("Ann", "born 1800 to 1820")])
+  expect summary(family) == ["Ann/A Ann/C +0", "Ann/B Ann/C +0"]
+}
+
+test "a contradiction can run through a family" {
+  var family = Grid.new()
+  link(edit family, "Bo", :mother, "Ann")
+  link(edit family, "Cy", :father, "Bo")
+  source(edit family, "A", "1900", [("Ann", "born 1810")])
+  source(edit family, "B", "1901", [("Cy", "born 1837")])
+  expect summary(family) == ["Ann/A Cy/B +2"]
+}
+
+test "one entry can contradict itself, or the longest life" {
+  var family = Grid.new()
+  source(edit family, "A", "1900", [("Ann", "born 1850; died 1840"), ("Bo", "aged 120")])
+  expect summary(family) == ["Ann/A +1", "Bo/A +1"]
+}
+
+test "an impossible loop is a contradiction with no entries" {
+  var family = Grid.new()
+  link(edit family, "Bo", :mother, "Ann")
+  link(edit family, "Ann", :father, "Bo")
+  expect summary(family) == [" +2"]
+}
+
+test "the check refuses an argument with a step missing, or with nothing wrong" {
+  var family = Grid.new()
+  link(edit family, "Bo", :mother, "Ann")
+  source(edit family, "A", "1900", [("Ann", "born 1810"), ("Bo", "born 1800")])
+  :clash(earliest, premises, latest) = find(Ranges.of(family))[0].argument else panic("no clash")
+  expect Contradiction.checked(:clash(earliest, [], latest)) is none
+  expect Contradiction.checked(:clash(latest, premises, earliest)) is none
+  expect Contradiction.checked(:circle(premises)) is none
+  expect Contradiction.checked(:circle([])) is none
+}

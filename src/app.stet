@@ -1,4 +1,5 @@
 // The state of the interface, and what the user can do to it. It knows nothing about the screen.
+import ./findings { Findings }
 import ./form { Form }
 import ./grid { Cell, Grid, PersonId, Role }
 import ./picker { Picker }
@@ -9,6 +10,7 @@ pub type Dialog = form(Form) | picker(Picker)
 pub type App {
   // Frozen, because the whole App is copied at every key.
   pub readonly grid: Frozen<Grid>,
+  pub readonly findings: Frozen<Findings>,
   // This goes up whenever the grid changes.
   pub readonly version: Int = 0,
   // Why the latest changes aren't saved, if a save has failed.
@@ -21,7 +23,9 @@ pub type App {
   pub notice: Text = "",
 }
 
-pub fn App.new(take grid: Grid) -> App { App { grid: Frozen.of(grid) } }
+pub fn App.new(take grid: Grid) -> App {
+  App { findings: Frozen.of(Findings.of(grid)), grid: Frozen.of(grid) }
+}
 
 // Returns the person in the cursor's row.
 pub fn App.person(self) -> PersonId? {
@@ -45,6 +49,7 @@ pub fn App.move_by(edit self, rows: Int, columns: Int) { @go_to(@row + rows, @co
 fn App.change<R, E>(edit self, apply: fn(edit Grid) -> R fails E) -> R {
   var changed = copy @grid.value
   outcome = apply(edit changed)
+  @findings = Frozen.of(Findings.of(changed))
   @grid = Frozen.of(changed)
   @version += 1
   outcome

@@ -87,6 +87,10 @@ pub spec fn Range.has(self, day: Day) -> Bool {
     and (if @latest is some(latest) { day <= latest })
 }
 
+pub fn Range.is_empty(self) -> Bool {
+  @earliest is some(earliest) and @latest is some(latest) and earliest > latest
+}
+
 pub fn Range.text(self) -> Text {
   match (@earliest, @latest) {
     (none, none) => "at any time"

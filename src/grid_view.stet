@@ -1,17 +1,24 @@
 // Draws the table, with a row for each person and a column for each source.
 import extra/tui { Frame, Style }
 import ./app { App }
+import ./calendar { Day, Range }
+import ./findings { Findings }
 import ./grid { Cell, Source }
 import ./phrases
+import ./premise { Event }
 
 const header_rows = 3
-const name_width = 18
+
+// From this many columns, ranges are shown to the day.
+const wide_screen = 130
 
 // This includes the rule on a source's left.
 const source_width = 15
 
 const muted = Style { dim: true }
 const heading = Style { bold: true }
+const caution = Style { color: :yellow }
+const alarm = Style { color: :red, bold: true }
 
 pub fn people_per_page(rows: Size) -> Int { max(rows - header_rows, 1) }
 
@@ -43,20 +50,42 @@ pub fn draw(edit frame: Frame, app: App) {
 // Returns where the sources can begin.
 fn draw_people(edit frame: Frame, app: App, rows: (Size, Size)) -> Int {
   (top, end) = rows
+  is_wide = frame.columns >= wide_screen
+  (name_width, range_width) = if is_wide { (24, 26) } else { (17, 11) }
   count = app.grid.people.size
-  frame.put(
-    0,
-    header_rows - 1,
-    if end - top < count { "Person {app.row + 1}/{count}" } else { "Person" },
-    heading,
-  )
+  title = if end - top < count { "Person {app.row + 1}/{count}" } else { "Person" }
+  frame.put(0, header_rows - 1, title, heading)
+  frame.put(name_width, header_rows - 1, "Born", heading)
+  frame.put(name_width + range_width, header_rows - 1, "Died", heading)
+
   for row in top..end {
+    person = app.grid.people.key_at(row)
+    y = header_rows + row - top
     style = Style { bold: row == app.row, reverse: row == app.row and app.column == 0 }
-    name = app.grid.label(app.grid.people.key_at(row))
-    put_fitted(edit frame, 0, header_rows + row - top, name_width - 1, name, style)
+    put_fitted(edit frame, 0, y, name_width - 1, app.grid.label(person), style)
+    for at, event in [premise.birth_of(person), premise.death_of(person)] {
+      (text, range_style) = range_cell(app.findings.value, event, is_wide)
+      put_fitted(edit frame, name_width + at * range_width, y, range_width, text, range_style)
+    }
   }
 
-  name_width
+  name_width + 2 * range_width
+}
+
+// Each color comes with a word or a mark, for a screen that has none.
+fn range_cell(findings: Findings, event: Event, shows_days: Bool) -> (Text, Style) {
+  range = findings.ranges.range(event)
+  if range.is_empty() { return ("conflict", alarm) }
+  if range == Range {} { return ("·", muted) }
+
+  (start, end) = (end_text(range.earliest, shows_days), end_text(range.latest, shows_days))
+  text = if start == end { start } else { "{start}–{end}" }
+  if findings.is_doubtful(event) { ("{text}?", caution) } else { (text, Style { color: :green }) }
+}
+
+fn end_text(end: Day?, shows_days: Bool) -> Text {
+  day = end else return ""
+  if shows_days { calendar.day_text(day) } else { calendar.year_text(day) }
 }
 
 fn draw_source(edit frame: Frame, app: App, at: Size, x: Int, rows: (Size, Size)) {
@@ -77,17 +106,27 @@ fn draw_source(edit frame: Frame, app: App, at: Size, x: Int, rows: (Size, Size)
   )
   (standing, standing_style) = standing_of(source)
   put_fitted(edit frame, x + 1, 2, source_width - 1, standing, standing_style)
+  if app.findings.disputes[at] > 0 {
+    count = " {app.findings.disputes[at]}!"
+    frame.put(x + source_width - count.size, 2, count, alarm)
+  }
 
   for row in top..end {
     cell = Cell { person: app.grid.people.key_at(row), source: at }
-    style = Style { dim: source.is_set_aside, reverse: is_current and row == app.row }
-    text = app.grid.entry(cell)?.text else ""
+    is_disputed = app.findings.disputed.has(cell)
+    style = Style {
+      color: if is_disputed { :red } else { :usual },
+      dim: source.is_set_aside,
+      reverse: is_current and row == app.row,
+    }
+
+    text = (if is_disputed { "! " } else { "" }) + (app.grid.entry(cell)?.text else "")
     put_fitted(edit frame, x + 1, header_rows + row - top, source_width - 1, text, style)
   }
 }
 
 fn standing_of(source: Source) -> (Text, Style) {
-  if source.is_set_aside { return ("set aside", Style { color: :yellow }) }
+  if source.is_set_aside { return ("set aside", caution) }
   tolerance = source.reading.tolerance
   (if tolerance == 0 { "exact" } else { "±{phrases.length_text(tolerance)}" }, muted)
 }

@@ -12,7 +12,7 @@ pub fn show(edit app: App) {
     false
   })
 
-  ui.label(" Family Evidence Grid", style: Style { bold: true, reverse: true })
+  title_bar(app)
   if app.save_problem is some(problem) {
     ui.label(" NOT SAVED: {problem}", style: Style { color: :red, bold: true, reverse: true })
   }
@@ -30,6 +30,18 @@ pub fn show(edit app: App) {
   }
 
   dialogs.show(edit app)
+}
+
+fn title_bar(app: App) {
+  count = app.findings.contradictions.size
+  style = Style { bold: true, reverse: true }
+  ui.row(() => {
+    ui.label(" Family Evidence Grid", style: style, width: :fill)
+    ui.label(" {count.with_noun("contradiction", "contradictions")} ", style: Style {
+      ..style,
+      color: if count > 0 { :red } else { :usual },
+    })
+  })
 }
 
 fn movement_keys(edit app: App, page: Int) {

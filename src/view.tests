@@ -142,3 +142,23 @@ test "assumptions that nobody could meet are refused" {
   expect Desk.new().press(assume("15 45 18 70 17 9")).contains("too short")
   expect Desk.new().press(assume("15 45 18 70 1000 9")).contains("below 1000")
 }
+
+// Bo is 30 in one census and 45 ten years later, and Ann is his mother.
+const disagreement =
+  "pBo\rmAnn\rsCensus A\r30 Mar 1851\r\r\raged 30\rsCensus B\r7 Apr 1861\r\r\raged 45\r"
+
+test "entries that disagree are marked, and so are the ranges that rest on them" {
+  var desk = Desk.new()
+  screen = desk.press(disagreement)
+  expect screen.contains(" 1 contradiction\n") and screen.count(" 1!") == 2
+  expect screen.contains("conflict") and screen.contains("1770–1802?")
+  expect screen.contains("! aged 30") and screen.contains("! aged 45")
+
+  calm = desk.press("x")
+  expect calm.contains("0 contradictions") and not calm.contains("!") and not calm.contains("07?")
+  expect calm.contains("1820–1821") and calm.contains("1770–1807")
+}
+
+test "a wide screen shows the ranges to the day" {
+  expect Desk.new((140, 24)).press(disagreement + "x").contains("31 Mar 1820–30 Mar 1821")
+}

@@ -57,10 +57,8 @@ spec fn agrees(history: History, side: Side, limits: [Limit], gaps: [Gap]) -> Bo
   evidence.are_kept(limits, side, history) and (every gap in gaps { gap.is_kept(history) })
 }
 
-// How a bound was reached: from the limit at position `origin`, and then perhaps by carrying an
-// earlier step through a gap.
-data Step { day: Day, origin: Size, carried: Carried? }
-data Carried { step: Size, gap: Size }
+// How a bound was reached: from a limit, or by carrying an earlier step through a gap.
+type Step = stated(limit: Size) | carried(step: Size, gap: Size)
 
 pub type Bounds {
   pub readonly days: Days = Map(),
@@ -72,8 +70,8 @@ fn Bounds.would_tighten(self, side: Side, event: Event, day: Day) -> Bool {
   not (@days.get(event) is some(bound) and side.allows(day, bound))
 }
 
-fn Bounds.record(edit self, event: Event, step: Step) {
-  @days[event] = step.day
+fn Bounds.record(edit self, event: Event, day: Day, step: Step) {
+  @days[event] = day
   @last_steps[event] = @steps.size
   @steps.push(step)
 }
@@ -97,8 +95,7 @@ fn Bounds.carry_through(edit self, side: Side, gap: Gap, position: Size) -> Bool
   day = carry(gap, side, @days.get(start) else return false)
   if not @would_tighten(side, end, day) { return false }
 
-  step = @last_steps[start]
-  @record(end, Step { day, origin: @steps[step].origin, carried: Carried { step, gap: position } })
+  @record(end, day, :carried(@last_steps[start], position))
   true
 }
 
@@ -118,7 +115,7 @@ pub fn settle(side: Side, limits: [Limit], gaps: [Gap]) -> Bounds {
   var bounds = Bounds {}
   for origin, limit in limits {
     if bounds.would_tighten(side, limit.event, limit.day) {
-      bounds.record(limit.event, Step { day: limit.day, origin, carried: none })
+      bounds.record(limit.event, limit.day, :stated(origin))
     }
   }
 
@@ -132,20 +129,18 @@ pub fn settle(side: Side, limits: [Limit], gaps: [Gap]) -> Bounds {
   }
 }
 
-// The way from a limit to a bound. `origin` and `gap` are positions in what `settle` was given, and
-// `day` is the bound that the hop reached.
-pub data Trail { origin: Size, hops: List<Hop> }
-pub data Hop { gap: Size, day: Day }
-
-pub fn Bounds.origin(self, event: Event) -> Size? { @steps[try @last_steps.get(event)].origin }
+// The way from a limit to a bound, as positions in the lists that `settle` was given.
+pub data Trail { origin: Size, gaps: List<Size> }
 
 pub fn Bounds.trail(self, event: Event) -> Trail? {
-  var step = @steps[try @last_steps.get(event)], hops = List<Hop>()
-  while step.carried is some(carried) {
-    hops.push(Hop { gap: carried.gap, day: step.day })
-    step = @steps[carried.step]
+  var step = try @last_steps.get(event), gaps = List<Size>()
+  loop {
+    match @steps[step] {
+      :stated(origin) => return Trail { origin, gaps: gaps.reversed() }
+      :carried(earlier, gap) => {
+        gaps.push(gap)
+        step = earlier
+      }
+    }
   }
-
-  hops.reverse()
-  Trail { origin: step.origin, hops }
 }

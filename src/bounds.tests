@@ -32,9 +32,7 @@ fn generations() -> List<Gap> {
 test "an earliest day is carried forward, whatever the order of the gaps" {
   bounds = settle(:earliest, limits_of(["born 2 May 1800", "born 1805"], :earliest), generations())
   expect bounds.text(2) == "2 May 1815" and bounds.text(3) == "2 May 1828"
-  expect bounds.trail(birth(3)) is some(trail)
-    and trail.origin == 0
-    and trail.hops.map(hop => hop.gap) == [1, 0]
+  expect bounds.trail(birth(3)) is some(trail) and trail.origin == 0 and trail.gaps == [1, 0]
 }
 
 test "a latest day is carried backward, and not forward" {

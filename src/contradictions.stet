@@ -110,10 +110,9 @@ fn argument_against(limit: Limit, ranges: Ranges) -> Argument? {
   if limit.side.allows(limit.day, try other_side.of(ranges.range(limit.event))) { return none }
 
   chain = try ranges.chain(limit.event, other_side)
-  premises = chain.steps.map(step => step.premise)
   match limit.side {
-    :earliest => :clash(limit, premises.reversed(), chain.limit)
-    :latest => :clash(chain.limit, premises, limit)
+    :earliest => :clash(limit, chain.premises.reversed(), chain.limit)
+    :latest => :clash(chain.limit, chain.premises, limit)
   }
 }
 

@@ -107,16 +107,10 @@ pub fn Ranges.half(self, side: Side) -> read Half {
 }
 
 // The reasoning behind a bound: a limit, and the premises that carried it.
-pub data Chain { limit: Limit, steps: List<Step> }
-
-// `day` is the bound that the premise led to.
-pub data Step { premise: Premise, day: Day }
+pub data Chain { limit: Limit, premises: List<Premise> }
 
 pub fn Ranges.chain(self, event: Event, side: Side) -> Chain? {
   half = @half(side)
   trail = try half.bounds.trail(event)
-  Chain {
-    limit: half.limits[trail.origin],
-    steps: trail.hops.map(hop => Step { premise: @premises[hop.gap], day: hop.day }),
-  }
+  Chain { limit: half.limits[trail.origin], premises: trail.gaps.map(gap => @premises[gap]) }
 }

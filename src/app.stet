@@ -3,9 +3,13 @@ import ./findings { Findings }
 import ./form { Form }
 import ./grid { Cell, Grid, PersonId, Role }
 import ./picker { Picker }
+import ./reasoning { Line }
 
 // What's open in front of the grid.
-pub type Dialog = form(Form) | picker(Picker)
+pub type Dialog = form(Form) | picker(Picker) | page(Page) | contradictions(selected: Size)
+
+// Something to read.
+pub data Page { title: Text, lines: List<Line> }
 
 pub type App {
   // Frozen, because the whole App is copied at every key.
@@ -83,6 +87,23 @@ pub fn App.choose_parent(edit self, role: Role) {
   @dialog = :picker(Picker { purpose: :parent(child, role) })
 }
 
+pub fn App.explain_person(edit self) {
+  person = @person() else return @ask_for_person()
+  lines = reasoning.person_lines(@grid.value, @findings.value, person)
+  @dialog = :page(Page { title: @grid.label(person), lines })
+}
+
+// The list opens at the one that names the cursor's entry.
+pub fn App.list_contradictions(edit self) {
+  if @findings.contradictions.is_empty() {
+    @notice = "Nothing in use disagrees."
+    return
+  }
+
+  @dialog =
+    :contradictions(if @cell() is some(cell) { @findings.disputed.get(cell) else 0 } else { 0 })
+}
+
 pub fn App.toggle_set_aside(edit self) {
   source = @source() else return @ask_for_source()
   @change((edit grid) => grid.set_aside(source, not grid.sources[source].is_set_aside))
@@ -100,6 +121,8 @@ pub fn App.accept_dialog(edit self) {
   match dialog {
     :form(filled) => @submit_form(filled)
     :picker(picked) => @submit_choice(picked)
+    :page(_) => {}
+    :contradictions(selected) => @go_to_contradiction(selected)
   }
 }
 
@@ -117,7 +140,7 @@ fn App.submit_choice(edit self, picked: Picker) {
   choices = picked.choices(@grid.value)
   choice = choices.get(picked.selected) else return
   match picked.purpose {
-    :find => if choice is :person(id) { @go_to_person(id) }
+    :find => if choice is :person(id) { @go_to_person(id, @column) }
     :parent(child, role) => @change((edit grid) => {
       parent: PersonId? = match choice {
         :person(id) => id
@@ -132,6 +155,19 @@ fn App.submit_choice(edit self, picked: Picker) {
   }
 }
 
-fn App.go_to_person(edit self, id: PersonId) {
-  @go_to(@grid.people.position(id) else panic("an id comes from the grid"), @column)
+fn App.go_to_person(edit self, id: PersonId, column: Size) {
+  @go_to(@grid.people.position(id) else panic("an id comes from the grid"), column)
+}
+
+// Goes to an entry that it names, and to the other one if the cursor is already there. An
+// impossible loop names no entries, so that goes to a child in it.
+fn App.go_to_contradiction(edit self, at: Size) {
+  contradiction = copy @findings.contradictions[at]
+  cells = contradiction.cells()
+  if cells.first_where(cell => cell != @cell()) is some(cell) {
+    @go_to_person(cell.person, cell.source + 1)
+  } else if cells.is_empty() {
+    links = contradiction.premises().filter_map(premise => premise.link())
+    @go_to_person(links[0].child, 0)
+  }
 }

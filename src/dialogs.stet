@@ -1,10 +1,13 @@
 // Draws whatever is open in front of the grid, and handles its keys.
 import extra/term_ui as ui
 import extra/tui { Style }
-import ./app { App }
+import ./app { App, Page }
+import ./findings { Findings }
 import ./form { Form }
 import ./grid { Grid }
+import ./line_view
 import ./picker { Picker }
+import ./reasoning { Line }
 
 const width: ui.Length = :fixed(78)
 const muted = Style { dim: true }
@@ -17,6 +20,9 @@ pub fn show(edit app: App) {
   outcome = match edit dialog {
     :form(form) => show_form(edit form)
     :picker(picker) => show_picker(edit picker, app.grid.value)
+    :page(page) => show_page(page)
+    :contradictions(selected) =>
+      show_contradictions(edit selected, app.grid.value, app.findings.value)
   }
 
   match outcome {
@@ -64,6 +70,42 @@ fn show_picker(edit picker: Picker, grid: Grid) -> Outcome {
 
     ui.label("↑↓ move   Enter choose   Esc cancel", style: muted)
     if ui.is_pressed(:escape) { outcome = :canceled }
+  })
+
+  outcome
+}
+
+fn show_page(page: Page) -> Outcome {
+  var outcome = Outcome.open
+  ui.dialog("page", page.title, width: :fill, height: :fill, () => {
+    ui.scroll_list("lines", page.lines.size, at => line_view.show(page.lines[at]))
+    ui.label("↑↓ scroll   Esc close", style: muted)
+    if is_closed() { outcome = :canceled }
+  })
+
+  outcome
+}
+
+fn is_closed() -> Bool { ui.is_pressed(:escape) or ui.is_pressed(:char('q')) }
+
+fn show_contradictions(edit selected: Size, grid: Grid, findings: Findings) -> Outcome {
+  var outcome = Outcome.open
+  all = findings.contradictions
+  ui.dialog("contradictions", "Contradictions", width: :fill, height: :fill, () => {
+    selected = ui.list("headlines", all.size, selected, height: :fixed(min(all.size, 7)), at => {
+      ui.label("{at + 1}. {reasoning.headline(grid, all[at])}")
+    })
+
+    ui.separator()
+    lines = reasoning.argument_lines(grid, all[selected])
+    ui.scroll_list("argument {selected}", lines.size, at => line_view.show(Line {
+      ..lines[at],
+      depth: 1,
+    }))
+
+    ui.label("↑↓ choose   Tab scroll the argument   Enter go to an entry   Esc close", style: muted)
+    if ui.is_pressed(:enter) { outcome = :accepted }
+    if is_closed() { outcome = :canceled }
   })
 
   outcome

@@ -2,6 +2,7 @@
 import extra/term_ui as ui
 import extra/tui { Style }
 import ./app { App }
+import ./details
 import ./dialogs
 import ./grid_view
 
@@ -22,6 +23,7 @@ pub fn show(edit app: App) {
     movement_keys(edit app, page: grid_view.people_per_page(rows))
   })
 
+  details.show(app)
   command_keys(edit app)
   if app.notice.is_empty() {
     ui.key_help()
@@ -61,10 +63,12 @@ fn command_keys(edit app: App) {
   if ui.is_pressed(:char('P')) { app.edit_person() }
   if ui.is_pressed(:char('s'), help: "source") { app.add_source() }
   if ui.is_pressed(:char('S')) { app.edit_source() }
-  if ui.is_pressed(:char('m'), help: "mother") { app.choose_parent(:mother) }
-  if ui.is_pressed(:char('f'), help: "father") { app.choose_parent(:father) }
-  if ui.is_pressed(:char('a'), help: "assume") { app.edit_assumptions() }
+  if ui.is_pressed(:char('m')) { app.choose_parent(:mother) }
+  if ui.is_pressed(:char('f')) { app.choose_parent(:father) }
+  if ui.is_pressed(:char('a')) { app.edit_assumptions() }
   if ui.is_pressed(:char('/')) { app.find_person() }
   if ui.is_pressed(:char('x'), help: "aside") { app.toggle_set_aside() }
+  if ui.is_pressed(:char('w'), help: "why") { app.explain_person() }
+  if ui.is_pressed(:char('c'), help: "conflicts") { app.list_contradictions() }
   if ui.is_pressed(:char('q'), help: "quit") { ui.quit() }
 }

@@ -162,3 +162,36 @@ test "entries that disagree are marked, and so are the ranges that rest on them"
 test "a wide screen shows the ranges to the day" {
   expect Desk.new((140, 24)).press(disagreement + "x").contains("31 Mar 1820–30 Mar 1821")
 }
+
+test "the panel gives the exact days, and what the cursor's entry says and disagrees with" {
+  var desk = Desk.new()
+  screen = desk.press(disagreement)
+  expect screen.contains("Bo · mother Ann, father not known")
+  expect screen.contains("no day fits: not before 31 Mar 1820, yet not after 7 Apr 1816")
+  expect screen.contains("By itself: born 8 Apr 1815 to 7 Apr 1816; died on or after 7 Apr 1861")
+  expect screen.contains("[1] Census A and [2] Census B disagree about Bo")
+  expect desk.press("x").contains("Born: 31 Mar 1820 to 30 Mar 1821")
+}
+
+test "w explains a person's ranges" {
+  var desk = Desk.new()
+  expect desk.press(disagreement + "xjw").contains("Ann is the mother of Bo, and is assumed")
+  expect not desk.press("q").contains("is assumed") and not desk.session.has_quit()
+}
+
+test "c argues each contradiction, and Enter goes to its entries in turn" {
+  var desk = Desk.new()
+  expect desk.press(disagreement + "jc").contains("But [2] Census B")
+  desk.press("\r")
+  expect (desk.app.row, desk.app.column) == (0, 1)
+  desk.press("c\r")
+  expect (desk.app.row, desk.app.column) == (0, 2)
+  expect desk.press("xc").contains("Nothing in use disagrees.")
+}
+
+test "Enter on an impossible loop goes to someone in it" {
+  var desk = Desk.new()
+  expect desk.press("pBo\rmAnn\rjfBo\rpCy\rc").contains("The parents given for Bo, Ann")
+  desk.press("\r")
+  expect desk.app.row < 2
+}

@@ -19,6 +19,8 @@ pub type App {
   pub readonly version: Int = 0,
   // Why the latest changes aren't saved, if a save has failed.
   pub save_problem: Text? = none,
+  // The view sets this, and whoever has the files exports the reasoning and clears it.
+  pub wants_export: Bool = false,
   pub readonly row: Size = 0,
   // Column 0 has the names, and the sources follow it.
   pub readonly column: Size = 0,

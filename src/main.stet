@@ -1,4 +1,4 @@
-// evidence-grid FOLDER
+// evidence-grid FOLDER [--export]
 //
 // Shows the grid that's kept in FOLDER until the user quits, and saves each change there.
 import cli
@@ -8,13 +8,18 @@ import system
 import terminal
 import extra/term_ui as ui
 import ./app { App }
+import ./findings { Findings }
 import ./grid { Grid }
 import ./grid_file
+import ./report
 import ./view
 
 // Works out birth and death ranges from what old records say. The grid is kept in FOLDER, which is
 // made if it's new.
-data Options { folder: cli.File }
+data Options {
+  folder: cli.File,
+  export: Bool,  // print the reasoning behind every range, and don't open the screen
+}
 
 Options is cli.Cli { folder as "FOLDER" }
 
@@ -69,6 +74,17 @@ fn autosave(folder: Path, edit state: State) {
   }
 }
 
+fn export_if_asked(folder: Path, edit app: App) {
+  if not replace(edit app.wants_export, false) { return }
+  path: Path = "{folder}/reasoning.txt"
+  io.save(path, report.text(app.grid.value, app.findings.value)) catch e {
+    app.notice = "Not exported: {e}"
+    return
+  }
+
+  app.notice = "The reasoning is in {path.display()}"
+}
+
 // Takes over the terminal, runs the view until it ends, and then puts the terminal back.
 fn run_on_screen(folder: Path, edit state: State) -> ui.Ending {
   // With the mouse off, the terminal lets the user select and copy text.
@@ -76,6 +92,7 @@ fn run_on_screen(folder: Path, edit state: State) -> ui.Ending {
   (ending, received) = terminal.full_screen(time_to_stop, screen => with ScreenIo = screen.io() {
     ui.run(edit state, options, (edit draft, edit provider) => with ui.View = edit provider {
       view.show(edit draft.app)
+      export_if_asked(folder, edit draft.app)
       autosave(folder, edit draft)
     })
   }) catch e {
@@ -100,14 +117,24 @@ fn edit_grid(folder: Path) -> ui.Ending {
   ending
 }
 
-fn main() -> u8 {
-  options = cli.read<Options>("evidence-grid") catch e { return cli.report(e) }
-  ending = edit_grid(options.folder.path()) catch failure {
-    return io.report(1, "evidence-grid: {failure.message}")
+fn print_reasoning(folder: Path) {
+  saved = load(folder) else fail Failure { message: "there's no grid.json in that folder" }
+  Console.print(report.text(saved, Findings.of(saved)).trim_suffix("\n"))
+}
+
+fn run(options: Options) -> u8 {
+  if options.export {
+    print_reasoning(options.folder.path())
+    return 0
   }
 
-  match ending {
+  match edit_grid(options.folder.path()) {
     :quit => 0
     :interrupted => 130  // as a shell reports Ctrl-C
   }
+}
+
+fn main() -> u8 {
+  options = cli.read<Options>("evidence-grid") catch e { return cli.report(e) }
+  run(options) catch failure { io.report(1, "evidence-grid: {failure.message}") }
 }

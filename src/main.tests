@@ -100,3 +100,25 @@ test "it says so if there's no terminal" with scenarios {
     expect result.exit_code == 1 and result.stderr.contains("can't use the terminal")
   })
 }
+
+test "e exports the reasoning, and --export prints the same" with scenarios {
+  scenarios.run(main, autostart: false, () => {
+    expect run_command("family --export").exit_code == 1
+    app = open()
+    press(app, census + "e", "The reasoning is in family/reasoning.txt")
+    app.type_text("q")
+    expect app.wait_for_exit(5s) == 0
+
+    printed = run_command("family --export")
+    expect printed.exit_code == 0 and printed.stdout.contains("Born: 31 Mar 1810 to 30 Mar 1811")
+    expect read_file("family/reasoning.txt") == printed.stdout
+  })
+}
+
+test "an export that fails says so" with scenarios {
+  scenarios.run(main, autostart: false, () => {
+    app = open()
+    main_host().edit_disk(disk => disk.free_bytes = 0)
+    press(app, "e", "Not exported")
+  })
+}

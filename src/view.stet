@@ -70,5 +70,6 @@ fn command_keys(edit app: App) {
   if ui.is_pressed(:char('x'), help: "aside") { app.toggle_set_aside() }
   if ui.is_pressed(:char('w'), help: "why") { app.explain_person() }
   if ui.is_pressed(:char('c'), help: "conflicts") { app.list_contradictions() }
+  if ui.is_pressed(:char('e'), help: "export") { app.wants_export = true }
   if ui.is_pressed(:char('q'), help: "quit") { ui.quit() }
 }

@@ -1,0 +1,62 @@
+// The exported document: the assumptions, the sources, and the reasoning behind every range.
+import printf
+import ./assumptions { Assumptions }
+import ./findings { Findings }
+import ./grid { Grid }
+import ./reasoning { Line }
+
+pub fn text(grid: Grid, findings: Findings) -> Text {
+  var out =
+    "FAMILY EVIDENCE GRID\nAll dates are Gregorian, and a range includes both of its ends.\n"
+  add_section(edit out, "ASSUMPTIONS", assumption_lines(grid.assumptions))
+  add_section(edit out, "SOURCES", source_lines(grid, findings))
+
+  if findings.contradictions.is_empty() { out.add("\nThere are no contradictions.\n") }
+  for at, contradiction in findings.contradictions {
+    title = "CONTRADICTION {at + 1}: {reasoning.headline(grid, contradiction)}"
+    add_section(edit out, title, reasoning.argument_lines(grid, contradiction))
+  }
+
+  for id, _ in grid.people {
+    add_section(edit out, "PERSON: {grid.label(id)}", reasoning.person_lines(grid, findings, id))
+  }
+
+  out
+}
+
+// The grid's file may have come from someone else, and this may be printed on a terminal.
+fn add_section(edit out: Text, title: Str, lines: [Line]) {
+  out.add("\n{printf.replace_control_chars(title)}\n")
+  for line in lines {
+    out.add("{"  ".repeat(line.depth + 1)}{printf.replace_control_chars(line.text)}\n")
+  }
+}
+
+fn assumption_lines(assumed: Assumptions) -> List<Line> {
+  after_death = assumed.after_fathers_death.with_noun("month", "months")
+  [
+    Line {
+      text: "A mother is {assumed.mother.youngest} to {assumed.mother.oldest} years older than her child, and is alive on the day of the birth.",
+    },
+    Line {
+      text: "A father is {assumed.father.youngest} to {assumed.father.oldest} years older than his child, and dies no more than {after_death} before the birth.",
+    },
+    Line { text: "A life lasts at most {assumed.longest_life.with_noun("year", "years")}." },
+  ]
+}
+
+fn source_lines(grid: Grid, findings: Findings) -> List<Line> {
+  var lines = List<Line>()
+  for at, source in grid.sources {
+    standing = if source.is_set_aside {
+      "set aside"
+    } else {
+      "named in {findings.disputes[at].with_noun("contradiction", "contradictions")}"
+    }
+
+    entries = source.entries.size.with_noun("entry", "entries")
+    lines.push(Line { text: "{reasoning.citation(grid, at)}: {entries}, {standing}." })
+  }
+
+  lines
+}

@@ -6,15 +6,30 @@ import ./picker { Picker }
 import ./reasoning { Line }
 
 // What's open in front of the grid.
-pub type Dialog = form(Form) | picker(Picker) | page(Page) | contradictions(selected: Size)
+pub type Dialog =
+  | form(Form)
+  | picker(Picker)
+  | page(Page)
+  | contradictions(selected: Size)
+  | removal(Removal)
+
+pub type Removal = person(PersonId) | source(Size)
 
 // Something to read.
 pub data Page { title: Text, lines: List<Line> }
+
+// Each version is a whole grid, so only the latest are kept.
+const max_undo_steps = 100
+
+// A grid to go back to, and where the cursor was when it changed.
+data Version { grid: Frozen<Grid>, row: Size, column: Size }
 
 pub type App {
   // Frozen, because the whole App is copied at every key.
   pub readonly grid: Frozen<Grid>,
   pub readonly findings: Frozen<Findings>,
+  earlier: List<Version> = [],
+  undone: List<Version> = [],
   // This goes up whenever the grid changes.
   pub readonly version: Int = 0,
   // Why the latest changes aren't saved, if a save has failed.
@@ -55,11 +70,37 @@ pub fn App.move_by(edit self, rows: Int, columns: Int) { @go_to(@row + rows, @co
 fn App.change<R, E>(edit self, apply: fn(edit Grid) -> R fails E) -> R {
   var changed = copy @grid.value
   outcome = apply(edit changed)
-  @findings = Frozen.of(Findings.of(changed))
-  @grid = Frozen.of(changed)
-  @version += 1
+  if changed == @grid.value and changed.people.keys() == @grid.people.keys() { return outcome }
+
+  if @earlier.size == max_undo_steps { _ = @earlier.remove(0) }
+  @earlier.push(@current())
+  @undone.clear()
+  @switch_to(Version { grid: Frozen.of(changed), row: @row, column: @column })
   outcome
 }
+
+fn App.current(self) -> Version { Version { grid: @grid, row: @row, column: @column } }
+
+fn App.switch_to(edit self, take next: Version) {
+  @findings = Frozen.of(Findings.of(next.grid.value))
+  @grid = next.grid
+  @version += 1
+  @go_to(next.row, next.column)
+}
+
+pub fn App.undo(edit self) {
+  previous = @earlier.pop() else return @say("There's nothing to undo.")
+  @undone.push(Version { ..previous, grid: @grid })
+  @switch_to(previous)
+}
+
+pub fn App.redo(edit self) {
+  next = @undone.pop() else return @say("There's nothing to redo.")
+  @earlier.push(Version { ..next, grid: @grid })
+  @switch_to(next)
+}
+
+fn App.say(edit self, message: Str) { @notice = message }
 
 pub fn App.add_person(edit self) { @dialog = :form(form.new_person()) }
 
@@ -97,13 +138,36 @@ pub fn App.explain_person(edit self) {
 
 // The list opens at the one that names the cursor's entry.
 pub fn App.list_contradictions(edit self) {
-  if @findings.contradictions.is_empty() {
-    @notice = "Nothing in use disagrees."
-    return
-  }
+  if @findings.contradictions.is_empty() { return @say("Nothing in use disagrees.") }
 
   @dialog =
     :contradictions(if @cell() is some(cell) { @findings.disputed.get(cell) else 0 } else { 0 })
+}
+
+// Swaps the cursor's row with the one above or below it.
+pub fn App.move_person(edit self, rows: Int) {
+  (from, to) = (@row, @row + rows)
+  if not 0 <= to < @grid.people.size or @person() is none { return }
+  @change((edit grid) => grid.swap_rows(from, to))
+  @go_to(to, @column)
+}
+
+pub fn App.clear_entry(edit self) {
+  cell = @cell() else return
+  if @grid.entry(cell) is none { return }
+  @change((edit grid) => grid.clear_entry(cell))
+  @say("The entry is cleared. Press u to undo.")
+}
+
+// Asks whether to remove the source under the cursor, or else the person.
+pub fn App.ask_to_remove(edit self) {
+  @dialog = :removal(
+    if @source() is some(source) {
+      :source(source)
+    } else {
+      :person(@person() else return @ask_for_person())
+    }
+  )
 }
 
 pub fn App.toggle_set_aside(edit self) {
@@ -111,11 +175,9 @@ pub fn App.toggle_set_aside(edit self) {
   @change((edit grid) => grid.set_aside(source, not grid.sources[source].is_set_aside))
 }
 
-fn App.ask_for_person(edit self) { @notice = "Add a person first, with p." }
+fn App.ask_for_person(edit self) { @say("Add a person first, with p.") }
 
-fn App.ask_for_source(edit self) {
-  @notice = "Move to a source's column first, or add one with s."
-}
+fn App.ask_for_source(edit self) { @say("Move to a source's column first, or add one with s.") }
 
 // Closes the dialog, and does what it says.
 pub fn App.accept_dialog(edit self) {
@@ -124,6 +186,8 @@ pub fn App.accept_dialog(edit self) {
     :form(filled) => @submit_form(filled)
     :picker(picked) => @submit_choice(picked)
     :page(_) => {}
+    :removal(:person(id)) => @change((edit grid) => grid.remove_person(id))
+    :removal(:source(at)) => @change((edit grid) => grid.remove_source(at))
     :contradictions(selected) => @go_to_contradiction(selected)
   }
 }
@@ -152,7 +216,7 @@ fn App.submit_choice(edit self, picked: Picker) {
 
       grid.set_parent(child, role, parent)
     }) catch refusal {
-      @notice = refusal.message
+      @say(refusal.message)
     }
   }
 }

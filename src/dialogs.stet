@@ -1,7 +1,7 @@
 // Draws whatever is open in front of the grid, and handles its keys.
 import extra/term_ui as ui
 import extra/tui { Style }
-import ./app { App, Page }
+import ./app { App, Page, Removal }
 import ./findings { Findings }
 import ./form { Form }
 import ./grid { Grid }
@@ -20,6 +20,7 @@ pub fn show(edit app: App) {
   outcome = match edit dialog {
     :form(form) => show_form(edit form)
     :picker(picker) => show_picker(edit picker, app.grid.value)
+    :removal(removal) => show_removal(removal, app.grid.value)
     :page(page) => show_page(page)
     :contradictions(selected) =>
       show_contradictions(edit selected, app.grid.value, app.findings.value)
@@ -106,6 +107,23 @@ fn show_contradictions(edit selected: Size, grid: Grid, findings: Findings) -> O
     ui.label("↑↓ choose   Tab scroll the argument   Enter go to an entry   Esc close", style: muted)
     if ui.is_pressed(:enter) { outcome = :accepted }
     if is_closed() { outcome = :canceled }
+  })
+
+  outcome
+}
+
+fn show_removal(removal: Removal, grid: Grid) -> Outcome {
+  var outcome = Outcome.open
+  question = match removal {
+    :person(id) => "Remove the person {grid.label(id)}, with their entries and family links?"
+    :source(at) => "Remove the source {reasoning.citation(grid, at)}, with its whole column? To keep its transcriptions, set it aside with x instead."
+  }
+
+  ui.dialog("removal", "Remove", width: width, () => {
+    ui.text(question)
+    ui.label("y remove   n keep", style: muted)
+    if ui.is_pressed(:char('y')) { outcome = :accepted }
+    if ui.is_pressed(:char('n')) or is_closed() { outcome = :canceled }
   })
 
   outcome

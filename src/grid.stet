@@ -68,6 +68,24 @@ pub fn Grid.rename_person(edit self, id: PersonId, name: Str) {
   @find_shared_names()
 }
 
+// Their entries go too, and their children lose the link.
+pub fn Grid.remove_person(edit self, id: PersonId) {
+  @people.retain((other, _) => other != id)
+  for _, edit person in @people {
+    if person.mother == id { person.mother = none }
+    if person.father == id { person.father = none }
+  }
+
+  for edit source in @sources { source.entries.retain((person, _) => person != id) }
+  @find_shared_names()
+}
+
+pub fn Grid.swap_rows(edit self, one: Size, other: Size) {
+  var order = @people.keys()
+  order.swap(one, other)
+  @people = Map.of(order, id => (id, @people[id]))
+}
+
 fn Grid.find_shared_names(edit self) {
   var seen = Set<Text>()
   @shared_names.clear()
@@ -141,6 +159,8 @@ pub fn Grid.describe_source(edit self, at: Size, title: Str, reading: Reading) -
   @insert_by_date(described)
 }
 
+pub fn Grid.remove_source(edit self, at: Size) { _ = @sources.remove(at) }
+
 // Sets a source aside, or brings it back.
 pub fn Grid.set_aside(edit self, at: Size, is_set_aside: Bool) {
   // Only the mark changes, so no transcription is lost.
@@ -161,12 +181,12 @@ pub fn Grid.entry(self, cell: Cell) -> read Entry? {
 pub fn Grid.transcribe(edit self, cell: Cell, text: Str) {
   require @people.has(cell.person)
 
-  edit entries = @sources[cell.source].entries
-  if text.is_blank() {
-    entries.retain((person, _) => person != cell.person)
-  } else {
-    entries[cell.person] = Entry.parse(text)
-  }
+  if text.is_blank() { return @clear_entry(cell) }
+  @sources[cell.source].entries[cell.person] = Entry.parse(text)
+}
+
+pub fn Grid.clear_entry(edit self, cell: Cell) {
+  @sources[cell.source].entries.retain((person, _) => person != cell.person)
 }
 
 pub fn Grid.assume(edit self, assumptions: Assumptions) {

@@ -68,6 +68,12 @@ fn command_keys(edit app: App) {
   if ui.is_pressed(:char('a')) { app.edit_assumptions() }
   if ui.is_pressed(:char('/')) { app.find_person() }
   if ui.is_pressed(:char('x'), help: "aside") { app.toggle_set_aside() }
+  if ui.is_pressed(:char('K')) { app.move_person(-1) }
+  if ui.is_pressed(:char('J')) { app.move_person(1) }
+  if ui.is_pressed(:delete) or ui.is_pressed(:char('d')) { app.clear_entry() }
+  if ui.is_pressed(:char('D')) { app.ask_to_remove() }
+  if ui.is_pressed(:char('u')) { app.undo() }
+  if ui.is_pressed(:char('r')) { app.redo() }
   if ui.is_pressed(:char('w'), help: "why") { app.explain_person() }
   if ui.is_pressed(:char('c'), help: "conflicts") { app.list_contradictions() }
   if ui.is_pressed(:char('e'), help: "export") { app.wants_export = true }

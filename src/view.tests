@@ -1,5 +1,6 @@
 // These tests type into the whole interface, with no terminal.
 import ./grid { Grid }
+import ./grid_file
 
 const up = "\x1b[A"
 const down = "\x1b[B"
@@ -194,4 +195,52 @@ test "Enter on an impossible loop goes to someone in it" {
   expect desk.press("pBo\rmAnn\rjfBo\rpCy\rc").contains("The parents given for Bo, Ann")
   desk.press("\r")
   expect desk.app.row < 2
+}
+
+test "a removed person leaves no entry or link for a newcomer to inherit" {
+  var desk = Desk.new()
+  desk.press(disagreement + "j\r60\rhhDypCy\r")
+  expect desk.names() == ["Bo", "Cy"] and desk.app.grid.sources[1].entries.size == 1
+  desk.press("k")
+  expect desk.parents() == ["?", "?"]
+}
+
+test "a source is removed only after y" {
+  var desk = Desk.new()
+  expect desk.press(disagreement + "D").contains("Remove the source [2] Census B")
+  desk.press("\rn")
+  expect desk.titles() == ["Census A", "Census B"]
+  desk.press("Dy")
+  expect desk.titles() == ["Census A"] and desk.app.column == 1
+}
+
+test "a row moves with its entries, and stops at the edge" {
+  var desk = Desk.new()
+  expect desk.press(disagreement + "JJ").contains(`"aged 45"`) and desk.names() == ["Ann", "Bo"]
+}
+
+test "each kind of change can be undone and redone" {
+  var desk = Desk.new()
+  desk.press(disagreement)
+  before = grid_file.encode(desk.app.grid.value)
+  desk.press(each("d", "Dy", "hhDy", "x", "J", "fTom\r", "\r; dead\r", assume("15 45 18 70 99 9")))
+  after = grid_file.encode(desk.app.grid.value)
+  expect after != before
+  expect desk.press("u").contains("1 contradiction")
+  expect grid_file.encode(desk.app.grid.value) == before
+  desk.press("r")
+  expect grid_file.encode(desk.app.grid.value) == after
+}
+
+test "a form that changes nothing isn't a step, and a new change ends redo" {
+  var desk = Desk.new()
+  desk.press("pAnn\rpBo\r\r\ru")
+  expect desk.names() == ["Ann"]
+  expect desk.press("pCy\rr").contains("nothing to redo")
+}
+
+test "the last hundred changes can be undone" {
+  var desk = Desk.new()
+  desk.press("pAnn\r".repeat(102))
+  expect desk.press("u".repeat(101)).contains("nothing to undo") and desk.names().size == 2
 }

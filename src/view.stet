@@ -5,6 +5,7 @@ import ./app { App }
 import ./details
 import ./dialogs
 import ./grid_view
+import ./help
 
 // This runs again after every key, so it changes the state only inside a handler.
 pub fn show(edit app: App) {
@@ -58,7 +59,7 @@ fn movement_keys(edit app: App, page: Int) {
 }
 
 fn command_keys(edit app: App) {
-  if ui.is_pressed(:enter, help: "edit") { app.edit_cell() }
+  if ui.is_pressed(:enter) { app.edit_cell() }
   if ui.is_pressed(:char('p'), help: "person") { app.add_person() }
   if ui.is_pressed(:char('P')) { app.edit_person() }
   if ui.is_pressed(:char('s'), help: "source") { app.add_source() }
@@ -77,5 +78,6 @@ fn command_keys(edit app: App) {
   if ui.is_pressed(:char('w'), help: "why") { app.explain_person() }
   if ui.is_pressed(:char('c'), help: "conflicts") { app.list_contradictions() }
   if ui.is_pressed(:char('e'), help: "export") { app.wants_export = true }
+  if ui.is_pressed(:char('?'), help: "help") { app.dialog = :page(help.page()) }
   if ui.is_pressed(:char('q'), help: "quit") { ui.quit() }
 }

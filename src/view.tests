@@ -244,3 +244,9 @@ test "the last hundred changes can be undone" {
   desk.press("pAnn\r".repeat(102))
   expect desk.press("u".repeat(101)).contains("nothing to undo") and desk.names().size == 2
 }
+
+test "the keys fit on one line, and ? lists the rest" {
+  var desk = Desk.new()
+  expect desk.press("").contains("? help  q quit")
+  expect desk.press("?").contains("undo, redo") and desk.press("\x1b[F").contains("no day fits")
+}

@@ -12,8 +12,9 @@ const header_rows = 3
 // From this many columns, ranges are shown to the day.
 const wide_screen = 130
 
-// This includes the rule on a source's left.
-const source_width = 15
+// Sources share the room that's left. These widths include the rule on a source's left.
+const min_source_width = 13
+const max_source_width = 30
 
 const muted = Style { dim: true }
 const heading = Style { bold: true }
@@ -37,10 +38,11 @@ fn put_fitted(edit frame: Frame, x: Int, y: Int, width: Size, text: Str, style: 
 pub fn draw(edit frame: Frame, app: App) {
   rows = window(app.grid.people.size, people_per_page(frame.rows), app.row)
   left = draw_people(edit frame, app, rows)
-  room = max((frame.columns - left) / source_width, 1)
-  (first, end) = window(app.grid.sources.size, room, app.column - 1)
+  room = frame.columns - left - 1
+  (first, end) = window(app.grid.sources.size, max(room / min_source_width, 1), app.column - 1)
   for source in first..end {
-    draw_source(edit frame, app, source, left + (source - first) * source_width, rows)
+    width = (room / (end - first)).clamp(min_source_width, max_source_width)
+    draw_source(edit frame, app, source, left + (source - first) * width, width, rows)
   }
 
   if first > 0 { frame.put(left, 0, "◂", heading) }
@@ -88,27 +90,20 @@ fn end_text(end: Day?, shows_days: Bool) -> Text {
   if shows_days { calendar.day_text(day) } else { calendar.year_text(day) }
 }
 
-fn draw_source(edit frame: Frame, app: App, at: Size, x: Int, rows: (Size, Size)) {
+fn draw_source(edit frame: Frame, app: App, at: Size, x: Int, width: Size, rows: (Size, Size)) {
   (top, end) = rows
   source = app.grid.sources[at]
   is_current = app.source() == at
   for y in 0..header_rows + end - top { frame.put(x, y, "│", muted) }
 
   title_style = Style { bold: true, underline: is_current, dim: source.is_set_aside }
-  frame.put(x + 1, 0, tui.truncate(source.title, source_width - 1), title_style)
-  put_fitted(
-    edit frame,
-    x + 1,
-    1,
-    source_width - 1,
-    phrases.period_text(source.reading.dated),
-    muted,
-  )
+  frame.put(x + 1, 0, tui.truncate("{at + 1} {source.title}", width - 1), title_style)
+  put_fitted(edit frame, x + 1, 1, width - 1, phrases.period_text(source.reading.dated), muted)
   (standing, standing_style) = standing_of(source)
-  put_fitted(edit frame, x + 1, 2, source_width - 1, standing, standing_style)
+  put_fitted(edit frame, x + 1, 2, width - 1, standing, standing_style)
   if app.findings.disputes[at] > 0 {
     count = " {app.findings.disputes[at]}!"
-    frame.put(x + source_width - count.size, 2, count, alarm)
+    frame.put(x + width - count.size, 2, count, alarm)
   }
 
   for row in top..end {
@@ -121,7 +116,7 @@ fn draw_source(edit frame: Frame, app: App, at: Size, x: Int, rows: (Size, Size)
     }
 
     text = (if is_disputed { "! " } else { "" }) + (app.grid.entry(cell)?.text else "")
-    put_fitted(edit frame, x + 1, header_rows + row - top, source_width - 1, text, style)
+    put_fitted(edit frame, x + 1, header_rows + row - top, width - 1, text, style)
   }
 }
 

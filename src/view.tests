@@ -250,3 +250,34 @@ test "the keys fit on one line, and ? lists the rest" {
   expect desk.press("").contains("? help  q quit")
   expect desk.press("?").contains("undo, redo") and desk.press("\x1b[F").contains("no day fits")
 }
+
+test "a screen of any size can be drawn, with any dialog open" (columns: u8, rows: u8, choice: u8) {
+  dialogs: List<Str> = ["", "\r", "a", "m", "w", "c", "?", "D"]
+  var desk = Desk.new()
+  desk.press(disagreement + dialogs[choice % dialogs.size])
+  desk.session.resize((Int(columns), Int(rows)))
+  _ = desk.frame()
+}
+
+test "whatever is pressed, the cursor stays in the grid and the grid can be saved" (
+  is_empty: Bool,
+  choices: List<u8>,
+) {
+  texts: List<Str> = ["Ann\r", "1851\r", "40\r", "2\r", "\r", escape, clear_field]
+  var desk = Desk.new()
+  desk.press(if is_empty { "" } else { disagreement })
+  for choice in choices.first_items(60) {
+    events = desk.session.active_events()
+    if desk.app.dialog is some(:form(_) | :picker(_)) {
+      desk.session.send_keys(texts[choice % texts.size], uses_alt: false)
+    } else {
+      desk.session.send_event(events[choice % events.size])
+    }
+
+    _ = desk.frame()
+    grid = desk.app.grid.value
+    expect (desk.app.person() is none) == grid.people.is_empty()
+    expect desk.app.column <= grid.sources.size
+    expect grid_file.decode(grid_file.encode(grid)) == grid
+  }
+}

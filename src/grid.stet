@@ -22,7 +22,8 @@ pub data Source {
   title: Text,
   reading: Reading,
   is_set_aside: Bool = false,
-  entries: Map<PersonId, Entry> = Map(),
+  // Frozen, so that the versions that undo keeps share the columns that didn't change.
+  entries: Frozen<Map<PersonId, Entry>> = Frozen.of(Map()),
 }
 
 // Where a person's row meets a source's column.
@@ -76,7 +77,7 @@ pub fn Grid.remove_person(edit self, id: PersonId) {
     if person.father == id { person.father = none }
   }
 
-  for edit source in @sources { source.entries.retain((person, _) => person != id) }
+  for source in 0..@sources.size { @clear_entry(Cell { person: id, source }) }
   @find_shared_names()
 }
 
@@ -182,11 +183,15 @@ pub fn Grid.transcribe(edit self, cell: Cell, text: Str) {
   require @people.has(cell.person)
 
   if text.is_blank() { return @clear_entry(cell) }
-  @sources[cell.source].entries[cell.person] = Entry.parse(text)
+  parsed = Entry.parse(text)
+  @sources[cell.source].entries.edit_value(entries => entries[cell.person] = parsed)
 }
 
 pub fn Grid.clear_entry(edit self, cell: Cell) {
-  @sources[cell.source].entries.retain((person, _) => person != cell.person)
+  if @entry(cell) is none { return }
+  @sources[cell.source].entries.edit_value(
+    entries => entries.retain((person, _) => person != cell.person)
+  )
 }
 
 pub fn Grid.assume(edit self, assumptions: Assumptions) {

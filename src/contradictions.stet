@@ -29,6 +29,13 @@ spec fn Argument.is_met_by(self, history: History) -> Bool {
   }
 }
 
+// The entries that it names are among the ranges' limits.
+pub spec fn Argument.is_drawn_from(self, ranges: Ranges) -> Bool {
+  if self is :clash(earliest, _, latest) {
+    ranges.half(:earliest).limits.has(earliest) and ranges.half(:latest).limits.has(latest)
+  }
+}
+
 pub type Contradiction { pub readonly argument: Argument }
   claim every history: History { not @argument.is_met_by(history) }
 
@@ -105,12 +112,16 @@ pub fn Contradiction.cells(self) -> List<Cell> {
 }
 
 // Returns the case against a limit, if the tightest bound from the other side has passed it.
-fn argument_against(limit: Limit, ranges: Ranges) -> Argument? {
-  other_side = limit.side.opposite()
-  if limit.side.allows(limit.day, try other_side.of(ranges.range(limit.event))) { return none }
+fn argument_against(limit: Limit, side: Side, ranges: Ranges) -> Argument? {
+  claim if result is some(argument) and ranges.half(side).limits.has(limit) {
+    argument.is_drawn_from(ranges)
+  }
+
+  other_side = side.opposite()
+  if side.allows(limit.day, try other_side.of(ranges.range(limit.event))) { return none }
 
   chain = try ranges.chain(limit.event, other_side)
-  match limit.side {
+  match side {
     :earliest => :clash(limit, chain.premises.reversed(), chain.limit)
     :latest => :clash(chain.limit, chain.premises, limit)
   }
@@ -119,10 +130,12 @@ fn argument_against(limit: Limit, ranges: Ranges) -> Argument? {
 // Every entry that disagrees with anything is named at least once, beside the one that it disagrees
 // with most. Impossible loops come first, and then the shortest arguments.
 pub fn find(ranges: Ranges) -> List<Contradiction> {
+  claim every contradiction in result { contradiction.argument.is_drawn_from(ranges) }
+
   var clashes = List<Contradiction>(), named = Set<List<Cell>>()
   for side in Side.all {
     for limit in ranges.half(side).limits {
-      clashes.push(confirmed(argument_against(limit, ranges) else continue))
+      clashes.push(confirmed(argument_against(limit, side, ranges) else continue))
     }
   }
 

@@ -29,6 +29,17 @@ pub spec fn Statement.is_true(self, history: History) -> Bool {
   @clue.is_true(@reading, history.life(@cell.person))
 }
 
+spec fn Statement.is_from(self, source: Source) -> Bool {
+  @reading == source.reading
+    and source.entries.get(@cell.person) is some(entry)
+    and entry.clues.has(@clue)
+}
+
+// The grid really says this in the statement's cell, in a source that isn't set aside.
+pub spec fn Statement.is_in_use(self, sources: [Source]) -> Bool {
+  sources.get(@cell.source) is some(source) and not source.is_set_aside and @is_from(source)
+}
+
 pub type Limit {
   pub readonly statement: Statement,
   pub readonly event: Event,
@@ -59,6 +70,10 @@ pub spec fn are_kept(limits: [Limit], side: Side, history: History) -> Bool {
 }
 
 pub fn source_limits(source: Source, at: Size, side: Side) -> List<Limit> {
+  claim every limit in result {
+    limit.statement.cell.source == at and limit.statement.is_from(source)
+  }
+
   claim every history: History {
     if is_true(source, history) { are_kept(result, side, history) }
   }
@@ -76,6 +91,7 @@ pub fn source_limits(source: Source, at: Size, side: Side) -> List<Limit> {
 }
 
 pub fn limits(sources: [Source], side: Side) -> List<Limit> {
+  claim every limit in result { limit.statement.is_in_use(sources) }
   claim every history: History {
     if are_true(sources, history) { are_kept(result, side, history) }
   }

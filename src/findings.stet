@@ -15,6 +15,13 @@ pub type Findings {
 }
 
 pub fn Findings.of(grid: Grid) -> Findings {
+  // A contradiction only quotes what the grid says, and never a source that's set aside.
+  claim every contradiction in result.contradictions {
+    if contradiction.argument is :clash(earliest, _, latest) {
+      earliest.statement.is_in_use(grid.sources) and latest.statement.is_in_use(grid.sources)
+    }
+  }
+
   found_ranges = Ranges.of(grid)
   found = contradictions.find(found_ranges)
   var disputed = Map<Cell, Size>(), disputes = List.filled(grid.sources.size, 0)

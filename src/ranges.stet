@@ -35,6 +35,11 @@ spec fn is_true(grid: Grid, history: History) -> Bool {
     }
 }
 
+pub spec fn Ranges.draws_on(self, sources: [Source]) -> Bool {
+  (every limit in @earliest.limits { limit.statement.is_in_use(sources) })
+    and (every limit in @latest.limits { limit.statement.is_in_use(sources) })
+}
+
 fn settle(sources: [Source], side: Side, gaps: [Gap]) -> Half {
   limits = evidence.limits(sources, side)
   Half { bounds: bounds.settle(side, limits, gaps), limits }
@@ -53,6 +58,7 @@ pub fn Ranges.of(grid: Grid) -> Ranges {
     if is_true(grid, history) { result.range(event).has(history.day(event)) }
   }
 
+  claim result.draws_on(grid.sources)
   claim result.gaps == gaps_of(family_of(grid))
   claim result.earliest.limits == evidence.limits(grid.sources, :earliest)
   claim result.latest.limits == evidence.limits(grid.sources, :latest)
@@ -110,6 +116,8 @@ pub fn Ranges.half(self, side: Side) -> read Half {
 pub data Chain { limit: Limit, premises: List<Premise> }
 
 pub fn Ranges.chain(self, event: Event, side: Side) -> Chain? {
+  claim if result is some(chain) { @half(side).limits.has(chain.limit) }
+
   half = @half(side)
   trail = try half.bounds.trail(event)
   Chain { limit: half.limits[trail.origin], premises: trail.gaps.map(gap => @premises[gap]) }

@@ -58,3 +58,8 @@ test "no run of words makes the reader panic" (choices: List<u8>) {
     .list()
   _ = meaning(choices.map(choice => vocabulary[choice % vocabulary.size]).join(" "))
 }
+
+test "words that only look like an age are refused" {
+  // Someone in her 40th year is 39, and M is for male or married.
+  expect meaning(each("40th year", "40th", "40 M", "40, m")).starts_with("refused")
+}

@@ -16,8 +16,7 @@ fn is_digits(word: Str) -> Bool {
   not word.is_empty() and word.bytes.all(byte => byte.is_digit())
 }
 
-// Splits text into lower-case words. "40-44" becomes "40 to 44", "30th" becomes "30" and "3m"
-// becomes "3 m".
+// Splits text into lower-case words. "40-44" becomes "40 to 44", and "3m" becomes "3 months".
 pub fn words(text: Str) -> List<Text> {
   var found = List<Text>()
   for spaced in unicode.split_where(text, char => char.is_space() or char is ',' | '\u{a0}') {
@@ -28,9 +27,8 @@ pub fn words(text: Str) -> List<Text> {
       found.append([parts[0], "to", parts[1]])
     } else if parts.size == 2 and digits.is_empty() and not parts.has("") {
       found.append([parts[0], parts[1]])
-    } else if not digits.is_empty() and not suffix.is_empty() and parts.size == 1 {
-      found.push(digits)
-      if suffix is not "st" | "nd" | "rd" | "th" { found.push(suffix) }
+    } else if not digits.is_empty() and (suffix == "m" or unit_named(suffix) is not none) {
+      found.append([digits, if suffix == "m" { "months" } else { suffix }])
     } else if not word.is_empty() {
       found.push(word)
     }
@@ -69,10 +67,11 @@ pub table Unit | in_months: Int {
   months       | 1
 }
 
+// An "m" by itself isn't here, since in a census "40 M" means male or married.
 table unit_named(word: Str) -> Unit? {
-  "years" or "year" or "yrs" or "yr" or "y"   => Unit.years
-  "months" or "month" or "mos" or "mo" or "m" => Unit.months
-  else                                        => none
+  "years" or "year" or "yrs" or "yr" or "y" => Unit.years
+  "months" or "month" or "mos" or "mo"      => Unit.months
+  else                                      => none
 }
 
 // A length of time, and the unit that it was counted in.
@@ -113,7 +112,9 @@ fn read_month(word: Str) -> Int? {
 }
 
 fn read_day(year: Str, month: Int, day: Str) -> Period? {
-  found = try calendar.date(try read_year(year), month, try day.parse_digits(10))
+  (digits, suffix) = unicode.split_prefix_where(day, char => char.is_digit())
+  if suffix is not "" | "st" | "nd" | "rd" | "th" { return none }
+  found = try calendar.date(try read_year(year), month, try digits.parse_digits(10))
   Period { first: found, last: found }
 }
 

@@ -12,3 +12,17 @@
 4. Setting a source aside never narrows a range.
 5. Setting a source aside never erases its transcription.
 6. What I typed is kept as I typed it, and I'm told if it couldn't be saved.
+
+## Other rules
+- Someone born on 29 February turns a year older on 1 March in other years. Likewise, a month of age that would end on a missing day ends on the first of the next month.
+- `alive`, `deceased` and `by` include the date itself. `before` and `after` don't.
+- Ages are in years or months, and under 1,000 years. For weeks or days, write `under 1 month` or a range of months. Years have four digits. Text that could mean two things, such as `3/4/1851`, `1810-11` or `40th year`, is refused.
+- Where an age goes with a date that isn't one exact day, each end of each range takes the most generous day. So those ranges can be a little wider than the entries allow together, and a contradiction that turns on which day it was isn't reported.
+- The assumptions start as: a mother is 14 to 50 years older than her child, a father 14 to 80, a father dies at most 10 months before the birth, and a life lasts at most 110 years. Years run to the birthday, so 50 years and a day is too old. A mother is always alive on the day of the birth.
+- Assumptions that no parent could meet are refused. So is being one's own parent, or both parents of a child.
+- Family links belong to no source. Links that can't all be true whatever the dates, as when someone is their own grandfather, are reported as a contradiction, and carry no limits until that's mended.
+- A contradiction doesn't stop limits from being carried. A range whose ends cross shows as `conflict`, and one that rests on a disputed entry gets a `?`.
+- Not every pair that disagrees is listed. Each entry that disagrees is listed against the one that it disagrees with most.
+- Sources stand in the order of their dates, and are cited by their column's number. People with the same name get a number after it.
+- The last 100 changes can be undone, until the program is closed.
+- Only one window can have a grid open. A grid.json that can't be read is left alone. If a save fails, a warning stays up and it's tried again, and if it still fails at the end, the grid is printed.

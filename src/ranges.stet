@@ -105,6 +105,7 @@ proof fn fewer_limits_loosen(more: Half, fewer: Half, side: Side, gaps: [Gap]) {
   require every limit in fewer.limits { more.limits.has(limit) }
   claim bounds.is_no_tighter(fewer.bounds.days, side, more.bounds.days)
 
+  // Bounds that meet more limits also meet fewer, and `fewer` has the loosest that do.
   prove bounds.is_settled(more.bounds.days, side, fewer.limits, gaps)
 }
 

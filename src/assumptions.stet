@@ -1,5 +1,6 @@
 // What the user takes to be true of every life and every family.
-import ./calendar { Months, Years }
+import ./calendar { Months, Years, is_at_most_after, years_old }
+import ./clue { Life }
 import ./mistake { mistake }
 
 // A child is born between these two birthdays of its parent, or on one of them.
@@ -10,6 +11,23 @@ pub data Assumptions {
   father: ParentAges = ParentAges { youngest: 14, oldest: 80 },
   after_fathers_death: Months = 10,
   longest_life: Years = 110,
+}
+
+// What the assumptions mean, in terms of real lives. The premises are judged against these.
+pub spec fn Assumptions.allow_life(self, life: Life) -> Bool {
+  life.birth <= life.death and is_at_most_after(life.birth, life.death, @longest_life * 12)
+}
+
+pub spec fn Assumptions.allow_mother(self, mother: Life, child: Life) -> Bool {
+  years_old(mother.birth, child.birth) >= @mother.youngest
+    and is_at_most_after(mother.birth, child.birth, @mother.oldest * 12)
+    and child.birth <= mother.death
+}
+
+pub spec fn Assumptions.allow_father(self, father: Life, child: Life) -> Bool {
+  years_old(father.birth, child.birth) >= @father.youngest
+    and is_at_most_after(father.birth, child.birth, @father.oldest * 12)
+    and is_at_most_after(father.death, child.birth, @after_fathers_death)
 }
 
 // Refuses assumptions that no parent could meet.

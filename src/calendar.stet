@@ -125,6 +125,12 @@ pub spec fn years_old(born: Day, on: Day) -> Int {
   year_of(on) - year_of(born) - if has_had_birthday { 0 } else { 1 }
 }
 
+// The end may be the very day on which those months are complete, but no later.
+pub spec fn is_at_most_after(start: Day, end: Day, months: Int) -> Bool {
+  months_old(start, end) < months
+    or (months_old(start, end) == months and day_of_month(start) == day_of_month(end))
+}
+
 // Returns when a person was born who had one of these ages on some day of the period.
 pub fn birthdays(ages: Ages, period: Period) -> Range {
   claim every born: Day, on: Day {

@@ -6,7 +6,7 @@ import ./bounds
 import ./calendar { slots_per_month }
 import ./evidence { Limit, Side }
 import ./grid { Cell }
-import ./premise { Event, History, Premise }
+import ./premise { Event, History, Premise, are_true }
 import ./ranges { Ranges }
 
 pub type Argument =
@@ -14,10 +14,6 @@ pub type Argument =
   | clash(earliest: Limit, premises: List<Premise>, latest: Limit)
   // The premises put an event after itself.
   | circle(List<Premise>)
-
-spec fn are_true(premises: [Premise], history: History) -> Bool {
-  every premise in premises { premise.is_true(history) }
-}
 
 // All that the argument names is true.
 spec fn Argument.is_met_by(self, history: History) -> Bool {

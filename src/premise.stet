@@ -1,7 +1,7 @@
 // The user's assumptions, applied to each person and each link. Every premise keeps two events a
 // number of months apart.
-import ./assumptions { Assumptions }
-import ./calendar { Day, Months, Years, day_of_month, months_old, slots_per_month, years_old }
+import ./assumptions { Assumptions, ParentAges }
+import ./calendar { Day, Months, Years, is_at_most_after, slots_per_month, years_old }
 import ./clue { Life, Milestone }
 import ./grid { Person, PersonId, Role }
 
@@ -25,11 +25,6 @@ pub type Premise =
   | oldest_parent(Link, Years)
   // The child is born no more than this long after the parent's death.
   | living_parent(Link, Months)
-
-spec fn is_at_most_after(start: Day, end: Day, months: Int) -> Bool {
-  months_old(start, end) < months
-    or (months_old(start, end) == months and day_of_month(start) == day_of_month(end))
-}
 
 // What it means for a premise to be true. Every range and contradiction is judged against this.
 pub spec fn Premise.is_true(self, history: History) -> Bool {
@@ -75,23 +70,88 @@ pub fn Premise.link(self) -> Link? {
   }
 }
 
+// Everyone's life, and everyone's birth to the parents that they're given, is as the user assumes.
+pub spec fn History.is_as_assumed(
+  self,
+  people: Map<PersonId, Person>,
+  assumed: Assumptions,
+) -> Bool {
+  every id, person in people { @suits(id, person, assumed) }
+}
+
+spec fn History.suits(self, id: PersonId, person: Person, assumed: Assumptions) -> Bool {
+  assumed.allow_life(@life(id))
+    and (if person.mother is some(mother) { assumed.allow_mother(@life(mother), @life(id)) })
+    and (if person.father is some(father) { assumed.allow_father(@life(father), @life(id)) })
+}
+
+pub spec fn are_true(premises: [Premise], history: History) -> Bool {
+  every premise in premises { premise.is_true(history) }
+}
+
+spec fn Link.is_from(self, people: Map<PersonId, Person>) -> Bool {
+  people.get(@child) is some(child)
+    and @parent == if @role == :mother { child.mother } else { child.father }
+}
+
+// It's about a person or a link that the user entered, and has the number that she gave for that.
+pub spec fn Premise.is_from(self, people: Map<PersonId, Person>, assumed: Assumptions) -> Bool {
+  match self {
+    :born_before_death(person) => people.has(person)
+    :longest_life(person, years) => people.has(person) and years == assumed.longest_life
+    :youngest_parent(link, years) => link.is_from(people)
+      and years
+        == if link.role == :mother { assumed.mother.youngest } else { assumed.father.youngest }
+    :oldest_parent(link, years) => link.is_from(people)
+      and years == if link.role == :mother { assumed.mother.oldest } else { assumed.father.oldest }
+    :living_parent(link, months) => link.is_from(people)
+      and months == if link.role == :mother { 0 } else { assumed.after_fathers_death }
+  }
+}
+
 pub fn premises(people: Map<PersonId, Person>, assumed: Assumptions) -> List<Premise> {
+  claim every premise in result { premise.is_from(people, assumed) }
+
+  // Together they say just what the assumptions do, no more and no less.
+  claim every history: History {
+    are_true(result, history) == history.is_as_assumed(people, assumed)
+  }
+
   var found = List<Premise>()
   for child, person in people {
-    found.push(:born_before_death(child))
-    found.push(:longest_life(child, assumed.longest_life))
-    for role in Role.all {
-      link = Link { child, parent: person.parent(role) else continue, role }
-      (ages, after_death) = match role {
-        :mother => (assumed.mother, 0)
-        :father => (assumed.father, assumed.after_fathers_death)
-      }
-
-      found.push(:youngest_parent(link, ages.youngest))
-      found.push(:oldest_parent(link, ages.oldest))
-      found.push(:living_parent(link, after_death))
+    invariant every history: History {
+      are_true(found, history)
+        == every id, one in people { _rest.has(id) or history.suits(id, one, assumed) }
     }
+
+    add_premises(edit found, child, person, assumed)
   }
 
   found
+}
+
+fn add_premises(edit found: List<Premise>, child: PersonId, person: Person, assumed: Assumptions) {
+  claim every history: History {
+    are_true(found, history)
+      == (are_true(old found, history) and history.suits(child, person, assumed))
+  }
+
+  found.push(:born_before_death(child))
+  found.push(:longest_life(child, assumed.longest_life))
+  if person.mother is some(parent) {
+    found.extend(link_premises(Link { child, parent, role: :mother }, assumed.mother, 0))
+  }
+
+  if person.father is some(parent) {
+    link = Link { child, parent, role: :father }
+    found.extend(link_premises(link, assumed.father, assumed.after_fathers_death))
+  }
+}
+
+fn link_premises(link: Link, ages: ParentAges, after_death: Months) -> [Premise; 3] {
+  [
+    :youngest_parent(link, ages.youngest),
+    :oldest_parent(link, ages.oldest),
+    :living_parent(link, after_death),
+  ]
 }

@@ -29,10 +29,7 @@ pub type Ranges {
 }
 
 spec fn is_true(grid: Grid, history: History) -> Bool {
-  evidence.are_true(grid.sources, history)
-    and every premise in premise.premises(grid.people, grid.assumptions) {
-      premise.is_true(history)
-    }
+  evidence.are_true(grid.sources, history) and history.is_as_assumed(grid.people, grid.assumptions)
 }
 
 pub spec fn Ranges.draws_on(self, sources: [Source]) -> Bool {

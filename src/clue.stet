@@ -55,6 +55,15 @@ pub spec fn Clue.is_true(self, reading: Reading, life: Life) -> Bool {
   }
 }
 
+// It doesn't give an age on a day that's in doubt, which would tie the birth to the death.
+pub spec fn Clue.is_definite(self, reading: Reading) -> Bool {
+  match self {
+    :aged(_) => reading.dated.first == reading.dated.last
+    :died_aged(period, _) => period.first == period.last and reading.tolerance == 0
+    :deceased | :born(_) | :died(_) => true
+  }
+}
+
 fn widened_ages(ages: Ages, tolerance: Months) -> Ages {
   Ages {
     at_least: max(ages.at_least - tolerance, 0),
@@ -109,4 +118,11 @@ pub fn Clue.range(self, reading: Reading, milestone: Milestone) -> Range {
     (:died_aged(period, _), :death) => widened_range(period.range(), tolerance)
     (:deceased | :died(_), :birth) | (:born(_), :death) => Range {}
   }
+}
+
+// A definite clue's two ranges hold no life that it rules out.
+pub proof fn a_definite_clue_is_exact(clue: Clue, reading: Reading, life: Life) {
+  require clue.is_definite(reading)
+  claim clue.is_true(reading, life)
+    == (clue.range(reading, :birth).has(life.birth) and clue.range(reading, :death).has(life.death))
 }

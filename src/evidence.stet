@@ -69,7 +69,25 @@ pub spec fn are_kept(limits: [Limit], side: Side, history: History) -> Bool {
   every limit in limits { side.allows(limit.day, history.day(limit.event)) }
 }
 
+// If the clue gives this end of a range, one of the limits is that day.
+spec fn Statement.has_limit(self, limits: [Limit], milestone: Milestone, side: Side) -> Bool {
+  if side.of(@clue.range(@reading, milestone)) is some(day) {
+    any limit in limits {
+      limit.statement == self
+        and limit.event == Event { person: @cell.person, milestone }
+        and limit.day == day
+    }
+  }
+}
+
 pub fn source_limits(source: Source, at: Size, side: Side) -> List<Limit> {
+  // No clue is dropped.
+  claim every statement: Statement, milestone: Milestone {
+    if statement.cell.source == at and statement.is_from(source) {
+      statement.has_limit(result, milestone, side)
+    }
+  }
+
   claim every limit in result {
     limit.statement.cell.source == at and limit.statement.is_from(source)
   }
@@ -80,7 +98,23 @@ pub fn source_limits(source: Source, at: Size, side: Side) -> List<Limit> {
 
   var found = List<Limit>()
   for person, entry in source.entries {
-    for clue in entry.clues {
+    invariant every done: Statement, milestone: Milestone {
+      if done.cell.source == at and done.is_from(source) and not _rest.has(done.cell.person) {
+        done.has_limit(found, milestone, side)
+      }
+    }
+
+    spec before = found
+    for position, clue in entry.clues {
+      invariant every limit in before { found.has(limit) }
+      invariant every done: Statement, milestone: Milestone {
+        if done.cell == Cell { person, source: at }
+            and done.reading == source.reading
+            and entry.clues[..position].has(done.clue) {
+          done.has_limit(found, milestone, side)
+        }
+      }
+
       statement = Statement { cell: Cell { person, source: at }, clue, reading: source.reading }
       if statement.limit(:birth, side) is some(limit) { found.push(limit) }
       if statement.limit(:death, side) is some(limit) { found.push(limit) }
@@ -92,6 +126,10 @@ pub fn source_limits(source: Source, at: Size, side: Side) -> List<Limit> {
 
 pub fn limits(sources: [Source], side: Side) -> List<Limit> {
   claim every limit in result { limit.statement.is_in_use(sources) }
+  claim every statement: Statement, milestone: Milestone {
+    if statement.is_in_use(sources) { statement.has_limit(result, milestone, side) }
+  }
+
   claim every history: History {
     if are_true(sources, history) { are_kept(result, side, history) }
   }

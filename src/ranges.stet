@@ -1,7 +1,8 @@
 // Each person's birth and death ranges, from the whole grid.
 import ./bounds { Bounds }
 import ./calendar { Day, Range }
-import ./evidence { Limit, Side }
+import ./clue { Milestone }
+import ./evidence { Limit, Side, Statement }
 import ./grid { Grid, Source }
 import ./loops { Untangled }
 import ./premise { Event, Gap, History, Premise }
@@ -53,6 +54,14 @@ pub fn Ranges.of(grid: Grid) -> Ranges {
   // If the entries in use and the assumptions are true, so are the ranges.
   claim every history: History, event: Event {
     if is_true(grid, history) { result.range(event).has(history.day(event)) }
+  }
+
+  // No range is wider than any one clue in use allows.
+  claim every statement: Statement, milestone: Milestone, day: Day {
+    event = Event { person: statement.cell.person, milestone }
+    if statement.is_in_use(grid.sources) and result.range(event).has(day) {
+      statement.clue.range(statement.reading, milestone).has(day)
+    }
   }
 
   claim result.draws_on(grid.sources)

@@ -25,11 +25,24 @@ spec fn Argument.is_met_by(self, history: History) -> Bool {
   }
 }
 
-// The entries that it names are among the ranges' limits.
+// All that it names is among the ranges' limits and premises.
 pub spec fn Argument.is_drawn_from(self, ranges: Ranges) -> Bool {
-  if self is :clash(earliest, _, latest) {
-    ranges.half(:earliest).limits.has(earliest) and ranges.half(:latest).limits.has(latest)
+  match self {
+    :clash(earliest, premises, latest) => ranges.half(:earliest).limits.has(earliest)
+      and (every premise in premises { ranges.has_premise(premise) })
+      and ranges.half(:latest).limits.has(latest)
+    :circle(premises) => every premise in premises { ranges.has_premise(premise) }
   }
+}
+
+pub spec fn Argument.quotes(self, cell: Cell) -> Bool {
+  self is :clash(earliest, _, latest)
+    and (cell == earliest.statement.cell or cell == latest.statement.cell)
+}
+
+pub spec fn Argument.cites(self, source: Int) -> Bool {
+  self is :clash(earliest, _, latest)
+    and (source == earliest.statement.cell.source or source == latest.statement.cell.source)
 }
 
 pub type Contradiction { pub readonly argument: Argument }
@@ -100,6 +113,10 @@ pub fn Contradiction.premises(self) -> [Premise] {
 
 // Returns the entries that it names, from left to right. A cell can contradict itself.
 pub fn Contradiction.cells(self) -> List<Cell> {
+  claim every cell: Cell { result.has(cell) == @argument.quotes(cell) }
+  claim result.size <= 2
+    and if result is [one, other] { one != other and one.source <= other.source }
+
   :clash(earliest, _, latest) = @argument else return []
   var cells: List<Cell> = [earliest.statement.cell, latest.statement.cell]
   cells.dedup()

@@ -40,6 +40,13 @@ pub spec fn Statement.is_in_use(self, sources: [Source]) -> Bool {
   sources.get(@cell.source) is some(source) and not source.is_set_aside and @is_from(source)
 }
 
+// Every clue in the cell is true.
+pub spec fn is_entry_true(cell: Cell, sources: [Source], history: History) -> Bool {
+  if sources.get(cell.source) is some(source) and source.entries.get(cell.person) is some(entry) {
+    every clue in entry.clues { clue.is_true(source.reading, history.life(cell.person)) }
+  }
+}
+
 pub type Limit {
   pub readonly statement: Statement,
   pub readonly event: Event,

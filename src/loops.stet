@@ -13,10 +13,17 @@ pub data Untangled {
 // How many months after its start an event has been pushed, and by which premise.
 data Push { months: Int, premise: Premise }
 
+spec fn are_among(pushes: Map<Event, Push>, premises: [Premise]) -> Bool {
+  every _, push in pushes { premises.has(push.premise) }
+}
+
 // This is Bellman and Ford's search for longest paths. If the latest pushes form a circle, it's an
 // impossible loop, and as long as there is such a loop, they come to form one.
 pub fn untangle(take premises: List<Premise>) -> Untangled {
   claim every premise in result.usable { (old premises).has(premise) }
+  claim every circle in result.loops {
+    every premise in circle { (old premises).has(premise) }
+  }
 
   var usable = premises, loops = List<List<Premise>>(), pushes = Map<Event, Push>()
   while push_once(edit pushes, usable) {
@@ -34,6 +41,8 @@ pub fn untangle(take premises: List<Premise>) -> Untangled {
 
 // Returns true if any event was pushed.
 fn push_once(edit pushes: Map<Event, Push>, premises: [Premise]) -> Bool {
+  claim if are_among(old pushes, premises) { are_among(pushes, premises) }
+
   var has_moved = false
   for premise in premises {
     gap = premise.gap()
@@ -49,6 +58,12 @@ fn push_once(edit pushes: Map<Event, Push>, premises: [Premise]) -> Bool {
 
 // Walks back from each event, until it meets its own path or an earlier one.
 fn circles(pushes: Map<Event, Push>) -> List<List<Premise>> {
+  claim every circle in result {
+    every premise in circle {
+      any _, push in pushes { push.premise == premise }
+    }
+  }
+
   var found = List<List<Premise>>(), visited = Set<Event>()
   for start, _ in pushes {
     var event = start, path = List<Premise>()

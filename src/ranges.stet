@@ -33,9 +33,17 @@ spec fn is_true(grid: Grid, history: History) -> Bool {
   evidence.are_true(grid.sources, history) and history.is_as_assumed(grid.people, grid.assumptions)
 }
 
-pub spec fn Ranges.draws_on(self, sources: [Source]) -> Bool {
-  (every limit in @earliest.limits { limit.statement.is_in_use(sources) })
-    and (every limit in @latest.limits { limit.statement.is_in_use(sources) })
+// The premise is carried, or it's in an impossible loop.
+pub spec fn Ranges.has_premise(self, premise: Premise) -> Bool {
+  @premises.has(premise) or any circle in @loops { circle.has(premise) }
+}
+
+pub spec fn Ranges.draws_on(self, grid: Grid) -> Bool {
+  (every limit in @earliest.limits { limit.statement.is_in_use(grid.sources) })
+    and (every limit in @latest.limits { limit.statement.is_in_use(grid.sources) })
+    and every premise: Premise {
+      if @has_premise(premise) { premise.is_from(grid.people, grid.assumptions) }
+    }
 }
 
 fn settle(sources: [Source], side: Side, gaps: [Gap]) -> Half {
@@ -64,7 +72,7 @@ pub fn Ranges.of(grid: Grid) -> Ranges {
     }
   }
 
-  claim result.draws_on(grid.sources)
+  claim result.draws_on(grid)
   claim result.gaps == gaps_of(family_of(grid))
   claim result.earliest.limits == evidence.limits(grid.sources, :earliest)
   claim result.latest.limits == evidence.limits(grid.sources, :latest)
@@ -123,7 +131,10 @@ pub fn Ranges.half(self, side: Side) -> read Half {
 pub data Chain { limit: Limit, premises: List<Premise> }
 
 pub fn Ranges.chain(self, event: Event, side: Side) -> Chain? {
-  claim if result is some(chain) { @half(side).limits.has(chain.limit) }
+  claim if result is some(chain) {
+    @half(side).limits.has(chain.limit)
+      and every premise in chain.premises { @has_premise(premise) }
+  }
 
   half = @half(side)
   trail = try half.bounds.trail(event)

@@ -10,6 +10,13 @@ pub data Untangled {
   usable: List<Premise>,
 }
 
+// One of the loops runs through the premise's link.
+pub spec fn is_in_loop(premise: Premise, loops: [List<Premise>]) -> Bool {
+  premise.link() is some(link) and any circle in loops {
+    any other in circle { other.link() == link }
+  }
+}
+
 // How many months after its start an event has been pushed, and by which premise.
 data Push { months: Int, premise: Premise }
 
@@ -25,12 +32,23 @@ pub fn untangle(take premises: List<Premise>) -> Untangled {
     every premise in circle { (old premises).has(premise) }
   }
 
+  // Only the links in those loops are left out.
+  claim every premise in old premises {
+    result.usable.has(premise) or is_in_loop(premise, result.loops)
+  }
+
   var usable = premises, loops = List<List<Premise>>(), pushes = Map<Event, Push>()
   while push_once(edit pushes, usable) {
+    invariant every premise in old premises { usable.has(premise) or is_in_loop(premise, loops) }
+
     found = circles(pushes)
     if found.is_empty() { continue }
 
     broken = Set.of(found.flat_map(circle => circle.filter_map(premise => premise.link())))
+    prove every premise in usable {
+      if premise.link() is some(link) and broken.has(link) { is_in_loop(premise, found) }
+    }
+
     usable.retain(premise => not (premise.link() is some(link) and broken.has(link)))
     loops.append(found)
     pushes.clear()

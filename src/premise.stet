@@ -109,8 +109,18 @@ pub spec fn Premise.is_from(self, people: Map<PersonId, Person>, assumed: Assump
   }
 }
 
+spec fn Premise.subject(self) -> PersonId {
+  match self {
+    :born_before_death(person) | :longest_life(person, _) => person
+    :youngest_parent(link, _) | :oldest_parent(link, _) | :living_parent(link, _) => link.child
+  }
+}
+
 pub fn premises(people: Map<PersonId, Person>, assumed: Assumptions) -> List<Premise> {
   claim every premise in result { premise.is_from(people, assumed) }
+  claim every premise: Premise {
+    if premise.is_from(people, assumed) { result.has(premise) }
+  }
 
   // Together they say just what the assumptions do, no more and no less.
   claim every history: History {
@@ -122,6 +132,12 @@ pub fn premises(people: Map<PersonId, Person>, assumed: Assumptions) -> List<Pre
     invariant every history: History {
       are_true(found, history)
         == every id, one in people { _rest.has(id) or history.suits(id, one, assumed) }
+    }
+
+    invariant every premise: Premise {
+      if premise.is_from(people, assumed) and not _rest.has(premise.subject()) {
+        found.has(premise)
+      }
     }
 
     add_premises(edit found, child, person, assumed)

@@ -72,6 +72,16 @@ pub fn Ranges.of(grid: Grid) -> Ranges {
     }
   }
 
+  // Each assumption carries both ends of the ranges, for every person, and for every link that
+  // isn't in an impossible loop.
+  claim every premise: Premise {
+    if premise.is_from(grid.people, grid.assumptions)
+        and not loops.is_in_loop(premise, result.loops) {
+      bounds.is_carried(result.earliest.bounds.days, :earliest, premise.gap())
+        and bounds.is_carried(result.latest.bounds.days, :latest, premise.gap())
+    }
+  }
+
   claim result.draws_on(grid)
   claim result.gaps == gaps_of(family_of(grid))
   claim result.earliest.limits == evidence.limits(grid.sources, :earliest)

@@ -53,6 +53,15 @@ pub spec fn allows(days: Days, side: Side, history: History) -> Bool {
   every event, day in days { side.allows(day, history.day(event)) }
 }
 
+// The day has gone past the bound that the other side has for its event.
+pub spec fn crosses(side: Side, event: Event, day: Day, opposite: Days) -> Bool {
+  opposite.get(event) is some(end) and not side.allows(day, end)
+}
+
+pub spec fn stays_clear(days: Days, side: Side, opposite: Days) -> Bool {
+  every event, day in days { not crosses(side, event, day, opposite) }
+}
+
 spec fn agrees(history: History, side: Side, limits: [Limit], gaps: [Gap]) -> Bool {
   evidence.are_kept(limits, side, history) and (every gap in gaps { gap.is_kept(history) })
 }
@@ -65,6 +74,7 @@ pub type Bounds {
   steps: List<Step> = [],
   last_steps: Map<Event, Size> = Map(),
 }
+  claim every event, _ in @days { @last_steps.has(event) }
 
 fn Bounds.would_tighten(self, side: Side, event: Event, day: Day) -> Bool {
   not (@days.get(event) is some(bound) and side.allows(day, bound))
@@ -91,6 +101,12 @@ fn Bounds.carry_through(edit self, side: Side, gap: Gap, position: Size) -> Bool
     if allows(old @days, side, history) and gap.is_kept(history) { allows(@days, side, history) }
   }
 
+  claim every opposite: Days {
+    if stays_clear(old @days, side, opposite) and is_carried(opposite, side.opposite(), gap) {
+      stays_clear(@days, side, opposite)
+    }
+  }
+
   (start, end) = (start_of(gap, side), end_of(gap, side))
   day = carry(gap, side, @days.get(start) else return false)
   if not @would_tighten(side, end, day) { return false }
@@ -110,6 +126,14 @@ pub fn settle(side: Side, limits: [Limit], gaps: [Gap]) -> Bounds {
 
   claim every history: History {
     if agrees(history, side, limits, gaps) { allows(result.days, side, history) }
+  }
+
+  // The two sides can't cross anywhere, unless they cross at one of the limits.
+  claim every opposite: Days {
+    if (every gap in gaps { is_carried(opposite, side.opposite(), gap) })
+        and (every limit in limits { not crosses(side, limit.event, limit.day, opposite) }) {
+      stays_clear(result.days, side, opposite)
+    }
   }
 
   var bounds = Bounds {}
@@ -133,6 +157,8 @@ pub fn settle(side: Side, limits: [Limit], gaps: [Gap]) -> Bounds {
 pub data Trail { origin: Size, gaps: List<Size> }
 
 pub fn Bounds.trail(self, event: Event) -> Trail? {
+  claim if @days.has(event) { result is not none }
+
   var step = try @last_steps.get(event), gaps = List<Size>()
   loop {
     match @steps[step] {

@@ -48,6 +48,10 @@ pub spec fn Argument.cites(self, source: Int) -> Bool {
 pub type Contradiction { pub readonly argument: Argument }
   claim every history: History { not @argument.is_met_by(history) }
 
+pub spec fn are_quoting(contradictions: [Contradiction], cell: Cell) -> Bool {
+  any one in contradictions { one.argument.quotes(cell) }
+}
+
 fn is_clash(earliest: Limit, premises: [Premise], latest: Limit) -> Bool {
   claim every history: History {
     if result {
@@ -130,6 +134,10 @@ fn argument_against(limit: Limit, side: Side, ranges: Ranges) -> Argument? {
     argument.is_drawn_from(ranges)
   }
 
+  claim if ranges.overrules(limit, side) {
+    result is some(argument) and argument.quotes(limit.statement.cell)
+  }
+
   other_side = side.opposite()
   if side.allows(limit.day, try other_side.of(ranges.range(limit.event))) { return none }
 
@@ -145,22 +153,61 @@ fn argument_against(limit: Limit, side: Side, ranges: Ranges) -> Argument? {
 pub fn find(ranges: Ranges) -> List<Contradiction> {
   claim every contradiction in result { contradiction.argument.is_drawn_from(ranges) }
 
-  var clashes = List<Contradiction>(), named = Set<List<Cell>>()
-  for side in Side.all {
-    for limit in ranges.half(side).limits {
-      clashes.push(confirmed(argument_against(limit, side, ranges) else continue))
+  // Every loop is reported, and so is every limit that its range overrules.
+  claim every premises in ranges.loops {
+    any one in result { one.argument == :circle(premises) }
+  }
+
+  claim every side: Side {
+    every limit in ranges.half(side).limits {
+      if ranges.overrules(limit, side) { are_quoting(result, limit.statement.cell) }
     }
   }
 
+  var clashes = clashes_on(:earliest, ranges) + clashes_on(:latest, ranges)
   clashes.sort_by(clash => clash.premises().size)
-  var found = ranges.loops.map(premises => confirmed(:circle(premises)))
-  for clash in take clashes {
-    if named.add(clash.cells()) { found.push(clash) }
+  ranges.loops.map(premises => confirmed(:circle(premises))) + without_repeats(clashes)
+}
+
+fn clashes_on(side: Side, ranges: Ranges) -> List<Contradiction> {
+  claim every clash in result { clash.argument.is_drawn_from(ranges) }
+  claim every limit in ranges.half(side).limits {
+    if ranges.overrules(limit, side) { are_quoting(result, limit.statement.cell) }
   }
 
-  found
+  var clashes = List<Contradiction>()
+  for limit in ranges.half(side).limits {
+    clashes.push(confirmed(argument_against(limit, side, ranges) else continue))
+  }
+
+  clashes
+}
+
+// Of those that name the same entries, keeps the first.
+fn without_repeats(clashes: [Contradiction]) -> List<Contradiction> {
+  claim every clash in result { clashes.has(clash) }
+  claim every cell: Cell {
+    if are_quoting(clashes, cell) { are_quoting(result, cell) }
+  }
+
+  var kept = List<Contradiction>(), named = Set<List<Cell>>()
+  for at, clash in clashes {
+    invariant every cells in named {
+      every cell in cells { are_quoting(kept, cell) }
+    }
+
+    invariant every cell: Cell {
+      if are_quoting(clashes[..at], cell) { are_quoting(kept, cell) }
+    }
+
+    if named.add(clash.cells()) { kept.push(clash) }
+  }
+
+  kept
 }
 
 fn confirmed(take argument: Argument) -> Contradiction {
+  claim result.argument == old argument
+
   Contradiction.checked(argument) else panic("the search proposed a contradiction that isn't one")
 }

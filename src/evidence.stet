@@ -77,7 +77,7 @@ pub spec fn are_kept(limits: [Limit], side: Side, history: History) -> Bool {
 }
 
 // If the clue gives this end of a range, one of the limits is that day.
-spec fn Statement.has_limit(self, limits: [Limit], milestone: Milestone, side: Side) -> Bool {
+pub spec fn Statement.has_limit(self, limits: [Limit], milestone: Milestone, side: Side) -> Bool {
   if side.of(@clue.range(@reading, milestone)) is some(day) {
     any limit in limits {
       limit.statement == self

@@ -1,6 +1,7 @@
 // All that follows from a grid. It's worked out afresh after each change.
+import ./clue { Milestone }
 import ./contradictions { Contradiction }
-import ./evidence { Side }
+import ./evidence { Side, Statement }
 import ./grid { Cell, Grid }
 import ./premise { Event, History }
 import ./ranges { Ranges }
@@ -39,11 +40,24 @@ pub fn Findings.of(grid: Grid) -> Findings {
   }
 
   // A cell is marked just if a contradiction names it, and its mark leads to one that does.
-  claim every cell: Cell {
-    match result.disputed.get(cell) {
-      some(at) => result.contradictions.get(at) is some(one) and one.argument.quotes(cell)
-      none => every one in result.contradictions { not one.argument.quotes(cell) }
+  claim are_marks_of(result.disputed, result.contradictions)
+
+  // An entry is marked if its range has an end that leaves none of the days that it allows.
+  claim every statement: Statement, milestone: Milestone, side: Side {
+    if statement.is_in_use(grid.sources)
+        and side.of(statement.clue.range(statement.reading, milestone)) is some(day)
+        and side.opposite()
+            .of(result.ranges.range(Event { person: statement.cell.person, milestone }))
+          is some(end)
+        and not side.allows(day, end) {
+      result.disputed.has(statement.cell)
     }
+  }
+
+  // No range is left without a day, and no link is left out, unless a contradiction is listed.
+  claim if result.contradictions.is_empty() {
+    result.ranges.loops.is_empty()
+      and every event: Event { not result.ranges.range(event).is_empty() }
   }
 
   claim result.disputes.size == grid.sources.size
@@ -55,18 +69,56 @@ pub fn Findings.of(grid: Grid) -> Findings {
 
   found_ranges = Ranges.of(grid)
   found = contradictions.find(found_ranges)
-  var disputed = Map<Cell, Size>(), disputes = List.filled(grid.sources.size, 0)
+  prove every statement: Statement, milestone: Milestone, side: Side {
+    if statement.is_in_use(grid.sources) {
+      statement.has_limit(found_ranges.half(side).limits, milestone, side)
+    }
+  }
+
+  Findings {
+    disputed: first_mentions(found),
+    disputes: count_by_source(found, grid.sources.size),
+    ranges: found_ranges,
+    contradictions: found,
+  }
+}
+
+spec fn are_marks_of(marks: Map<Cell, Size>, found: [Contradiction]) -> Bool {
+  every cell: Cell {
+    match marks.get(cell) {
+      some(at) => found.get(at) is some(one) and one.argument.quotes(cell)
+      none => not contradictions.are_quoting(found, cell)
+    }
+  }
+}
+
+fn first_mentions(found: [Contradiction]) -> Map<Cell, Size> {
+  claim are_marks_of(result, found)
+
+  var marks = Map<Cell, Size>()
   for at, contradiction in found {
-    invariant every source, count in disputes {
+    invariant are_marks_of(marks, found[..at])
+
+    for cell in contradiction.cells() { _ = marks.get_or_insert(cell, at) }
+  }
+
+  marks
+}
+
+fn count_by_source(found: [Contradiction], source_count: Size) -> List<Int> {
+  claim result.size == source_count
+  claim every source, count in result { count == found.count(one => one.argument.cites(source)) }
+
+  var counts = List.filled(source_count, 0)
+  for at, contradiction in found {
+    invariant every source, count in counts {
       count == found[..at].count(one => one.argument.cites(source))
     }
 
-    cells = contradiction.cells()
-    for cell in cells { _ = disputed.get_or_insert(cell, at) }
-    for source in Set.of(cells.map(cell => cell.source)) { disputes[source] += 1 }
+    for source in Set.of(contradiction.cells().map(cell => cell.source)) { counts[source] += 1 }
   }
 
-  Findings { ranges: found_ranges, contradictions: found, disputed, disputes }
+  counts
 }
 
 // Says whether an end of the range rests on an entry that a contradiction names.

@@ -46,6 +46,11 @@ pub spec fn Ranges.draws_on(self, grid: Grid) -> Bool {
     }
 }
 
+// The other end of the event's range leaves no day that the limit allows.
+pub spec fn Ranges.overrules(self, limit: Limit, side: Side) -> Bool {
+  bounds.crosses(side, limit.event, limit.day, @half(side.opposite()).bounds.days)
+}
+
 fn settle(sources: [Source], side: Side, gaps: [Gap]) -> Half {
   limits = evidence.limits(sources, side)
   Half { bounds: bounds.settle(side, limits, gaps), limits }
@@ -79,6 +84,12 @@ pub fn Ranges.of(grid: Grid) -> Ranges {
         and not loops.is_in_loop(premise, result.loops) {
       bounds.is_carried(result.earliest.bounds.days, :earliest, premise.gap())
         and bounds.is_carried(result.latest.bounds.days, :latest, premise.gap())
+    }
+  }
+
+  claim every event: Event {
+    if result.range(event).is_empty() {
+      any limit in result.earliest.limits { result.overrules(limit, :earliest) }
     }
   }
 
@@ -141,6 +152,7 @@ pub fn Ranges.half(self, side: Side) -> read Half {
 pub data Chain { limit: Limit, premises: List<Premise> }
 
 pub fn Ranges.chain(self, event: Event, side: Side) -> Chain? {
+  claim if side.of(@range(event)) is not none { result is not none }
   claim if result is some(chain) {
     @half(side).limits.has(chain.limit)
       and every premise in chain.premises { @has_premise(premise) }

@@ -43,6 +43,12 @@ pub type App {
   // A message that lasts until the next key.
   pub notice: Text = "",
 }
+  // The ranges and contradictions are never those of an earlier grid.
+  claim identical(@findings.value, Findings.of(@grid.value))
+  // Saving goes by the version, so no change can slip past it.
+  claim every method {
+    @version > old @version or (@version == old @version and identical(@grid, old @grid))
+  }
 
 pub fn App.new(take grid: Grid) -> App {
   App { findings: Frozen.of(Findings.of(grid)), grid: Frozen.of(grid) }
@@ -171,6 +177,9 @@ pub fn App.ask_to_remove(edit self) {
 }
 
 pub fn App.toggle_set_aside(edit self) {
+  claim @grid.sources.size == old @grid.sources.size
+  claim every at, was in old @grid.sources { identical(@grid.sources[at].entries, was.entries) }
+
   source = @source() else return @ask_for_source()
   @change((edit grid) => grid.set_aside(source, not grid.sources[source].is_set_aside))
 }

@@ -38,6 +38,28 @@ pub type Grid {
   // The names that several people have.
   shared_names: Set<Text> = Set(),
 }
+  // Only these touch a source. Each says which transcriptions it keeps.
+  claim every method except [
+    remove_person,
+    insert_by_date,
+    add_source,
+    describe_source,
+    remove_source,
+    set_aside,
+    transcribe,
+    clear_entry,
+  ] { identical(@sources, old @sources) }
+
+// The columns are as they were, apart from the person's entry in that source, or in every source
+// if it's none.
+spec fn differ_only_in(now: [Source], was: [Source], person: PersonId, source: Int?) -> Bool {
+  now.size == was.size and every at, before in was {
+    identical(now[at], Source { ..before, entries: now[at].entries }) and every other: PersonId {
+      (other == person and (source is none or source == at))
+        or now[at].entries.get(other) == before.entries.get(other)
+    }
+  }
+}
 
 pub fn Grid.new() -> Grid { Grid {} }
 
@@ -71,6 +93,8 @@ pub fn Grid.rename_person(edit self, id: PersonId, name: Str) {
 
 // Their entries go too, and their children lose the link.
 pub fn Grid.remove_person(edit self, id: PersonId) {
+  claim differ_only_in(@sources, old @sources, id, none)
+
   @people.retain((other, _) => other != id)
   for _, edit person in @people {
     if person.mother == id { person.mother = none }
@@ -137,6 +161,10 @@ fn read_title(typed: Str) -> Text {
 
 // Returns the source's position.
 fn Grid.insert_by_date(edit self, take source: Source) -> Size {
+  claim result < @sources.size
+    and identical(@sources[result], old source)
+    and identical(@sources.without(result), old @sources)
+
   first = source.reading.dated.first
   at = @sources.find_where(other => other.reading.dated.first > first) else @sources.size
   @sources.insert(at, source)
@@ -145,11 +173,22 @@ fn Grid.insert_by_date(edit self, take source: Source) -> Size {
 
 // Returns the new source's position.
 pub fn Grid.add_source(edit self, title: Str, reading: Reading) -> Size {
+  claim identical(if succeeds { @sources.without(result) } else { @sources }, old @sources)
+
   @insert_by_date(Source { title: read_title(title), reading })
 }
 
 // Returns the source's position, which a new date may change.
 pub fn Grid.describe_source(edit self, at: Size, title: Str, reading: Reading) -> Size {
+  claim if fails { identical(self, old self) }
+  claim if succeeds {
+    identical(@sources[result], Source {
+      ..(old @sources)[at],
+      title: @sources[result].title,
+      reading,
+    }) and identical(@sources.without(result), (old @sources).without(at))
+  }
+
   described = Source { ..@sources[at], title: read_title(title), reading }
   if reading.dated.first == @sources[at].reading.dated.first {
     @sources[at] = described
@@ -160,7 +199,11 @@ pub fn Grid.describe_source(edit self, at: Size, title: Str, reading: Reading) -
   @insert_by_date(described)
 }
 
-pub fn Grid.remove_source(edit self, at: Size) { _ = @sources.remove(at) }
+pub fn Grid.remove_source(edit self, at: Size) {
+  claim identical(@sources, (old @sources).without(at))
+
+  _ = @sources.remove(at)
+}
 
 // Sets a source aside, or brings it back.
 pub fn Grid.set_aside(edit self, at: Size, is_set_aside: Bool) {
@@ -181,6 +224,12 @@ pub fn Grid.entry(self, cell: Cell) -> read Entry? {
 // Blank text empties the cell.
 pub fn Grid.transcribe(edit self, cell: Cell, text: Str) {
   require @people.has(cell.person)
+  claim if succeeds {
+    if text.is_blank() { @entry(cell) is none } else { @entry(cell)?.text == text }
+  }
+
+  claim differ_only_in(@sources, old @sources, cell.person, cell.source)
+  claim if fails { identical(self, old self) }
 
   if text.is_blank() { return @clear_entry(cell) }
   parsed = Entry.parse(text)
@@ -188,6 +237,9 @@ pub fn Grid.transcribe(edit self, cell: Cell, text: Str) {
 }
 
 pub fn Grid.clear_entry(edit self, cell: Cell) {
+  claim @entry(cell) is none
+  claim differ_only_in(@sources, old @sources, cell.person, cell.source)
+
   if @entry(cell) is none { return }
   @sources[cell.source].entries.edit_value(
     entries => entries.retain((person, _) => person != cell.person)

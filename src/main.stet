@@ -60,6 +60,14 @@ fn load(folder: Path) -> Grid? {
 }
 
 fn save_changes(folder: Path, edit state: State) {
+  // A version only counts as saved once its grid has been written.
+  claim if fails { identical(state, old state) }
+  claim if succeeds and old state.saved_version != old state.app.version {
+    any io.save(path, bytes, _) returned _ {
+      path == grid_path(folder) and bytes == grid_file.encode(state.app.grid.value).bytes
+    }
+  }
+
   if state.saved_version == state.app.version { return }
   io.save(grid_path(folder), grid_file.encode(state.app.grid.value))
   state.saved_version = state.app.version

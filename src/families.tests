@@ -1,0 +1,267 @@
+// Draws families and what their documents say. Whether a thing is true is decided here by a model
+// that's written on the standard library's dates, and shares no logic with the program.
+import random { Rng }
+import time { Date }
+import ./assumptions { Assumptions, ParentAges }
+import ./grid { Grid, Role }
+import ./helpers
+
+pub data Life { birth: Date, death: Date }
+
+// A day, a month, a year or a run of those, and how it's written.
+pub data Span { first: Date, last: Date, text: Text }
+
+// The age is at least `from` months, and under `until`.
+pub data Age { from: Int, until: Int?, text: Text }
+
+pub type Relation = within | before | after | by
+
+pub type Says =
+  | aged(Age)
+  | deceased
+  | born(Relation, Span)
+  | died(Relation, Span)
+  | died_aged(Span, Age)
+
+// One cell. Its tolerance is in months.
+pub data Record { person: Size, dated: Span, tolerance: Int, says: List<Says> }
+pub data Link { child: Size, role: Role, parent: Size }
+pub data Case { size: Size, assumed: Assumptions, links: List<Link>, records: List<Record> }
+
+// Where an age goes with a day that's in doubt, the truth has one day for both the birth and the
+// death. The ranges take the most generous day for each, as NOTES.md says. For any other clue,
+// these two are the same.
+pub type Standard = strict | generous
+
+// The same day of the month, some months on. It may not exist, so it's only for comparing.
+fn later(date: Date, months: Int) -> (Int, Int) { (date.year * 12 + date.month + months, date.day) }
+
+pub fn shifted(date: Date, days: Int) -> Date { date.plus_days(days) else panic("no such day") }
+
+fn Age.holds(self, birth: Date, on: Date, tolerance: Int) -> Bool {
+  birth <= on
+    and later(birth, @from - tolerance) <= later(on, 0)
+    and not (@until is some(until) and later(birth, until + tolerance) <= later(on, 0))
+}
+
+fn Relation.holds(self, date: Date, span: Span, tolerance: Int) -> Bool {
+  (lowest, highest) = (later(date, -tolerance), later(date, tolerance))
+  (start, end) = (later(span.first, 0), later(shifted(span.last, 1), 0))
+  match self {
+    :within => start <= highest and lowest < end
+    :before => lowest < start
+    :after => end <= highest
+    :by => lowest < end
+  }
+}
+
+fn Record.bears_out(self, says: Says, life: Life, standard: Standard) -> Bool {
+  match says {
+    :aged(age) => @dated.first.through(@dated.last).any(on => {
+      age.holds(life.birth, on, @tolerance)
+        and life.death >= if standard == :strict { on } else { @dated.first }
+    })
+    :deceased => life.death <= @dated.last
+    :born(relation, span) => relation.holds(life.birth, span, @tolerance)
+    :died(relation, span) => relation.holds(life.death, span, @tolerance)
+    :died_aged(span, age) => {
+      if not Relation.within.holds(life.death, span, @tolerance) { return false }
+      if age.holds(life.birth, life.death, @tolerance) { return true }
+
+      reach = 31 * @tolerance
+      standard == :generous
+        and shifted(span.first, -reach)
+          .through(shifted(span.last, reach))
+          .any(
+            on => age.holds(life.birth, on, @tolerance)
+              and Relation.within.holds(on, span, @tolerance)
+          )
+    }
+  }
+}
+
+fn Record.holds(self, life: Life, standard: Standard) -> Bool {
+  @says.all(says => @bears_out(says, life, standard))
+}
+
+fn Link.holds(self, lives: [Life], assumed: Assumptions) -> Bool {
+  (born, parent) = (later(lives[@child].birth, 0), lives[@parent])
+  (ages, after_death) = if @role == :mother {
+    (assumed.mother, 0)
+  } else {
+    (assumed.father, assumed.after_fathers_death)
+  }
+
+  later(parent.birth, ages.youngest * 12) <= born <= later(parent.birth, ages.oldest * 12)
+    and born <= later(parent.death, after_death)
+}
+
+pub fn Case.holds(self, lives: [Life], standard: Standard = :strict) -> Bool {
+  longest = @assumed.longest_life * 12
+  lives.all(life => life.birth <= life.death and later(life.death, 0) <= later(life.birth, longest))
+    and @links.all(link => link.holds(lives, @assumed))
+    and @records.all(record => record.holds(lives[record.person], standard))
+}
+
+fn Says.text(self) -> Text {
+  match self {
+    :aged(age) => age.text
+    :deceased => "deceased"
+    :born(:within, span) => "born {span.text}"
+    :died(:within, span) => "died {span.text}"
+    :born(relation, span) => "born {relation.name} {span.text}"
+    :died(relation, span) => "died {relation.name} {span.text}"
+    :died_aged(span, age) => "died {span.text} {age.text}"
+  }
+}
+
+pub fn Record.text(self) -> Text { @says.map(says => says.text()).join("; ") }
+
+// Each record is a source of its own, whose title is the record's position.
+pub fn Case.grid(self) -> Grid {
+  var family = Grid.new()
+  family.assume(@assumed)
+  for person in 0..@size { _ = family.add_person("{person}") }
+  for link in @links {
+    helpers.link(edit family, "{link.child}", link.role, "{link.parent}")
+  }
+
+  for at, record in @records {
+    (name, text) = ("{record.person}", record.text())
+    helpers.source(edit family, "{at}", record.dated.text, [(name[..], text[..])], record.tolerance)
+  }
+
+  family
+}
+
+fn date(year: Int, month: Int, day: Int) -> Date {
+  Date.of(year, month, day) else panic("no such day")
+}
+
+// Half of the dates are next to the end of February, where mistakes are likeliest.
+fn some_date(edit rng: Rng, year: Int) -> Date {
+  shifted(date(year, 1, 1), if rng.below(2) == 0 { 57 + rng.below(4) } else { rng.below(365) })
+}
+
+fn whole_year(year: Int) -> Span {
+  Span { first: date(year, 1, 1), last: date(year, 12, 31), text: "{year}" }
+}
+
+fn whole_month(day: Date) -> Span {
+  name = "Jan Feb Mar Apr May Jun Jul Aug Sep Oct Nov Dec".words().list()[day.month - 1]
+  first = day.with_day(1)
+  Span { first, last: shifted(shifted(first, 31).with_day(1), -1), text: "{name} {day.year}" }
+}
+
+// Half of these are the day itself, and the rest are around it.
+fn some_span(edit rng: Rng, day: Date) -> Span {
+  match rng.below(6) {
+    0 => whole_year(day.year)
+    1 => whole_month(day)
+    2 => {
+      (start, last) = (whole_month(shifted(day, -rng.below(200))), shifted(day, rng.below(200)))
+      Span { first: start.first, last, text: "{start.text} to {last}" }
+    }
+    else => Span { first: day, last: day, text: "{day}" }
+  }
+}
+
+// Returns an age that's close to the true one, in years or months.
+fn some_age(edit rng: Rng, birth: Date, on: Date) -> Age {
+  months = later(on, 0).0 - later(birth, 0).0
+  (unit, word) = if months < 240 and rng.below(2) == 0 { (1, " months") } else { (12, "") }
+  error = if rng.below(2) == 0 { 0 } else { rng.below(7) - 3 }
+  count = max(months / unit + error, 0)
+  oldest = count + rng.below(5)
+  (from, until) = (count * unit, (oldest + 1) * unit)
+  match rng.below(5) {
+    0 => Age { from: 0, until: from + unit, text: "aged under {count + 1}{word}" }
+    1 => Age { from, until: none, text: "aged over {count}{word}" }
+    2 => Age { from, until, text: "aged {count}-{oldest}{word}" }
+    else => Age { from, until: from + unit, text: "aged {count}{word}" }
+  }
+}
+
+// Returns the day, or one that's days, months or years from it.
+fn some_day_near(edit rng: Rng, day: Date) -> Date {
+  reach = [0, 2, 90, 1100][rng.below(4)]
+  shifted(day, rng.below(2 * reach + 1) - reach)
+}
+
+fn some_clue(edit rng: Rng, life: Life, on: Date) -> Says {
+  relation = if rng.below(2) == 0 { Relation.within } else { Relation.all[1 + rng.below(3)] }
+
+  // This makes a limit only just true, if nothing else moves it.
+  nudge = match relation {
+    :before => 1
+    :after => -1
+    :within | :by => 0
+  }
+
+  birth = shifted(some_day_near(edit rng, life.birth), nudge)
+  death = shifted(some_day_near(edit rng, life.death), nudge)
+  match rng.below(12) {
+    0 => :aged(Age { from: 0, until: none, text: "alive" })
+    1 => :deceased
+    2 | 3 => :born(relation, some_span(edit rng, birth))
+    4 | 5 => :died(relation, some_span(edit rng, death))
+    6 | 7 => :died_aged(some_span(edit rng, death), some_age(edit rng, life.birth, life.death))
+    else => :aged(some_age(edit rng, life.birth, on))
+  }
+}
+
+fn some_record(edit rng: Rng, person: Size, life: Life) -> Record {
+  years = if rng.below(4) == 0 { rng.below(2) } else { rng.below(80) }
+  on = some_date(edit rng, life.birth.year + years)
+  var says: List<Says> = [some_clue(edit rng, life, on)]
+  if rng.below(4) == 0 { says.push(some_clue(edit rng, life, on)) }
+  tolerance = [0, 0, 12, 24, 1, 2 + rng.below(17)][rng.below(6)]
+  Record { person, dated: some_span(edit rng, on), tolerance, says }
+}
+
+// Now and then a parent has only one possible age, which makes a loop that adds up to zero.
+fn some_parent_ages(edit rng: Rng) -> ParentAges {
+  youngest = 12 + rng.below(8)
+  ParentAges { youngest, oldest: youngest + if rng.below(8) == 0 { 0 } else { 25 + rng.below(25) } }
+}
+
+// Returns a family, and what's said of it. One in `error_odds` of the false things that are drawn
+// is kept, or none if that's 0.
+pub fn some_case(seed: u64, error_odds: Size) -> (Case, List<Life>) {
+  var rng = random.new(seed), lives = List<Life>(), links = List<Link>(), records = List<Record>()
+  size = 1 + rng.below(7)
+  assumed = Assumptions {
+    mother: some_parent_ages(edit rng),
+    father: some_parent_ages(edit rng),
+    after_fathers_death: rng.below(13),
+    longest_life: 80 + rng.below(31),
+  }
+
+  for person in 0..size {
+    birth = some_date(edit rng, 1790 + 12 * person + rng.below(12))
+    death = some_date(edit rng, birth.year + rng.below(assumed.longest_life))
+    life = Life { birth, death: max(birth, death) }
+    lives.push(life)
+
+    // This gives every range two ends.
+    year = whole_year(birth.year)
+    records.push(Record { person, dated: year, tolerance: 720, says: [:born(:within, year)] })
+    for _ in 0..rng.below(5) {
+      record = some_record(edit rng, person, life)
+      if record.holds(life, :strict) or (error_odds > 0 and rng.below(error_odds) == 0) {
+        records.push(record)
+      }
+    }
+  }
+
+  for child in 0..size {
+    first = rng.below(size)
+    for (role, parent) in [(Role.mother, first), (Role.father, (first + 1) % size)] {
+      link = Link { child, role, parent }
+      is_kept = link.holds(lives, assumed) or (error_odds > 0 and rng.below(error_odds * 2) == 0)
+      if parent != child and is_kept { links.push(link) }
+    }
+  }
+
+  (Case { size, assumed, links, records }, lives)
+}

@@ -1,3 +1,4 @@
+import ./families
 import ./helpers { link, person, source }
 
 fn text(lines: [Line]) -> Text {
@@ -62,4 +63,55 @@ test "an impossible loop names its links" {
   expect argument.contains("Tom is the father of Bo")
     and argument.contains("Bo is the father of Tom")
   expect argument.contains("miss by 28 years")
+}
+
+test "an entry that contradicts itself is quoted for both ends" {
+  var family = Grid.new()
+  source(edit family, "Bible", "1900", [("Ann", "born 1850; died 1840")])
+  expect first_contradiction(family) == """
+    Ann in [1] Bible can't be true as it stands
+    [1] Bible (1900) says of Ann: "born 1850; died 1840". So Ann was born on or after 1 Jan 1850.
+    Nobody dies before they're born. So Ann died on or after 1 Jan 1850.
+    But [1] Bible (1900) says of Ann: "born 1850; died 1840". So Ann died on or before 31 Dec 1840.
+    """
+}
+
+test "the reasoning for each end arrives at the very day that the range shows" (seed: u64) {
+  family = families.some_case(seed, 2).0.grid()
+  findings = Findings.of(family)
+  for id, person in family.people {
+    for (event, verb) in [(premise.birth_of(id), "was born"), (premise.death_of(id), "died")] {
+      range = findings.ranges.range(event)
+      for (side, word, end) in [
+        (Side.earliest, "after", range.earliest),
+        (Side.latest, "before", range.latest),
+      ] {
+        day = calendar.day_text(end else panic("a drawn range has two ends"))
+        expect text(bound_lines(family, findings, event, side))
+          .ends_with(" So {person.name} {verb} on or {word} {day}.")
+      }
+    }
+  }
+}
+
+test "the words for a contradiction quote just its entries, and give each of its links" (
+  seed: u64,
+) {
+  (case, _) = families.some_case(seed, 2)
+  family = case.grid()
+  for contradiction in Findings.of(family).contradictions {
+    (title, lines) = (headline(family, contradiction), argument_lines(family, contradiction))
+    for at, column in family.sources {
+      record = case.records[column.title.to_int() else panic("no number")]
+      (number, quote) = ("[{at + 1}] ", "says of {record.person}: \"{record.text()}\"")
+      is_named = contradiction.cells().any(cell => cell.source == at)
+      expect title.contains(number) == is_named
+      expect lines.any(line => line.text.contains(number) and line.text.contains(quote)) == is_named
+    }
+
+    for tie in contradiction.premises().filter_map(premise => premise.link()) {
+      (parent, child) = (Int(tie.parent) - 1, Int(tie.child) - 1)
+      expect text(lines).contains("{parent} is the {tie.role.name} of {child}")
+    }
+  }
 }

@@ -281,3 +281,10 @@ test "whatever is pressed, the cursor stays in the grid and the grid can be save
     expect grid_file.decode(grid_file.encode(grid)) == grid
   }
 }
+
+test "a range with one end shows the other as open" {
+  var desk = Desk.new()
+  screen = desk.press("pAnn\rsWill\r1860\r\r\rborn after 1800\r")
+  expect screen.count("1801– ") == 2
+  expect desk.press("\r{clear_field}deceased\r").count(" –1860") == 2
+}

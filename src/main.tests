@@ -1,7 +1,8 @@
 // These tests run the real main on a simulated machine, where waiting takes no time.
 import extra/tui
 import server/scenarios {
-  HostProcess, becomes_true, main_host, read_file, run_command, start_command, write_file,
+  HostProcess, becomes_true, main_host, power_loss, read_file, run_command, start_command,
+  write_file,
 }
 
 const census = "pAnn\rsCensus\r30 Mar 1851\r\r\raged forty\r"
@@ -120,5 +121,27 @@ test "an export that fails says so" with scenarios {
     app = open()
     main_host().edit_disk(disk => disk.free_bytes = 0)
     press(app, "e", "Not exported")
+  })
+}
+
+test "a failing disk or a power cut leaves the whole grid, from before a change or after it"
+    with scenarios {
+  scenarios.run(main, autostart: false, () => {
+    first = open()
+    first.type_text(census + "q")
+    expect first.wait_for_exit(5s) == 0
+    before = saved()
+    after = before.replace(`"is_set_aside": false`, `"is_set_aside": true`)
+    expect after != before
+
+    var exit_code: Int? = none
+    simulate(() => {
+      app = start_command("family", has_terminal: true)
+      app.type_text("lxq")
+      exit_code = app.wait_for_exit(60s)
+    })
+
+    power_loss()
+    expect saved() == after or (exit_code != 0 and saved() == before)
   })
 }

@@ -80,8 +80,9 @@ fn read_ages(words: [Text]) -> Ages? {
     ["over", ..] => Ages { at_least: (try read_age(words[1..])).months }
     ["at", "least", ..] => Ages { at_least: (try read_age(words[2..])).months }
     _ if words.find("to") is some(at) => {
-      oldest = try read_age(words[at + 1..])
-      ages_through(try read_age(words[..at], oldest.unit), oldest)
+      // A bare number is in the first unit after it, so "2 to 3 years 6 months" starts at 2 years.
+      unit = words[at + 1..].filter_map(word => phrases.unit_named(word)).first() else :years
+      ages_through(try read_age(words[..at], unit), try read_age(words[at + 1..]))
     }
     else => ages_through(try read_age(words), try read_age(words))
   }

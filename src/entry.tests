@@ -17,6 +17,7 @@ expect births(each("over 21", "at least 21")) == "on or before 30 Mar 1830"
 expect births(each("40-44", "aged 40 to 44")) == "31 Mar 1806 to 30 Mar 1811"
 expect births("aged 3 months") == "1 Dec 1850 to 30 Dec 1850"
 expect births("1 to 18 months") == "31 Aug 1849 to 28 Feb 1851"
+expect births("2 to 3 years 6 months") == "31 Aug 1847 to 30 Mar 1849"
 expect births("0") == "31 Mar 1850 to 30 Mar 1851"
 expect births("alive") == "on or before 30 Mar 1851"
 

@@ -68,7 +68,7 @@ pub table Unit | in_months: Int {
 }
 
 // An "m" by itself isn't here, since in a census "40 M" means male or married.
-table unit_named(word: Str) -> Unit? {
+pub table unit_named(word: Str) -> Unit? {
   "years" or "year" or "yrs" or "yr" or "y" => Unit.years
   "months" or "month" or "mos" or "mo"      => Unit.months
   else                                      => none

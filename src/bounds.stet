@@ -144,8 +144,15 @@ pub fn settle(side: Side, limits: [Limit], gaps: [Gap]) -> Bounds {
   }
 
   loop {
+    // Bounds only tighten, so the limits stay applied.
+    invariant every limit in limits { is_as_tight(bounds.days, side, limit.event, limit.day) }
+
     var has_changed = false
     for position, gap in gaps {
+      // A pass that changes nothing has found every gap carried already.
+      invariant has_changed
+        or every done in gaps[..position] { is_carried(bounds.days, side, done) }
+
       if bounds.carry_through(side, gap, position) { has_changed = true }
     }
 

@@ -191,13 +191,9 @@ fn without_repeats(clashes: [Contradiction]) -> List<Contradiction> {
   }
 
   var kept = List<Contradiction>(), named = Set<List<Cell>>()
-  for at, clash in clashes {
+  for clash in clashes {
     invariant every cells in named {
       every cell in cells { are_quoting(kept, cell) }
-    }
-
-    invariant every cell: Cell {
-      if are_quoting(clashes[..at], cell) { are_quoting(kept, cell) }
     }
 
     if named.add(clash.cells()) { kept.push(clash) }

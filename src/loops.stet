@@ -39,8 +39,6 @@ pub fn untangle(take premises: List<Premise>) -> Untangled {
 
   var usable = premises, loops = List<List<Premise>>(), pushes = Map<Event, Push>()
   while push_once(edit pushes, usable) {
-    invariant every premise in old premises { usable.has(premise) or is_in_loop(premise, loops) }
-
     found = circles(pushes)
     if found.is_empty() { continue }
 

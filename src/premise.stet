@@ -129,11 +129,6 @@ pub fn premises(people: Map<PersonId, Person>, assumed: Assumptions) -> List<Pre
 
   var found = List<Premise>()
   for child, person in people {
-    invariant every history: History {
-      are_true(found, history)
-        == every id, one in people { _rest.has(id) or history.suits(id, one, assumed) }
-    }
-
     invariant every premise: Premise {
       if premise.is_from(people, assumed) and not _rest.has(premise.subject()) {
         found.has(premise)

@@ -122,6 +122,8 @@ pub fn setting_aside_never_narrows(grid: Grid, source: Size, event: Event) -> Pr
   var changed = copy grid
   changed.set_aside(source, true)
   (before, after) = (Ranges.of(grid), Ranges.of(changed))
+
+  // The family is the same, and there are only fewer limits.
   prove before.gaps == after.gaps
   prove every limit in after.earliest.limits { before.earliest.limits.has(limit) }
   prove every limit in after.latest.limits { before.latest.limits.has(limit) }

@@ -138,17 +138,26 @@ pub fn settle(side: Side, limits: [Limit], gaps: [Gap]) -> Bounds {
 
   var bounds = Bounds {}
   for origin, limit in limits {
+    invariant every done in limits[..origin] {
+      is_as_tight(bounds.days, side, done.event, done.day)
+    }
+
     if bounds.would_tighten(side, limit.event, limit.day) {
       bounds.record(limit.event, limit.day, :stated(origin))
     }
   }
 
+  // Bounds only tighten from here, so the limits stay applied.
+  spec stated = bounds.days
+  prove every limit in limits { is_as_tight(stated, side, limit.event, limit.day) }
+
   loop {
-    // Bounds only tighten, so the limits stay applied.
-    invariant every limit in limits { is_as_tight(bounds.days, side, limit.event, limit.day) }
+    invariant is_no_tighter(stated, side, bounds.days)
 
     var has_changed = false
     for position, gap in gaps {
+      invariant is_no_tighter(stated, side, bounds.days)
+
       // A pass that changes nothing has found every gap carried already.
       invariant has_changed
         or every done in gaps[..position] { is_carried(bounds.days, side, done) }

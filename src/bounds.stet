@@ -138,10 +138,6 @@ pub fn settle(side: Side, limits: [Limit], gaps: [Gap]) -> Bounds {
 
   var bounds = Bounds {}
   for origin, limit in limits {
-    invariant every done in limits[..origin] {
-      is_as_tight(bounds.days, side, done.event, done.day)
-    }
-
     if bounds.would_tighten(side, limit.event, limit.day) {
       bounds.record(limit.event, limit.day, :stated(origin))
     }

@@ -28,3 +28,4 @@
 - Sources stand in the order of their dates, and are cited by their column's number. People with the same name get a number after it.
 - The last 100 changes can be undone, until the program is closed.
 - Only one window can have a grid open. A grid.json that can't be read is left alone. If a save fails, a warning stays up and it's tried again, and if it still fails at the end, the grid is printed.
+- A saved entry that can't be read, as when an earlier version accepted it, doesn't stop the grid from opening. It's kept as typed, marked `?`, and gives no limits. The screen and the export say `NOT READ` until it's corrected.

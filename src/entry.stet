@@ -5,7 +5,12 @@ import ./clue { Clue }
 import ./mistake { mistake }
 import ./phrases { Length, Unit }
 
-pub type Entry { pub readonly text: Text, pub readonly clues: List<Clue> }
+pub type Entry {
+  pub readonly text: Text,
+  pub readonly clues: List<Clue>,
+  // Why a saved text can't be read, if it can't. It then has no clues.
+  pub readonly problem: Text? = none,
+}
 
 // Semicolons separate clues, and anything in [square brackets] is a note.
 pub fn Entry.parse(text: Str) -> Entry {
@@ -18,6 +23,13 @@ pub fn Entry.parse(text: Str) -> Entry {
   }
 
   Entry { text, clues }
+}
+
+// An earlier version may have saved a text that's refused today, and it mustn't be lost.
+pub fn Entry.from_saved(text: Str) -> Entry {
+  claim result.text == text
+
+  Entry.parse(text) catch refusal { Entry { text, clues: [], problem: refusal.message } }
 }
 
 fn without_notes(text: Str) -> Text {

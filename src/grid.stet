@@ -26,6 +26,8 @@ pub data Source {
   entries: Frozen<Map<PersonId, Entry>> = Frozen.of(Map()),
 }
 
+pub fn Source.unread_count(self) -> Int { @entries.count((_, entry) => entry.problem is not none) }
+
 // Where a person's row meets a source's column.
 pub data Cell { person: PersonId, source: Size }
 
@@ -47,6 +49,7 @@ pub type Grid {
     remove_source,
     set_aside,
     transcribe,
+    restore_entry,
     clear_entry,
   ] { identical(@sources, old @sources) }
 
@@ -234,6 +237,17 @@ pub fn Grid.transcribe(edit self, cell: Cell, text: Str) {
   if text.is_blank() { return @clear_entry(cell) }
   parsed = Entry.parse(text)
   @sources[cell.source].entries.edit_value(entries => entries[cell.person] = parsed)
+}
+
+// Fills a cell from the saved file. Unlike typed text, this is kept even if it can't be read.
+pub fn Grid.restore_entry(edit self, cell: Cell, text: Str) {
+  require @people.has(cell.person)
+  claim if text.is_blank() { @entry(cell) is none } else { @entry(cell)?.text == text }
+  claim differ_only_in(@sources, old @sources, cell.person, cell.source)
+
+  if text.is_blank() { return @clear_entry(cell) }
+  saved = Entry.from_saved(text)
+  @sources[cell.source].entries.edit_value(entries => entries[cell.person] = saved)
 }
 
 pub fn Grid.clear_entry(edit self, cell: Cell) {

@@ -41,7 +41,8 @@ pub fn encode(grid: Grid) -> Text {
   json.pretty(json.encode(SavedGrid { assumptions: grid.assumptions, people, sources })) + "\n"
 }
 
-// The file may have been edited, so it's held to the same rules as what's typed.
+// The file may have been edited, so it's held to the same rules as what's typed, except that an
+// entry that can't be read is kept and marked.
 pub fn decode(bytes: [u8]) -> Grid {
   saved = json.decode_saved<SavedGrid>(bytes) catch e { fail mistake("{e}") }
   var people = Map<PersonId, Person>()
@@ -69,6 +70,6 @@ fn add_source(edit grid: Grid, saved: SavedSource) {
     cell = Cell { person: entry.person, source }
     if not grid.people.has(cell.person) { fail mistake("Nobody has the id {Int(cell.person)}.") }
     if grid.entry(cell) is not none { fail mistake("{grid.label(cell.person)} has two entries.") }
-    grid.transcribe(cell, entry.says)
+    grid.restore_entry(cell, entry.says)
   }
 }

@@ -35,11 +35,20 @@ test "an edited file that breaks a rule is refused, with the reason" {
     (`"name": "Ann"`, `"name": " "`, "needs a name"),
     (`"person": 1`, `"person": 9`, "Nobody has the id 9"),
     (`"entries": [`, `"entries": [{"person": 1, "says": "3"},`, "two entries"),
-    ("FORTY", "FORTYISH", "isn't a clue"),
     ("2 May", "32 May", "real date"),
     (`"youngest": 16`, `"youngest": 71`, "older than the oldest"),
     (`"tolerance_months": 1`, `"tolerance_months": -1`, "tolerance_months"),
     (`"title"`, `"colour": "red", "title"`, "isn't known"),
   )
   expect refusal(encode(sample()).replace(from, to)).contains(reason)
+}
+
+test "a saved entry that can't be read is kept as it is, with the reason and no clues" {
+  text = encode(sample()).replace("FORTY", "FORTY; FORTYISH")
+  loaded = decode(text)
+  expect encode(loaded) == text
+  expect loaded.entry(Cell { person: PersonId(1), source: 0 }) is some(entry)
+    and entry.clues.is_empty()
+    and entry.problem is some(problem)
+    and problem.contains("isn't a clue")
 }

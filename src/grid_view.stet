@@ -108,16 +108,18 @@ fn draw_source(edit frame: Frame, app: App, at: Size, x: Int, width: Size, rows:
 
   for row in top..end {
     cell = Cell { person: app.grid.people.key_at(row), source: at }
-    is_disputed = app.findings.disputed.has(cell)
-    style = Style {
-      color: if is_disputed { :red } else { :usual },
-      dim: source.is_set_aside,
-      reverse: is_current and row == app.row,
-    }
+    (mark, mark_style) = mark_of(app, cell)
+    style = Style { ..mark_style, dim: source.is_set_aside, reverse: is_current and row == app.row }
 
-    text = (if is_disputed { "! " } else { "" }) + (app.grid.entry(cell)?.text else "")
+    text = mark + (app.grid.entry(cell)?.text else "")
     put_fitted(edit frame, x + 1, header_rows + row - top, width - 1, text, style)
   }
+}
+
+fn mark_of(app: App, cell: Cell) -> (Text, Style) {
+  if app.findings.disputed.has(cell) { return ("! ", Style { color: :red }) }
+  if app.grid.entry(cell)?.problem is not none { return ("? ", caution) }
+  ("", Style {})
 }
 
 fn standing_of(source: Source) -> (Text, Style) {

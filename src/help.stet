@@ -35,6 +35,7 @@ const text = """
     1810–1811?  the range rests on an entry that's disputed
     conflict    no day fits
     ! aged 40   a contradiction names this entry
+    ? 40ish     this saved entry can't be read, and gives no limits
     2!          two contradictions name this source
   """
 

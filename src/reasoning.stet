@@ -135,6 +135,8 @@ pub fn parents_text(grid: Grid, id: PersonId) -> Text {
 // Says what an entry gives by itself, with its source's tolerance.
 pub fn meaning(grid: Grid, cell: Cell) -> Text {
   entry = grid.entry(cell) else return ""
+  if entry.problem is some(problem) { return "NOT READ. {problem.trim_suffix(".")}" }
+
   var parts = List<Text>()
   for clue in entry.clues {
     for (milestone, label) in [(Milestone.birth, "born"), (Milestone.death, "died")] {

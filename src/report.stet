@@ -55,7 +55,8 @@ fn source_lines(grid: Grid, findings: Findings) -> List<Line> {
     }
 
     entries = source.entries.size.with_noun("entry", "entries")
-    lines.push(Line { text: "{reasoning.citation(grid, at)}: {entries}, {standing}." })
+    unread = if source.unread_count() > 0 { " ({source.unread_count()} NOT READ)" } else { "" }
+    lines.push(Line { text: "{reasoning.citation(grid, at)}: {entries}{unread}, {standing}." })
   }
 
   lines

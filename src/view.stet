@@ -19,6 +19,7 @@ pub fn show(edit app: App) {
     ui.label(" NOT SAVED: {problem}", style: Style { color: :red, bold: true, reverse: true })
   }
 
+  unread_warning(app)
   ui.with_size((_, rows) => {
     ui.canvas((edit frame) => grid_view.draw(edit frame, app))
     movement_keys(edit app, page: grid_view.people_per_page(rows))
@@ -45,6 +46,15 @@ fn title_bar(app: App) {
       color: if count > 0 { :red } else { :usual },
     })
   })
+}
+
+fn unread_warning(app: App) {
+  count = app.grid.sources.sum(source => source.unread_count())
+  if count == 0 { return }
+  ui.label(
+    " NOT READ: {count.with_noun("entry", "entries")}, marked ?, will give no limits until corrected.",
+    style: Style { color: :yellow, bold: true, reverse: true },
+  )
 }
 
 fn movement_keys(edit app: App, page: Int) {

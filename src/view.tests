@@ -1,6 +1,7 @@
 // These tests type into the whole interface, with no terminal.
 import ./grid { Grid }
 import ./grid_file
+import ./report
 
 const up = "\x1b[A"
 const down = "\x1b[B"
@@ -287,4 +288,20 @@ test "a range with one end shows the other as open" {
   screen = desk.press("pAnn\rsWill\r1860\r\r\rborn after 1800\r")
   expect screen.count("1801– ") == 2
   expect desk.press("\r{clear_field}deceased\r").count(" –1860") == 2
+}
+
+test "a saved entry that can't be read is flagged on the screen and in the export until corrected" {
+  var desk = Desk.new()
+  desk.press("pAnn\rsCensus\r1851\r\r\raged 40\r")
+  saved = grid_file.encode(desk.app.grid.value).replace("aged 40", "40ish")
+  desk.app = App.new(grid_file.decode(saved))
+  screen = desk.press("l")
+  expect screen.contains("NOT READ: 1 entry") and screen.contains("? 40ish")
+  expect screen.contains("Born: at any time")
+  exported = report.text(desk.app.grid.value, desk.app.findings.value)
+  expect exported.contains("1 entry (1 NOT READ)")
+  expect exported.contains(`By itself: NOT READ. "40ish" isn't a clue.`)
+
+  corrected = desk.press("\r{clear_field}40\r")
+  expect corrected.contains("1810–1811") and not corrected.contains("NOT READ")
 }

@@ -64,3 +64,7 @@ test "words that only look like an age are refused" {
   // Someone in her 40th year is 39, and M is for male or married.
   expect meaning(each("40th year", "40th", "40 M", "40, m")).starts_with("refused")
 }
+
+test "a man of 40 in a census isn't 40 months old" {
+  expect meaning(each("40M", "40m", "aged 40M.", "3M")).starts_with("refused")
+}

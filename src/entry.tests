@@ -68,3 +68,25 @@ test "words that only look like an age are refused" {
 test "a man of 40 in a census isn't 40 months old" {
   expect meaning(each("40M", "40m", "aged 40M.", "3M")).starts_with("refused")
 }
+
+// The text is true of someone who is this many months old. It may be refused, but not misread.
+fn expect_not_misread(text: Str, months: Int) {
+  entry = Entry.parse(text) catch _ { return }
+  for clue in entry.clues {
+    expect clue is :aged(ages) | :died_aged(_, ages)
+      and ages.at_least <= months
+      and not (ages.under is some(under) and under <= months)
+  }
+}
+
+// Records mark sex and marriage with a letter. Only a baby's age in months is written like "18m".
+test "no letter after an age in years makes it another age" {
+  for years in 0..=110 {
+    for letter in "abcdefghijklmnopqrstuvwxyzABCDEFGHIJKLMNOPQRSTUVWXYZ".chars {
+      for between in ["", " ", ",", "-", "/"] {
+        is_baby = years < 24 and between == "" and letter == 'm'
+        expect_not_misread("{years}{between}{letter}", if is_baby { years } else { years * 12 })
+      }
+    }
+  }
+}

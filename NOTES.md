@@ -4,7 +4,7 @@
 - **What does a source's tolerance cover?** Here it widens the ages and dates that the source states about people. The document's own date is trusted, so `alive` and `deceased` aren't widened. A doubtful document date can be entered as a span, such as `1850 to 1852`.
 - **Which calendar?** Every date is read as Gregorian. Julian and Old Style dates have to be converted before they're entered.
 - **Does "over 21" include 21?** Here it does, since records mostly use it for "of full age", and the wider reading can't rule out the truth.
-- **Should `40M` be refused?** With no space it's read as 40 months, as `3m` is, though in a census it may mean a man of 40. `40 M` is refused. Refusing both would stop a saved grid that has one from loading.
+- **Should `18m` be refused too?** It's read as 18 months, since babies' ages are often written so, but it could mean a man of 18. `18M`, `18 m` and `40m` are refused.
 
 ## Rules that must always hold
 1. An age on a known date gives me a range of birthdays, exact to the day.
@@ -18,6 +18,7 @@
 - Someone born on 29 February turns a year older on 1 March in other years. Likewise, a month of age that would end on a missing day ends on the first of the next month.
 - `alive`, `deceased` and `by` include the date itself. `before` and `after` don't.
 - Ages are in years or months, and under 1,000 years. For weeks or days, write `under 1 month` or a range of months. Years have four digits. Text that could mean two things, such as `3/4/1851`, `1810-11` or `40th year`, is refused.
+- An `m` joined to a number means months only after years, as in `72Y 3M`, or if it's a small letter and the number is under 24. `mo` always does.
 - A bare number at the start of a span of ages is in the first unit after it, so `1 to 18 months` starts at a month, and `2 to 3 years 6 months` at two years.
 - Where an age goes with a day that's in doubt (a date that isn't one exact day, or a date of death that has a tolerance), each end of each range takes the most generous day. So those ranges can be a little wider than the entries allow together, and a contradiction that turns on which day it was isn't reported.
 - The assumptions start as: a mother is 14 to 50 years older than her child, a father 14 to 80, a father dies at most 10 months before the birth, and a life lasts at most 110 years. Years run to the birthday, so 50 years and a day is too old. A mother is always alive on the day of the birth.

@@ -27,14 +27,22 @@ pub fn words(text: Str) -> List<Text> {
       found.append([parts[0], "to", parts[1]])
     } else if parts.size == 2 and digits.is_empty() and not parts.has("") {
       found.append([parts[0], parts[1]])
-    } else if not digits.is_empty() and (suffix == "m" or unit_named(suffix) is not none) {
-      found.append([digits, if suffix == "m" { "months" } else { suffix }])
+    } else if not digits.is_empty() and unit_named(suffix) is not none {
+      found.append([digits, suffix])
+    } else if suffix == "m" and digits.to_int() is some(count) and is_months(spaced, count, found) {
+      found.append([digits, "months"])
     } else if not word.is_empty() {
       found.push(word)
     }
   }
 
   found
+}
+
+// In a census, "40M" and "40m" mean male or married. So an m stands for months only after years, as
+// in "72Y 3M", or as a small letter in a baby's age, such as "18m".
+fn is_months(typed: Str, count: Int, before: [Text]) -> Bool {
+  (before.last() is some(word) and unit_named(word) == :years) or (typed.has('m') and count < 24)
 }
 
 fn word_position(list: Str, word: Str) -> Int? { list.words().list().find(word) }

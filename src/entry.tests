@@ -90,3 +90,8 @@ test "no letter after an age in years makes it another age" {
     }
   }
 }
+
+test "a restored or unreadable digit in brackets isn't dropped from its number" {
+  expect meaning(each("4[0]", "4[?]", "[4]5", "born 1[2] May 1810", "seven[teen]"))
+    .starts_with("refused")
+}

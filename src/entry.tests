@@ -1,4 +1,5 @@
 import ./clue { Reading }
+import ./families
 
 // Returns what the text says about the birth and the death, in a census of 30 March 1851.
 fn meaning(text: Str) -> Text {
@@ -94,4 +95,20 @@ test "no letter after an age in years makes it another age" {
 test "a restored or unreadable digit in brackets isn't dropped from its number" {
   expect meaning(each("4[0]", "4[?]", "[4]5", "born 1[2] May 1810", "seven[teen]"))
     .starts_with("refused")
+}
+
+test "brackets that cut a word or a number never change what an entry says" (seed: u64) {
+  drawn = families.some_case(seed, 2).0.records.map(record => record.text())
+  for text in drawn.last_items(3)
+      + ["aged sixty-seven", "under nineteen", "one hundred and sixteen"] {
+    said = Entry.parse(text).clues
+    for cut in 1..text.size {
+      if text[cut - 1] is ' ' | ';' or text[cut] is ' ' | ';' { continue }
+      for other in 0..=text.size {
+        (start, end) = (min(cut, other), max(cut, other))
+        entry = Entry.parse("{text[..start]}[{text[start..end]}]{text[end..]}") catch _ { continue }
+        expect (entry.text, entry.clues) == (entry.text, said)
+      }
+    }
+  }
 }

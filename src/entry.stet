@@ -33,15 +33,29 @@ pub fn Entry.from_saved(text: Str) -> Entry {
 }
 
 fn without_notes(text: Str) -> Text {
+  chars = " {text} ".char_list()
   var outside = "", depth = 0
-  for char in text.chars {
+  for at in 1..chars.size - 1 {
+    (before, char, after) = (chars[at - 1], chars[at], chars[at + 1])
     if char == '[' { depth += 1 }
+    if depth == 1 and char == '[' { check_apart(before, after) }
+    if depth == 1 and char == ']' { check_apart(after, before) }
     outside.push_char(if depth == 0 { char } else { ' ' })
     if char == ']' and depth > 0 { depth -= 1 }
   }
 
   if depth > 0 { fail mistake("A note needs its closing ].") }
   outside
+}
+
+// Transcribers also bracket what's hard to read, as in "4[0]", "4[?]" or "seven[teen]", and then
+// what's left is another number. Words beside a number, as in "40[widow]", are just a note.
+fn check_apart(outside: Char, inside: Char) {
+  if unicode.is_letter(outside) or (outside.is_digit() and not unicode.is_letter(inside)) {
+    fail mistake(
+      "What's in brackets isn't read. Write the clue in full, then a space and the note."
+    )
+  }
 }
 
 fn read_clue(words: [Text], phrase: Str) -> Clue {

@@ -33,6 +33,8 @@ test "a cell can hold several clues, and notes" {
   expect meaning("born 1810 [or 16?; blotted [sic]]; dead")
     == "1 Jan 1810 to 31 Dec 1810 / at any time; at any time / on or before 30 Mar 1851"
   expect meaning("[illegible]") == ""
+  expect births(each("40[widow]", "[head]40", "40 [?][4[0]]", "40,[1]", "[a]; 40 []"))
+    == births("40")
 }
 
 test "what isn't understood is refused, and never guessed at" {

@@ -114,3 +114,8 @@ test "brackets that cut a word or a number never change what an entry says" (see
     }
   }
 }
+
+test "seventy years and three months isn't 73 months" {
+  expect meaning(each("died 3 May 1883 aged seventy, three months", "one hundred, two months"))
+    .starts_with("refused")
+}

@@ -119,3 +119,26 @@ test "seventy years and three months isn't 73 months" {
   expect meaning(each("died 3 May 1883 aged seventy, three months", "one hundred, two months"))
     .starts_with("refused")
 }
+
+fn in_words(number: Int) -> Text {
+  small = "zero one two three four five six seven eight nine ten eleven twelve thirteen fourteen fifteen sixteen seventeen eighteen nineteen".words()
+    .list()
+  tens = "twenty thirty forty fifty sixty seventy eighty ninety".words().list()
+  if number > 100 { return "one hundred and {in_words(number - 100)}" }
+  if number == 100 { return "one hundred" }
+  if number < 20 { return small[number] }
+  tens[number / 10 - 2] + if number % 10 == 0 { "" } else { "-{small[number % 10]}" }
+}
+
+test "years and months never run together into one number" {
+  for years in 1..=110 {
+    for months in 1..12 {
+      for (first, second) in [("{years}", "{months}"), (in_words(years), in_words(months))] {
+        expect meaning("{first} years, {second} months") == meaning("{years}y {months}mo")
+        for between in [" ", ",", ", ", ". ", ", and ", " and ", " [years] ", " yrs., "] {
+          expect_not_misread("aged {first}{between}{second} months", years * 12 + months)
+        }
+      }
+    }
+  }
+}

@@ -20,6 +20,7 @@
 - Ages are in years or months, and under 1,000 years. For weeks or days, write `under 1 month` or a range of months. Years have four digits. Text that could mean two things, such as `3/4/1851`, `1810-11` or `40th year`, is refused.
 - An `m` joined to a number means months only after years, as in `72Y 3M`, or if it's a small letter and the number is under 24. `mo` always does.
 - A note that could be part of the word or number that it touches is refused, as in `4[0]`, `4[?]` or `seven[teen]`. Words may touch a number, as in `40[widow]`.
+- A number of months is one word, as in `23` or `twenty-three`. `twenty three months` is refused, since it could mean twenty years and three months.
 - A bare number at the start of a span of ages is in the first unit after it, so `1 to 18 months` starts at a month, and `2 to 3 years 6 months` at two years.
 - Where an age goes with a day that's in doubt (a date that isn't one exact day, or a date of death that has a tolerance), each end of each range takes the most generous day. So those ranges can be a little wider than the entries allow together, and a contradiction that turns on which day it was isn't reported.
 - The assumptions start as: a mother is 14 to 50 years older than her child, a father 14 to 80, a father dies at most 10 months before the birth, and a life lasts at most 110 years. Years run to the birthday, so 50 years and a day is too old. A mother is always alive on the day of the birth.

@@ -17,6 +17,7 @@ fn is_digits(word: Str) -> Bool {
 }
 
 // Splits text into lower-case words. "40-44" becomes "40 to 44", and "3m" becomes "3 months".
+// "twenty-one" stays one word.
 pub fn words(text: Str) -> List<Text> {
   var found = List<Text>()
   for spaced in unicode.split_where(text, char => char.is_space() or char is ',' | '\u{a0}') {
@@ -25,6 +26,8 @@ pub fn words(text: Str) -> List<Text> {
     (digits, suffix) = unicode.split_prefix_where(word, char => char.is_digit())
     if parts.size == 2 and parts.all(part => is_digits(part)) {
       found.append([parts[0], "to", parts[1]])
+    } else if number_below_hundred([word]) is not none {
+      found.push(word)
     } else if parts.size == 2 and digits.is_empty() and not parts.has("") {
       found.append([parts[0], parts[1]])
     } else if not digits.is_empty() and unit_named(suffix) is not none {
@@ -59,15 +62,16 @@ fn read_number(words: [Text]) -> Int? {
 }
 
 fn number_below_hundred(words: [Text]) -> Int? {
-  first = try words.first()
-  if words.size == 1 and word_position(numbers_below_twenty, first) is some(number) {
+  parts = words.flat_map(word => word.split('-').list())
+  first = try parts.first()
+  if parts.size == 1 and word_position(numbers_below_twenty, first) is some(number) {
     return number
   }
 
   tens = 20 + 10 * try word_position(tens_from_twenty, first)
-  if words.size == 1 { return tens }
-  ones = try word_position(numbers_below_twenty, words[1])
-  if words.size == 2 and 1 <= ones <= 9 { tens + ones } else { none }
+  if parts.size == 1 { return tens }
+  ones = try word_position(numbers_below_twenty, parts[1])
+  if parts.size == 2 and 1 <= ones <= 9 { tens + ones } else { none }
 }
 
 pub table Unit | in_months: Int {
@@ -90,6 +94,9 @@ pub fn read_length(words: [Text], usual_unit: Unit) -> Length? {
   at = words.find_where(word => unit_named(word) is not none) else words.size
   count = try Years.of(try read_number(words[..at]))
   unit = if at == words.size { usual_unit } else { try unit_named(words[at]) }
+
+  // "Seventy, three months" isn't 73 months.
+  if unit == :months and at > 1 { return none }
   if at + 1 >= words.size { return Length { months: count * unit.in_months, unit } }
 
   if unit != :years or unit_named(words[words.size - 1]) != :months { return none }

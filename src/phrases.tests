@@ -29,7 +29,7 @@ expect months(each("twenty-one", "twenty one")) == 252
 expect months(each("one hundred and two", "a hundred two")) == 1224
 expect months(each("3 months", "3m", "three mos.")) == 3
 expect months(each("2 years 3 months", "2y 3m", "2Y 3M")) == 27
-expect months("23m") == 23
+expect months(each("23m", "twenty-three months")) == 23
 
 test "a length that makes no sense is refused" {
   expect months(each("", "-1", "1810", "2.5", "twenty twelve", "3 months 2 years", "1y 12m", "y"))

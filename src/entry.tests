@@ -99,17 +99,17 @@ test "a restored or unreadable digit in brackets isn't dropped from its number" 
     .starts_with("refused")
 }
 
-test "brackets that cut a word or a number never change what an entry says" (seed: u64) {
+test "brackets that cut a word or a number are refused" (seed: u64) {
   drawn = families.some_case(seed, 2).0.records.map(record => record.text())
   for text in drawn.last_items(3)
       + ["aged sixty-seven", "under nineteen", "one hundred and sixteen"] {
-    said = Entry.parse(text).clues
+    expect not Entry.parse(text).clues.is_empty()
     for cut in 1..text.size {
       if text[cut - 1] is ' ' | ';' or text[cut] is ' ' | ';' { continue }
       for other in 0..=text.size {
         (start, end) = (min(cut, other), max(cut, other))
-        entry = Entry.parse("{text[..start]}[{text[start..end]}]{text[end..]}") catch _ { continue }
-        expect (entry.text, entry.clues) == (entry.text, said)
+        bracketed = "{text[..start]}[{text[start..end]}]{text[end..]}"
+        expect Entry.parse(bracketed) fails mistake.Mistake { .. }
       }
     }
   }

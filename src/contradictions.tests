@@ -72,3 +72,19 @@ test "the check refuses an argument with a step missing, or with nothing wrong" 
   expect Contradiction.checked(:circle(premises)) is none
   expect Contradiction.checked(:circle([])) is none
 }
+
+test "a child may be born on the day that its mother turns 50, even if she was born on 29 February" {
+  var family = Grid.new()
+  link(edit family, "Bo", :mother, "Ann")
+  source(edit family, "A", "1900", [("Ann", "born 29 Feb 1804"), ("Bo", "born 1 Mar 1854")])
+  source(edit family, "B", "28 Feb 1854", [("Ann", "49")])
+  expect summary(family) == []
+}
+
+test "ten months from a father's death on 31 August end on 1 July" {
+  var family = Grid.new()
+  link(edit family, "Bo", :father, "Tom")
+  day = each(1, 2)
+  source(edit family, "A", "1900", [("Tom", "died 31 Aug 1840"), ("Bo", "born {day} Jul 1841")])
+  expect summary(family).is_empty() == (day == 1)
+}

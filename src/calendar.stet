@@ -153,3 +153,10 @@ pub proof fn an_age_in_years_is_exact(age: Years, on: Day, born: Day) {
       .has(born)
     == (years_old(born, on) == age)
 }
+
+// A limit in months ends on the very day that an age of those months is reached.
+pub proof fn a_limit_runs_to_the_birthday(start: Day, end: Day, months: Months) {
+  claim is_at_most_after(start, end, months) == every day: Day {
+    if day < end { months_old(start, day) < months }
+  }
+}

@@ -36,6 +36,13 @@ pub type Standard = strict | generous
 // The same day of the month, some months on. It may not exist, so it's only for comparing.
 fn later(date: Date, months: Int) -> (Int, Int) { (date.year * 12 + date.month + months, date.day) }
 
+// The day on which those months are complete. If it's missing, that's the first of the next month.
+fn anniversary(start: Date, months: Int) -> Date {
+  month = start.year * 12 + start.month - 1 + months
+  Date.of(month / 12, month % 12 + 1, start.day)
+    else date((month + 1) / 12, (month + 1) % 12 + 1, 1)
+}
+
 pub fn shifted(date: Date, days: Int) -> Date { date.plus_days(days) else panic("no such day") }
 
 fn Age.holds(self, birth: Date, on: Date, tolerance: Int) -> Bool {
@@ -85,20 +92,21 @@ fn Record.holds(self, life: Life, standard: Standard) -> Bool {
 }
 
 fn Link.holds(self, lives: [Life], assumed: Assumptions) -> Bool {
-  (born, parent) = (later(lives[@child].birth, 0), lives[@parent])
+  (born, parent) = (lives[@child].birth, lives[@parent])
   (ages, after_death) = if @role == :mother {
     (assumed.mother, 0)
   } else {
     (assumed.father, assumed.after_fathers_death)
   }
 
-  later(parent.birth, ages.youngest * 12) <= born <= later(parent.birth, ages.oldest * 12)
-    and born <= later(parent.death, after_death)
+  anniversary(parent.birth, ages.youngest * 12) <= born
+    and born <= anniversary(parent.birth, ages.oldest * 12)
+    and born <= anniversary(parent.death, after_death)
 }
 
 pub fn Case.holds(self, lives: [Life], standard: Standard = :strict) -> Bool {
   longest = @assumed.longest_life * 12
-  lives.all(life => life.birth <= life.death and later(life.death, 0) <= later(life.birth, longest))
+  lives.all(life => life.birth <= life.death <= anniversary(life.birth, longest))
     and @links.all(link => link.holds(lives, @assumed))
     and @records.all(record => record.holds(lives[record.person], standard))
 }

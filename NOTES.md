@@ -15,7 +15,7 @@
 6. What I typed is kept as I typed it, and I'm told if it couldn't be saved.
 
 ## Other rules
-- Someone born on 29 February turns a year older on 1 March in other years. Likewise, a month of age that would end on a missing day ends on the first of the next month.
+- Someone born on 29 February turns a year older on 1 March in other years. Likewise, months of age, or after a father's death, that would end on a missing day end on the first of the next month.
 - `alive`, `deceased` and `by` include the date itself. `before` and `after` don't.
 - Ages are in years or months, and under 1,000 years. For weeks or days, write `under 1 month` or a range of months. Years have four digits. Text that could mean two things, such as `3/4/1851`, `1810-11` or `40th year`, is refused.
 - An `m` joined to a number means months only after years, as in `72Y 3M`, or if it's a small letter and the number is under 24. `mo` always does.

@@ -17,9 +17,18 @@ pub fn end_of(gap: Gap, side: Side) -> Event {
 }
 
 pub fn carry(gap: Gap, side: Side, day: Day) -> Day {
+  claim every other: Day {
+    side.allows(result, other)
+      == if side == :earliest { gap.allows(day, other) } else { gap.allows(other, day) }
+  }
+
+  slots = gap.months * slots_per_month
   match side {
-    :earliest => calendar.first_day_from(day + gap.months * slots_per_month)
-    :latest => calendar.last_day_until(day - gap.months * slots_per_month)
+    :earliest if slots >= 0 => calendar.first_day_from(day + slots)
+    :latest if slots >= 0 => calendar.last_day_until(day - slots)
+    // At most that many months have passed, so they weren't yet complete on the day before.
+    :earliest => calendar.first_day_from(calendar.last_day_until(day - 1) + slots + 1)
+    :latest => calendar.first_day_from(day - slots)
   }
 }
 
@@ -33,8 +42,8 @@ pub spec fn is_as_tight(days: Days, side: Side, event: Event, day: Day) -> Bool 
 pub spec fn is_carried(days: Days, side: Side, gap: Gap) -> Bool {
   if days.get(start_of(gap, side)) is some(day) {
     days.get(end_of(gap, side)) is some(bound) and match side {
-      :earliest => bound >= day + gap.months * slots_per_month
-      :latest => bound <= day - gap.months * slots_per_month
+      :earliest => gap.allows(day, bound)
+      :latest => gap.allows(bound, day)
     }
   }
 }

@@ -12,6 +12,7 @@ const month_names: [Str; 12] = [
 // A length of time that the user has given. It's under a thousand years, so that a year such as
 // 1810 can't be taken for an age.
 pub type Months = Int where 0 <= it < 12_000
+pub type SignedMonths = Int where -12_000 < it < 12_000
 pub type Years = Int where 0 <= it <= 999
 
 // A slot that holds a real day. Slot 0 is 1 January of the year before AD 1.
@@ -127,8 +128,10 @@ pub spec fn years_old(born: Day, on: Day) -> Int {
 
 // The end may be the very day on which those months are complete, but no later.
 pub spec fn is_at_most_after(start: Day, end: Day, months: Int) -> Bool {
-  months_old(start, end) < months
-    or (months_old(start, end) == months and day_of_month(start) == day_of_month(end))
+  due = start + months * slots_per_month
+  month = due.floor_div(slots_per_month)
+  is_missing = due.floor_mod(slots_per_month) >= month_length(month)
+  end <= if is_missing { (month + 1) * slots_per_month } else { due }
 }
 
 // Returns when a person was born who had one of these ages on some day of the period.
@@ -158,5 +161,10 @@ pub proof fn an_age_in_years_is_exact(age: Years, on: Day, born: Day) {
 pub proof fn a_limit_runs_to_the_birthday(start: Day, end: Day, months: Months) {
   claim is_at_most_after(start, end, months) == every day: Day {
     if day < end { months_old(start, day) < months }
+  }
+
+  if not is_at_most_after(start, end, months) {
+    birthday = first_day_from(start + months * slots_per_month)
+    prove birthday < end and months_old(start, birthday) >= months
   }
 }

@@ -3,7 +3,7 @@
 // A search proposes each contradiction, and a small check decides. Only the check is proved, so a
 // mistake in the search could stop it, but couldn't accuse an entry wrongly.
 import ./bounds
-import ./calendar { slots_per_month }
+import ./calendar { Day, slots_per_month }
 import ./evidence { Limit, Side }
 import ./grid { Cell }
 import ./premise { Event, History, Premise, are_true }
@@ -78,6 +78,12 @@ fn is_clash(earliest: Limit, premises: [Premise], latest: Limit) -> Bool {
   event == latest.event and day > latest.day
 }
 
+// A day that some months lack counts as the first of the next month. Then gaps add up exactly.
+spec fn rounded_up(day: Day) -> Int {
+  slot = day.floor_mod(slots_per_month)
+  if slot < 28 { day } else { day - slot + slots_per_month }
+}
+
 fn is_circle(premises: [Premise]) -> Bool {
   claim every history: History {
     if result { not are_true(premises, history) }
@@ -88,7 +94,7 @@ fn is_circle(premises: [Premise]) -> Bool {
   for premise in premises {
     invariant every history: History {
       if are_true(premises, history) {
-        history.day(event) >= history.day(start) + months * slots_per_month
+        rounded_up(history.day(event)) >= rounded_up(history.day(start)) + months * slots_per_month
       }
     }
 

@@ -1,7 +1,7 @@
 // The user's assumptions, applied to each person and each link. Every premise keeps two events a
 // number of months apart.
 import ./assumptions { Assumptions, ParentAges }
-import ./calendar { Day, Months, Years, is_at_most_after, slots_per_month, years_old }
+import ./calendar { Day, Months, SignedMonths, Years, is_at_most_after, slots_per_month, years_old }
 import ./clue { Life, Milestone }
 import ./grid { Person, PersonId, Role }
 
@@ -43,10 +43,19 @@ pub spec fn Premise.is_true(self, history: History) -> Bool {
 
 // Says that `to` comes at least `months` after `from`. A negative number lets it come that much
 // before.
-pub data Gap { from: Event, to: Event, months: Int }
+pub data Gap { from: Event, to: Event, months: SignedMonths }
+
+// Months are always counted from the earlier day, as an age is.
+pub spec fn Gap.allows(self, from: Day, to: Day) -> Bool {
+  if @months >= 0 {
+    to >= from + @months * slots_per_month
+  } else {
+    is_at_most_after(to, from, -@months)
+  }
+}
 
 pub spec fn Gap.is_kept(self, history: History) -> Bool {
-  history.day(@to) >= history.day(@from) + @months * slots_per_month
+  @allows(history.day(@from), history.day(@to))
 }
 
 pub fn Premise.gap(self) -> Gap {

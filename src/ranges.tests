@@ -61,3 +61,12 @@ test "links that form an impossible loop carry nothing" {
   source(edit family, "Bible", "1900", [("Ann", "born 1810")])
   expect life(edit family, "Bo") == "at any time / at any time"
 }
+
+test "a parent who has only one possible age has a child on that birthday, even a missing one" {
+  var family = Grid.new()
+  link(edit family, "Bo", :mother, "Ann")
+  family.assume(Assumptions { mother: ParentAges { youngest: 25, oldest: 25 } })
+  source(edit family, "Bible", "1900", [("Ann", "born 29 Feb 1804")])
+  expect life(edit family, "Ann") == "29 Feb 1804 / 1 Mar 1829 to 1 Mar 1914"
+  expect life(edit family, "Bo") == "1 Mar 1829 / 1 Mar 1829 to 1 Mar 1939"
+}

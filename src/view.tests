@@ -305,3 +305,8 @@ test "a saved entry that can't be read is flagged on the screen and in the expor
   corrected = desk.press("\r{clear_field}40\r")
   expect corrected.contains("1810–1811") and not corrected.contains("NOT READ")
 }
+
+test "a typed number, or an accent that's pasted another way, doesn't make two people look alike" {
+  expect Desk.new().press("pJohn\rpJohn\rpJohn #2\r").contains("John #2 #3")
+  expect Desk.new().press("pZo\u{eb}\rpZoe\u{308}\r").contains("Zo\u{eb} #1")
+}

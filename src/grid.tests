@@ -149,3 +149,17 @@ test "whatever is edited, saved and loaded, all else stays as it was typed" (ste
     expect_same(grid_file.decode(grid_file.encode(grid)), model)
   }
 }
+
+test "whatever people are called, no two labels look alike" (drawn: List<(Pick, List<Pick>)>) {
+  stems: [Str; 4] = ["Zo\u{eb} Hart", "Zoe\u{308} Hart", "Zo\u{eb}\u{a0}Hart", "Bo"]
+  var grid = Grid.new()
+  for (stem, numbers) in drawn.first_items(8) {
+    _ = grid.add_person(
+      stems[stem] + numbers.first_items(2).map(number => " #{number + 1}").join("")
+    )
+    seen = grid.people.map(
+      (id, _) => grid.label(id).replace("e\u{308}", "\u{eb}").replace("\u{a0}", " ")
+    )
+    expect Set.of(seen).size == seen.size
+  }
+}

@@ -28,7 +28,7 @@
 - Family links belong to no source. Links that can't all be true whatever the dates, as when someone is their own grandfather, are reported as a contradiction, and carry no limits until that's mended.
 - A contradiction doesn't stop limits from being carried. A range whose ends cross shows as `conflict`, and one that rests on a disputed entry gets a `?`.
 - Not every pair that disagrees is listed. Each entry that disagrees is listed against the one that it disagrees with most.
-- Sources stand in the order of their dates, and are cited by their column's number. People with the same name get a number after it.
+- Sources stand in the order of their dates, and are cited by their column's number. People with the same name get a number after it, even if they differ in capitals or spacing.
 - The last 100 changes can be undone, until the program is closed.
 - Only one window can have a grid open. A grid.json that can't be read is left alone. If a save fails, a warning stays up and it's tried again, and if it still fails at the end, the grid is printed.
 - A saved entry that can't be read, as when an earlier version accepted it, doesn't stop the grid from opening. It's kept as typed, marked `?`, and gives no limits. The screen and the export say `NOT READ` until it's corrected.

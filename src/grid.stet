@@ -37,8 +37,8 @@ pub type Grid {
   // In the order of their dates.
   pub readonly sources: List<Source> = [],
   pub readonly assumptions: Assumptions = Assumptions {},
-  // The names that several people have.
-  shared_names: Set<Text> = Set(),
+  // The people whose name could be taken for someone else's.
+  namesakes: Set<PersonId> = Set(),
 }
   // Only these touch a source. Each says which transcriptions it keeps.
   claim every method except [
@@ -70,7 +70,7 @@ pub fn Grid.with_people(take people: Map<PersonId, Person>) -> Grid {
   var grid = Grid { people }
   for _, edit person in grid.people { person.name = read_name(person.name) }
   for id, person in grid.people { grid.check_parents(id, person) }
-  grid.find_shared_names()
+  grid.find_namesakes()
   grid
 }
 
@@ -85,13 +85,13 @@ pub fn Grid.add_person(edit self, name: Str) -> PersonId {
   var id = PersonId(@people.size + 1)
   while @people.has(id) { id = PersonId(Int(id) + 1) }
   @people[id] = Person { name: read_name(name) }
-  @find_shared_names()
+  @find_namesakes()
   id
 }
 
 pub fn Grid.rename_person(edit self, id: PersonId, name: Str) {
   @people[id].name = read_name(name)
-  @find_shared_names()
+  @find_namesakes()
 }
 
 // Their entries go too, and their children lose the link.
@@ -105,7 +105,7 @@ pub fn Grid.remove_person(edit self, id: PersonId) {
   }
 
   for source in 0..@sources.size { @clear_entry(Cell { person: id, source }) }
-  @find_shared_names()
+  @find_namesakes()
 }
 
 pub fn Grid.swap_rows(edit self, one: Size, other: Size) {
@@ -114,18 +114,27 @@ pub fn Grid.swap_rows(edit self, one: Size, other: Size) {
   @people = Map.of(order, id => (id, @people[id]))
 }
 
-fn Grid.find_shared_names(edit self) {
-  var seen = Set<Text>()
-  @shared_names.clear()
-  for _, person in @people {
-    if seen.has(person.name) { @shared_names.add(person.name) } else { seen.add(person.name) }
+// Names that differ only in capitals, in spacing or in how an accent is encoded have the same key.
+pub fn name_key(name: Str) -> Text { unicode.name_key(unicode.words(name).join(" ")) }
+
+// A name can match another name, or another name with its number.
+fn Grid.find_namesakes(edit self) {
+  keys = @people.map((id, person) => (id, name_key(person.name)))
+  var counts = Map<Text, Int>()
+  for (id, key) in keys {
+    counts.increment(key)
+    counts.increment(numbered(key, id))
   }
+
+  @namesakes = Set.of(keys.filter(((_, key)) => counts[key] > 1).map(((id, _)) => id))
 }
+
+fn numbered(name: Str, id: PersonId) -> Text { "{name} #{Int(id)}" }
 
 // Families reuse names, so namesakes are told apart by a number.
 pub fn Grid.label(self, id: PersonId) -> Text {
   name = @people[id].name
-  if @shared_names.has(name) { "{name} #{Int(id)}" } else { name }
+  if @namesakes.has(id) { numbered(name, id) } else { name }
 }
 
 pub fn Grid.set_parent(edit self, child: PersonId, role: Role, parent: PersonId?) {

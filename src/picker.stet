@@ -1,6 +1,6 @@
 // Choosing a person by typing part of a name.
 import unicode
-import ./grid { Grid, PersonId, Role }
+import ./grid { Grid, PersonId, Role, name_key }
 
 pub type Purpose = find | parent(child: PersonId, Role)
 
@@ -17,8 +17,8 @@ pub fn Picker.title(self, grid: Grid) -> Text {
 
 // With nothing typed, the present parent comes first, so that a stray Enter changes nothing.
 pub fn Picker.choices(self, grid: Grid) -> List<Choice> {
-  wanted = unicode.name_key(@typed)
-  var matches = grid.people.keys().filter(id => unicode.name_key(grid.label(id)).contains(wanted))
+  wanted = name_key(@typed)
+  var matches = grid.people.keys().filter(id => name_key(grid.label(id)).contains(wanted))
   :parent(child, role) = @purpose else return matches.map(id => Choice.person(id))
 
   matches.retain(id => id != child)

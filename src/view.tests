@@ -310,3 +310,9 @@ test "a typed number, or an accent that's pasted another way, doesn't make two p
   expect Desk.new().press("pJohn\rpJohn\rpJohn #2\r").contains("John #2 #3")
   expect Desk.new().press("pZo\u{eb}\rpZoe\u{308}\r").contains("Zo\u{eb} #1")
 }
+
+test "a name that was pasted with a no-break space is found by typing it" {
+  var desk = Desk.new()
+  desk.press("pAnn\u{a0}Hart\rpBo\rmAnn Hart\r")
+  expect desk.parents() == ["Ann\u{a0}Hart", "?"]
+}

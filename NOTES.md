@@ -1,6 +1,12 @@
 # Notes
 
 ## Open questions
+- **Should a contradiction that needs three entries be found?** `died 1883 aged 72`, `born 1 Feb 1810` and `died 1 Dec 1883` can't all be true, since she'd be 73, yet none is listed. It happens only with an age on a day that's in doubt (see below). Finding these would need arguments that name more than two entries.
+- **Should a save stop if something else has changed grid.json?** If a backup or a synced copy replaces it while the grid is open, the next change overwrites that without warning. The program could ask, or keep both.
+- **Should a document be able to tell of a later day?** `died 1870` in a census of 1851 is accepted, since a family Bible may be added to for years. It could be a contradiction.
+- **May one person be a mother to one child and a father to another?** It's accepted, since people have no sex in the grid, so pressing `f` for `m` goes unnoticed.
+- **What does `before` a span mean?** `born before 1810 to 1812` is read as before 1810, and `after` it as after 1812. If the span is one doubtful date, that's too narrow.
+- **Should an exact name come first when a parent is chosen?** Matches are in the order of the rows, so `Ann` and Enter picks Ann Hartley if she's above Ann.
 - **What does a source's tolerance cover?** Here it widens the ages and dates that the source states about people. The document's own date is trusted, so `alive` and `deceased` aren't widened. A doubtful document date can be entered as a span, such as `1850 to 1852`.
 - **Which calendar?** Every date is read as Gregorian. Julian and Old Style dates have to be converted before they're entered.
 - **Does "over 21" include 21?** Here it does, since records mostly use it for "of full age", and the wider reading can't rule out the truth.
@@ -22,7 +28,7 @@
 - A note that could be part of the word or number that it touches is refused, as in `4[0]`, `4[?]` or `seven[teen]`. Words may touch a number, as in `40[widow]`.
 - A number of months is one word, as in `23` or `twenty-three`. `twenty three months` is refused, since it could mean twenty years and three months.
 - A bare number at the start of a span of ages is in the first unit after it, so `1 to 18 months` starts at a month, and `2 to 3 years 6 months` at two years.
-- Where an age goes with a day that's in doubt (a date that isn't one exact day, or a date of death that has a tolerance), each end of each range takes the most generous day. So those ranges can be a little wider than the entries allow together, and a contradiction that turns on which day it was isn't reported.
+- Where an age goes with a day that's in doubt (a date that isn't one exact day, or a date of death that has a tolerance), each end of each range takes the most generous day. So those ranges can be wider than the entries allow together, and a contradiction that turns on which day it was isn't reported.
 - The assumptions start as: a mother is 14 to 50 years older than her child, a father 14 to 80, a father dies at most 10 months before the birth, and a life lasts at most 110 years. Years run to the birthday, so 50 years and a day is too old. A mother is always alive on the day of the birth.
 - Assumptions that no parent could meet are refused. So is being one's own parent, or both parents of a child.
 - Family links belong to no source. Links that can't all be true whatever the dates, as when someone is their own grandfather, are reported as a contradiction, and carry no limits until that's mended.

@@ -3,14 +3,8 @@
 ## Open questions
 - **Should a contradiction that needs three entries be found?** `died 1883 aged 72`, `born 1 Feb 1810` and `died 1 Dec 1883` can't all be true, since she'd be 73, yet none is listed. It happens only with an age on a day that's in doubt (see below). Finding these would need arguments that name more than two entries.
 - **Should a save stop if something else has changed grid.json?** If a backup or a synced copy replaces it while the grid is open, the next change overwrites that without warning. The program could ask, or keep both.
-- **Should a document be able to tell of a later day?** `died 1870` in a census of 1851 is accepted, since a family Bible may be added to for years. It could be a contradiction.
-- **May one person be a mother to one child and a father to another?** It's accepted, since people have no sex in the grid, so pressing `f` for `m` goes unnoticed.
 - **What does `before` a span mean?** `born before 1810 to 1812` is read as before 1810, and `after` it as after 1812. If the span is one doubtful date, that's too narrow.
 - **Should an exact name come first when a parent is chosen?** Matches are in the order of the rows, so `Ann` and Enter picks Ann Hartley if she's above Ann.
-- **What does a source's tolerance cover?** Here it widens the ages and dates that the source states about people. The document's own date is trusted, so `alive` and `deceased` aren't widened. A doubtful document date can be entered as a span, such as `1850 to 1852`.
-- **Which calendar?** Every date is read as Gregorian. Julian and Old Style dates have to be converted before they're entered.
-- **Does "over 21" include 21?** Here it does, since records mostly use it for "of full age", and the wider reading can't rule out the truth.
-- **Should `18m` be refused too?** It's read as 18 months, since babies' ages are often written so, but it could mean a man of 18. `18M`, `18 m` and `40m` are refused.
 
 ## Rules that must always hold
 1. An age on a known date gives me a range of birthdays, exact to the day.
@@ -21,16 +15,20 @@
 6. What I typed is kept as I typed it, and I'm told if it couldn't be saved.
 
 ## Other rules
+- Every date is Gregorian. Julian and Old Style dates have to be converted before they're entered.
+- A document may tell of a later day, as a family Bible does, so `died 1870` in a source of 1851 is accepted.
+- A tolerance widens the ages and dates that a source states, and leaves the document's own date alone. So `alive` and `deceased` aren't widened.
+- `over 21` includes 21.
 - Someone born on 29 February turns a year older on 1 March in other years. Likewise, months of age, or after a father's death, that would end on a missing day end on the first of the next month.
 - `alive`, `deceased` and `by` include the date itself. `before` and `after` don't.
 - Ages are in years or months, and under 1,000 years. For weeks or days, write `under 1 month` or a range of months. Years have four digits. Text that could mean two things, such as `3/4/1851`, `1810-11` or `40th year`, is refused.
-- An `m` joined to a number means months only after years, as in `72Y 3M`, or if it's a small letter and the number is under 24. `mo` always does.
-- A note that could be part of the word or number that it touches is refused, as in `4[0]`, `4[?]` or `seven[teen]`. Words may touch a number, as in `40[widow]`.
+- An `m` joined to a number means months only after years, as in `72Y 3M`, or if it's a small letter and the number is under 24. So `18m` is 18 months, and `18M`, `18 m` and `40m` are refused. `mo` always means months.
+- Notes are never read, so `3 [months]` is 3 years. A note that could be part of the word or number that it touches is refused, as in `4[0]`, `4[?]` or `seven[teen]`. Words may touch a number, as in `40[widow]`.
 - A number of months is one word, as in `23` or `twenty-three`. `twenty three months` is refused, since it could mean twenty years and three months.
 - A bare number at the start of a span of ages is in the first unit after it, so `1 to 18 months` starts at a month, and `2 to 3 years 6 months` at two years.
 - Where an age goes with a day that's in doubt (a date that isn't one exact day, or a date of death that has a tolerance), each end of each range takes the most generous day. So those ranges can be wider than the entries allow together, and a contradiction that turns on which day it was isn't reported.
 - The assumptions start as: a mother is 14 to 50 years older than her child, a father 14 to 80, a father dies at most 10 months before the birth, and a life lasts at most 110 years. Years run to the birthday, so 50 years and a day is too old. A mother is always alive on the day of the birth.
-- Assumptions that no parent could meet are refused. So is being one's own parent, or both parents of a child.
+- Assumptions that no parent could meet are refused. So is being one's own parent, or both parents of a child. One person may be a mother to one child and a father to another.
 - Family links belong to no source. Links that can't all be true whatever the dates, as when someone is their own grandfather, are reported as a contradiction, and carry no limits until that's mended.
 - A contradiction doesn't stop limits from being carried. A range whose ends cross shows as `conflict`, and one that rests on a disputed entry gets a `?`.
 - Not every pair that disagrees is listed. Each entry that disagrees is listed against the one that it disagrees with most.

@@ -142,3 +142,8 @@ test "years and months never run together into one number" {
     }
   }
 }
+
+test "before or after a span is refused, and by a span isn't" {
+  expect meaning(each("born before 1810 to 1812", "died after 1860 to 1862")).contains("one date")
+  expect meaning("born by 1810 to 1812") == "on or before 31 Dec 1812 / at any time"
+}

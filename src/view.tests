@@ -316,3 +316,17 @@ test "a name that was pasted with a no-break space is found by typing it" {
   desk.press("pAnn\u{a0}Hart\rpBo\rmAnn Hart\r")
   expect desk.parents() == ["Ann\u{a0}Hart", "?"]
 }
+
+test "before or after a span leaves the cell as it was, and is NOT READ if it's already saved" {
+  text = each("born before 1810 to 1812", "died after 1860 to 1862")
+  var desk = Desk.new()
+  desk.press("pAnn\rsCensus\r1851\r\r\raged 40\r")
+  saved = grid_file.encode(desk.app.grid.value)
+  expect desk.press("\r{clear_field}{text}\r").contains("one date")
+  expect grid_file.encode(desk.app.grid.value) == saved
+
+  desk.app = App.new(grid_file.decode(saved.replace("aged 40", text)))
+  screen = desk.press("l")
+  expect screen.contains("NOT READ: 1 entry") and screen.contains("\"{text}\"")
+  expect screen.contains("Born: at any time") and screen.contains("Died: at any time")
+}

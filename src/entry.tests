@@ -147,3 +147,22 @@ test "before or after a span is refused, and by a span isn't" {
   expect meaning(each("born before 1810 to 1812", "died after 1860 to 1862")).contains("one date")
   expect meaning("born by 1810 to 1812") == "on or before 31 Dec 1812 / at any time"
 }
+
+// A span may stand for one date that's in doubt, and that may be at either end of it.
+test "a clue with a span is refused, or allows every day that it would with one of its dates" {
+  (verb, age) = each(("born", ""), ("died", ""), ("died", "aged 3"))
+  word = each("", "in", "on", "before", "after", "by")
+  (first, last) = each(("1810", "1812"), ("Feb 1810", "1811"), ("1810-02-28", "1 Mar 1810"))
+  for between in [" to ", " TO ", "-", "–"] {
+    spanned = Entry.parse("{verb} {word} {first}{between}{last} {age}") catch _ { continue }
+    reading = Reading { dated: phrases.read_period(["1851"]), tolerance: 0 }
+    for date in [first, last] {
+      for milestone in clue.Milestone.all {
+        wide = spanned.clues[0].range(reading, milestone)
+        narrow = Entry.parse("{verb} {word} {date} {age}").clues[0].range(reading, milestone)
+        if wide.earliest is some(end) { expect narrow.earliest is some(day) and end <= day }
+        if wide.latest is some(end) { expect narrow.latest is some(day) and day <= end }
+      }
+    }
+  }
+}

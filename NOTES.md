@@ -3,7 +3,6 @@
 ## Open questions
 - **Should a contradiction that needs three entries be found?** `died 1883 aged 72`, `born 1 Feb 1810` and `died 1 Dec 1883` can't all be true, since she'd be 73, yet none is listed. It happens only with an age on a day that's in doubt (see below). Finding these would need arguments that name more than two entries.
 - **Should a save stop if something else has changed grid.json?** If a backup or a synced copy replaces it while the grid is open, the next change overwrites that without warning. The program could ask, or keep both.
-- **What does `before` a span mean?** `born before 1810 to 1812` is read as before 1810, and `after` it as after 1812. If the span is one doubtful date, that's too narrow.
 - **Should an exact name come first when a parent is chosen?** Matches are in the order of the rows, so `Ann` and Enter picks Ann Hartley if she's above Ann.
 
 ## Rules that must always hold
@@ -20,7 +19,7 @@
 - A tolerance widens the ages and dates that a source states, and leaves the document's own date alone. So `alive` and `deceased` aren't widened.
 - `over 21` includes 21.
 - Someone born on 29 February turns a year older on 1 March in other years. Likewise, months of age, or after a father's death, that would end on a missing day end on the first of the next month.
-- `alive`, `deceased` and `by` include the date itself. `before` and `after` don't.
+- `alive`, `deceased` and `by` include the date itself. `before` and `after` don't, and they take one date, so `born before 1810 to 1812` is refused. `by` a span means by its end.
 - Ages are in years or months, and under 1,000 years. For weeks or days, write `under 1 month` or a range of months. Years have four digits. Text that could mean two things, such as `3/4/1851`, `1810-11` or `40th year`, is refused.
 - An `m` joined to a number means months only after years, as in `72Y 3M`, or if it's a small letter and the number is under 24. So `18m` is 18 months, and `18M`, `18 m` and `40m` are refused. `mo` always means months.
 - Notes are never read, so `3 [months]` is 3 years. A note that could be part of the word or number that it touches is refused, as in `4[0]`, `4[?]` or `seven[teen]`. Words may touch a number, as in `40[widow]`.

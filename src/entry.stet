@@ -1,6 +1,6 @@
 // A cell of the grid: the transcription as it was typed, and the clues that were read from it.
 import unicode
-import ./calendar { Ages, Range }
+import ./calendar { Ages, Period, Range }
 import ./clue { Clue }
 import ./mistake { mistake }
 import ./phrases { Length, Unit }
@@ -84,15 +84,20 @@ fn without_preposition(words: [Text]) -> [Text] {
 
 fn read_dates(words: [Text]) -> Range {
   match words {
-    ["before", ..] => Range {
-      latest: calendar.last_day_until(phrases.read_period(words[1..]).first - 1),
-    }
-    ["after", ..] => Range {
-      earliest: calendar.first_day_from(phrases.read_period(words[1..]).last + 1),
-    }
+    ["before", ..] => Range { latest: calendar.last_day_until(read_one_date(words[1..]).first - 1) }
+    ["after", ..] => Range { earliest: calendar.first_day_from(read_one_date(words[1..]).last + 1) }
     ["by", ..] => Range { latest: phrases.read_period(words[1..]).last }
     else => phrases.read_period(without_preposition(words)).range()
   }
+}
+
+// "Before 1810 to 1812" could mean before 1810, or before a date that may be as late as 1812.
+fn read_one_date(words: [Text]) -> Period {
+  if words.has("to") {
+    fail mistake("Before or after a span has two meanings. Write one date.")
+  }
+
+  phrases.read_period(words)
 }
 
 fn read_ages(words: [Text]) -> Ages? {

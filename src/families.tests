@@ -174,6 +174,14 @@ fn some_span(edit rng: Rng, day: Date) -> Span {
   }
 }
 
+// Before or after a run of dates is refused.
+fn some_span_for(edit rng: Rng, relation: Relation, day: Date) -> Span {
+  loop {
+    span = some_span(edit rng, day)
+    if relation is :within | :by or not span.text.contains(" to ") { return span }
+  }
+}
+
 // Returns an age that's close to the true one, in years or months.
 fn some_age(edit rng: Rng, birth: Date, on: Date) -> Age {
   months = later(on, 0).0 - later(birth, 0).0
@@ -211,8 +219,8 @@ fn some_clue(edit rng: Rng, life: Life, on: Date) -> Says {
   match rng.below(12) {
     0 => :aged(Age { from: 0, until: none, text: "alive" })
     1 => :deceased
-    2 | 3 => :born(relation, some_span(edit rng, birth))
-    4 | 5 => :died(relation, some_span(edit rng, death))
+    2 | 3 => :born(relation, some_span_for(edit rng, relation, birth))
+    4 | 5 => :died(relation, some_span_for(edit rng, relation, death))
     6 | 7 => :died_aged(some_span(edit rng, death), some_age(edit rng, life.birth, life.death))
     else => :aged(some_age(edit rng, life.birth, on))
   }

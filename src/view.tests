@@ -330,3 +330,31 @@ test "before or after a span leaves the cell as it was, and is NOT READ if it's 
   expect screen.contains("NOT READ: 1 entry") and screen.contains("\"{text}\"")
   expect screen.contains("Born: at any time") and screen.contains("Died: at any time")
 }
+
+fn Desk.choices(self) -> List<Text> {
+  some(:picker(picker)) = @app.dialog else panic("no picker is open")
+  picker.choices(@app.grid.value).map(choice => picker.choice_text(@app.grid.value, choice))
+}
+
+const hartleys = "pMary Ann Hartley\rpAnn Hartley\rpTom\r"
+
+test "a whole name is listed above a longer one, and Enter picks it" {
+  offer = `Add "ann hartley" as a new person`
+  var desk = Desk.new()
+  desk.press(hartleys + "mann")
+  expect desk.choices()[0] == "Mary Ann Hartley"
+  desk.press(" hartley")
+  expect desk.choices() == ["Ann Hartley", "Mary Ann Hartley", offer]
+  desk.press("\r")
+  expect desk.parents() == ["Ann Hartley", "?"]
+  desk.press("pAnn Hartley\rkmann hartley")
+  expect desk.choices() == ["Ann Hartley #2", "Ann Hartley #4", "Mary Ann Hartley", offer]
+}
+
+test "a whole name comes first for a father, and when finding a person" {
+  var desk = Desk.new()
+  desk.press(hartleys + "fAnn Hartley\r")
+  expect desk.parents() == ["?", "Ann Hartley"]
+  desk.press("/ ANN  hartley \r")
+  expect desk.app.row == 1
+}

@@ -15,10 +15,23 @@ pub fn Picker.title(self, grid: Grid) -> Text {
   }
 }
 
+// A whole name comes first, with or without its number. Otherwise they're in row order.
+fn people_matching(grid: Grid, wanted: Str) -> List<PersonId> {
+  var whole = List<PersonId>(), partial = List<PersonId>()
+  for id, person in grid.people {
+    label = name_key(grid.label(id))
+    if not label.contains(wanted) { continue }
+    is_whole = label == wanted or name_key(person.name) == wanted
+    if is_whole { whole.push(id) } else { partial.push(id) }
+  }
+
+  whole + partial
+}
+
 // With nothing typed, the present parent comes first, so that a stray Enter changes nothing.
 pub fn Picker.choices(self, grid: Grid) -> List<Choice> {
   wanted = name_key(@typed)
-  var matches = grid.people.keys().filter(id => name_key(grid.label(id)).contains(wanted))
+  var matches = people_matching(grid, wanted)
   :parent(child, role) = @purpose else return matches.map(id => Choice.person(id))
 
   matches.retain(id => id != child)

@@ -145,3 +145,97 @@ test "a failing disk or a power cut leaves the whole grid, from before a change 
     expect saved() == after or (exit_code != 0 and saved() == before)
   })
 }
+
+const example: [u8] = embed "../examples/hartley/grid.json"
+
+fn open_example() -> HostProcess {
+  write_file("family/grid.json", example)
+  open()
+}
+
+fn other(number: Int) -> Text? { read_file("family/grid.other-{number}.json") }
+
+fn add_person(app: HostProcess, name: Str) {
+  app.type_text("p{name}\r")
+  expect becomes_true(5s, () => saved().contains(name))
+}
+
+test "a grid.json that was replaced is kept under a new name, which is shown" with scenarios {
+  scenarios.run(main, autostart: false, () => {
+    app = open_example()
+    with_jane = saved().replace(`"people": [`, `"people": [{"id": 99, "name": "Jane"},`)
+    write_file("family/grid.json", with_jane)
+    press(app, "pZed\r", "grid.other-1.json")
+    expect other(1) == with_jane and saved().contains("Zed") and not saved().contains("Jane")
+    add_person(app, "Yan")
+    expect other(2) is none
+
+    write_file("family/grid.json", "broken")
+    press(app, "pXia\r", "grid.other-2.json")
+    expect other(2) == "broken" and other(1) == with_jane and saved().contains("Xia")
+
+    // Typing on clears neither name.
+    press(app, "jkcqpWyn\r", "Wyn")
+    expect screen(app).contains("grid.other-1.json") and screen(app).contains("grid.other-2.json")
+  })
+}
+
+test "a grid.json that has the same bytes, or is missing, is just written" with scenarios {
+  scenarios.run(main, autostart: false, () => {
+    app = open_example()
+    write_file("family/grid.json", example)
+    add_person(app, "Zed")
+    remove_grid()
+    add_person(app, "Yan")
+    app.type_text("q")
+    expect app.wait_for_exit(5s) == 0 and saved().contains("Zed") and other(1) is none
+    expect not app.terminal_output().contains(each("grid.other", "NOT SAVED"))
+  })
+}
+
+fn remove_grid() {
+  main_host().edit_disk(disk => disk.files.retain((name, _) => not name.ends_with("grid.json")))
+  expect read_file("family/grid.json") is none
+}
+
+test "a file that appears in a new grid's folder is kept, and named on quitting" with scenarios {
+  scenarios.run(main, autostart: false, () => {
+    app = open()
+    contents = each("", "theirs")
+    write_file("family/grid.json", contents)
+    write_file("family/grid.other-1.json", "first")
+    write_file("family/grid.other-3.json", "third")
+    (key, exit_code) = each(("q", 0), ("\x03", 130))
+    app.type_text("pZed\r" + key)
+    expect app.wait_for_exit(5s) == exit_code
+    expect app.terminal_output().contains("kept as family/grid.other-2.json")
+    expect other(1) == "first" and other(2) == contents and other(3) == "third"
+    expect saved().contains("Zed")
+  })
+}
+
+test "a grid.json that can't be kept is left alone, and the save fails" with scenarios {
+  scenarios.run(main, autostart: false, () => {
+    app = open()
+    theirs = "theirs".repeat(20_000)
+    write_file("family/grid.json", theirs)
+    main_host().edit_disk(disk => disk.free_bytes = 50_000)
+    press(app, "pZed\r", "NOT SAVED")
+    app.type_text("q")
+    expect app.wait_for_exit(5s) == 1 and app.terminal_output().contains(`"name": "Zed"`)
+    expect saved() == theirs and other(1) is none
+  })
+}
+
+test "a file that's kept is named, and kept only once, even if the save then fails" with scenarios {
+  scenarios.run(main, autostart: false, () => {
+    app = open_example()
+    write_file("family/grid.json", "theirs")
+    main_host().edit_disk(disk => disk.free_bytes = 100)
+    press(app, "pZed\r", "NOT SAVED")
+    expect screen(app).contains("grid.other-1.json") and saved() == "theirs"
+    main_host().edit_disk(disk => disk.free_bytes = 1 << 30)
+    expect becomes_true(5s, () => saved().contains("Zed"))
+    expect other(1) == "theirs" and other(2) is none
+  })
+}

@@ -239,3 +239,48 @@ test "a file that's kept is named, and kept only once, even if the save then fai
     expect other(1) == "theirs" and other(2) is none
   })
 }
+
+// What the user or a sync can do next. A backup may bring back any earlier file.
+type Move = change | remove | replace(u8) | change_a_letter | restore(u8)
+
+test "whatever a sync does between changes, just the files that would be lost are kept" (
+  moves: List<Move>,
+) with scenarios {
+  set_time_limit(120s)
+  scenarios.run(main, autostart: false, () => {
+    app = open_example()
+    var mine = saved(), earlier: List<Text> = [saved()], kept = List<Text>()
+    for at, move in moves.first_items(8) + [Move.change] {
+      match move {
+        :remove => remove_grid()
+        :replace(size) => write_file("family/grid.json", "x".repeat(size % 3))
+        :change_a_letter => write_file("family/grid.json", mine.replace("Mary", "Mara"))
+        :restore(choice) => write_file("family/grid.json", earlier[choice % earlier.size])
+        :change => {
+          if read_file("family/grid.json") is some(found) and found != mine { kept.push(found) }
+          add_person(app, "Child {at}")
+          mine = saved()
+          earlier.push(mine)
+        }
+      }
+
+      for index in 0..=kept.size { expect other(index + 1) == kept.get(index) }
+    }
+  })
+}
+
+test "a failing disk or a power cut never loses a grid.json that was replaced" with scenarios {
+  scenarios.run(main, autostart: false, () => {
+    app = open_example()
+    write_file("family/grid.json", "theirs")
+    var exit_code: Int? = none
+    simulate(() => {
+      app.type_text("pZed\rq")
+      exit_code = app.wait_for_exit(60s)
+    })
+
+    power_loss()
+    expect (other(1) == "theirs" and saved().contains("Zed"))
+      or (exit_code != 0 and saved() == "theirs")
+  })
+}

@@ -2,7 +2,6 @@
 
 ## Open questions
 - **Should a contradiction that needs three entries be found?** `died 1883 aged 72`, `born 1 Feb 1810` and `died 1 Dec 1883` can't all be true, since she'd be 73, yet none is listed. It happens only with an age on a day that's in doubt (see below). Finding these would need arguments that name more than two entries.
-- **Should a save stop if something else has changed grid.json?** If a backup or a synced copy replaces it while the grid is open, the next change overwrites that without warning. The program could ask, or keep both.
 
 ## Rules that must always hold
 1. An age on a known date gives me a range of birthdays, exact to the day.
@@ -11,6 +10,7 @@
 4. Setting a source aside never narrows a range.
 5. Setting a source aside never erases its transcription.
 6. What I typed is kept as I typed it, and I'm told if it couldn't be saved.
+7. A save never destroys a grid.json that it finds something else has changed.
 
 ## Other rules
 - Every date is Gregorian. Julian and Old Style dates have to be converted before they're entered.
@@ -33,5 +33,6 @@
 - Sources stand in the order of their dates, and are cited by their column's number. People with the same name get a number after it, even if they differ in capitals or spacing.
 - `m`, `f` and `/` list first those whose whole name is what was typed, ignoring capitals and spacing, and then the other matches, each in row order. A name with its number, such as `John #2`, counts as whole.
 - The last 100 changes can be undone, until the program is closed.
-- Only one window can have a grid open. A grid.json that can't be read is left alone. If a save fails, a warning stays up and it's tried again, and if it still fails at the end, the grid is printed.
+- Only one window can have a grid open. A grid.json that can't be read at the start is left alone. If a save fails, a warning stays up and it's tried again, and if it still fails at the end, the grid is printed.
+- A `KEPT AS` warning stays up until the program is closed, for the latest three files. Every kept file's name is then printed. If grid.json can't be opened to compare it, or can't be copied, it's left alone, and the save has failed.
 - A saved entry that can't be read, as when an earlier version accepted it, doesn't stop the grid from opening. It's kept as typed, marked `?`, and gives no limits. The screen and the export say `NOT READ` until it's corrected.

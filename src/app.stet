@@ -34,6 +34,8 @@ pub type App {
   pub readonly version: Int = 0,
   // Why the latest changes aren't saved, if a save has failed.
   pub save_problem: Text? = none,
+  // The names under which saves have kept a grid.json that something else had changed.
+  pub kept_files: List<Text> = [],
   // The view sets this, and whoever has the files exports the reasoning and clears it.
   pub wants_export: Bool = false,
   pub readonly row: Size = 0,

@@ -2,6 +2,7 @@
 //
 // Shows the grid that's kept in FOLDER until the user quits, and saves each change there.
 import cli
+import file_details
 import io
 import screen_io { ScreenIo }
 import system
@@ -30,8 +31,13 @@ const retry_delay = 2s
 
 type Failure { message: LogLine }
 
-// `saved_version` is the version of the grid that the folder holds.
-type State { app: App, saved_version: Int }
+type State {
+  app: App,
+  // The version of the grid that was last read from the folder or written to it.
+  saved_version: Int,
+  // What a save may overwrite: the grid.json that this window last read, wrote or kept a copy of.
+  known_file: Frozen<List<u8>>?,
+}
 
 fn grid_path(folder: Path) -> Path { "{folder}/grid.json" }
 
@@ -47,29 +53,66 @@ fn reserve(folder: Path) -> io.Lock {
   }
 }
 
-// Returns none if nothing has been saved yet.
-fn load(folder: Path) -> Grid? {
-  bytes = io.read(grid_path(folder)) catch e {
-    if e.reason is :missing { return none }
-    fail Failure { message: "can't read the grid: {e}" }
+// Returns none if there's no grid.json.
+fn read_grid_file(folder: Path) -> List<u8>? {
+  io.read(grid_path(folder)) catch io.Error { reason: :missing, .. } { none }
+}
+
+// Returns the grid and its file, or none if nothing has been saved yet.
+fn load(folder: Path) -> (Grid, List<u8>)? {
+  found = read_grid_file(folder) catch e { fail Failure { message: "can't read the grid: {e}" } }
+  bytes = try found
+  loaded = grid_file.decode(bytes) catch refusal {
+    fail Failure { message: "can't read grid.json: {system.unquoted_line(refusal.message)}" }
   }
 
-  grid_file.decode(bytes) catch refusal {
-    fail Failure { message: "can't read grid.json: {system.unquoted_line(refusal.message)}" }
+  (loaded, bytes)
+}
+
+// Returns the copy's name. If grid.json were moved, a failed save would leave the folder with none.
+fn keep_copy(folder: Path) -> Text {
+  var number = 1
+  loop {
+    name = "grid.other-{number}.json"
+    path: Path = "{folder}/{name}"
+    if not io.exists(path) {
+      file_details.copy_new(grid_path(folder), path)
+      return name
+    }
+
+    number += 1
   }
 }
 
 fn save_changes(folder: Path, edit state: State) {
   // A version only counts as saved once its grid has been written.
-  claim if fails { identical(state, old state) }
+  claim if fails { state.saved_version == old state.saved_version }
+  claim state.app.version == old state.app.version and identical(state.app.grid, old state.app.grid)
   claim if succeeds and old state.saved_version != old state.app.version {
     any io.save(path, bytes, _) returned _ {
       path == grid_path(folder) and bytes == grid_file.encode(state.app.grid.value).bytes
     }
   }
 
+  // It looks before it writes, and a file that this window doesn't know is copied first.
+  claim before io.save(path, _, _) {
+    (any io.read(from, _) failed io.Error { reason: :missing, .. } { from == path })
+      or (any io.read(from, _) returned found {
+        from == path and (old state.known_file) is some(known) and found == known.value
+      })
+      or (any file_details.copy_new(from, _, _) returned _ { from == path })
+  }
+
   if state.saved_version == state.app.version { return }
-  io.save(grid_path(folder), grid_file.encode(state.app.grid.value))
+  if read_grid_file(folder) is some(found)
+      and not (state.known_file is some(known) and known.value == found) {
+    state.app.kept_files.push(keep_copy(folder))
+    state.known_file = Frozen.of(found)
+  }
+
+  contents = grid_file.encode(state.app.grid.value)
+  io.save(grid_path(folder), contents)
+  state.known_file = Frozen.of(contents.into_bytes())
   state.saved_version = state.app.version
   state.app.save_problem = none
 }
@@ -114,19 +157,30 @@ fn run_on_screen(folder: Path, edit state: State) -> ui.Ending {
 
 fn edit_grid(folder: Path) -> ui.Ending {
   _lock = reserve(folder)
-  app = App.new(load(folder) else Grid.new())
-  var state = State { saved_version: app.version, app }
+  loaded = load(folder)
+  app = App.new(loaded?.0 else Grid.new())
+  known_file = loaded.map(((_, bytes)) => Frozen.of(bytes))
+  var state = State { saved_version: app.version, app, known_file }
   ending = run_on_screen(folder, edit state)
   save_changes(folder, edit state) catch e {
     Console.print(grid_file.encode(state.app.grid.value))
+    print_kept_files(folder, state.app)
     fail Failure { message: "can't save, so the text of grid.json is printed above: {e}" }
   }
 
+  print_kept_files(folder, state.app)
   ending
 }
 
+fn print_kept_files(folder: Path, app: App) {
+  for name in app.kept_files {
+    path: Path = "{folder}/{name}"
+    io.print_error("Something else had changed grid.json. That file is kept as {path.display()}")
+  }
+}
+
 fn print_reasoning(folder: Path) {
-  saved = load(folder) else fail Failure { message: "there's no grid.json in that folder" }
+  (saved, _) = load(folder) else fail Failure { message: "there's no grid.json in that folder" }
   Console.print(report.text(saved, Findings.of(saved)).trim_suffix("\n"))
 }
 

@@ -7,6 +7,9 @@ import ./dialogs
 import ./grid_view
 import ./help
 
+// More would crowd out the table.
+const max_kept_warnings = 3
+
 // This runs again after every key, so it changes the state only inside a handler.
 pub fn show(edit app: App) {
   ui.intercept_keys(_ => {
@@ -19,6 +22,7 @@ pub fn show(edit app: App) {
     ui.label(" NOT SAVED: {problem}", style: Style { color: :red, bold: true, reverse: true })
   }
 
+  kept_warnings(app)
   unread_warning(app)
   ui.with_size((_, rows) => {
     ui.canvas((edit frame) => grid_view.draw(edit frame, app))
@@ -46,6 +50,17 @@ fn title_bar(app: App) {
       color: if count > 0 { :red } else { :usual },
     })
   })
+}
+
+// These stay until the program is closed, and it then prints every name.
+fn kept_warnings(app: App) {
+  for name in app.kept_files.last_items(max_kept_warnings) {
+    ui.label(" KEPT AS {name}: something else had changed grid.json.", style: Style {
+      color: :red,
+      bold: true,
+      reverse: true,
+    })
+  }
 }
 
 fn unread_warning(app: App) {

@@ -27,3 +27,74 @@ test "a name can't send commands to a terminal, or forge a line" {
   written = text(family, Findings.of(family))
   expect not written.contains("\x1b") and not written.contains("\nPERSON: Bo")
 }
+
+// Each entry is about Ann, and is in a source of its own.
+fn about_ann(entries: [Str]) -> Grid {
+  var family = Grid.new()
+  for at, entry in entries {
+    source(edit family, "ABCDE"[at..at + 1], "1900", [("Ann", entry)])
+  }
+
+  family
+}
+
+fn exported(family: Grid) -> Text { text(family, Findings.of(family)) }
+
+const wrong_stone: [Str; 3] = ["born 1 Feb 1810", "died 1883 aged 72", "died 1 Dec 1883"]
+
+test "an age at death that's a year out is a contradiction, unless its source has a tolerance" {
+  var family = about_ann(wrong_stone)
+  expect exported(family).contains("CONTRADICTION 1: [1] A, [2] B and [3] C disagree about Ann")
+  expect exported(family).count("named in 1 contradiction.") == 3
+
+  var reading = copy family.sources[1].reading
+  reading.tolerance = 12
+  _ = family.describe_source(1, "B", reading)
+  expect exported(family).contains("There are no contradictions.")
+}
+
+test "a known death narrows the birth through an age at death, and each end quotes both" {
+  var family = about_ann(wrong_stone)
+  family.set_aside(0, true)
+  expect exported(family).contains("There are no contradictions.")
+  expect exported(family).contains("""
+    Born: 2 Dec 1810 to 1 Dec 1811
+        The earliest day:
+          [3] C (1900) says of Ann: "died 1 Dec 1883". So Ann died on or after 1 Dec 1883.
+          [2] B (1900) says of Ann: "died 1883 aged 72". That's under 73 years on the day of death. So Ann was born on or after 2 Dec 1810.
+        The latest day:
+          [3] C (1900) says of Ann: "died 1 Dec 1883". So Ann died on or before 1 Dec 1883.
+          [2] B (1900) says of Ann: "died 1883 aged 72". That's at least 72 years on the day of death. So Ann was born on or before 1 Dec 1811.
+    """)
+}
+
+test "a known birth narrows the death through an age at death" {
+  var family = about_ann(wrong_stone)
+  family.set_aside(2, true)
+  expect exported(family).contains(each("no contradictions", "Died: 1 Jan 1883 to 31 Jan 1883"))
+}
+
+test "what an age at death narrows is carried through the family" {
+  var family = about_ann(wrong_stone[1..])
+  link(edit family, "Tom", :mother, "Ann")
+  expect exported(family).contains("Born: 2 Dec 1824 to 1 Dec 1861")
+
+  source(edit family, "C", "1900", [("Tom", "born 1 Jun 1824")])
+  (argument, _) = exported(family).cut_text("PERSON")
+  expect argument.count("named in 1 contradiction.") == 3 and argument.count(" says of ") == 3
+  expect argument.contains("Ann in [1] A, Ann in [2] B and Tom in [3] C can't all be true")
+  expect argument.contains("Ann is the mother of Tom, and is assumed to be at least 14 years older")
+}
+
+test "two ages at death can disagree, though their ranges overlap" {
+  var family = about_ann(["died 1883 aged 72", "died 1883 aged 73"])
+  expect exported(family).contains("CONTRADICTION 1: [1] A and [2] B disagree about Ann")
+  expect exported(family).count("named in 1 contradiction.") == 2
+  expect exported(family).contains("Born: 2 Jan 1810 to 31 Dec 1810 (rests on a disputed entry)")
+  expect exported(family).contains("Died: 1 Jan 1883 to 31 Dec 1883 (rests on a disputed entry)")
+
+  family.set_aside(1, true)
+  expect exported(family).contains("There are no contradictions.")
+  expect exported(family).contains("Born: 2 Jan 1810 to 31 Dec 1811\n")
+  expect exported(family).contains("Died: 1 Jan 1883 to 31 Dec 1883\n")
+}

@@ -358,3 +358,17 @@ test "a whole name comes first for a father, and when finding a person" {
   desk.press("/ ANN  hartley \r")
   expect desk.app.row == 1
 }
+
+test "a contradiction of three entries marks them all, and Enter goes to each in turn" {
+  var desk = Desk.new()
+  desk.press("pAnn\rsA\r1900\r\r\rborn 1 Feb 1810\rsB\r1901\r\r\rdied 1883 aged 72\r")
+  screen = desk.press("sC\r1902\r\r\rdied 1 Dec 1883\r")
+  expect screen.contains(" 1 contradiction\n") and screen.count(" 1!") == 3
+  expect screen.count("! born") == 1 and screen.count("! died") == 2
+  expect screen.contains("[1] A, [2] B and [3] C disagree about Ann")
+  for column in [1, 2, 3, 1] {
+    expect desk.press("c").count(" says of Ann") == 3
+    desk.press("\r")
+    expect desk.app.column == column
+  }
+}

@@ -28,8 +28,8 @@ pub data Record { person: Size, dated: Span, tolerance: Int, says: List<Says> }
 pub data Link { child: Size, role: Role, parent: Size }
 pub data Case { size: Size, assumed: Assumptions, links: List<Link>, records: List<Record> }
 
-// Where an age goes with a day that's in doubt, the truth has one day for both the birth and the
-// death. The ranges take the most generous day for each, as NOTES.md says. For any other clue,
+// Where a source's own date is vague, the truth has one day on which the person was both that age
+// and alive. The ranges take the most generous day for each, as NOTES.md says. For any other clue,
 // these two are the same.
 pub type Standard = strict | generous
 
@@ -71,19 +71,8 @@ fn Record.bears_out(self, says: Says, life: Life, standard: Standard) -> Bool {
     :deceased => life.death <= @dated.last
     :born(relation, span) => relation.holds(life.birth, span, @tolerance)
     :died(relation, span) => relation.holds(life.death, span, @tolerance)
-    :died_aged(span, age) => {
-      if not Relation.within.holds(life.death, span, @tolerance) { return false }
-      if age.holds(life.birth, life.death, @tolerance) { return true }
-
-      reach = 31 * @tolerance
-      standard == :generous
-        and shifted(span.first, -reach)
-          .through(shifted(span.last, reach))
-          .any(
-            on => age.holds(life.birth, on, @tolerance)
-              and Relation.within.holds(on, span, @tolerance)
-          )
-    }
+    :died_aged(span, age) => Relation.within.holds(life.death, span, @tolerance)
+      and age.holds(life.birth, life.death, @tolerance)
   }
 }
 
@@ -241,9 +230,18 @@ fn some_parent_ages(edit rng: Rng) -> ParentAges {
   ParentAges { youngest, oldest: youngest + if rng.below(8) == 0 { 0 } else { 25 + rng.below(25) } }
 }
 
+pub type Kind = ordinary | graveyard
+
 // Returns a family, and what's said of it. One in `error_odds` of the false things that are drawn
 // is kept, or none if that's 0.
-pub fn some_case(seed: u64, error_odds: Size) -> (Case, List<Life>) {
+pub fn some_case(seed: u64, error_odds: Size, kind: Kind = :ordinary) -> (Case, List<Life>) {
+  match kind {
+    :ordinary => some_ordinary_case(seed, error_odds)
+    :graveyard => some_graveyard(seed, error_odds)
+  }
+}
+
+fn some_ordinary_case(seed: u64, error_odds: Size) -> (Case, List<Life>) {
   var rng = random.new(seed), lives = List<Life>(), links = List<Link>(), records = List<Record>()
   size = 1 + rng.below(7)
   assumed = Assumptions {
@@ -276,6 +274,50 @@ pub fn some_case(seed: u64, error_odds: Size) -> (Case, List<Life>) {
       link = Link { child, role, parent }
       is_kept = link.holds(lives, assumed) or (error_odds > 0 and rng.below(error_odds * 2) == 0)
       if parent != child and is_kept { links.push(link) }
+    }
+  }
+
+  (Case { size, assumed, links, records }, lives)
+}
+
+// Returns a tangled family of young parents, who die soon after their last child is born. Each has
+// gravestones that may be a little out, so the ages at death decide most of the ranges.
+fn some_graveyard(seed: u64, error_odds: Size) -> (Case, List<Life>) {
+  var rng = random.new(seed), lives = List<Life>(), links = List<Link>(), records = List<Record>()
+  ages = ParentAges { youngest: 1, oldest: 9 }
+  assumed = Assumptions {
+    mother: ages,
+    father: ages,
+    after_fathers_death: rng.below(13),
+    longest_life: 9,
+  }
+
+  size = 1 + rng.below(5)
+  for child in 0..size {
+    birth = shifted(date(1803, 2, 27), 380 * child + rng.below(14))
+    lives.push(Life { birth, death: shifted(birth, rng.below(3280)) })
+    first = rng.below(size)
+    for (role, parent) in [(Role.mother, first), (Role.father, (first + 1) % size)] {
+      if parent >= child { continue }
+      links.push(Link { child, role, parent })
+      lives[parent].death = shifted(birth, rng.below(40))
+    }
+  }
+
+  for person, life in lives {
+    dated = whole_year(life.birth.year)
+    records.push(Record { person, dated, tolerance: 720, says: [:born(:within, dated)] })
+    for _ in 0..rng.below(5) {
+      says: Says = match rng.below(5) {
+        0 => :born(:within, some_span(edit rng, life.birth))
+        1 => :died(:within, some_span(edit rng, life.death))
+        else => :died_aged(whole_year(life.death.year), some_age(edit rng, life.birth, life.death))
+      }
+
+      record = Record { person, dated, tolerance: rng.below(4) / 3, says: [says] }
+      if record.holds(life, :strict) or (error_odds > 0 and rng.below(error_odds) == 0) {
+        records.push(record)
+      }
     }
   }
 

@@ -2,7 +2,7 @@
 // families.tests.
 import time { Date }
 import ./calendar
-import ./families { Case, Life, Link, shifted, some_case }
+import ./families { Case, Kind, Life, Link, shifted, some_case }
 import ./grid { PersonId }
 
 fn as_date(end: calendar.Day?) -> Date {
@@ -23,8 +23,11 @@ fn record_at(family: Grid, cell: Cell) -> Int {
   family.sources[cell.source].title.to_int() else panic("no number")
 }
 
-test "true records never contradict each other, and the truth is inside the ranges" (seed: u64) {
-  (case, lives) = some_case(seed, 0)
+test "true records never contradict each other, and the truth is inside the ranges" (
+  seed: u64,
+  kind: Kind,
+) {
+  (case, lives) = some_case(seed, 0, kind)
   findings = Findings.of(case.grid())
   expect case.holds(lives) and findings.contradictions.is_empty()
   (earliest, latest) =
@@ -35,8 +38,8 @@ test "true records never contradict each other, and the truth is inside the rang
   }
 }
 
-test "with no contradiction, both ends of every range are possible" (seed: u64) {
-  (case, _) = some_case(seed, 6)
+test "with no contradiction, both ends of every range are possible" (seed: u64, kind: Kind) {
+  (case, _) = some_case(seed, 6, kind)
   findings = Findings.of(case.grid())
   if not findings.contradictions.is_empty() { return }
   for side in Side.all {
@@ -44,8 +47,8 @@ test "with no contradiction, both ends of every range are possible" (seed: u64) 
   }
 }
 
-test "with no contradiction, the day beyond each end is impossible" (seed: u64) {
-  (case, _) = some_case(seed, 6)
+test "with no contradiction, the day beyond each end is impossible" (seed: u64, kind: Kind) {
+  (case, _) = some_case(seed, 6, kind)
   findings = Findings.of(case.grid())
   if not findings.contradictions.is_empty() { return }
   for (side, step) in [(Side.earliest, -1), (Side.latest, 1)] {
@@ -65,8 +68,9 @@ test "with no contradiction, the day beyond each end is impossible" (seed: u64) 
 
 test "what a contradiction names is still contradictory by itself, and isn't the truth" (
   seed: u64,
+  kind: Kind,
 ) {
-  (case, lives) = some_case(seed, 2)
+  (case, lives) = some_case(seed, 2, kind)
   family = case.grid()
   for contradiction in Findings.of(family).contradictions {
     named = Case {
@@ -84,9 +88,9 @@ test "what a contradiction names is still contradictory by itself, and isn't the
   }
 }
 
-test "any entry that disagrees with another, or with itself, is named" (seed: u64) {
+test "any entry that disagrees with another, or with itself, is named" (seed: u64, kind: Kind) {
   set_time_limit(120s)
-  (case, _) = some_case(seed, 2)
+  (case, _) = some_case(seed, 2, kind)
   family = case.grid()
   findings = Findings.of(family)
   if not findings.ranges.loops.is_empty() { return }
@@ -104,8 +108,11 @@ test "any entry that disagrees with another, or with itself, is named" (seed: u6
   }
 }
 
-test "as sources are set aside one after another, no end of a range moves in" (seed: u64) {
-  (case, _) = some_case(seed, 2)
+test "as sources are set aside one after another, no end of a range moves in" (
+  seed: u64,
+  kind: Kind,
+) {
+  (case, _) = some_case(seed, 2, kind)
   var family = case.grid(), before = Findings.of(family)
   for source in 0..family.sources.size {
     family.set_aside(source, true)

@@ -76,8 +76,11 @@ test "an entry that contradicts itself is quoted for both ends" {
     """
 }
 
-test "the reasoning for each end arrives at the very day that the range shows" (seed: u64) {
-  family = families.some_case(seed, 2).0.grid()
+test "the reasoning for each end arrives at the very day that the range shows" (
+  seed: u64,
+  kind: families.Kind,
+) {
+  family = families.some_case(seed, 2, kind).0.grid()
   findings = Findings.of(family)
   for id, person in family.people {
     for (event, verb) in [(premise.birth_of(id), "was born"), (premise.death_of(id), "died")] {
@@ -96,8 +99,9 @@ test "the reasoning for each end arrives at the very day that the range shows" (
 
 test "the words for a contradiction quote just its entries, and give each of its links" (
   seed: u64,
+  kind: families.Kind,
 ) {
-  (case, _) = families.some_case(seed, 2)
+  (case, _) = families.some_case(seed, 2, kind)
   family = case.grid()
   for contradiction in Findings.of(family).contradictions {
     (title, lines) = (headline(family, contradiction), argument_lines(family, contradiction))

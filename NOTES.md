@@ -1,13 +1,13 @@
 # Notes
 
 ## Open questions
-- **Should a contradiction that needs three entries be found?** `died 1883 aged 72`, `born 1 Feb 1810` and `died 1 Dec 1883` can't all be true, since she'd be 73, yet none is listed. It happens only with an age on a day that's in doubt (see below). Finding these would need arguments that name more than two entries.
+None.
 
 ## Rules that must always hold
 1. An age on a known date gives me a range of birthdays, exact to the day.
 2. If my entries and assumptions are true, the real birth and death are inside the ranges.
-3. Every contradiction names entries that really cannot all be true.
-4. Setting a source aside never narrows a range.
+3. Every contradiction names entries that really cannot all be true, however many it takes.
+4. Setting a source aside never narrows a range, even while ages at death disagree.
 5. Setting a source aside never erases its transcription.
 6. What I typed is kept as I typed it, and I'm told if it couldn't be saved.
 7. A save never destroys a grid.json that it finds something else has changed.
@@ -24,11 +24,13 @@
 - Notes are never read, so `3 [months]` is 3 years. A note that could be part of the word or number that it touches is refused, as in `4[0]`, `4[?]` or `seven[teen]`. Words may touch a number, as in `40[widow]`.
 - A number of months is one word, as in `23` or `twenty-three`. `twenty three months` is refused, since it could mean twenty years and three months.
 - A bare number at the start of a span of ages is in the first unit after it, so `1 to 18 months` starts at a month, and `2 to 3 years 6 months` at two years.
-- Where an age goes with a day that's in doubt (a date that isn't one exact day, or a date of death that has a tolerance), each end of each range takes the most generous day. So those ranges can be wider than the entries allow together, and a contradiction that turns on which day it was isn't reported.
+- An age at death, widened by its source's tolerance, holds on the day that the person really died. So the death narrows the birth, the birth narrows the death, and those limits carry through the family.
+- An age at death carries a limit at most one day past the days that its own entry allows, which is enough to show a `conflict`. One that's too great for any life, or too small for a parent, is a contradiction, and that end of it gives only its entry's own limits.
+- Any other age, in a source whose date isn't one exact day, takes the most generous day of that date for each end of each range. So does `alive` or `deceased`.
 - The assumptions start as: a mother is 14 to 50 years older than her child, a father 14 to 80, a father dies at most 10 months before the birth, and a life lasts at most 110 years. Years run to the birthday, so 50 years and a day is too old. A mother is always alive on the day of the birth.
 - Assumptions that no parent could meet are refused. So is being one's own parent, or both parents of a child. One person may be a mother to one child and a father to another.
 - Family links belong to no source. Links that can't all be true whatever the dates, as when someone is their own grandfather, are reported as a contradiction, and carry no limits until that's mended.
-- A contradiction doesn't stop limits from being carried. A range whose ends cross shows as `conflict`, and one that rests on a disputed entry gets a `?`.
+- A contradiction doesn't stop limits from being carried. A range whose ends cross shows as `conflict`, and one that rests on a disputed entry gets a `?`. So an entry can be named because it disagrees with what two others give together, even if those two also disagree.
 - Not every pair that disagrees is listed. Each entry that disagrees is listed against the one that it disagrees with most.
 - Sources stand in the order of their dates, and are cited by their column's number. People with the same name get a number after it, even if they differ in capitals or spacing.
 - `m`, `f` and `/` list first those whose whole name is what was typed, ignoring capitals and spacing, and then the other matches, each in row order. A name with its number, such as `John #2`, counts as whole.

@@ -236,15 +236,16 @@ fn App.go_to_person(edit self, id: PersonId, column: Size) {
   @go_to(@grid.people.position(id) else panic("an id comes from the grid"), column)
 }
 
-// Goes to an entry that it names, and to the other one if the cursor is already there. An
+// Goes to an entry that it names, and to the next if the cursor is already on one. An
 // impossible loop names no entries, so that goes to a child in it.
 fn App.go_to_contradiction(edit self, at: Size) {
   contradiction = copy @findings.contradictions[at]
   cells = contradiction.cells()
-  if cells.first_where(cell => cell != @cell()) is some(cell) {
-    @go_to_person(cell.person, cell.source + 1)
-  } else if cells.is_empty() {
+  if cells.is_empty() {
     links = contradiction.premises().filter_map(premise => premise.link())
-    @go_to_person(links[0].child, 0)
+    return @go_to_person(links[0].child, 0)
   }
+
+  next = cells.find_where(cell => cell == @cell()).map(here => (here + 1) % cells.size) else 0
+  @go_to_person(cells[next].person, cells[next].source + 1)
 }

@@ -1,4 +1,4 @@
-// Carries one side's limits through the premises, until no bound can be tightened.
+// Carries one side's limits through the gaps, until no bound can be tightened.
 //
 // The two sides are worked out separately, and neither stops when it crosses the other. So each
 // bound depends only on the evidence that pushes it, and less evidence can only loosen it, even in
@@ -16,14 +16,17 @@ pub fn end_of(gap: Gap, side: Side) -> Event {
   if side == :earliest { gap.to } else { gap.from }
 }
 
+spec fn fits(gap: Gap, side: Side, start: Day, end: Day) -> Bool {
+  if side == :earliest { gap.allows(start, end) } else { gap.allows(end, start) }
+}
+
 pub fn carry(gap: Gap, side: Side, day: Day) -> Day {
-  claim every other: Day {
-    side.allows(result, other)
-      == if side == :earliest { gap.allows(day, other) } else { gap.allows(other, day) }
-  }
+  claim every other: Day { side.allows(result, other) == fits(gap, side, day, other) }
 
   slots = gap.months * slots_per_month
   match side {
+    :earliest if gap.is_strict => calendar.first_day_from(day + slots + 1)
+    :latest if gap.is_strict => calendar.last_day_until(day - slots - 1)
     :earliest if slots >= 0 => calendar.first_day_from(day + slots)
     :latest if slots >= 0 => calendar.last_day_until(day - slots)
     // At most that many months have passed, so they weren't yet complete on the day before.
@@ -32,43 +35,84 @@ pub fn carry(gap: Gap, side: Side, day: Day) -> Day {
   }
 }
 
-// A bound for each event that has one.
-pub type Days = Map<Event, Day>
-
-pub spec fn is_as_tight(days: Days, side: Side, event: Event, day: Day) -> Bool {
-  days.get(event) is some(bound) and side.allows(day, bound)
+// Says whether a day at the end of an age's gap leaves none of the days that its entry allows.
+pub fn is_out_of_reach(gap: Gap, side: Side, day: Day) -> Bool {
+  gap.reach is some(reach) and side.opposite().of(reach) is some(end) and not side.allows(day, end)
 }
 
+// Stops at the first day that's out of reach. That's enough to show a contradiction, and ages that
+// disagree can't then push a bound round a family for ever.
+pub fn carry_in_reach(gap: Gap, side: Side, day: Day) -> Day {
+  claim every other: Day {
+    side.allows(result, other) == (fits(gap, side, day, other) or is_out_of_reach(gap, side, other))
+  }
+
+  carried = carry(gap, side, day)
+  end = side.opposite().of(gap.reach else return carried) else return carried
+  match side {
+    :earliest => min(carried, calendar.first_day_from(end + 1))
+    :latest => max(carried, calendar.last_day_until(end - 1))
+  }
+}
+
+// Each event has an overall bound, and a *direct* one, whose last step isn't an age at death. Ages
+// only carry direct bounds. To go to the other end of a life by one age and straight back by
+// another adds nothing if they agree, and if they don't, it would overrule dates that fit either.
+pub data Bound { event: Event, is_direct: Bool = false }
+
+// A day for each bound that has one.
+pub type Days = Map<Bound, Day>
+
+pub spec fn is_as_tight(days: Days, side: Side, bound: Bound, day: Day) -> Bool {
+  days.get(bound) is some(present) and side.allows(day, present)
+}
+
+spec fn is_applied(days: Days, side: Side, limit: Limit) -> Bool {
+  is_as_tight(days, side, Bound { event: limit.event }, limit.day)
+    and is_as_tight(days, side, Bound { event: limit.event, is_direct: true }, limit.day)
+}
+
+spec fn has_arrived(days: Days, side: Side, gap: Gap, day: Day, is_direct: Bool) -> Bool {
+  days.get(Bound { event: end_of(gap, side), is_direct }) is some(end)
+    and (fits(gap, side, day, end) or is_out_of_reach(gap, side, end))
+}
+
+// The gap has nothing left to tighten.
+pub spec fn is_spent(days: Days, side: Side, gap: Gap) -> Bool {
+  if days.get(Bound { event: start_of(gap, side), is_direct: gap.is_age() }) is some(day) {
+    has_arrived(days, side, gap, day, false)
+      and (gap.is_age() or has_arrived(days, side, gap, day, true))
+  }
+}
+
+// The overall bounds at its two ends are as far apart as the gap says.
 pub spec fn is_carried(days: Days, side: Side, gap: Gap) -> Bool {
-  if days.get(start_of(gap, side)) is some(day) {
-    days.get(end_of(gap, side)) is some(bound) and match side {
-      :earliest => gap.allows(day, bound)
-      :latest => gap.allows(bound, day)
-    }
+  if days.get(Bound { event: start_of(gap, side) }) is some(day) {
+    days.get(Bound { event: end_of(gap, side) }) is some(end) and fits(gap, side, day, end)
   }
 }
 
 // Every limit has been applied, and carried as far as it goes.
 pub spec fn is_settled(days: Days, side: Side, limits: [Limit], gaps: [Gap]) -> Bool {
-  (every limit in limits { is_as_tight(days, side, limit.event, limit.day) })
-    and (every gap in gaps { is_carried(days, side, gap) })
+  (every limit in limits { is_applied(days, side, limit) })
+    and (every gap in gaps { is_spent(days, side, gap) })
 }
 
 pub spec fn is_no_tighter(days: Days, side: Side, other: Days) -> Bool {
-  every event, day in days { is_as_tight(other, side, event, day) }
+  every bound, day in days { is_as_tight(other, side, bound, day) }
 }
 
 pub spec fn allows(days: Days, side: Side, history: History) -> Bool {
-  every event, day in days { side.allows(day, history.day(event)) }
+  every bound, day in days { side.allows(day, history.day(bound.event)) }
 }
 
 // The day has gone past the bound that the other side has for its event.
 pub spec fn crosses(side: Side, event: Event, day: Day, opposite: Days) -> Bool {
-  opposite.get(event) is some(end) and not side.allows(day, end)
+  opposite.get(Bound { event }) is some(end) and not side.allows(day, end)
 }
 
 pub spec fn stays_clear(days: Days, side: Side, opposite: Days) -> Bool {
-  every event, day in days { not crosses(side, event, day, opposite) }
+  every bound, day in days { not crosses(side, bound.event, day, opposite) }
 }
 
 spec fn agrees(history: History, side: Side, limits: [Limit], gaps: [Gap]) -> Bool {
@@ -81,27 +125,27 @@ type Step = stated(limit: Size) | carried(step: Size, gap: Size)
 pub type Bounds {
   pub readonly days: Days = Map(),
   steps: List<Step> = [],
-  last_steps: Map<Event, Size> = Map(),
+  last_steps: Map<Bound, Size> = Map(),
 }
-  claim every event, _ in @days { @last_steps.has(event) }
+  claim every bound, _ in @days { @last_steps.has(bound) }
 
-fn Bounds.would_tighten(self, side: Side, event: Event, day: Day) -> Bool {
-  not (@days.get(event) is some(bound) and side.allows(day, bound))
-}
+// Returns false if the bound is that tight already.
+fn Bounds.tighten(edit self, side: Side, bound: Bound, day: Day, step: Step) -> ignorable Bool {
+  if @days.get(bound) is some(present) and side.allows(day, present) { return false }
 
-fn Bounds.record(edit self, event: Event, day: Day, step: Step) {
-  @days[event] = day
-  @last_steps[event] = @steps.size
+  @days[bound] = day
+  @last_steps[bound] = @steps.size
   @steps.push(step)
+  true
 }
 
 // Returns true if that tightened a bound.
 fn Bounds.carry_through(edit self, side: Side, gap: Gap, position: Size) -> Bool {
-  claim result != is_carried(old @days, side, gap)
+  claim result != is_spent(old @days, side, gap)
   claim if not result { identical(@days, old @days) }
   claim is_no_tighter(old @days, side, @days)
   claim every other: Days {
-    if is_no_tighter(old @days, side, other) and is_carried(other, side, gap) {
+    if is_no_tighter(old @days, side, other) and is_spent(other, side, gap) {
       is_no_tighter(@days, side, other)
     }
   }
@@ -116,15 +160,15 @@ fn Bounds.carry_through(edit self, side: Side, gap: Gap, position: Size) -> Bool
     }
   }
 
-  (start, end) = (start_of(gap, side), end_of(gap, side))
-  day = carry(gap, side, @days.get(start) else return false)
-  if not @would_tighten(side, end, day) { return false }
-
-  @record(end, day, :carried(@last_steps[start], position))
-  true
+  start = Bound { event: start_of(gap, side), is_direct: gap.is_age() }
+  day = carry_in_reach(gap, side, @days.get(start) else return false)
+  (event, step) = (end_of(gap, side), Step.carried(@last_steps[start], position))
+  has_changed = not gap.is_age() and @tighten(side, Bound { event, is_direct: true }, day, step)
+  @tighten(side, Bound { event }, day, step) or has_changed
 }
 
-// The gaps mustn't form a loop that adds up to more than zero, or this would never end.
+// The gaps mustn't form a loop that adds up to more than zero, unless an age's reach stops it, or
+// this would never end.
 pub fn settle(side: Side, limits: [Limit], gaps: [Gap]) -> Bounds {
   claim is_settled(result.days, side, limits, gaps)
 
@@ -147,14 +191,13 @@ pub fn settle(side: Side, limits: [Limit], gaps: [Gap]) -> Bounds {
 
   var bounds = Bounds {}
   for origin, limit in limits {
-    if bounds.would_tighten(side, limit.event, limit.day) {
-      bounds.record(limit.event, limit.day, :stated(origin))
-    }
+    bounds.tighten(side, Bound { event: limit.event, is_direct: true }, limit.day, :stated(origin))
+    bounds.tighten(side, Bound { event: limit.event }, limit.day, :stated(origin))
   }
 
   // Bounds only tighten from here, so the limits stay applied.
   spec stated = bounds.days
-  prove every limit in limits { is_as_tight(stated, side, limit.event, limit.day) }
+  prove every limit in limits { is_applied(stated, side, limit) }
 
   loop {
     invariant is_no_tighter(stated, side, bounds.days)
@@ -163,9 +206,8 @@ pub fn settle(side: Side, limits: [Limit], gaps: [Gap]) -> Bounds {
     for position, gap in gaps {
       invariant is_no_tighter(stated, side, bounds.days)
 
-      // A pass that changes nothing has found every gap carried already.
-      invariant has_changed
-        or every done in gaps[..position] { is_carried(bounds.days, side, done) }
+      // A pass that changes nothing has found every gap spent already.
+      invariant has_changed or every done in gaps[..position] { is_spent(bounds.days, side, done) }
 
       if bounds.carry_through(side, gap, position) { has_changed = true }
     }
@@ -177,10 +219,10 @@ pub fn settle(side: Side, limits: [Limit], gaps: [Gap]) -> Bounds {
 // The way from a limit to a bound, as positions in the lists that `settle` was given.
 pub data Trail { origin: Size, gaps: List<Size> }
 
-pub fn Bounds.trail(self, event: Event) -> Trail? {
-  claim if @days.has(event) { result is not none }
+pub fn Bounds.trail(self, bound: Bound) -> Trail? {
+  claim if @days.has(bound) { result is not none }
 
-  var step = try @last_steps.get(event), gaps = List<Size>()
+  var step = try @last_steps.get(bound), gaps = List<Size>()
   loop {
     match @steps[step] {
       :stated(origin) => return Trail { origin, gaps: gaps.reversed() }

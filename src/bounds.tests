@@ -18,7 +18,7 @@ fn limits_of(entries: [Str], side: Side) -> List<Limit> {
 }
 
 fn Bounds.text(self, person: Int) -> Text {
-  @days.get(birth(person)).map(day => calendar.day_text(day)) else "none"
+  @days.get(Bound { event: birth(person) }).map(day => calendar.day_text(day)) else "none"
 }
 
 // Person 1 comes 15 years before person 2, who comes 13 years before person 3.
@@ -32,13 +32,15 @@ fn generations() -> List<Gap> {
 test "an earliest day is carried forward, whatever the order of the gaps" {
   bounds = settle(:earliest, limits_of(["born 2 May 1800", "born 1805"], :earliest), generations())
   expect bounds.text(2) == "2 May 1815" and bounds.text(3) == "2 May 1828"
-  expect bounds.trail(birth(3)) is some(trail) and trail.origin == 0 and trail.gaps == [1, 0]
+  expect bounds.trail(Bound { event: birth(3) }) is some(trail)
+    and trail.origin == 0
+    and trail.gaps == [1, 0]
 }
 
 test "a latest day is carried backward, and not forward" {
   bounds = settle(:latest, limits_of(["", "born 2 May 1820"], :latest), generations())
   expect bounds.text(1) == "2 May 1805" and bounds.text(3) == "none"
-  expect bounds.trail(birth(3)) is none
+  expect bounds.trail(Bound { event: birth(3) }) is none
 }
 
 test "each bound is a real day before it's carried on" {

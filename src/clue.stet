@@ -56,7 +56,7 @@ pub spec fn Clue.is_true(self, reading: Reading, life: Life) -> Bool {
 }
 
 // It doesn't give an age on a day that's in doubt, which would tie the birth to the death.
-pub spec fn Clue.is_definite(self, reading: Reading) -> Bool {
+pub fn Clue.is_definite(self, reading: Reading) -> Bool {
   match self {
     :aged(_) => reading.dated.first == reading.dated.last
     :died_aged(period, _) => period.first == period.last and reading.tolerance == 0
@@ -118,6 +118,20 @@ pub fn Clue.range(self, reading: Reading, milestone: Milestone) -> Range {
     (:died_aged(period, _), :death) => widened_range(period.range(), tolerance)
     (:deceased | :died(_), :birth) | (:born(_), :death) => Range {}
   }
+}
+
+// Returns how old the person can have been on the day of death, if the clue says.
+pub fn Clue.ages_at_death(self, reading: Reading) -> Ages? {
+  claim (result is not none) == (self is :died_aged(_, _))
+  claim every life: Life {
+    if result is some(ages) {
+      @is_true(reading, life)
+        == (@range(reading, :death).has(life.death)
+          and ages.has(months_old(life.birth, life.death)))
+    }
+  }
+
+  if self is :died_aged(_, ages) { widened_ages(ages, reading.tolerance) } else { none }
 }
 
 // A definite clue's two ranges hold no life that it rules out.

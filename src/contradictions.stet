@@ -3,46 +3,52 @@
 // A search proposes each contradiction, and a small check decides. Only the check is proved, so a
 // mistake in the search could stop it, but couldn't accuse an entry wrongly.
 import ./bounds
-import ./calendar { Day, slots_per_month }
-import ./evidence { Limit, Side }
+import ./evidence { Limit, Side, Statement }
 import ./grid { Cell }
-import ./premise { Event, History, Premise, are_true }
+import ./premise { History, Premise }
 import ./ranges { Ranges }
+import ./ties { Tie, are_true, is_circle }
 
 pub type Argument =
-  // The premises carry the earliest day to another event, where it falls after the latest day.
-  | clash(earliest: Limit, premises: List<Premise>, latest: Limit)
-  // The premises put an event after itself.
-  | circle(List<Premise>)
+  // The ties carry the earliest day to another event, where it falls after the latest day.
+  | clash(earliest: Limit, ties: List<Tie>, latest: Limit)
+  // The ties put an event after itself.
+  | circle(List<Tie>)
+
+pub fn Argument.ties(self) -> [Tie] {
+  match self {
+    :clash(_, ties, _) | :circle(ties) => ties
+  }
+}
 
 // All that the argument names is true.
 spec fn Argument.is_met_by(self, history: History) -> Bool {
   match self {
-    :clash(earliest, premises, latest) => earliest.statement.is_true(history)
-      and are_true(premises, history)
+    :clash(earliest, ties, latest) => earliest.statement.is_true(history)
+      and are_true(ties, history)
       and latest.statement.is_true(history)
-    :circle(premises) => are_true(premises, history)
+    :circle(ties) => are_true(ties, history)
   }
 }
 
-// All that it names is among the ranges' limits and premises.
+// All that it names is among the ranges' limits and ties.
 pub spec fn Argument.is_drawn_from(self, ranges: Ranges) -> Bool {
   match self {
-    :clash(earliest, premises, latest) => ranges.half(:earliest).limits.has(earliest)
-      and (every premise in premises { ranges.has_premise(premise) })
+    :clash(earliest, ties, latest) => ranges.half(:earliest).limits.has(earliest)
+      and (every tie in ties { ranges.has_tie(tie) })
       and ranges.half(:latest).limits.has(latest)
-    :circle(premises) => every premise in premises { ranges.has_premise(premise) }
+    :circle(ties) => every tie in ties { ranges.has_tie(tie) }
   }
 }
 
 pub spec fn Argument.quotes(self, cell: Cell) -> Bool {
-  self is :clash(earliest, _, latest)
-    and (cell == earliest.statement.cell or cell == latest.statement.cell)
+  (any tie in @ties() { tie.cell() == cell })
+    or (self is :clash(earliest, _, latest)
+      and (cell == earliest.statement.cell or cell == latest.statement.cell))
 }
 
 pub spec fn Argument.cites(self, source: Int) -> Bool {
-  self is :clash(earliest, _, latest)
-    and (source == earliest.statement.cell.source or source == latest.statement.cell.source)
+  any cell: Cell { @quotes(cell) and cell.source == source }
 }
 
 pub type Contradiction { pub readonly argument: Argument }
@@ -52,25 +58,25 @@ pub spec fn are_quoting(contradictions: [Contradiction], cell: Cell) -> Bool {
   any one in contradictions { one.argument.quotes(cell) }
 }
 
-fn is_clash(earliest: Limit, premises: [Premise], latest: Limit) -> Bool {
+fn is_clash(earliest: Limit, ties: [Tie], latest: Limit) -> Bool {
   claim every history: History {
     if result {
       not (earliest.statement.is_true(history)
-        and are_true(premises, history)
+        and are_true(ties, history)
         and latest.statement.is_true(history))
     }
   }
 
   if earliest.side != :earliest or latest.side != :latest { return false }
   var event = earliest.event, day = earliest.day
-  for premise in premises {
+  for tie in ties {
     invariant every history: History {
-      if earliest.statement.is_true(history) and are_true(premises, history) {
+      if earliest.statement.is_true(history) and are_true(ties, history) {
         history.day(event) >= day
       }
     }
 
-    gap = premise.gap()
+    gap = tie.gap()
     if gap.from != event { return false }
     (event, day) = (gap.to, bounds.carry(gap, :earliest, day))
   }
@@ -78,60 +84,32 @@ fn is_clash(earliest: Limit, premises: [Premise], latest: Limit) -> Bool {
   event == latest.event and day > latest.day
 }
 
-// A day that some months lack counts as the first of the next month. Then gaps add up exactly.
-spec fn rounded_up(day: Day) -> Int {
-  slot = day.floor_mod(slots_per_month)
-  if slot < 28 { day } else { day - slot + slots_per_month }
-}
-
-fn is_circle(premises: [Premise]) -> Bool {
-  claim every history: History {
-    if result { not are_true(premises, history) }
-  }
-
-  start = (premises.first() else return false).gap().from
-  var event = start, months = 0
-  for premise in premises {
-    invariant every history: History {
-      if are_true(premises, history) {
-        rounded_up(history.day(event)) >= rounded_up(history.day(start)) + months * slots_per_month
-      }
-    }
-
-    gap = premise.gap()
-    if gap.from != event { return false }
-    (event, months) = (gap.to, months + gap.months)
-  }
-
-  event == start and months > 0
-}
-
 fn Contradiction.checked(take argument: Argument) -> Contradiction? {
   is_sound = match argument {
-    :clash(earliest, premises, latest) => is_clash(earliest, premises, latest)
-    :circle(premises) => is_circle(premises)
+    :clash(earliest, ties, latest) => is_clash(earliest, ties, latest)
+    :circle(ties) => is_circle(ties)
   }
 
   if is_sound { Contradiction { argument } } else { none }
 }
 
-pub fn Contradiction.premises(self) -> [Premise] {
-  match @argument {
-    :clash(_, premises, _) | :circle(premises) => premises
-  }
+pub fn Contradiction.premises(self) -> List<Premise> {
+  @argument.ties().filter_map(tie => tie.premise())
 }
 
 // Returns the entries that it names, from left to right. A cell can contradict itself.
 pub fn Contradiction.cells(self) -> List<Cell> {
   claim every cell: Cell { result.has(cell) == @argument.quotes(cell) }
-  claim result.size <= 2
-    and if result is [one, other] { one != other and one.source <= other.source }
+  claim every at, one in result {
+    every other in result[at + 1..] { one != other and one.source <= other.source }
+  }
 
-  :clash(earliest, _, latest) = @argument else return []
-  var cells: List<Cell> = [earliest.statement.cell, latest.statement.cell]
-  cells.dedup()
-  cells.sort_by(cell => (cell.source, Int(cell.person)))
-  cells
+  var cells = Set.of(@argument.ties().filter_map(tie => tie.cell()))
+  if @argument is :clash(earliest, _, latest) {
+    cells.extend([earliest.statement.cell, latest.statement.cell])
+  }
+
+  cells.keys().sorted_by(cell => (cell.source, Int(cell.person)))
 }
 
 // Returns the case against a limit, if the tightest bound from the other side has passed it.
@@ -149,8 +127,8 @@ fn argument_against(limit: Limit, side: Side, ranges: Ranges) -> Argument? {
 
   chain = try ranges.chain(limit.event, other_side)
   match side {
-    :earliest => :clash(limit, chain.premises.reversed(), chain.limit)
-    :latest => :clash(chain.limit, chain.premises, limit)
+    :earliest => :clash(limit, chain.ties.reversed(), chain.limit)
+    :latest => :clash(chain.limit, chain.ties, limit)
   }
 }
 
@@ -161,7 +139,7 @@ pub fn find(ranges: Ranges) -> List<Contradiction> {
 
   // Every loop is reported, and so is every limit that its range overrules.
   claim every premises in ranges.loops {
-    any one in result { one.argument == :circle(premises) }
+    any one in result { one.argument == loop_argument(premises) }
   }
 
   claim every side: Side {
@@ -171,8 +149,13 @@ pub fn find(ranges: Ranges) -> List<Contradiction> {
   }
 
   var clashes = clashes_on(:earliest, ranges) + clashes_on(:latest, ranges)
-  clashes.sort_by(clash => clash.premises().size)
-  ranges.loops.map(premises => confirmed(:circle(premises))) + without_repeats(clashes)
+  clashes.append(ranges.wrong_ages.map(ties => confirmed(:circle(ties))))
+  clashes.sort_by(clash => clash.argument.ties().size)
+  ranges.loops.map(premises => confirmed(loop_argument(premises))) + without_repeats(clashes)
+}
+
+fn loop_argument(premises: [Premise]) -> Argument {
+  :circle(premises.map(premise => Tie.assumed(premise)))
 }
 
 fn clashes_on(side: Side, ranges: Ranges) -> List<Contradiction> {

@@ -1,5 +1,6 @@
 import ./grid { Grid }
 import ./helpers { link, source }
+import ./calendar
 
 // Lists each contradiction's entries, and how many premises it needs.
 fn summary(family: Grid) -> List<Text> {
@@ -66,10 +67,10 @@ test "the check refuses an argument with a step missing, or with nothing wrong" 
   var family = Grid.new()
   link(edit family, "Bo", :mother, "Ann")
   source(edit family, "A", "1900", [("Ann", "born 1810"), ("Bo", "born 1800")])
-  :clash(earliest, premises, latest) = find(Ranges.of(family))[0].argument else panic("no clash")
+  :clash(earliest, ties, latest) = find(Ranges.of(family))[0].argument else panic("no clash")
   expect Contradiction.checked(:clash(earliest, [], latest)) is none
-  expect Contradiction.checked(:clash(latest, premises, earliest)) is none
-  expect Contradiction.checked(:circle(premises)) is none
+  expect Contradiction.checked(:clash(latest, ties, earliest)) is none
+  expect Contradiction.checked(:circle(ties)) is none
   expect Contradiction.checked(:circle([])) is none
 }
 
@@ -87,4 +88,29 @@ test "ten months from a father's death on 31 August end on 1 July" {
   day = each(1, 2)
   source(edit family, "A", "1900", [("Tom", "died 31 Aug 1840"), ("Bo", "born {day} Jul 1841")])
   expect summary(family).is_empty() == (day == 1)
+}
+
+test "two ages at death that disagree don't drag in a burial that fits either" {
+  var family = Grid.new()
+  when = each("1883", "0100 to 9999")
+  source(edit family, "A", "1900", [("Ann", "died {when} aged 72")])
+  source(edit family, "B", "1901", [("Ann", "died {when} aged 73")])
+  source(edit family, "C", "1902", [("Ann", "died 1 Jun 1883")])
+  expect summary(family) == ["Ann/A Ann/B +0"]
+}
+
+test "an age at death can be too great for any life, or too small for a parent" {
+  (role, age, expected): (grid.Role, Str, Str) = each(
+    (:mother, "13", "Ann/A +2"),
+    (:mother, "14", ""),
+    (:mother, "110", ""),
+    (:mother, "110 years 1 month", "Ann/A +1"),
+    (:father, "13 years 0 months", "Ann/A +2"),
+    // He may be born on 1 March and die on 30 April, and ten months from then end on 1 March.
+    (:father, "13 years 1 month", ""),
+  )
+  var family = Grid.new()
+  link(edit family, "Bo", role, "Ann")
+  source(edit family, "A", "1900", [("Ann", "died 1883 aged {age}")])
+  expect summary(family).join("; ") == expected
 }

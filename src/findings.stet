@@ -124,6 +124,6 @@ fn count_by_source(found: [Contradiction], source_count: Size) -> List<Int> {
 // Says whether an end of the range rests on an entry that a contradiction names.
 pub fn Findings.is_doubtful(self, event: Event) -> Bool {
   Side.all.any(side => {
-    @ranges.chain(event, side) is some(chain) and @disputed.has(chain.limit.statement.cell)
+    @ranges.chain(event, side) is some(chain) and chain.cells().any(cell => @disputed.has(cell))
   })
 }

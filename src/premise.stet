@@ -1,7 +1,7 @@
 // The user's assumptions, applied to each person and each link. Every premise keeps two events a
 // number of months apart.
 import ./assumptions { Assumptions, ParentAges }
-import ./calendar { Day, Months, SignedMonths, Years, is_at_most_after, slots_per_month, years_old }
+import ./calendar { Day, Months, Range, Years, is_at_most_after, slots_per_month, years_old }
 import ./clue { Life, Milestone }
 import ./grid { Person, PersonId, Role }
 
@@ -43,11 +43,23 @@ pub spec fn Premise.is_true(self, history: History) -> Bool {
 
 // Says that `to` comes at least `months` after `from`. A negative number lets it come that much
 // before.
-pub data Gap { from: Event, to: Event, months: SignedMonths }
+pub data Gap {
+  from: Event,
+  to: Event,
+  months: Int,
+  // Exactly that many months won't do.
+  is_strict: Bool = false,
+  // For an age at death, the earliest `from` and the latest `to` that its entry allows.
+  reach: Range? = none,
+}
+
+pub fn Gap.is_age(self) -> Bool { @reach is not none }
 
 // Months are always counted from the earlier day, as an age is.
 pub spec fn Gap.allows(self, from: Day, to: Day) -> Bool {
-  if @months >= 0 {
+  if @is_strict {
+    to > from + @months * slots_per_month
+  } else if @months >= 0 {
     to >= from + @months * slots_per_month
   } else {
     is_at_most_after(to, from, -@months)
@@ -168,6 +180,7 @@ fn add_premises(edit found: List<Premise>, child: PersonId, person: Person, assu
   }
 }
 
+// `Lifespans.assumed` looks for them in this order.
 fn link_premises(link: Link, ages: ParentAges, after_death: Months) -> [Premise; 3] {
   [
     :youngest_parent(link, ages.youngest),

@@ -1,11 +1,13 @@
 // Each person's birth and death ranges, from the whole grid.
-import ./bounds { Bounds }
+import ./bounds { Bound, Bounds }
 import ./calendar { Day, Range }
 import ./clue { Milestone }
 import ./evidence { Limit, Side, Statement }
-import ./grid { Grid, Source }
+import ./grid { Cell, Grid }
+import ./lifespans { Lifespans }
 import ./loops { Untangled }
 import ./premise { Event, Gap, History, Premise }
+import ./ties { AgeLimit, Tie }
 
 // The limits on one side of the ranges, and the bounds that follow from them.
 pub type Half { pub readonly limits: List<Limit>, bounds: Bounds }
@@ -23,7 +25,12 @@ spec fn Half.is_solved(self, side: Side, gaps: [Gap]) -> Bool {
 pub type Ranges {
   // The family links that were left out, as `loops.untangle` found them.
   pub readonly loops: List<List<Premise>>,
+  // The ages at death that can't be right whatever the dates, each with what rules it out.
+  pub readonly wrong_ages: List<List<Tie>>,
   premises: List<Premise>,
+  // The ages at death that are carried.
+  pub readonly ages: List<AgeLimit>,
+  // One for each premise, and then one for each of those ages.
   gaps: List<Gap>,
   earliest: Half,
   latest: Half,
@@ -51,8 +58,7 @@ pub spec fn Ranges.overrules(self, limit: Limit, side: Side) -> Bool {
   bounds.crosses(side, limit.event, limit.day, @half(side.opposite()).bounds.days)
 }
 
-fn settle(sources: [Source], side: Side, gaps: [Gap]) -> Half {
-  limits = evidence.limits(sources, side)
+fn settle(take limits: List<Limit>, side: Side, gaps: [Gap]) -> Half {
   Half { bounds: bounds.settle(side, limits, gaps), limits }
 }
 
@@ -61,7 +67,17 @@ fn family_of(grid: Grid) -> Untangled {
   loops.untangle(premise.premises(grid.people, grid.assumptions))
 }
 
-fn gaps_of(family: Untangled) -> List<Gap> { family.usable.map(premise => premise.gap()) }
+// An age on a known day has no more to say than its limits do. One that the assumptions rule out is
+// left out, as a loop's links are. Neither depends on any other entry.
+fn ages_to_carry(ages: [AgeLimit], assumed: Lifespans) -> List<AgeLimit> {
+  ages.filter(age => {
+    not age.statement.clue.is_definite(age.statement.reading) and assumed.circle_with(age) is none
+  })
+}
+
+fn gaps_of(premises: [Premise], ages: [AgeLimit]) -> List<Gap> {
+  premises.map(premise => premise.gap()) + ages.map(age => age.gap)
+}
 
 pub fn Ranges.of(grid: Grid) -> Ranges {
   // If the entries in use and the assumptions are true, so are the ranges.
@@ -94,25 +110,33 @@ pub fn Ranges.of(grid: Grid) -> Ranges {
   }
 
   claim result.draws_on(grid)
-  claim result.gaps == gaps_of(family_of(grid))
+  claim result.gaps == gaps_of(family_of(grid).usable, result.ages)
   claim result.earliest.limits == evidence.limits(grid.sources, :earliest)
   claim result.latest.limits == evidence.limits(grid.sources, :latest)
   claim result.earliest.is_solved(:earliest, result.gaps)
     and result.latest.is_solved(:latest, result.gaps)
 
   family = family_of(grid)
-  gaps = gaps_of(family)
+  earliest = evidence.limits(grid.sources, :earliest)
+  all_ages = earliest.filter_map(limit => AgeLimit.beside(limit))
+  (assumed, stated) = (Lifespans.assumed(family.usable), Lifespans.stated(all_ages))
+  ages = ages_to_carry(all_ages, assumed)
+  gaps = gaps_of(family.usable, ages)
   Ranges {
-    earliest: settle(grid.sources, :earliest, gaps),
-    latest: settle(grid.sources, :latest, gaps),
+    earliest: settle(earliest, :earliest, gaps),
+    latest: settle(evidence.limits(grid.sources, :latest), :latest, gaps),
     loops: family.loops,
+    wrong_ages: all_ages.filter_map(age => assumed.circle_with(age))
+      + all_ages.filter_map(age => stated.circle_with(age)),
     premises: family.usable,
+    ages,
     gaps,
   }
 }
 
 pub fn Ranges.range(self, event: Event) -> Range {
-  Range { earliest: @earliest.bounds.days.get(event), latest: @latest.bounds.days.get(event) }
+  bound = Bound { event }
+  Range { earliest: @earliest.bounds.days.get(bound), latest: @latest.bounds.days.get(bound) }
 }
 
 // This holds for each end by itself, so it also covers a range whose ends have crossed.
@@ -150,17 +174,33 @@ pub fn Ranges.half(self, side: Side) -> read Half {
   if side == :earliest { @earliest } else { @latest }
 }
 
-// The reasoning behind a bound: a limit, and the premises that carried it.
-pub data Chain { limit: Limit, premises: List<Premise> }
+// The reasoning behind a bound: a limit, and the ties that carried it.
+pub data Chain { limit: Limit, ties: List<Tie> }
+
+pub fn Chain.cells(self) -> List<Cell> {
+  [@limit.statement.cell] + @ties.filter_map(tie => tie.cell())
+}
+
+pub spec fn Ranges.has_tie(self, tie: Tie) -> Bool {
+  (any circle in @wrong_ages { circle.has(tie) }) or match tie {
+    :assumed(premise) => @has_premise(premise)
+    :aged(age) => @ages.has(age)
+  }
+}
+
+fn Ranges.tie_at(self, gap: Size) -> Tie {
+  claim @has_tie(result)
+
+  if gap < @premises.size { :assumed(@premises[gap]) } else { :aged(@ages[gap - @premises.size]) }
+}
 
 pub fn Ranges.chain(self, event: Event, side: Side) -> Chain? {
   claim if side.of(@range(event)) is not none { result is not none }
   claim if result is some(chain) {
-    @half(side).limits.has(chain.limit)
-      and every premise in chain.premises { @has_premise(premise) }
+    @half(side).limits.has(chain.limit) and every tie in chain.ties { @has_tie(tie) }
   }
 
   half = @half(side)
-  trail = try half.bounds.trail(event)
-  Chain { limit: half.limits[trail.origin], premises: trail.gaps.map(gap => @premises[gap]) }
+  trail = try half.bounds.trail(Bound { event })
+  Chain { limit: half.limits[trail.origin], ties: trail.gaps.map(gap => @tie_at(gap)) }
 }

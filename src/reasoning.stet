@@ -7,7 +7,9 @@ import ./evidence { Limit, Side }
 import ./findings { Findings }
 import ./grid { Cell, Grid, PersonId, Role }
 import ./phrases
-import ./premise { Event, Link, Premise }
+import ./premise { Event, Gap, Link, Premise }
+import ./ranges { Chain }
+import ./ties { AgeLimit, Tie }
 
 pub type Tone = plain | heading | warning
 
@@ -39,11 +41,25 @@ fn conclusion(grid: Grid, event: Event, side: Side, day: Day) -> Text {
   "So {grid.label(event.person)} {happened} {bound} {calendar.day_text(day)}."
 }
 
-fn limit_text(grid: Grid, limit: Limit) -> Text {
-  cell = limit.statement.cell
+fn quotation(grid: Grid, cell: Cell) -> Text {
   entry = grid.entry(cell) else panic("a limit comes from an entry")
-  "{citation(grid, cell.source)} says of {grid.label(cell.person)}: \"{entry.text}\". "
-    + conclusion(grid, limit.event, limit.side, limit.day)
+  "{citation(grid, cell.source)} says of {grid.label(cell.person)}: \"{entry.text}\"."
+}
+
+fn limit_text(grid: Grid, limit: Limit) -> Text {
+  "{quotation(grid, limit.statement.cell)} {conclusion(grid, limit.event, limit.side, limit.day)}"
+}
+
+fn age_text(grid: Grid, age: AgeLimit) -> Text {
+  opening = if age.statement.reading.tolerance == 0 {
+    "That's"
+  } else {
+    "With the tolerance, that's"
+  }
+
+  bound = if age.gap.is_strict { "under" } else { "at least" }
+  length = phrases.length_text(age.gap.months.abs())
+  "{quotation(grid, age.statement.cell)} {opening} {bound} {length} on the day of death."
 }
 
 fn link_text(grid: Grid, link: Link) -> Text {
@@ -65,29 +81,53 @@ fn premise_text(grid: Grid, premise: Premise) -> Text {
   }
 }
 
-// Returns a line for the limit, and one for each premise that carries it.
-fn chain_lines(grid: Grid, limit: Limit, premises: [Premise]) -> List<Line> {
-  var lines: List<Line> = [Line { text: limit_text(grid, limit) }], day = limit.day
-  for premise in premises {
-    day = bounds.carry(premise.gap(), limit.side, day)
-    reached = conclusion(grid, bounds.end_of(premise.gap(), limit.side), limit.side, day)
-    lines.push(Line { text: "{premise_text(grid, premise)} {reached}" })
+fn tie_text(grid: Grid, tie: Tie) -> Text {
+  match tie {
+    :assumed(premise) => premise_text(grid, premise)
+    :aged(age) => age_text(grid, age)
+  }
+}
+
+// Returns a line for the limit, and one for each tie that carries it.
+fn chain_lines(grid: Grid, chain: Chain, carry: fn(Gap, Side, Day) -> Day) -> List<Line> {
+  side = chain.limit.side
+  var lines: List<Line> = [Line { text: limit_text(grid, chain.limit) }], day = chain.limit.day
+  for tie in chain.ties {
+    gap = tie.gap()
+    day = carry(gap, side, day)
+    var reason = tie_text(grid, tie)
+    if bounds.is_out_of_reach(gap, side, day) {
+      reason.add(" It leaves none of the days that this entry allows.")
+    }
+
+    lines.push(Line { text: "{reason} {conclusion(grid, bounds.end_of(gap, side), side, day)}" })
   }
 
   lines
 }
 
 pub fn headline(grid: Grid, contradiction: Contradiction) -> Text {
-  match contradiction.cells() {
-    [one, other] if one.person == other.person => "{source_name(grid, one.source)} and {source_name(grid, other.source)} disagree about {grid.label(one.person)}"
-    [one, other] => "{entry_name(grid, one)} doesn't fit {entry_name(grid, other)}"
-    [only] => "{entry_name(grid, only)} can't be true as it stands"
-    else => {
+  cells = contradiction.cells()
+  match cells {
+    [] => {
       var children = contradiction.premises().filter_map(premise => premise.link()?.child).sorted()
       children.dedup()
       "The parents given for {children.map(child => grid.label(child)).join(", ")} can't all be right"
     }
+    [only] => "{entry_name(grid, only)} can't be true as it stands"
+    [first, ..] if cells.all(cell => cell.person == first.person) => {
+      sources = cells.map(cell => source_name(grid, cell.source))
+      "{listed(sources)} disagree about {grid.label(first.person)}"
+    }
+    [one, other] => "{entry_name(grid, one)} doesn't fit {entry_name(grid, other)}"
+    else => "{listed(cells.map(cell => entry_name(grid, cell)))} can't all be true"
   }
+}
+
+fn listed(names: [Text]) -> Text {
+  require names.size >= 2
+
+  "{names[..names.size - 1].join(", ")} and {names[names.size - 1]}"
 }
 
 fn entry_name(grid: Grid, cell: Cell) -> Text {
@@ -96,14 +136,20 @@ fn entry_name(grid: Grid, cell: Cell) -> Text {
 
 pub fn argument_lines(grid: Grid, contradiction: Contradiction) -> List<Line> {
   match contradiction.argument {
-    :clash(earliest, premises, latest) =>
-      chain_lines(grid, earliest, premises) + [Line { text: "But {limit_text(grid, latest)}" }]
-    :circle(premises) => {
-      excess = phrases.length_text(premises.sum(premise => premise.gap().months))
-      ending = "Together these miss by {excess}, whatever the dates. Until a parent or an assumption is changed, these links carry no limits."
-      premises.map(premise => Line { text: premise_text(grid, premise) }) + [Line { text: ending }]
-    }
+    :clash(earliest, ties, latest) => chain_lines(
+      grid,
+      Chain { limit: earliest, ties },
+      bounds.carry,
+    ) + [Line { text: "But {limit_text(grid, latest)}" }]
+    :circle(ties) =>
+      ties.map(tie => Line { text: tie_text(grid, tie) }) + [Line { text: circle_ending(ties) }]
   }
+}
+
+fn circle_ending(ties: [Tie]) -> Text {
+  if ties.any(tie => tie is :aged(_)) { return "No life fits all of this, whatever the dates." }
+  excess = phrases.length_text(ties.sum(tie => tie.gap().months))
+  "Together these miss by {excess}, whatever the dates. Until a parent or an assumption is changed, these links carry no limits."
 }
 
 pub fn range_line(findings: Findings, event: Event) -> Line {
@@ -120,7 +166,8 @@ pub fn range_line(findings: Findings, event: Event) -> Line {
 fn bound_lines(grid: Grid, findings: Findings, event: Event, side: Side) -> List<Line> {
   chain = findings.ranges.chain(event, side)
     else return [Line { text: "Nothing gives the {side.name} day." }]
-  [Line { text: "The {side.name} day:" }] + indented(chain_lines(grid, chain.limit, chain.premises))
+  [Line { text: "The {side.name} day:" }]
+    + indented(chain_lines(grid, chain, bounds.carry_in_reach))
 }
 
 pub fn parents_text(grid: Grid, id: PersonId) -> Text {

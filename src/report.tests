@@ -91,7 +91,7 @@ test "two ages at death can disagree, though their ranges overlap" {
   expect exported(family).contains("CONTRADICTION 1: [1] A and [2] B disagree about Ann")
   expect exported(family).count("named in 1 contradiction.") == 2
   expect exported(family).contains("Born: 2 Jan 1810 to 31 Dec 1810 (rests on a disputed entry)")
-  expect exported(family).contains("Died: 1 Jan 1883 to 31 Dec 1883 (rests on a disputed entry)")
+  expect exported(family).contains("Died: 2 Jan 1883 to 30 Dec 1883 (rests on a disputed entry)")
 
   family.set_aside(1, true)
   expect exported(family).contains("There are no contradictions.")

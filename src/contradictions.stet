@@ -2,12 +2,12 @@
 //
 // A search proposes each contradiction, and a small check decides. Only the check is proved, so a
 // mistake in the search could stop it, but couldn't accuse an entry wrongly.
-import ./bounds
+import ./bounds { Bound }
 import ./evidence { Limit, Side, Statement }
 import ./grid { Cell }
 import ./premise { History, Premise }
 import ./ranges { Ranges }
-import ./ties { Tie, are_true, is_circle }
+import ./ties { AgeLimit, Tie, are_true, is_circle }
 
 pub type Argument =
   // The ties carry the earliest day to another event, where it falls after the latest day.
@@ -132,6 +132,29 @@ fn argument_against(limit: Limit, side: Side, ranges: Ranges) -> Argument? {
   }
 }
 
+// Returns the case against an age at death, if the bounds on the birth and the death leave it no
+// room.
+fn argument_against_age(age: AgeLimit, ranges: Ranges) -> Argument? {
+  claim if result is some(argument) and ranges.ages.has(age) { argument.is_drawn_from(ranges) }
+
+  gap = age.gap
+  start = try ranges.day(Bound { event: gap.from, is_direct: true }, :earliest)
+  end = try ranges.day(Bound { event: gap.to, is_direct: true }, :latest)
+  if bounds.carry(gap, :earliest, start) <= end { return none }
+
+  before = try ranges.chain(gap.from, :earliest, is_direct: true)
+  after = try ranges.chain(gap.to, :latest, is_direct: true)
+  ties = before.ties + [:aged(age)] + after.ties.reversed()
+
+  // If it comes to an event twice, the others disagree there without the age.
+  var events = Set.of([before.limit.event])
+  for tie in ties {
+    if not events.add(tie.gap().to) { return none }
+  }
+
+  :clash(before.limit, ties, after.limit)
+}
+
 // Every entry that disagrees with anything is named at least once, beside the one that it disagrees
 // with most. Impossible loops come first, and then the shortest arguments.
 pub fn find(ranges: Ranges) -> List<Contradiction> {
@@ -150,6 +173,7 @@ pub fn find(ranges: Ranges) -> List<Contradiction> {
 
   var clashes = clashes_on(:earliest, ranges) + clashes_on(:latest, ranges)
   clashes.append(ranges.wrong_ages.map(ties => confirmed(:circle(ties))))
+  clashes.append(clashes_of_other_ages(clashes, ranges))
   clashes.sort_by(clash => clash.argument.ties().size)
   ranges.loops.map(premises => confirmed(loop_argument(premises))) + without_repeats(clashes)
 }
@@ -167,6 +191,20 @@ fn clashes_on(side: Side, ranges: Ranges) -> List<Contradiction> {
   var clashes = List<Contradiction>()
   for limit in ranges.half(side).limits {
     clashes.push(confirmed(argument_against(limit, side, ranges) else continue))
+  }
+
+  clashes
+}
+
+// An age that's no tighter than another carries no bound, so the clashes found so far leave it out.
+fn clashes_of_other_ages(found: [Contradiction], ranges: Ranges) -> List<Contradiction> {
+  claim every clash in result { clash.argument.is_drawn_from(ranges) }
+
+  named = Set.of(found.flat_map(clash => clash.cells()))
+  var clashes = List<Contradiction>()
+  for age in ranges.ages {
+    if named.has(age.statement.cell) { continue }
+    clashes.push(confirmed(argument_against_age(age, ranges) else continue))
   }
 
   clashes

@@ -114,3 +114,22 @@ test "an age at death can be too great for any life, or too small for a parent" 
   source(edit family, "A", "1900", [("Ann", "died 1883 aged {age}")])
   expect summary(family).join("; ") == expected
 }
+
+test "each gravestone with a wrong age is named, though only the first moves a range" {
+  var family = Grid.new()
+  source(edit family, "A", "1900", [("Ann", "born 1 Feb 1810; died 1 Dec 1883")])
+  source(edit family, "B", "1901", [("Ann", "died 1883 aged 72")])
+  source(edit family, "C", "1902", [("Ann", "died 1883 aged 72")])
+  expect summary(family) == ["Ann/A Ann/B +0", "Ann/A Ann/C +0"]
+
+  source(edit family, "D", "1903", [("Ann", "born 15 Dec 1811")])
+  expect summary(family).has("Ann/A Ann/C +0")
+}
+
+test "a gravestone that fits either of two births isn't named when they disagree" {
+  var family = Grid.new()
+  source(edit family, "A", "1900", [("Ann", "born 1 Mar 1810")])
+  source(edit family, "B", "1901", [("Ann", "born 1 Oct 1811")])
+  source(edit family, "C", "1902", [("Ann", each("died 1883 aged 72", "died 1811 aged 0"))])
+  expect summary(family) == ["Ann/A Ann/B +0"]
+}

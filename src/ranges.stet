@@ -194,13 +194,15 @@ fn Ranges.tie_at(self, gap: Size) -> Tie {
   if gap < @premises.size { :assumed(@premises[gap]) } else { :aged(@ages[gap - @premises.size]) }
 }
 
-pub fn Ranges.chain(self, event: Event, side: Side) -> Chain? {
-  claim if side.of(@range(event)) is not none { result is not none }
+pub fn Ranges.day(self, bound: Bound, side: Side) -> Day? { @half(side).bounds.days.get(bound) }
+
+pub fn Ranges.chain(self, event: Event, side: Side, is_direct: Bool = false) -> Chain? {
+  claim if @day(Bound { event, is_direct }, side) is not none { result is not none }
   claim if result is some(chain) {
     @half(side).limits.has(chain.limit) and every tie in chain.ties { @has_tie(tie) }
   }
 
   half = @half(side)
-  trail = try half.bounds.trail(Bound { event })
+  trail = try half.bounds.trail(Bound { event, is_direct })
   Chain { limit: half.limits[trail.origin], ties: trail.gaps.map(gap => @tie_at(gap)) }
 }

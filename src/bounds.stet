@@ -167,6 +167,22 @@ fn Bounds.carry_through(edit self, side: Side, gap: Gap, position: Size) -> Bool
   @tighten(side, Bound { event }, day, step) or has_changed
 }
 
+// A gap that has tightened its bound this often is likely to be in a loop that gains a day each
+// time round. Such gaps get passes of their own, which saves a pass over the whole grid for each
+// day.
+const busy_after = 12
+
+fn Bounds.carry_round(edit self, side: Side, gaps: [Gap], positions: [Size]) {
+  loop {
+    var has_changed = false
+    for position in positions {
+      if @carry_through(side, gaps[position], position) { has_changed = true }
+    }
+
+    if not has_changed { return }
+  }
+}
+
 // The gaps mustn't form a loop that adds up to more than zero, unless an age's reach stops it, or
 // this would never end.
 pub fn settle(side: Side, limits: [Limit], gaps: [Gap]) -> Bounds {
@@ -199,9 +215,11 @@ pub fn settle(side: Side, limits: [Limit], gaps: [Gap]) -> Bounds {
   spec stated = bounds.days
   prove every limit in limits { is_applied(stated, side, limit) }
 
+  var changes = List.filled(gaps.size, 0), busy = List<Size>()
   loop {
     invariant is_no_tighter(stated, side, bounds.days)
 
+    bounds.carry_round(side, gaps, busy)
     var has_changed = false
     for position, gap in gaps {
       invariant is_no_tighter(stated, side, bounds.days)
@@ -209,7 +227,10 @@ pub fn settle(side: Side, limits: [Limit], gaps: [Gap]) -> Bounds {
       // A pass that changes nothing has found every gap spent already.
       invariant has_changed or every done in gaps[..position] { is_spent(bounds.days, side, done) }
 
-      if bounds.carry_through(side, gap, position) { has_changed = true }
+      if not bounds.carry_through(side, gap, position) { continue }
+      has_changed = true
+      changes[position] += 1
+      if changes[position] == busy_after { busy.push(position) }
     }
 
     if not has_changed { return bounds }

@@ -88,16 +88,22 @@ fn tie_text(grid: Grid, tie: Tie) -> Text {
   }
 }
 
-// Returns a line for the limit, and one for each tie that carries it.
+// Returns a line for the limit, and one for each tie that carries it. A limit can go round a
+// tangled family and gain a day each time, so ties that have been given already share a line.
 fn chain_lines(grid: Grid, chain: Chain, carry: fn(Gap, Side, Day) -> Day) -> List<Line> {
   side = chain.limit.side
   var lines: List<Line> = [Line { text: limit_text(grid, chain.limit) }], day = chain.limit.day
-  for tie in chain.ties {
+  var given = Set<Tie>()
+  for at, tie in chain.ties {
     gap = tie.gap()
     day = carry(gap, side, day)
-    var reason = tie_text(grid, tie)
-    if bounds.is_out_of_reach(gap, side, day) {
-      reason.add(" It leaves none of the days that this entry allows.")
+    reason = if not given.add(tie) {
+      if chain.ties.get(at + 1) is some(next) and given.has(next) { continue }
+      "The steps above apply again, and tighten the limit each time round."
+    } else if bounds.is_out_of_reach(gap, side, day) {
+      "{tie_text(grid, tie)} It leaves none of the days that this entry allows."
+    } else {
+      tie_text(grid, tie)
     }
 
     lines.push(Line { text: "{reason} {conclusion(grid, bounds.end_of(gap, side), side, day)}" })

@@ -119,3 +119,26 @@ test "the words for a contradiction quote just its entries, and give each of its
     }
   }
 }
+
+test "an age that misses by a day in a tangled family is argued once, and not for every day" {
+  var family = Grid.new()
+  link(edit family, "Bo", :mother, "Ann")
+  link(edit family, "Cy", :mother, "Ann")
+  link(edit family, "Cy", :father, "Bo")
+  source(edit family, "Stone", "1900", [("Ann", "died 1883 aged 27")])
+  argument = first_contradiction(family)
+  expect argument.starts_with("Ann in [1] Stone can't be true") and argument.lines().size == 8
+  expect argument.count("Bo is the father of Cy") == 1 and argument.count("apply again") == 1
+}
+
+test "an age's step gives its tolerance, and says when it has left its entry's days" {
+  var family = Grid.new()
+  source(edit family, "Bible", "1900", [("Ann", "born 1 Feb 1800")])
+  source(edit family, "Stone", "1900", [("Ann", "died 1883 aged 72")], 6)
+  death = premise.death_of(person(edit family, "Ann"))
+  expect text(bound_lines(family, Findings.of(family), death, :latest)) == """
+    The latest day:
+      [1] Bible (1900) says of Ann: "born 1 Feb 1800". So Ann was born on or before 1 Feb 1800.
+      [2] Stone (1900, ±6 months) says of Ann: "died 1883 aged 72". With the tolerance, that's under 73 years 6 months on the day of death. It leaves none of the days that this entry allows. So Ann died on or before 30 Jun 1882.
+    """
+}

@@ -42,6 +42,16 @@ assert "There are no contradictions." in report
 expected = [f"2 Jul {year - 1} to 1 Jul {year}" for year in born]
 assert re.findall(r"^  Born: (.*)$", report, re.MULTILINE) == expected
 
+# Everyone dies on 1 July at 70, and every fifth gravestone says 69.
+for says in [lambda n: f"died 1 Jul {born[n] + 70}",
+             lambda n: f"died {born[n] + 70} aged {70 if n % 5 else 69}"]:
+    sources.append({**sources[-1], "entries": [{"person": n + 1, "says": says(n)} for n in range(PEOPLE)]})
+
+named = re.findall(rf"^CONTRADICTION .* and \[{SOURCES + 2}\] Roll disagree about Person (\d+)$",
+                   export("stones"), re.MULTILINE)
+assert set(map(int, named)) == set(range(1, PEOPLE + 1, 5))
+del sources[SOURCES:]
+
 # One wrong entry, and fifty pairs of people who are each other's mother.
 sources[-1]["entries"].append({"person": 1, "says": "born 1510"})
 for n in range(PEOPLE - 100, PEOPLE, 2):

@@ -47,6 +47,9 @@ pub fn carry_in_reach(gap: Gap, side: Side, day: Day) -> Day {
     side.allows(result, other) == (fits(gap, side, day, other) or is_out_of_reach(gap, side, other))
   }
 
+  claim (if side == :earliest { result - day } else { day - result })
+    < (gap.months + 1) * slots_per_month
+
   carried = carry(gap, side, day)
   end = side.opposite().of(gap.reach else return carried) else return carried
   match side {
@@ -115,6 +118,41 @@ pub spec fn stays_clear(days: Days, side: Side, opposite: Days) -> Bool {
   every bound, day in days { not crosses(side, bound.event, day, opposite) }
 }
 
+// An overall bound is the direct one, unless an age at death has carried it further. That went no
+// further than its months, and a few days for one that's missing.
+pub spec fn is_accounted_for(days: Days, side: Side, gaps: [Gap]) -> Bool {
+  every bound, day in days {
+    is_as_tight(days, side, Bound { ..bound, is_direct: not bound.is_direct }, day)
+      or (not bound.is_direct and any gap in gaps { could_give(days, side, gap, bound.event, day) })
+  }
+}
+
+spec fn could_give(days: Days, side: Side, gap: Gap, event: Event, day: Day) -> Bool {
+  gap.is_age()
+    and end_of(gap, side) == event
+    and days.get(Bound { event: start_of(gap, side), is_direct: true }) is some(start)
+    and (if side == :earliest { day - start } else { start - day })
+      < (gap.months + 1) * slots_per_month
+}
+
+// If the ages at death agree, nothing is lost by carrying only the direct bounds through them.
+pub proof fn a_spent_gap_is_carried(days: Days, side: Side, gaps: [Gap], gap: Gap) {
+  require gaps.has(gap), is_spent(days, side, gap), is_accounted_for(days, side, gaps)
+  claim if ages_agree(gaps)
+      and not (days.get(Bound { event: end_of(gap, side) }) is some(end)
+        and is_out_of_reach(gap, side, end)) {
+    is_carried(days, side, gap)
+  }
+}
+
+pub spec fn ages_agree(gaps: [Gap]) -> Bool {
+  every one in gaps {
+    every other in gaps {
+      if one.is_age() and other.is_age() { one.leaves_room_for(other) }
+    }
+  }
+}
+
 spec fn agrees(history: History, side: Side, limits: [Limit], gaps: [Gap]) -> Bool {
   evidence.are_kept(limits, side, history) and (every gap in gaps { gap.is_kept(history) })
 }
@@ -139,32 +177,102 @@ fn Bounds.tighten(edit self, side: Side, bound: Bound, day: Day, step: Step) -> 
   true
 }
 
+// Applies each limit to its own event.
+fn Bounds.stated(side: Side, limits: [Limit]) -> Bounds {
+  claim every limit in limits { is_applied(result.days, side, limit) }
+  claim every bound, day in result.days {
+    any limit in limits { limit.event == bound.event and limit.day == day }
+  }
+
+  var bounds = Bounds {}
+  for origin, limit in limits {
+    invariant every done in limits[..origin] { is_applied(bounds.days, side, done) }
+
+    bounds.tighten(side, Bound { event: limit.event, is_direct: true }, limit.day, :stated(origin))
+    bounds.tighten(side, Bound { event: limit.event }, limit.day, :stated(origin))
+  }
+
+  bounds
+}
+
+// What carrying any number of the gaps does to the bounds.
+spec fn follows_from(days: Days, before: Days, side: Side, gaps: [Gap]) -> Bool {
+  opaque
+  is_no_tighter(before, side, days)
+    and (if is_accounted_for(before, side, gaps) { is_accounted_for(days, side, gaps) })
+    and (every other: Days {
+      if is_no_tighter(before, side, other) and (every gap in gaps { is_spent(other, side, gap) }) {
+        is_no_tighter(days, side, other)
+      }
+    })
+    and (every history: History {
+      if allows(before, side, history) and (every gap in gaps { gap.is_kept(history) }) {
+        allows(days, side, history)
+      }
+    })
+    and (every opposite: Days {
+      if stays_clear(before, side, opposite)
+          and (every gap in gaps { is_carried(opposite, side.opposite(), gap) }) {
+        stays_clear(days, side, opposite)
+      }
+    })
+}
+
+proof fn follows_in_turn(last: Days, middle: Days, first: Days, side: Side, gaps: [Gap]) {
+  require follows_from(last, middle, side, gaps), follows_from(middle, first, side, gaps)
+  claim follows_from(last, first, side, gaps)
+}
+
 // Returns true if that tightened a bound.
-fn Bounds.carry_through(edit self, side: Side, gap: Gap, position: Size) -> Bool {
-  claim result != is_spent(old @days, side, gap)
+fn Bounds.carry_through(edit self, side: Side, gaps: [Gap], position: Size) -> Bool {
+  require position < gaps.size
+  claim result != is_spent(old @days, side, gaps[position])
   claim if not result { identical(@days, old @days) }
-  claim is_no_tighter(old @days, side, @days)
-  claim every other: Days {
+  claim every before: Days {
+    if follows_from(old @days, before, side, gaps) { follows_from(@days, before, side, gaps) }
+  } by {
+    follows_in_turn(@days, old @days, before, side, gaps)
+  }
+
+  gap = gaps[position]
+  start = Bound { event: start_of(gap, side), is_direct: gap.is_age() }
+  day = carry_in_reach(gap, side, @days.get(start) else return false)
+  (event, step) = (end_of(gap, side), Step.carried(@last_steps[start], position))
+  has_changed = not gap.is_age() and @tighten(side, Bound { event, is_direct: true }, day, step)
+  is_tighter = @tighten(side, Bound { event }, day, step)
+
+  prove is_no_tighter(old @days, side, @days)
+  prove if gap.is_age() { could_give(@days, side, gap, event, day) }
+  prove every any_gap: Gap, end: Event, given: Day {
+    if could_give(old @days, side, any_gap, end, given) {
+      could_give(@days, side, any_gap, end, given)
+    }
+  }
+
+  prove if is_accounted_for(old @days, side, gaps) { is_accounted_for(@days, side, gaps) }
+  prove every bound, now in @days {
+    (old @days).get(bound) == now
+      or (now == day and bound.event == event and not (bound.is_direct and gap.is_age()))
+  }
+
+  prove every other: Days {
     if is_no_tighter(old @days, side, other) and is_spent(other, side, gap) {
       is_no_tighter(@days, side, other)
     }
   }
 
-  claim every history: History {
+  prove every history: History {
     if allows(old @days, side, history) and gap.is_kept(history) { allows(@days, side, history) }
   }
 
-  claim every opposite: Days {
+  prove every opposite: Days {
     if stays_clear(old @days, side, opposite) and is_carried(opposite, side.opposite(), gap) {
       stays_clear(@days, side, opposite)
     }
   }
 
-  start = Bound { event: start_of(gap, side), is_direct: gap.is_age() }
-  day = carry_in_reach(gap, side, @days.get(start) else return false)
-  (event, step) = (end_of(gap, side), Step.carried(@last_steps[start], position))
-  has_changed = not gap.is_age() and @tighten(side, Bound { event, is_direct: true }, day, step)
-  @tighten(side, Bound { event }, day, step) or has_changed
+  prove follows_from(@days, old @days, side, gaps)
+  is_tighter or has_changed
 }
 
 // A gap that has tightened its bound this often is likely to be in a loop that gains a day each
@@ -173,10 +281,14 @@ fn Bounds.carry_through(edit self, side: Side, gap: Gap, position: Size) -> Bool
 const busy_after = 12
 
 fn Bounds.carry_round(edit self, side: Side, gaps: [Gap], positions: [Size]) {
+  claim every before: Days {
+    if follows_from(old @days, before, side, gaps) { follows_from(@days, before, side, gaps) }
+  }
+
   loop {
     var has_changed = false
     for position in positions {
-      if @carry_through(side, gaps[position], position) { has_changed = true }
+      if @carry_through(side, gaps, position) { has_changed = true }
     }
 
     if not has_changed { return }
@@ -186,7 +298,7 @@ fn Bounds.carry_round(edit self, side: Side, gaps: [Gap], positions: [Size]) {
 // The gaps mustn't form a loop that adds up to more than zero, unless an age's reach stops it, or
 // this would never end.
 pub fn settle(side: Side, limits: [Limit], gaps: [Gap]) -> Bounds {
-  claim is_settled(result.days, side, limits, gaps)
+  claim is_settled(result.days, side, limits, gaps) and is_accounted_for(result.days, side, gaps)
 
   // No bound is tighter than the limits force it to be.
   claim every other: Days {
@@ -205,29 +317,25 @@ pub fn settle(side: Side, limits: [Limit], gaps: [Gap]) -> Bounds {
     }
   }
 
-  var bounds = Bounds {}
-  for origin, limit in limits {
-    bounds.tighten(side, Bound { event: limit.event, is_direct: true }, limit.day, :stated(origin))
-    bounds.tighten(side, Bound { event: limit.event }, limit.day, :stated(origin))
-  }
+  var bounds = Bounds.stated(side, limits)
 
   // Bounds only tighten from here, so the limits stay applied.
   spec stated = bounds.days
-  prove every limit in limits { is_applied(stated, side, limit) }
+  prove is_accounted_for(stated, side, gaps)
 
   var changes = List.filled(gaps.size, 0), busy = List<Size>()
   loop {
-    invariant is_no_tighter(stated, side, bounds.days)
+    invariant follows_from(bounds.days, stated, side, gaps)
 
     bounds.carry_round(side, gaps, busy)
     var has_changed = false
     for position, gap in gaps {
-      invariant is_no_tighter(stated, side, bounds.days)
+      invariant follows_from(bounds.days, stated, side, gaps)
 
       // A pass that changes nothing has found every gap spent already.
       invariant has_changed or every done in gaps[..position] { is_spent(bounds.days, side, done) }
 
-      if not bounds.carry_through(side, gap, position) { continue }
+      if not bounds.carry_through(side, gaps, position) { continue }
       has_changed = true
       changes[position] += 1
       if changes[position] == busy_after { busy.push(position) }

@@ -12,6 +12,9 @@ const month_names: [Str; 12] = [
 // A length of time that the user has given. It's under a thousand years, so that a year such as
 // 1810 can't be taken for an age.
 pub type Months = Int where 0 <= it < 12_000
+
+// Such a length either way, or an age and a tolerance together.
+pub type SignedMonths = Int where -24_000 < it < 24_000
 pub type Years = Int where 0 <= it <= 999
 
 // A slot that holds a real day. Slot 0 is 1 January of the year before AD 1.

@@ -4,7 +4,7 @@
 // mistake in the search could stop it, but couldn't accuse an entry wrongly.
 import ./bounds { Bound }
 import ./evidence { Limit, Side, Statement }
-import ./grid { Cell }
+import ./grid { Cell, Grid, Source }
 import ./premise { History, Premise }
 import ./ranges { Ranges }
 import ./ties { AgeLimit, Tie, are_true, is_circle }
@@ -42,6 +42,7 @@ pub spec fn Argument.is_drawn_from(self, ranges: Ranges) -> Bool {
 }
 
 pub spec fn Argument.quotes(self, cell: Cell) -> Bool {
+  opaque
   (any tie in @ties() { tie.cell() == cell })
     or (self is :clash(earliest, _, latest)
       and (cell == earliest.statement.cell or cell == latest.statement.cell))
@@ -49,6 +50,20 @@ pub spec fn Argument.quotes(self, cell: Cell) -> Bool {
 
 pub spec fn Argument.cites(self, source: Int) -> Bool {
   any cell: Cell { @quotes(cell) and cell.source == source }
+}
+
+// If its links and assumptions are true, one of the cells that it quotes isn't.
+pub spec fn Argument.refutes_an_entry(self, sources: [Source]) -> Bool {
+  opaque
+  every history: History {
+    if (every tie in @ties() {
+      if tie is :assumed(premise) { premise.is_true(history) }
+    }) {
+      any cell: Cell {
+        @quotes(cell) and not evidence.is_entry_true(cell, sources, history)
+      }
+    }
+  }
 }
 
 pub type Contradiction { pub readonly argument: Argument }
@@ -94,6 +109,10 @@ fn Contradiction.checked(take argument: Argument) -> Contradiction? {
 }
 
 pub fn Contradiction.premises(self) -> List<Premise> {
+  claim every premise: Premise {
+    result.has(premise) == @argument.ties().has(:assumed(premise))
+  }
+
   @argument.ties().filter_map(tie => tie.premise())
 }
 
@@ -110,6 +129,31 @@ pub fn Contradiction.cells(self) -> List<Cell> {
   }
 
   cells.keys().sorted_by(cell => (cell.source, Int(cell.person)))
+}
+
+pub proof fn a_named_entry_is_false(contradiction: Contradiction, grid: Grid) {
+  require every tie in contradiction.argument.ties() { tie.is_from(grid) }
+  require if contradiction.argument is :clash(earliest, _, latest) {
+    earliest.statement.is_in_use(grid.sources) and latest.statement.is_in_use(grid.sources)
+  }
+
+  claim contradiction.argument.refutes_an_entry(grid.sources)
+
+  prove every statement: Statement, history: History {
+    if statement.is_in_use(grid.sources)
+        and evidence.is_entry_true(statement.cell, grid.sources, history) {
+      statement.is_true(history)
+    }
+  }
+
+  prove every tie in contradiction.argument.ties() {
+    if tie is :aged(age) { contradiction.argument.quotes(age.statement.cell) }
+  }
+
+  prove if contradiction.argument is :clash(earliest, _, latest) {
+    contradiction.argument.quotes(earliest.statement.cell)
+      and contradiction.argument.quotes(latest.statement.cell)
+  }
 }
 
 // Returns the case against a limit, if the tightest bound from the other side has passed it.
@@ -135,7 +179,9 @@ fn argument_against(limit: Limit, side: Side, ranges: Ranges) -> Argument? {
 // Returns the case against an age at death, if the bounds on the birth and the death leave it no
 // room.
 fn argument_against_age(age: AgeLimit, ranges: Ranges) -> Argument? {
-  claim if result is some(argument) and ranges.ages.has(age) { argument.is_drawn_from(ranges) }
+  claim if result is some(argument) and ranges.ages.carried.has(age) {
+    argument.is_drawn_from(ranges)
+  }
 
   gap = age.gap
   start = try ranges.day(Bound { event: gap.from, is_direct: true }, :earliest)
@@ -165,6 +211,7 @@ pub fn find(ranges: Ranges) -> List<Contradiction> {
     any one in result { one.argument == loop_argument(premises) }
   }
 
+  claim if result.is_empty() { ranges.ages.wrong.is_empty() }
   claim every side: Side {
     every limit in ranges.half(side).limits {
       if ranges.overrules(limit, side) { are_quoting(result, limit.statement.cell) }
@@ -172,7 +219,7 @@ pub fn find(ranges: Ranges) -> List<Contradiction> {
   }
 
   var clashes = clashes_on(:earliest, ranges) + clashes_on(:latest, ranges)
-  clashes.append(ranges.wrong_ages.map(ties => confirmed(:circle(ties))))
+  clashes.append(ranges.ages.wrong.map(ties => confirmed(:circle(ties))))
   clashes.append(clashes_of_other_ages(clashes, ranges))
   clashes.sort_by(clash => clash.argument.ties().size)
   ranges.loops.map(premises => confirmed(loop_argument(premises))) + without_repeats(clashes)
@@ -202,7 +249,7 @@ fn clashes_of_other_ages(found: [Contradiction], ranges: Ranges) -> List<Contrad
 
   named = Set.of(found.flat_map(clash => clash.cells()))
   var clashes = List<Contradiction>()
-  for age in ranges.ages {
+  for age in ranges.ages.carried {
     if named.has(age.statement.cell) { continue }
     clashes.push(confirmed(argument_against_age(age, ranges) else continue))
   }
@@ -213,6 +260,7 @@ fn clashes_of_other_ages(found: [Contradiction], ranges: Ranges) -> List<Contrad
 // Of those that name the same entries, keeps the first.
 fn without_repeats(clashes: [Contradiction]) -> List<Contradiction> {
   claim every clash in result { clashes.has(clash) }
+  claim result.is_empty() == clashes.is_empty()
   claim every cell: Cell {
     if are_quoting(clashes, cell) { are_quoting(result, cell) }
   }

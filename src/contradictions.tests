@@ -133,3 +133,9 @@ test "a gravestone that fits either of two births isn't named when they disagree
   source(edit family, "C", "1902", [("Ann", each("died 1883 aged 72", "died 1811 aged 0"))])
   expect summary(family) == ["Ann/A Ann/B +0"]
 }
+
+test "the greatest age at death can have the greatest tolerance" {
+  var family = Grid.new()
+  source(edit family, "A", "1900", [("Ann", "died 0001 to 9999 aged 999")], 11_999)
+  expect summary(family) == []
+}

@@ -23,20 +23,14 @@ pub fn Findings.of(grid: Grid) -> Findings {
     }
   }
 
-  // Its links and its assumptions are the grid's own.
+  // Its links, its assumptions and its ages at death are the grid's own.
   claim every contradiction in result.contradictions {
-    every premise in contradiction.premises() { premise.is_from(grid.people, grid.assumptions) }
+    every tie in contradiction.argument.ties() { tie.is_from(grid) }
   }
 
   // The cells that it names can't all be true, given the links and assumptions that it names.
   claim every contradiction in result.contradictions {
-    every history: History {
-      if premise.are_true(contradiction.premises(), history) {
-        any cell in contradiction.cells() {
-          not evidence.is_entry_true(cell, grid.sources, history)
-        }
-      }
-    }
+    contradiction.argument.refutes_an_entry(grid.sources)
   }
 
   // A cell is marked just if a contradiction names it, and its mark leads to one that does.
@@ -75,6 +69,10 @@ pub fn Findings.of(grid: Grid) -> Findings {
     }
   }
 
+  prove every contradiction in found { contradiction.argument.refutes_an_entry(grid.sources) } by {
+    contradictions.a_named_entry_is_false(contradiction, grid)
+  }
+
   Findings {
     disputed: first_mentions(found),
     disputes: count_by_source(found, grid.sources.size),
@@ -99,7 +97,20 @@ fn first_mentions(found: [Contradiction]) -> Map<Cell, Size> {
   for at, contradiction in found {
     invariant are_marks_of(marks, found[..at])
 
-    for cell in contradiction.cells() { _ = marks.get_or_insert(cell, at) }
+    spec before = marks
+    cells = contradiction.cells()
+    for position, cell in cells {
+      invariant every other: Cell {
+        marks.get(other)
+          == if not before.has(other) and cells[..position].has(other) {
+            some(at)
+          } else {
+            before.get(other)
+          }
+      }
+
+      _ = marks.get_or_insert(cell, at)
+    }
   }
 
   marks
@@ -115,7 +126,9 @@ fn count_by_source(found: [Contradiction], source_count: Size) -> List<Int> {
       count == found[..at].count(one => one.argument.cites(source))
     }
 
-    for source in Set.of(contradiction.cells().map(cell => cell.source)) { counts[source] += 1 }
+    cited = Set.of(contradiction.cells().map(cell => cell.source))
+    prove every source: Size { cited.has(source) == contradiction.argument.cites(source) }
+    for source in cited { counts[source] += 1 }
   }
 
   counts

@@ -1,7 +1,9 @@
 // The user's assumptions, applied to each person and each link. Every premise keeps two events a
 // number of months apart.
 import ./assumptions { Assumptions, ParentAges }
-import ./calendar { Day, Months, Range, Years, is_at_most_after, slots_per_month, years_old }
+import ./calendar {
+  Day, Months, Range, SignedMonths, Years, is_at_most_after, slots_per_month, years_old,
+}
 import ./clue { Life, Milestone }
 import ./grid { Person, PersonId, Role }
 
@@ -46,7 +48,7 @@ pub spec fn Premise.is_true(self, history: History) -> Bool {
 pub data Gap {
   from: Event,
   to: Event,
-  months: Int,
+  months: SignedMonths,
   // Exactly that many months won't do.
   is_strict: Bool = false,
   // For an age at death, the earliest `from` and the latest `to` that its entry allows.
@@ -66,12 +68,18 @@ pub spec fn Gap.allows(self, from: Day, to: Day) -> Bool {
   }
 }
 
+// If the other begins where this ends, it leads straight back, with at least a month to spare.
+pub spec fn Gap.leaves_room_for(self, other: Gap) -> Bool {
+  if @to == other.from { other.to == @from and @months + other.months < 0 }
+}
+
 pub spec fn Gap.is_kept(self, history: History) -> Bool {
   @allows(history.day(@from), history.day(@to))
 }
 
 pub fn Premise.gap(self) -> Gap {
   claim every history: History { @is_true(history) == result.is_kept(history) }
+  claim not result.is_age()
 
   (from, to, months) = match self {
     :born_before_death(person) => (birth_of(person), death_of(person), 0)

@@ -4,7 +4,7 @@ import ./calendar { Day, Range }
 import ./clue { Milestone }
 import ./evidence { Limit, Side, Statement }
 import ./grid { Cell, Grid }
-import ./lifespans { Lifespans }
+import ./lifespans { DeathAges }
 import ./loops { Untangled }
 import ./premise { Event, Gap, History, Premise }
 import ./ties { AgeLimit, Tie }
@@ -25,12 +25,9 @@ spec fn Half.is_solved(self, side: Side, gaps: [Gap]) -> Bool {
 pub type Ranges {
   // The family links that were left out, as `loops.untangle` found them.
   pub readonly loops: List<List<Premise>>,
-  // The ages at death that can't be right whatever the dates, each with what rules it out.
-  pub readonly wrong_ages: List<List<Tie>>,
   premises: List<Premise>,
-  // The ages at death that are carried.
-  pub readonly ages: List<AgeLimit>,
-  // One for each premise, and then one for each of those ages.
+  pub readonly ages: DeathAges,
+  // One for each premise, and then one for each age that's carried.
   gaps: List<Gap>,
   earliest: Half,
   latest: Half,
@@ -48,8 +45,8 @@ pub spec fn Ranges.has_premise(self, premise: Premise) -> Bool {
 pub spec fn Ranges.draws_on(self, grid: Grid) -> Bool {
   (every limit in @earliest.limits { limit.statement.is_in_use(grid.sources) })
     and (every limit in @latest.limits { limit.statement.is_in_use(grid.sources) })
-    and every premise: Premise {
-      if @has_premise(premise) { premise.is_from(grid.people, grid.assumptions) }
+    and every tie: Tie {
+      if @has_tie(tie) { tie.is_from(grid) }
     }
 }
 
@@ -67,15 +64,17 @@ fn family_of(grid: Grid) -> Untangled {
   loops.untangle(premise.premises(grid.people, grid.assumptions))
 }
 
-// An age on a known day has no more to say than its limits do. One that the assumptions rule out is
-// left out, as a loop's links are. Neither depends on any other entry.
-fn ages_to_carry(ages: [AgeLimit], assumed: Lifespans) -> List<AgeLimit> {
-  ages.filter(age => {
-    not age.statement.clue.is_definite(age.statement.reading) and assumed.circle_with(age) is none
-  })
-}
-
 fn gaps_of(premises: [Premise], ages: [AgeLimit]) -> List<Gap> {
+  claim every premise in premises { result.has(premise.gap()) }
+  claim every age in ages { result.has(age.gap) }
+  claim every gap in result {
+    if gap.is_age() {
+      any age in ages { age.gap == gap }
+    } else {
+      any premise in premises { premise.gap() == gap }
+    }
+  }
+
   premises.map(premise => premise.gap()) + ages.map(age => age.gap)
 }
 
@@ -105,33 +104,63 @@ pub fn Ranges.of(grid: Grid) -> Ranges {
 
   claim every event: Event {
     if result.range(event).is_empty() {
-      any limit in result.earliest.limits { result.overrules(limit, :earliest) }
+      not result.ages.wrong.is_empty()
+        or any limit in result.earliest.limits { result.overrules(limit, :earliest) }
     }
   }
 
   claim result.draws_on(grid)
-  claim result.gaps == gaps_of(family_of(grid).usable, result.ages)
+  claim result.ages == DeathAges.of(result.earliest.limits, family_of(grid).usable)
+  claim result.gaps == gaps_of(family_of(grid).usable, result.ages.carried)
   claim result.earliest.limits == evidence.limits(grid.sources, :earliest)
   claim result.latest.limits == evidence.limits(grid.sources, :latest)
   claim result.earliest.is_solved(:earliest, result.gaps)
     and result.latest.is_solved(:latest, result.gaps)
 
   family = family_of(grid)
-  earliest = evidence.limits(grid.sources, :earliest)
-  all_ages = earliest.filter_map(limit => AgeLimit.beside(limit))
-  (assumed, stated) = (Lifespans.assumed(family.usable), Lifespans.stated(all_ages))
-  ages = ages_to_carry(all_ages, assumed)
-  gaps = gaps_of(family.usable, ages)
-  Ranges {
-    earliest: settle(earliest, :earliest, gaps),
-    latest: settle(evidence.limits(grid.sources, :latest), :latest, gaps),
-    loops: family.loops,
-    wrong_ages: all_ages.filter_map(age => assumed.circle_with(age))
-      + all_ages.filter_map(age => stated.circle_with(age)),
-    premises: family.usable,
-    ages,
-    gaps,
+  limits = evidence.limits(grid.sources, :earliest)
+  ages = DeathAges.of(limits, family.usable)
+  gaps = gaps_of(family.usable, ages.carried)
+  latest = settle(evidence.limits(grid.sources, :latest), :latest, gaps)
+  prove every age in ages.carried { age.statement.is_in_use(grid.sources) }
+  prove every history: History {
+    if is_true(grid, history) {
+      every age in ages.carried { age.statement.is_true(history) }
+    }
   }
+
+  prove every history: History {
+    if is_true(grid, history) {
+      every gap in gaps { gap.is_kept(history) }
+    }
+  }
+
+  // With nothing to report, every gap carries the latest days, and so the two sides can't cross.
+  spec ends = latest.bounds.days
+  prove if ages.wrong.is_empty() { bounds.ages_agree(gaps) }
+  prove every age in ages.carried {
+    age.statement.has_limit(limits, age.gap.from.milestone, :earliest)
+  }
+
+  prove every gap in gaps {
+    if gap.reach is some(reach) and reach.earliest is some(day) {
+      any limit in limits { limit.event == gap.from and limit.day == day }
+    }
+  }
+
+  prove every gap in gaps {
+    if ages.wrong.is_empty()
+        and (every limit in limits {
+          not bounds.crosses(:earliest, limit.event, limit.day, ends)
+        }) {
+      bounds.is_carried(ends, :latest, gap)
+    }
+  } by {
+    bounds.a_spent_gap_is_carried(ends, :latest, gaps, gap)
+  }
+
+  earliest = settle(limits, :earliest, gaps)
+  Ranges { loops: family.loops, premises: family.usable, ages, gaps, earliest, latest }
 }
 
 pub fn Ranges.range(self, event: Event) -> Range {
@@ -147,12 +176,13 @@ pub fn setting_aside_never_narrows(grid: Grid, source: Size, event: Event) -> Pr
   changed.set_aside(source, true)
   (before, after) = (Ranges.of(grid), Ranges.of(changed))
 
-  // The family is the same, and there are only fewer limits.
-  prove before.gaps == after.gaps
+  // The family is the same, and there are only fewer limits and ages.
   prove every limit in after.earliest.limits { before.earliest.limits.has(limit) }
   prove every limit in after.latest.limits { before.latest.limits.has(limit) }
-  proof fewer_limits_loosen(before.earliest, after.earliest, :earliest, before.gaps)
-  proof fewer_limits_loosen(before.latest, after.latest, :latest, before.gaps)
+  prove every age in after.ages.carried { before.ages.carried.has(age) }
+  prove every gap in after.gaps { before.gaps.has(gap) }
+  proof fewer_limits_loosen(before.earliest, after.earliest, :earliest, before.gaps, after.gaps)
+  proof fewer_limits_loosen(before.latest, after.latest, :latest, before.gaps, after.gaps)
 
   (was, now) = (before.range(event), after.range(event))
   proof_only(
@@ -161,8 +191,9 @@ pub fn setting_aside_never_narrows(grid: Grid, source: Size, event: Event) -> Pr
   )
 }
 
-proof fn fewer_limits_loosen(more: Half, fewer: Half, side: Side, gaps: [Gap]) {
-  require more.is_solved(side, gaps), fewer.is_solved(side, gaps)
+proof fn fewer_limits_loosen(more: Half, fewer: Half, side: Side, more_gaps: [Gap], gaps: [Gap]) {
+  require more.is_solved(side, more_gaps), fewer.is_solved(side, gaps)
+  require every gap in gaps { more_gaps.has(gap) }
   require every limit in fewer.limits { more.limits.has(limit) }
   claim bounds.is_no_tighter(fewer.bounds.days, side, more.bounds.days)
 
@@ -182,16 +213,20 @@ pub fn Chain.cells(self) -> List<Cell> {
 }
 
 pub spec fn Ranges.has_tie(self, tie: Tie) -> Bool {
-  (any circle in @wrong_ages { circle.has(tie) }) or match tie {
+  (any circle in @ages.wrong { circle.has(tie) }) or match tie {
     :assumed(premise) => @has_premise(premise)
-    :aged(age) => @ages.has(age)
+    :aged(age) => @ages.carried.has(age)
   }
 }
 
 fn Ranges.tie_at(self, gap: Size) -> Tie {
   claim @has_tie(result)
 
-  if gap < @premises.size { :assumed(@premises[gap]) } else { :aged(@ages[gap - @premises.size]) }
+  if gap < @premises.size {
+    :assumed(@premises[gap])
+  } else {
+    :aged(@ages.carried[gap - @premises.size])
+  }
 }
 
 pub fn Ranges.day(self, bound: Bound, side: Side) -> Day? { @half(side).bounds.days.get(bound) }

@@ -1,7 +1,7 @@
 // What ties one event to another: one of the user's assumptions, or an age at death.
 import ./calendar { Day, Range, slots_per_month }
 import ./evidence { Limit, Statement }
-import ./grid { Cell }
+import ./grid { Cell, Grid }
 import ./premise { Gap, History, Premise, birth_of, death_of }
 
 // One end of an age at death: the least that it can be, or what it's under.
@@ -9,6 +9,12 @@ pub type AgeLimit { pub readonly statement: Statement, pub readonly gap: Gap }
   claim every history: History {
     if @statement.is_true(history) { @gap.is_kept(history) }
   }
+  claim @gap.from.person == @statement.cell.person
+    and @gap.to.person == @statement.cell.person
+    and @gap.from.milestone != @gap.to.milestone
+  claim @gap.reach is some(reach)
+    and reach.earliest == @statement.clue.range(@statement.reading, @gap.from.milestone).earliest
+    and reach.latest == @statement.clue.range(@statement.reading, @gap.to.milestone).latest
 
 // Returns the end of an age at death that keeps an earliest limit's event from being too early. The
 // least age does that for the death, and the greatest for the birth.
@@ -38,6 +44,14 @@ pub spec fn Tie.is_true(self, history: History) -> Bool {
   match self {
     :assumed(premise) => premise.is_true(history)
     :aged(age) => age.statement.is_true(history)
+  }
+}
+
+// It's one of the grid's own assumptions, or an entry that's in use.
+pub spec fn Tie.is_from(self, grid: Grid) -> Bool {
+  match self {
+    :assumed(premise) => premise.is_from(grid.people, grid.assumptions)
+    :aged(age) => age.statement.is_in_use(grid.sources)
   }
 }
 

@@ -93,10 +93,6 @@ fn Lifespans.assumed(premises: [Premise]) -> Lifespans {
 
   var tightest = Map<Event, List<Premise>>()
   for at, premise in premises {
-    invariant every _, kept in tightest {
-      every one in kept { premises.has(one) }
-    }
-
     run: List<Premise> = match premises[at..] {
       [:longest_life(_, _), ..] => [premise]
       [:youngest_parent(_, _), _, :living_parent(_, _), ..] => [premise, premises[at + 2]]

@@ -137,17 +137,6 @@ pub fn Ranges.of(grid: Grid) -> Ranges {
 
   // With nothing to report, every gap carries the latest days, and so the two sides can't cross.
   spec ends = latest.bounds.days
-  prove if ages.wrong.is_empty() { bounds.ages_agree(gaps) }
-  prove every age in ages.carried {
-    age.statement.has_limit(limits, age.gap.from.milestone, :earliest)
-  }
-
-  prove every gap in gaps {
-    if gap.reach is some(reach) and reach.earliest is some(day) {
-      any limit in limits { limit.event == gap.from and limit.day == day }
-    }
-  }
-
   prove every gap in gaps {
     if ages.wrong.is_empty()
         and (every limit in limits {

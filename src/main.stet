@@ -175,7 +175,7 @@ fn edit_grid(folder: Path) -> ui.Ending {
 fn print_kept_files(folder: Path, app: App) {
   for name in app.kept_files {
     path: Path = "{folder}/{name}"
-    io.print_error("Something else had changed grid.json. That file is kept as {path.display()}")
+    Console.print("Something else had changed grid.json. That file is kept as {path.display()}")
   }
 }
 

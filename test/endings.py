@@ -1,6 +1,7 @@
 #!/usr/bin/env python3
 """Ends the built program, $PROGRAM, in each way that a real terminal can, just after a change."""
 import fcntl
+import itertools
 import os
 import pty
 import signal
@@ -16,14 +17,20 @@ def wait_for(keyboard, text):
 
 
 signal.alarm(60)
-for ending, exit_code in [("quit", 0), ("interrupt", 130), ("term", -15), ("hangup", -1)]:
+endings = [("quit", 0), ("interrupt", 130), ("term", -15), ("hangup", -1)]
+for (ending, exit_code), is_replaced in itertools.product(endings, [False, True]):
+    folder = f"{ending}-{is_replaced}"
     keyboard, terminal = pty.openpty()
     fcntl.ioctl(terminal, termios.TIOCSWINSZ, struct.pack("4H", 24, 80, 0, 0))
     settings = termios.tcgetattr(terminal)
     program = subprocess.Popen(
-        [os.environ["PROGRAM"], ending], stdin=terminal, stdout=terminal, start_new_session=True,
+        [os.environ["PROGRAM"], folder], stdin=terminal, stdout=terminal, start_new_session=True,
         preexec_fn=lambda: fcntl.ioctl(0, termios.TIOCSCTTY, 0))
     wait_for(keyboard, b"Person")
+    if is_replaced:
+        with open(f"{folder}/grid.json", "w") as file:
+            file.write("theirs")
+
     os.write(keyboard, b"pAnn\r")
     wait_for(keyboard, b"Born:")
 
@@ -36,5 +43,11 @@ for ending, exit_code in [("quit", 0), ("interrupt", 130), ("term", -15), ("hang
 
     assert program.wait() == exit_code, (ending, program.returncode)
     assert ending == "hangup" or termios.tcgetattr(keyboard) == settings, ending
-    with open(f"{ending}/grid.json") as file:
+    with open(f"{folder}/grid.json") as file:
         assert '"Ann"' in file.read(), ending
+
+    if is_replaced:
+        with open(f"{folder}/grid.other-1.json") as file:
+            assert file.read() == "theirs", ending
+        if ending != "hangup":
+            wait_for(keyboard, f"kept as {folder}/grid.other-1.json".encode())

@@ -139,3 +139,10 @@ test "the greatest age at death can have the greatest tolerance" {
   source(edit family, "A", "1900", [("Ann", "died 0001 to 9999 aged 999")], 11_999)
   expect summary(family) == []
 }
+
+test "an age in a source whose own date is vague takes the most generous day" {
+  var family = Grid.new()
+  source(edit family, "A", "1851", [("Ann", "aged 40")])
+  source(edit family, "B", "1900", [("Ann", "born 1 Dec 1811; died 1 Feb 1851")])
+  expect summary(family) == []
+}

@@ -167,14 +167,16 @@ pub type Bounds {
 }
   claim every bound, _ in @days { @last_steps.has(bound) }
 
-// Returns false if the bound is that tight already.
-fn Bounds.tighten(edit self, side: Side, bound: Bound, day: Day, step: Step) -> ignorable Bool {
-  if @days.get(bound) is some(present) and side.allows(day, present) { return false }
+fn Bounds.would_tighten(self, side: Side, bound: Bound, day: Day) -> Bool {
+  not (@days.get(bound) is some(present) and side.allows(day, present))
+}
+
+fn Bounds.tighten(edit self, side: Side, bound: Bound, day: Day, step: Step) {
+  if not @would_tighten(side, bound, day) { return }
 
   @days[bound] = day
   @last_steps[bound] = @steps.size
   @steps.push(step)
-  true
 }
 
 // Applies each limit to its own event.
@@ -187,9 +189,16 @@ fn Bounds.stated(side: Side, limits: [Limit]) -> Bounds {
   var bounds = Bounds {}
   for origin, limit in limits {
     invariant every done in limits[..origin] { is_applied(bounds.days, side, done) }
+    invariant every other: Event {
+      bounds.days.get(Bound { event: other })
+        == bounds.days.get(Bound { event: other, is_direct: true })
+    }
 
-    bounds.tighten(side, Bound { event: limit.event, is_direct: true }, limit.day, :stated(origin))
-    bounds.tighten(side, Bound { event: limit.event }, limit.day, :stated(origin))
+    (event, step) = (limit.event, Step.stated(origin))
+    if bounds.would_tighten(side, Bound { event }, limit.day) {
+      bounds.tighten(side, Bound { event }, limit.day, step)
+      bounds.tighten(side, Bound { event, is_direct: true }, limit.day, step)
+    }
   }
 
   bounds
@@ -237,9 +246,14 @@ fn Bounds.carry_through(edit self, side: Side, gaps: [Gap], position: Size) -> B
   gap = gaps[position]
   start = Bound { event: start_of(gap, side), is_direct: gap.is_age() }
   day = carry_in_reach(gap, side, @days.get(start) else return false)
-  (event, step) = (end_of(gap, side), Step.carried(@last_steps[start], position))
-  has_changed = not gap.is_age() and @tighten(side, Bound { event, is_direct: true }, day, step)
-  is_tighter = @tighten(side, Bound { event }, day, step)
+  event = end_of(gap, side)
+  (overall, direct) = (Bound { event }, Bound { event, is_direct: true })
+  tightens_direct = not gap.is_age() and @would_tighten(side, direct, day)
+  if not (tightens_direct or @would_tighten(side, overall, day)) { return false }
+
+  step = Step.carried(@last_steps[start], position)
+  if tightens_direct { @tighten(side, direct, day, step) }
+  @tighten(side, overall, day, step)
 
   prove is_no_tighter(old @days, side, @days)
   prove if gap.is_age() { could_give(@days, side, gap, event, day) }
@@ -272,7 +286,7 @@ fn Bounds.carry_through(edit self, side: Side, gaps: [Gap], position: Size) -> B
   }
 
   prove follows_from(@days, old @days, side, gaps)
-  is_tighter or has_changed
+  true
 }
 
 // A gap that has tightened its bound this often is likely to be in a loop that gains a day each

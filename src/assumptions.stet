@@ -1,6 +1,6 @@
 // What the user takes to be true of every life and every family.
 import ./calendar { Months, Years, is_at_most_after, years_old }
-import ./clue { Life }
+import ./clue { Delays, Life }
 import ./mistake { mistake }
 
 // A child is born between these two birthdays of its parent, or on one of them.
@@ -11,6 +11,10 @@ pub data Assumptions {
   father: ParentAges = ParentAges { youngest: 14, oldest: 80 },
   after_fathers_death: Months = 10,
   longest_life: Years = 110,
+  delays: Delays = Delays {},
+  youngest_spouse: Years = 14,
+  // The longest that a birth precedes the parents' wedding.
+  before_wedding: Months = 0,
 }
 
 // What the assumptions mean, in terms of real lives. The premises are judged against these.
@@ -30,7 +34,7 @@ pub spec fn Assumptions.allow_father(self, father: Life, child: Life) -> Bool {
     and is_at_most_after(father.death, child.birth, @after_fathers_death)
 }
 
-// Refuses assumptions that no parent could meet.
+// Refuses assumptions that no parent or spouse could meet.
 pub fn Assumptions.check(self) {
   for (parent, ages) in [("mother", @mother), ("father", @father)] {
     if ages.youngest == 0 {
@@ -44,5 +48,9 @@ pub fn Assumptions.check(self) {
     if ages.youngest > @longest_life {
       fail mistake("The longest life is too short for anyone to become a {parent}.")
     }
+  }
+
+  if @youngest_spouse > @longest_life {
+    fail mistake("The youngest age at marriage is more than the longest life.")
   }
 }

@@ -13,6 +13,9 @@ pub type Clue =
 // How to take a source: when it was written, and how far off its ages and dates may be.
 pub data Reading { dated: Period, tolerance: Months }
 
+// The longest that the user assumes from a birth to its baptism, and from a death to its burial.
+pub data Delays { baptism: Months = 12, burial: Months = 1 }
+
 // When someone really was born and died.
 pub data Life { birth: Day, death: Day }
 

@@ -290,6 +290,7 @@ fn some_graveyard(seed: u64, error_odds: Size) -> (Case, List<Life>) {
     father: ages,
     after_fathers_death: rng.below(13),
     longest_life: 9,
+    youngest_spouse: 1,
   }
 
   size = 1 + rng.below(5)

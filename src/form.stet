@@ -1,7 +1,7 @@
 // The forms that the user fills in, and what each does to the grid.
 import ./assumptions { Assumptions, ParentAges }
 import ./calendar { Months }
-import ./clue { Reading }
+import ./clue { Delays, Reading }
 import ./grid { Cell, Grid, PersonId }
 import ./mistake { mistake }
 import ./phrases
@@ -90,6 +90,10 @@ pub fn assumptions(assumed: Assumptions) -> Form {
         label: "Birth after father's death, in months",
         text: "{assumed.after_fathers_death}",
       },
+      Field { label: "Longest from birth to baptism, in months", text: "{assumed.delays.baptism}" },
+      Field { label: "Longest from death to burial, in months", text: "{assumed.delays.burial}" },
+      Field { label: "Youngest at marriage, in years", text: "{assumed.youngest_spouse}" },
+      Field { label: "Birth before parents' wedding, in months", text: "{assumed.before_wedding}" },
     ],
     help: "Years run to the birthday, so an oldest mother of 50 has her last child by the day that she turns 50.",
   }
@@ -108,6 +112,9 @@ fn Form.assumed(self) -> Assumptions {
     father: ParentAges { youngest: @fields[2].number(), oldest: @fields[3].number() },
     longest_life: @fields[4].number(),
     after_fathers_death: @fields[5].number(),
+    delays: Delays { baptism: @fields[6].number(), burial: @fields[7].number() },
+    youngest_spouse: @fields[8].number(),
+    before_wedding: @fields[9].number(),
   }
 }
 

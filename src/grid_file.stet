@@ -1,13 +1,30 @@
 // The grid as JSON. It holds only what the user entered, in a form that she can read.
 import json { Json }
-import ./assumptions { Assumptions }
-import ./calendar { Months }
-import ./clue { Reading }
+import ./assumptions { Assumptions, ParentAges }
+import ./calendar { Months, Years }
+import ./clue { Delays, Reading }
 import ./grid { Cell, Grid, Person, PersonId }
 import ./mistake { mistake }
 import ./phrases
 
-data SavedGrid { assumptions: Assumptions, people: List<SavedPerson>, sources: List<SavedSource> }
+data SavedGrid {
+  assumptions: SavedAssumptions,
+  people: List<SavedPerson>,
+  sources: List<SavedSource>,
+}
+
+data SavedAssumptions {
+  mother: ParentAges = ParentAges { youngest: 14, oldest: 50 },
+  father: ParentAges = ParentAges { youngest: 14, oldest: 80 },
+  after_fathers_death: Months = 10,
+  longest_life: Years = 110,
+  // Older files lack these.
+  birth_to_baptism: Months?,
+  death_to_burial: Months?,
+  youngest_at_marriage: Years?,
+  birth_before_wedding: Months?,
+}
+
 data SavedPerson { id: PersonId, name: Text, mother: PersonId?, father: PersonId? }
 
 data SavedSource {
@@ -21,6 +38,36 @@ data SavedSource {
 data SavedEntry { person: PersonId, says: Text }
 
 SavedGrid is Json { is_saved = true }
+
+fn SavedAssumptions.of(assumed: Assumptions) -> SavedAssumptions {
+  SavedAssumptions {
+    mother: assumed.mother,
+    father: assumed.father,
+    after_fathers_death: assumed.after_fathers_death,
+    longest_life: assumed.longest_life,
+    birth_to_baptism: assumed.delays.baptism,
+    death_to_burial: assumed.delays.burial,
+    youngest_at_marriage: assumed.youngest_spouse,
+    birth_before_wedding: assumed.before_wedding,
+  }
+}
+
+fn SavedAssumptions.restored(self) -> Assumptions {
+  starting = Assumptions {}
+  Assumptions {
+    mother: @mother,
+    father: @father,
+    after_fathers_death: @after_fathers_death,
+    longest_life: @longest_life,
+    delays: Delays {
+      baptism: @birth_to_baptism else starting.delays.baptism,
+      burial: @death_to_burial else starting.delays.burial,
+    },
+    // An older grid has to open even if its longest life is shorter than the starting age.
+    youngest_spouse: @youngest_at_marriage else min(starting.youngest_spouse, @longest_life),
+    before_wedding: @birth_before_wedding else starting.before_wedding,
+  }
+}
 
 pub fn encode(grid: Grid) -> Text {
   people = grid.people.map((id, person) => SavedPerson {
@@ -38,7 +85,8 @@ pub fn encode(grid: Grid) -> Text {
     entries: source.entries.map((person, entry) => SavedEntry { person, says: entry.text }),
   })
 
-  json.pretty(json.encode(SavedGrid { assumptions: grid.assumptions, people, sources })) + "\n"
+  assumed = SavedAssumptions.of(grid.assumptions)
+  json.pretty(json.encode(SavedGrid { assumptions: assumed, people, sources })) + "\n"
 }
 
 // The file may have been edited, so it's held to the same rules as what's typed, except that an
@@ -52,7 +100,7 @@ pub fn decode(bytes: [u8]) -> Grid {
   }
 
   var loaded = Grid.with_people(people)
-  loaded.assume(saved.assumptions)
+  loaded.assume(saved.assumptions.restored())
   for source in saved.sources {
     add_source(edit loaded, source) catch refusal {
       fail mistake("In the source \"{source.title}\": {refusal.message}")

@@ -1,11 +1,15 @@
-import ./assumptions { ParentAges }
-
 fn sample() -> Grid {
   var family = Grid.new()
   ann = family.add_person("Ann \"Nan\" Ó Dálaigh")
   family.set_parent(ann, :mother, family.add_person("Ann"))
   family.set_parent(ann, :father, family.add_person("Ann"))
-  family.assume(Assumptions { father: ParentAges { youngest: 16, oldest: 70 } })
+  family.assume(Assumptions {
+    father: ParentAges { youngest: 16, oldest: 70 },
+    delays: Delays { baptism: 3, burial: 2 },
+    youngest_spouse: 18,
+    before_wedding: 7,
+  })
+
   for tolerance, date in ["1851", "2 May 1840 to Jun 1841", "1851"] {
     reading = Reading { dated: phrases.read_period(phrases.words(date)), tolerance: tolerance % 12 }
     source = family.add_source("Roll {tolerance}", reading)
@@ -37,6 +41,7 @@ test "an edited file that breaks a rule is refused, with the reason" {
     (`"entries": [`, `"entries": [{"person": 1, "says": "3"},`, "two entries"),
     ("2 May", "32 May", "real date"),
     (`"youngest": 16`, `"youngest": 71`, "older than the oldest"),
+    (`"youngest_at_marriage": 18`, `"youngest_at_marriage": 111`, "more than the longest life"),
     (`"tolerance_months": 1`, `"tolerance_months": -1`, "tolerance_months"),
     (`"title"`, `"colour": "red", "title"`, "isn't known"),
   )
@@ -51,4 +56,14 @@ test "a saved entry that can't be read is kept as it is, with the reason and no 
     and entry.clues.is_empty()
     and entry.problem is some(problem)
     and problem.contains("isn't a clue")
+}
+
+test "an older file opens with the starting assumptions, even if no life lasts 14 years" {
+  (longest, youngest_spouse) = each((110, 14), (14, 14), (9, 9))
+  older = `{"people": [], "sources": [], "assumptions": {"mother": AGES, "father": AGES, "after_fathers_death": 10, "longest_life": LONGEST}}`
+  assumed = decode(
+    older.replace("AGES", `{"youngest": 1, "oldest": 9}`).replace("LONGEST", "{longest}")
+  ).assumptions
+  expect assumed.delays == Delays { baptism: 12, burial: 1 } and assumed.before_wedding == 0
+  expect assumed.longest_life == longest and assumed.youngest_spouse == youngest_spouse
 }

@@ -19,7 +19,8 @@ fn indented(take lines: List<Line>) -> List<Line> {
   lines.map(line => Line { ..line, depth: line.depth + 1 })
 }
 
-fn years(count: Int) -> Text { count.with_noun("year", "years") }
+pub fn years(count: Int) -> Text { count.with_noun("year", "years") }
+pub fn months(count: Int) -> Text { count.with_noun("month", "months") }
 
 // Sources are numbered by their columns, since two may have one title.
 pub fn source_name(grid: Grid, at: Size) -> Text { "[{at + 1}] {grid.sources[at].title}" }
@@ -75,9 +76,9 @@ fn premise_text(grid: Grid, premise: Premise) -> Text {
     :oldest_parent(link, age) =>
       "{link_text(grid, link)}, and is assumed to be at most {years(age)} older."
     :living_parent(link, 0) => "{link_text(grid, link)}, and was alive on the day of the birth."
-    :living_parent(link, months) =>
+    :living_parent(link, length) =>
       "{link_text(grid, link)}, and is assumed to have died no more than "
-        + "{phrases.length_text(months)} before the birth."
+        + "{phrases.length_text(length)} before the birth."
   }
 }
 

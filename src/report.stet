@@ -3,7 +3,7 @@ import printf
 import ./assumptions { Assumptions }
 import ./findings { Findings }
 import ./grid { Grid }
-import ./reasoning { Line }
+import ./reasoning { Line, months, years }
 
 pub fn text(grid: Grid, findings: Findings) -> Text {
   var out =
@@ -33,7 +33,7 @@ fn add_section(edit out: Text, title: Str, lines: [Line]) {
 }
 
 fn assumption_lines(assumed: Assumptions) -> List<Line> {
-  after_death = assumed.after_fathers_death.with_noun("month", "months")
+  after_death = months(assumed.after_fathers_death)
   [
     Line {
       text: "A mother is {assumed.mother.youngest} to {assumed.mother.oldest} years older than her child, and is alive on the day of the birth.",
@@ -41,7 +41,17 @@ fn assumption_lines(assumed: Assumptions) -> List<Line> {
     Line {
       text: "A father is {assumed.father.youngest} to {assumed.father.oldest} years older than his child, and dies no more than {after_death} before the birth.",
     },
-    Line { text: "A life lasts at most {assumed.longest_life.with_noun("year", "years")}." },
+    Line { text: "A life lasts at most {years(assumed.longest_life)}." },
+    Line {
+      text: "A baptism is at most {months(assumed.delays.baptism)} after the birth, unless it gives an age.",
+    },
+    Line { text: "A burial is at most {months(assumed.delays.burial)} after the death." },
+    Line {
+      text: "Both spouses are alive at their wedding, and at least {years(assumed.youngest_spouse)} old.",
+    },
+    Line {
+      text: "A birth is at most {months(assumed.before_wedding)} before the parents' wedding.",
+    },
   ]
 }
 

@@ -130,19 +130,31 @@ fn assume(numbers: Str) -> Text {
 
 test "each assumption can be changed, and the form shows them again" {
   var desk = Desk.new()
-  desk.press(assume("15 45 18 70 99 9") + "a" + down.repeat(5) + "\r")
+  desk.press(assume("15 45 18 70 99 9 6 2 16 3") + "a" + down.repeat(9) + "\r")
   assumed = desk.app.grid.assumptions
   expect desk.app.dialog is none
   expect (assumed.mother.youngest, assumed.mother.oldest) == (15, 45)
   expect (assumed.father.youngest, assumed.father.oldest) == (18, 70)
   expect (assumed.longest_life, assumed.after_fathers_death) == (99, 9)
+  expect (assumed.delays.baptism, assumed.delays.burial) == (6, 2)
+  expect (assumed.youngest_spouse, assumed.before_wedding) == (16, 3)
 }
 
 test "assumptions that nobody could meet are refused" {
-  expect Desk.new().press(assume("46 45 18 70 99 9")).contains("older than the oldest")
-  expect Desk.new().press(assume("15 45 0 70 99 9")).contains("at least a year older")
-  expect Desk.new().press(assume("15 45 18 70 17 9")).contains("too short")
-  expect Desk.new().press(assume("15 45 18 70 1000 9")).contains("below 1000")
+  expect Desk.new().press(assume("46 45 18 70 99 9 6 2 16 3")).contains("older than the oldest")
+  expect Desk.new().press(assume("15 45 0 70 99 9 6 2 16 3")).contains("at least a year older")
+  expect Desk.new().press(assume("15 45 18 70 17 9 6 2 16 3")).contains("too short")
+  expect Desk.new().press(assume("15 45 18 70 1000 9 6 2 16 3")).contains("below 1000")
+}
+
+test "the youngest age at marriage is no more than the longest life" {
+  var desk = Desk.new()
+  expect desk.press(assume("14 50 14 80 110 10 12 1 111 0")).contains("more than the longest life")
+  expect desk.app.grid.value == Grid.new()
+  age = each(0, 110)
+  desk.press(escape)
+  desk.press(assume("14 50 14 80 110 10 12 1 {age} 0"))
+  expect desk.app.grid.assumptions.youngest_spouse == age
 }
 
 // Bo is 30 in one census and 45 ten years later, and Ann is his mother.
@@ -224,7 +236,9 @@ test "each kind of change can be undone and redone" {
   var desk = Desk.new()
   desk.press(disagreement)
   before = grid_file.encode(desk.app.grid.value)
-  desk.press(each("d", "Dy", "hhDy", "x", "J", "fTom\r", "\r; dead\r", assume("15 45 18 70 99 9")))
+  desk.press(
+    each("d", "Dy", "hhDy", "x", "J", "fTom\r", "\r; dead\r", assume("15 45 18 70 99 9 6 2 16 3"))
+  )
   after = grid_file.encode(desk.app.grid.value)
   expect after != before
   expect desk.press("u").contains("1 contradiction")

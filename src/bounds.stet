@@ -29,8 +29,7 @@ pub fn carry(gap: Gap, side: Side, day: Day) -> Day {
     :latest if gap.is_strict => calendar.last_day_until(day - slots - 1)
     :earliest if slots >= 0 => calendar.first_day_from(day + slots)
     :latest if slots >= 0 => calendar.last_day_until(day - slots)
-    // At most that many months have passed, so they weren't yet complete on the day before.
-    :earliest => calendar.first_day_from(calendar.last_day_until(day - 1) + slots + 1)
+    :earliest => calendar.earliest_start(day, -gap.months)
     :latest => calendar.first_day_from(day - slots)
   }
 }

@@ -14,7 +14,7 @@ fn limits_of(entries: [Str], side: Side) -> List<Limit> {
     family.transcribe(Cell { person: family.add_person("Ann"), source }, text)
   }
 
-  evidence.limits(family.sources, side)
+  evidence.limits(family, side)
 }
 
 fn Bounds.text(self, person: Int) -> Text {

@@ -136,6 +136,14 @@ pub spec fn is_at_most_after(start: Day, end: Day, months: Int) -> Bool {
   end <= if is_missing { (month + 1) * slots_per_month } else { due }
 }
 
+// Returns the first day that the end is at most those months after.
+pub fn earliest_start(end: Day, months: Int) -> Day {
+  claim every start: Day { (start >= result) == is_at_most_after(start, end, months) }
+
+  // The months weren't yet complete on the day before the end.
+  first_day_from(last_day_until(end - 1) - months * slots_per_month + 1)
+}
+
 // Returns when a person was born who had one of these ages on some day of the period.
 pub fn birthdays(ages: Ages, period: Period) -> Range {
   claim every born: Day, on: Day {

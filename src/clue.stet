@@ -1,5 +1,7 @@
 // What a document can say about a person, and the limits that follow from it.
-import ./calendar { Ages, Day, Months, Period, Range, months_old, slots_per_month }
+import ./calendar {
+  Ages, Day, Months, Period, Range, is_at_most_after, months_old, slots_per_month,
+}
 
 pub type Milestone = birth | death
 
@@ -9,6 +11,9 @@ pub type Clue =
   | born(Range)
   | died(Range)
   | died_aged(Period, Ages)
+  // With no date, these two are on the document's.
+  | baptised(Period?, Ages?)  // the age is on that day
+  | buried(Period?, Ages?)    // the age is at death
 
 // How to take a source: when it was written, and how far off its ages and dates may be.
 pub data Reading { dated: Period, tolerance: Months }
@@ -41,8 +46,15 @@ spec fn is_near(day: Day, range: Range, tolerance: Int) -> Bool {
     and (if range.latest is some(latest) { day - leeway < calendar.day_after(latest) })
 }
 
+spec fn Reading.allows(self, stated: Period?, day: Day) -> Bool {
+  match stated {
+    some(period) => is_near(day, period.range(), @tolerance)
+    none => @dated.first <= day <= @dated.last
+  }
+}
+
 // What it means for a clue to be true. Every range and contradiction is judged against this.
-pub spec fn Clue.is_true(self, reading: Reading, life: Life) -> Bool {
+pub spec fn Clue.is_true(self, reading: Reading, delays: Delays, life: Life) -> Bool {
   tolerance = reading.tolerance
   match self {
     :aged(ages) => any on: Day {
@@ -55,15 +67,37 @@ pub spec fn Clue.is_true(self, reading: Reading, life: Life) -> Bool {
     :died(range) => is_near(life.death, range, tolerance)
     :died_aged(period, ages) => is_near(life.death, period.range(), tolerance)
       and is_about_aged(life.birth, life.death, ages, tolerance)
+    :baptised(stated, age) => any on: Day {
+      reading.allows(stated, on) and life.birth <= on <= life.death and match age {
+        some(ages) => is_about_aged(life.birth, on, ages, tolerance)
+        none => is_at_most_after(life.birth, on, delays.baptism)
+      }
+    }
+    :buried(stated, age) => any on: Day {
+      reading.allows(stated, on)
+        and life.death <= on
+        and is_at_most_after(life.death, on, delays.burial)
+        and (if age is some(ages) { is_about_aged(life.birth, life.death, ages, tolerance) })
+    }
   }
 }
 
-// It doesn't give an age on a day that's in doubt, which would tie the birth to the death.
-pub fn Clue.is_definite(self, reading: Reading) -> Bool {
+// It doesn't give an age on a day that's in doubt, which would tie the birth to the death. A
+// baptism always gives an age, or else assumes one.
+pub fn Clue.is_definite(self, reading: Reading, delays: Delays) -> Bool {
   match self {
-    :aged(_) => reading.dated.first == reading.dated.last
-    :died_aged(period, _) => period.first == period.last and reading.tolerance == 0
-    :deceased | :born(_) | :died(_) => true
+    :aged(_) => reading.is_one_day(none)
+    :died_aged(period, _) => reading.is_one_day(period)
+    :baptised(stated, _) => reading.is_one_day(stated)
+    :buried(stated, some(_)) => reading.is_one_day(stated) and delays.burial == 0
+    :deceased | :born(_) | :died(_) | :buried(_, none) => true
+  }
+}
+
+fn Reading.is_one_day(self, stated: Period?) -> Bool {
+  match stated {
+    some(period) => period.first == period.last and @tolerance == 0
+    none => @dated.first == @dated.last
   }
 }
 
@@ -96,10 +130,22 @@ fn widened_period(period: Period, tolerance: Months) -> Period {
   }
 }
 
+// A tolerance widens a date that's stated, and not the document's own.
+fn Reading.days(self, stated: Period?) -> Period {
+  claim every day: Day { (result.first <= day <= result.last) == @allows(stated, day) }
+
+  widened_period(stated else return @dated, @tolerance)
+}
+
+// Returns the days that are in the period, or at most those months before it.
+fn leading_up_to(period: Period, months: Months) -> Period {
+  Period { first: calendar.earliest_start(period.first, months), last: period.last }
+}
+
 // Returns when the birth or the death can have been, going by this clue alone.
-pub fn Clue.range(self, reading: Reading, milestone: Milestone) -> Range {
+pub fn Clue.range(self, reading: Reading, delays: Delays, milestone: Milestone) -> Range {
   claim every life: Life {
-    if @is_true(reading, life) { result.has(life.day(milestone)) }
+    if @is_true(reading, delays, life) { result.has(life.day(milestone)) }
   }
 
   // For an age on a known day, each birthday in the range fits.
@@ -119,27 +165,54 @@ pub fn Clue.range(self, reading: Reading, milestone: Milestone) -> Range {
     (:died_aged(period, ages), :birth) =>
       calendar.birthdays(widened_ages(ages, tolerance), widened_period(period, tolerance))
     (:died_aged(period, _), :death) => widened_range(period.range(), tolerance)
-    (:deceased | :died(_), :birth) | (:born(_), :death) => Range {}
+    (:baptised(stated, none), :birth) => leading_up_to(reading.days(stated), delays.baptism).range()
+    (:baptised(stated, some(ages)), :birth) =>
+      calendar.birthdays(widened_ages(ages, tolerance), reading.days(stated))
+    (:baptised(stated, _), :death) => Range { earliest: reading.days(stated).first }
+    (:buried(stated, some(ages)), :birth) => calendar.birthdays(
+      widened_ages(ages, tolerance),
+      leading_up_to(reading.days(stated), delays.burial),
+    )
+    (:buried(stated, _), :death) => leading_up_to(reading.days(stated), delays.burial).range()
+    (:deceased | :died(_) | :buried(_, none), :birth) | (:born(_), :death) => Range {}
   }
+}
+
+// Says whether the earliest day that the clue gives rests on one of the delays.
+pub fn Clue.uses_delay(self, milestone: Milestone) -> Bool {
+  // No other end does, so the reasoning can't leave one unnamed.
+  claim every reading: Reading, one: Delays, other: Delays {
+    (range, other_range) = (@range(reading, one, milestone), @range(reading, other, milestone))
+    range.latest == other_range.latest and (result or range.earliest == other_range.earliest)
+  }
+
+  (self, milestone) is (:baptised(_, none), :birth)
+    | (:buried(_, some(_)), :birth)
+    | (:buried(_, _), :death)
 }
 
 // Returns how old the person can have been on the day of death, if the clue says.
 pub fn Clue.ages_at_death(self, reading: Reading) -> Ages? {
-  claim (result is not none) == (self is :died_aged(_, _))
-  claim every life: Life {
+  claim (result is not none) == (self is :died_aged(_, _) | :buried(_, some(_)))
+  claim every life: Life, delays: Delays {
     if result is some(ages) {
-      @is_true(reading, life)
-        == (@range(reading, :death).has(life.death)
+      @is_true(reading, delays, life)
+        == (@range(reading, delays, :death).has(life.death)
           and ages.has(months_old(life.birth, life.death)))
     }
   }
 
-  if self is :died_aged(_, ages) { widened_ages(ages, reading.tolerance) } else { none }
+  if self is :died_aged(_, ages) | :buried(_, some(ages)) {
+    widened_ages(ages, reading.tolerance)
+  } else {
+    none
+  }
 }
 
 // A definite clue's two ranges hold no life that it rules out.
-pub proof fn a_definite_clue_is_exact(clue: Clue, reading: Reading, life: Life) {
-  require clue.is_definite(reading)
-  claim clue.is_true(reading, life)
-    == (clue.range(reading, :birth).has(life.birth) and clue.range(reading, :death).has(life.death))
+pub proof fn a_definite_clue_is_exact(clue: Clue, reading: Reading, delays: Delays, life: Life) {
+  require clue.is_definite(reading, delays)
+  claim clue.is_true(reading, delays, life)
+    == (clue.range(reading, delays, :birth).has(life.birth)
+      and clue.range(reading, delays, :death).has(life.death))
 }

@@ -6,7 +6,7 @@ const forty = Ages { at_least: 480, under: 492 }
 
 fn limits(clue: Clue, dated: Str, tolerance: Months = 0) -> Text {
   reading = Reading { dated: period(dated), tolerance }
-  "{clue.range(reading, :birth).text()} / {clue.range(reading, :death).text()}"
+  "{clue.range(reading, Delays {}, :birth).text()} / {clue.range(reading, Delays {}, :death).text()}"
 }
 
 test "an age limits the birth, and shows that the person was still alive" {

@@ -4,7 +4,7 @@
 // mistake in the search could stop it, but couldn't accuse an entry wrongly.
 import ./bounds { Bound }
 import ./evidence { Limit, Side, Statement }
-import ./grid { Cell, Grid, Source }
+import ./grid { Cell, Grid }
 import ./premise { History, Premise }
 import ./ranges { Ranges }
 import ./ties { AgeLimit, Tie, are_true, is_circle }
@@ -53,14 +53,14 @@ pub spec fn Argument.cites(self, source: Int) -> Bool {
 }
 
 // If its links and assumptions are true, one of the cells that it quotes isn't.
-pub spec fn Argument.refutes_an_entry(self, sources: [Source]) -> Bool {
+pub spec fn Argument.refutes_an_entry(self, grid: Grid) -> Bool {
   opaque
   every history: History {
     if (every tie in @ties() {
       if tie is :assumed(premise) { premise.is_true(history) }
     }) {
       any cell: Cell {
-        @quotes(cell) and not evidence.is_entry_true(cell, sources, history)
+        @quotes(cell) and not evidence.is_entry_true(cell, grid, history)
       }
     }
   }
@@ -134,14 +134,13 @@ pub fn Contradiction.cells(self) -> List<Cell> {
 pub proof fn a_named_entry_is_false(contradiction: Contradiction, grid: Grid) {
   require every tie in contradiction.argument.ties() { tie.is_from(grid) }
   require if contradiction.argument is :clash(earliest, _, latest) {
-    earliest.statement.is_in_use(grid.sources) and latest.statement.is_in_use(grid.sources)
+    earliest.statement.is_in_use(grid) and latest.statement.is_in_use(grid)
   }
 
-  claim contradiction.argument.refutes_an_entry(grid.sources)
+  claim contradiction.argument.refutes_an_entry(grid)
 
   prove every statement: Statement, history: History {
-    if statement.is_in_use(grid.sources)
-        and evidence.is_entry_true(statement.cell, grid.sources, history) {
+    if statement.is_in_use(grid) and evidence.is_entry_true(statement.cell, grid, history) {
       statement.is_true(history)
     }
   }

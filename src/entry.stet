@@ -70,8 +70,34 @@ fn read_clue(words: [Text], phrase: Str) -> Clue {
       read_ages(words[at..]) else fail not_understood(phrase),
     )
     ["died", ..] => :died(read_dates(words[1..]))
+    ["baptised" | "baptized" | "christened", ..] => {
+      (date, ages) = read_date_and_age(words[1..], phrase)
+      :baptised(date, ages)
+    }
+    ["buried", ..] => {
+      (date, ages) = read_date_and_age(words[1..], phrase)
+      :buried(date, ages)
+    }
     else => :aged(read_ages(words) else fail not_understood(phrase))
   }
+}
+
+// A baptism or a burial may have either, both or neither.
+fn read_date_and_age(words: [Text], phrase: Str) -> (Period?, Ages?) {
+  if words is ["before" | "after" | "by", ..] {
+    fail mistake(
+      "A baptism or a burial can't be before, after or by a date. Write the date itself."
+    )
+  }
+
+  at = words.find("aged") else words.size
+  var date: Period? = none, ages: Ages? = none
+  if at > 0 { date = phrases.read_period(without_preposition(words[..at])) }
+  if at < words.size {
+    ages = read_ages(words[at..]) else fail not_understood(phrase)
+  }
+
+  (date, ages)
 }
 
 fn not_understood(phrase: Str) -> mistake.Mistake {

@@ -1,4 +1,4 @@
-import ./clue { Reading }
+import ./clue { Delays, Reading }
 import ./families
 
 // Returns what the text says about the birth and the death, in a census of 30 March 1851.
@@ -6,7 +6,9 @@ fn meaning(text: Str) -> Text {
   reading = Reading { dated: phrases.read_period(phrases.words("30 Mar 1851")), tolerance: 0 }
   entry = Entry.parse(text) catch refusal { return "refused: {refusal.message}" }
   entry.clues
-    .map(clue => "{clue.range(reading, :birth).text()} / {clue.range(reading, :death).text()}")
+    .map(
+      clue => "{clue.range(reading, Delays {}, :birth).text()} / {clue.range(reading, Delays {}, :death).text()}"
+    )
     .join("; ")
 }
 
@@ -58,7 +60,7 @@ test "what isn't understood is refused, and never guessed at" {
 }
 
 test "no run of words makes the reader panic" (choices: List<u8>) {
-  vocabulary = "aged age under over at least to old born died before after by in 40 0 999 twenty one hundred and months years Mar 30 1851 9999 0001 ; [ ] - é".words()
+  vocabulary = "aged age under over at least to old born died baptised buried before after by in 40 0 999 twenty one hundred and months years Mar 30 1851 9999 0001 ; [ ] - é".words()
     .list()
   _ = meaning(choices.map(choice => vocabulary[choice % vocabulary.size]).join(" "))
 }
@@ -150,7 +152,8 @@ test "before or after a span is refused, and by a span isn't" {
 
 // A span may stand for one date that's in doubt, and that may be at either end of it.
 test "a clue with a span is refused, or allows every day that it would with one of its dates" {
-  (verb, age) = each(("born", ""), ("died", ""), ("died", "aged 3"))
+  (verb, age) =
+    each(("born", ""), ("died", ""), ("died", "aged 3"), ("baptised", ""), ("buried", "aged 3"))
   word = each("", "in", "on", "before", "after", "by")
   (first, last) = each(("1810", "1812"), ("Feb 1810", "1811"), ("1810-02-28", "1 Mar 1810"))
   for between in [" to ", " TO ", "-", "–"] {
@@ -158,11 +161,39 @@ test "a clue with a span is refused, or allows every day that it would with one 
     reading = Reading { dated: phrases.read_period(["1851"]), tolerance: 0 }
     for date in [first, last] {
       for milestone in clue.Milestone.all {
-        wide = spanned.clues[0].range(reading, milestone)
-        narrow = Entry.parse("{verb} {word} {date} {age}").clues[0].range(reading, milestone)
+        wide = spanned.clues[0].range(reading, Delays {}, milestone)
+        narrow =
+          Entry.parse("{verb} {word} {date} {age}").clues[0].range(reading, Delays {}, milestone)
         if wide.earliest is some(end) { expect narrow.earliest is some(day) and end <= day }
         if wide.latest is some(end) { expect narrow.latest is some(day) and day <= end }
       }
     }
   }
+}
+
+expect births(each("baptised", "Baptized.", "christened on 30 Mar 1851"))
+  == "30 Mar 1850 to 30 Mar 1851"
+
+expect meaning("baptised, aged 40") == meaning("40")
+expect meaning("buried in 1840") == "at any time / 1 Dec 1839 to 31 Dec 1840"
+
+test "a month from a death at the end of January runs to 1 March" {
+  expect meaning("buried 1 Mar 1851") == "at any time / 29 Jan 1851 to 1 Mar 1851"
+  expect meaning("buried") == "at any time / 1 Mar 1851 to 30 Mar 1851"
+}
+
+test "a baptism or a burial takes only a plain date, and then an age" {
+  rest = each(
+    "before 1810",
+    "after 1810",
+    "by 1810",
+    "on",
+    "in aged 5",
+    "5",
+    "aged",
+    "1810 aged",
+    "aged 5 1810",
+    "30 Feb 1810",
+  )
+  expect meaning("{each("baptised", "buried")} {rest}").starts_with("refused")
 }

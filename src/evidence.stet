@@ -1,7 +1,7 @@
 // The limits that the sources in use put on births and deaths.
 import ./calendar { Day, Range }
-import ./clue { Clue, Milestone, Reading }
-import ./grid { Cell, Source }
+import ./clue { Clue, Delays, Milestone, Reading }
+import ./grid { Cell, Grid, Source }
 import ./premise { Event, History }
 
 // An end of a range.
@@ -22,28 +22,39 @@ pub fn Side.allows(self, limit: Day, day: Day) -> Bool {
 }
 
 // One clue, in its place in the grid.
-pub data Statement { cell: Cell, clue: Clue, reading: Reading }
+pub data Statement { cell: Cell, clue: Clue, reading: Reading, delays: Delays }
+
+// Returns when the birth or the death can have been, going by this statement alone.
+pub fn Statement.range(self, milestone: Milestone) -> Range {
+  @clue.range(@reading, @delays, milestone)
+}
 
 pub spec fn Statement.is_true(self, history: History) -> Bool {
   opaque
-  @clue.is_true(@reading, history.life(@cell.person))
+  @clue.is_true(@reading, @delays, history.life(@cell.person))
 }
 
-spec fn Statement.is_from(self, source: Source) -> Bool {
+spec fn Statement.is_from(self, source: Source, delays: Delays) -> Bool {
   @reading == source.reading
+    and @delays == delays
     and source.entries.get(@cell.person) is some(entry)
     and entry.clues.has(@clue)
 }
 
 // The grid really says this in the statement's cell, in a source that isn't set aside.
-pub spec fn Statement.is_in_use(self, sources: [Source]) -> Bool {
-  sources.get(@cell.source) is some(source) and not source.is_set_aside and @is_from(source)
+pub spec fn Statement.is_in_use(self, grid: Grid) -> Bool {
+  grid.sources.get(@cell.source) is some(source)
+    and not source.is_set_aside
+    and @is_from(source, grid.assumptions.delays)
 }
 
 // Every clue in the cell is true.
-pub spec fn is_entry_true(cell: Cell, sources: [Source], history: History) -> Bool {
-  if sources.get(cell.source) is some(source) and source.entries.get(cell.person) is some(entry) {
-    every clue in entry.clues { clue.is_true(source.reading, history.life(cell.person)) }
+pub spec fn is_entry_true(cell: Cell, grid: Grid, history: History) -> Bool {
+  if grid.sources.get(cell.source) is some(source)
+      and source.entries.get(cell.person) is some(entry) {
+    every clue in entry.clues {
+      clue.is_true(source.reading, grid.assumptions.delays, history.life(cell.person))
+    }
   }
 }
 
@@ -58,18 +69,20 @@ pub type Limit {
   }
 
 fn Statement.limit(self, milestone: Milestone, side: Side) -> Limit? {
-  day = try side.of(@clue.range(@reading, milestone))
+  day = try side.of(@range(milestone))
   Limit { statement: self, event: Event { person: @cell.person, milestone }, side, day }
 }
 
-spec fn is_true(source: Source, history: History) -> Bool {
+spec fn is_true(source: Source, delays: Delays, history: History) -> Bool {
   every person, entry in source.entries {
-    every clue in entry.clues { clue.is_true(source.reading, history.life(person)) }
+    every clue in entry.clues { clue.is_true(source.reading, delays, history.life(person)) }
   }
 }
 
-pub spec fn are_true(sources: [Source], history: History) -> Bool {
-  every source in sources { source.is_set_aside or is_true(source, history) }
+pub spec fn are_true(grid: Grid, history: History) -> Bool {
+  every source in grid.sources {
+    source.is_set_aside or is_true(source, grid.assumptions.delays, history)
+  }
 }
 
 pub spec fn are_kept(limits: [Limit], side: Side, history: History) -> Bool {
@@ -78,7 +91,7 @@ pub spec fn are_kept(limits: [Limit], side: Side, history: History) -> Bool {
 
 // If the clue gives this end of a range, one of the limits is that day.
 pub spec fn Statement.has_limit(self, limits: [Limit], milestone: Milestone, side: Side) -> Bool {
-  if side.of(@clue.range(@reading, milestone)) is some(day) {
+  if side.of(@range(milestone)) is some(day) {
     any limit in limits {
       limit.statement == self
         and limit.event == Event { person: @cell.person, milestone }
@@ -87,26 +100,28 @@ pub spec fn Statement.has_limit(self, limits: [Limit], milestone: Milestone, sid
   }
 }
 
-pub fn source_limits(source: Source, at: Size, side: Side) -> List<Limit> {
+pub fn source_limits(source: Source, at: Size, delays: Delays, side: Side) -> List<Limit> {
   // No clue is dropped.
   claim every statement: Statement, milestone: Milestone {
-    if statement.cell.source == at and statement.is_from(source) {
+    if statement.cell.source == at and statement.is_from(source, delays) {
       statement.has_limit(result, milestone, side)
     }
   }
 
   claim every limit in result {
-    limit.statement.cell.source == at and limit.statement.is_from(source)
+    limit.statement.cell.source == at and limit.statement.is_from(source, delays)
   }
 
   claim every history: History {
-    if is_true(source, history) { are_kept(result, side, history) }
+    if is_true(source, delays, history) { are_kept(result, side, history) }
   }
 
   var found = List<Limit>()
   for person, entry in source.entries {
     invariant every done: Statement, milestone: Milestone {
-      if done.cell.source == at and done.is_from(source) and not _rest.has(done.cell.person) {
+      if done.cell.source == at
+          and done.is_from(source, delays)
+          and not _rest.has(done.cell.person) {
         done.has_limit(found, milestone, side)
       }
     }
@@ -122,7 +137,13 @@ pub fn source_limits(source: Source, at: Size, side: Side) -> List<Limit> {
         }
       }
 
-      statement = Statement { cell: Cell { person, source: at }, clue, reading: source.reading }
+      statement = Statement {
+        cell: Cell { person, source: at },
+        clue,
+        reading: source.reading,
+        delays,
+      }
+
       if statement.limit(:birth, side) is some(limit) { found.push(limit) }
       if statement.limit(:death, side) is some(limit) { found.push(limit) }
     }
@@ -131,30 +152,35 @@ pub fn source_limits(source: Source, at: Size, side: Side) -> List<Limit> {
   found
 }
 
-pub fn limits(sources: [Source], side: Side) -> List<Limit> {
-  claim every limit in result { limit.statement.is_in_use(sources) }
+pub fn limits(grid: Grid, side: Side) -> List<Limit> {
+  claim every limit in result { limit.statement.is_in_use(grid) }
   claim every statement: Statement, milestone: Milestone {
-    if statement.is_in_use(sources) { statement.has_limit(result, milestone, side) }
+    if statement.is_in_use(grid) { statement.has_limit(result, milestone, side) }
   }
 
   claim every history: History {
-    if are_true(sources, history) { are_kept(result, side, history) }
+    if are_true(grid, history) { are_kept(result, side, history) }
   }
 
   // They're the limits of the sources in use, and no others.
-  claim every at, source in sources {
-    source.is_set_aside or every limit in source_limits(source, at, side) { result.has(limit) }
+  claim every at, source in grid.sources {
+    source.is_set_aside or every limit in source_limits(source, at, grid.assumptions.delays, side) {
+      result.has(limit)
+    }
   }
 
   claim every limit in result {
-    any at, source in sources {
-      not source.is_set_aside and source_limits(source, at, side).has(limit)
+    any at, source in grid.sources {
+      not source.is_set_aside
+        and source_limits(source, at, grid.assumptions.delays, side).has(limit)
     }
   }
 
   var found = List<Limit>()
-  for at, source in sources {
-    if not source.is_set_aside { found.append(source_limits(source, at, side)) }
+  for at, source in grid.sources {
+    if not source.is_set_aside {
+      found.append(source_limits(source, at, grid.assumptions.delays, side))
+    }
   }
 
   found

@@ -19,7 +19,7 @@ pub fn Findings.of(grid: Grid) -> Findings {
   // A contradiction only quotes what the grid says, and never a source that's set aside.
   claim every contradiction in result.contradictions {
     if contradiction.argument is :clash(earliest, _, latest) {
-      earliest.statement.is_in_use(grid.sources) and latest.statement.is_in_use(grid.sources)
+      earliest.statement.is_in_use(grid) and latest.statement.is_in_use(grid)
     }
   }
 
@@ -30,7 +30,7 @@ pub fn Findings.of(grid: Grid) -> Findings {
 
   // The cells that it names can't all be true, given the links and assumptions that it names.
   claim every contradiction in result.contradictions {
-    contradiction.argument.refutes_an_entry(grid.sources)
+    contradiction.argument.refutes_an_entry(grid)
   }
 
   // A cell is marked just if a contradiction names it, and its mark leads to one that does.
@@ -38,8 +38,8 @@ pub fn Findings.of(grid: Grid) -> Findings {
 
   // An entry is marked if its range has an end that leaves none of the days that it allows.
   claim every statement: Statement, milestone: Milestone, side: Side {
-    if statement.is_in_use(grid.sources)
-        and side.of(statement.clue.range(statement.reading, milestone)) is some(day)
+    if statement.is_in_use(grid)
+        and side.of(statement.range(milestone)) is some(day)
         and side.opposite()
             .of(result.ranges.range(Event { person: statement.cell.person, milestone }))
           is some(end)
@@ -64,12 +64,12 @@ pub fn Findings.of(grid: Grid) -> Findings {
   found_ranges = Ranges.of(grid)
   found = contradictions.find(found_ranges)
   prove every statement: Statement, milestone: Milestone, side: Side {
-    if statement.is_in_use(grid.sources) {
+    if statement.is_in_use(grid) {
       statement.has_limit(found_ranges.half(side).limits, milestone, side)
     }
   }
 
-  prove every contradiction in found { contradiction.argument.refutes_an_entry(grid.sources) } by {
+  prove every contradiction in found { contradiction.argument.refutes_an_entry(grid) } by {
     contradictions.a_named_entry_is_false(contradiction, grid)
   }
 

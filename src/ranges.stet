@@ -34,7 +34,7 @@ pub type Ranges {
 }
 
 spec fn is_true(grid: Grid, history: History) -> Bool {
-  evidence.are_true(grid.sources, history) and history.is_as_assumed(grid.people, grid.assumptions)
+  evidence.are_true(grid, history) and history.is_as_assumed(grid.people, grid.assumptions)
 }
 
 // The premise is carried, or it's in an impossible loop.
@@ -43,8 +43,8 @@ pub spec fn Ranges.has_premise(self, premise: Premise) -> Bool {
 }
 
 pub spec fn Ranges.draws_on(self, grid: Grid) -> Bool {
-  (every limit in @earliest.limits { limit.statement.is_in_use(grid.sources) })
-    and (every limit in @latest.limits { limit.statement.is_in_use(grid.sources) })
+  (every limit in @earliest.limits { limit.statement.is_in_use(grid) })
+    and (every limit in @latest.limits { limit.statement.is_in_use(grid) })
     and every tie: Tie {
       if @has_tie(tie) { tie.is_from(grid) }
     }
@@ -87,8 +87,8 @@ pub fn Ranges.of(grid: Grid) -> Ranges {
   // No range is wider than any one clue in use allows.
   claim every statement: Statement, milestone: Milestone, day: Day {
     event = Event { person: statement.cell.person, milestone }
-    if statement.is_in_use(grid.sources) and result.range(event).has(day) {
-      statement.clue.range(statement.reading, milestone).has(day)
+    if statement.is_in_use(grid) and result.range(event).has(day) {
+      statement.range(milestone).has(day)
     }
   }
 
@@ -112,17 +112,17 @@ pub fn Ranges.of(grid: Grid) -> Ranges {
   claim result.draws_on(grid)
   claim result.ages == DeathAges.of(result.earliest.limits, family_of(grid).usable)
   claim result.gaps == gaps_of(family_of(grid).usable, result.ages.carried)
-  claim result.earliest.limits == evidence.limits(grid.sources, :earliest)
-  claim result.latest.limits == evidence.limits(grid.sources, :latest)
+  claim result.earliest.limits == evidence.limits(grid, :earliest)
+  claim result.latest.limits == evidence.limits(grid, :latest)
   claim result.earliest.is_solved(:earliest, result.gaps)
     and result.latest.is_solved(:latest, result.gaps)
 
   family = family_of(grid)
-  limits = evidence.limits(grid.sources, :earliest)
+  limits = evidence.limits(grid, :earliest)
   ages = DeathAges.of(limits, family.usable)
   gaps = gaps_of(family.usable, ages.carried)
-  latest = settle(evidence.limits(grid.sources, :latest), :latest, gaps)
-  prove every age in ages.carried { age.statement.is_in_use(grid.sources) }
+  latest = settle(evidence.limits(grid, :latest), :latest, gaps)
+  prove every age in ages.carried { age.statement.is_in_use(grid) }
   prove every history: History {
     if is_true(grid, history) {
       every age in ages.carried { age.statement.is_true(history) }

@@ -1,9 +1,9 @@
 // Puts the reasoning behind ranges and contradictions into words, for the screen and the export.
 import ./bounds
 import ./calendar { Day }
-import ./clue { Milestone }
+import ./clue { Clue, Delays, Milestone }
 import ./contradictions { Contradiction }
-import ./evidence { Limit, Side }
+import ./evidence { Limit, Side, Statement }
 import ./findings { Findings }
 import ./grid { Cell, Grid, PersonId, Role }
 import ./phrases
@@ -47,8 +47,31 @@ fn quotation(grid: Grid, cell: Cell) -> Text {
   "{citation(grid, cell.source)} says of {grid.label(cell.person)}: \"{entry.text}\"."
 }
 
+fn delay_text(clue: Clue, delays: Delays) -> Text? {
+  match clue {
+    :baptised(_, none) =>
+      "A baptism is assumed to be at most {months(delays.baptism)} after the birth."
+    :buried(_, _) => "A burial is assumed to be at most {months(delays.burial)} after the death."
+    else => none
+  }
+}
+
+// Returns what an end of a statement's range rests on, besides its entry.
+fn support(statement: Statement, event: Event, side: Side) -> Text? {
+  if side == :latest or not statement.clue.uses_delay(event.milestone) { return none }
+  delay_text(statement.clue, statement.delays)
+}
+
+fn followed_by(sentence: Str, next: Text?) -> Text {
+  if next is some(more) { "{sentence} {more}" } else { sentence }
+}
+
 fn limit_text(grid: Grid, limit: Limit) -> Text {
-  "{quotation(grid, limit.statement.cell)} {conclusion(grid, limit.event, limit.side, limit.day)}"
+  reason = followed_by(
+    quotation(grid, limit.statement.cell),
+    support(limit.statement, limit.event, limit.side),
+  )
+  "{reason} {conclusion(grid, limit.event, limit.side, limit.day)}"
 }
 
 fn age_text(grid: Grid, age: AgeLimit) -> Text {
@@ -101,8 +124,9 @@ fn chain_lines(grid: Grid, chain: Chain, carry: fn(Gap, Side, Day) -> Day) -> Li
     reason = if not given.add(tie) {
       if chain.ties.get(at + 1) is some(next) and given.has(next) { continue }
       "The steps above apply again, and tighten the limit each time round."
-    } else if bounds.is_out_of_reach(gap, side, day) {
-      "{tie_text(grid, tie)} It leaves none of the days that this entry allows."
+    } else if tie is :aged(age) and bounds.is_out_of_reach(gap, side, day) {
+      assumed = support(age.statement, bounds.end_of(gap, side), side.opposite())
+      "{followed_by(age_text(grid, age), assumed)} It leaves none of the days that this entry allows."
     } else {
       tie_text(grid, tie)
     }
@@ -194,7 +218,7 @@ pub fn meaning(grid: Grid, cell: Cell) -> Text {
   var parts = List<Text>()
   for clue in entry.clues {
     for (milestone, label) in [(Milestone.birth, "born"), (Milestone.death, "died")] {
-      range = clue.range(grid.sources[cell.source].reading, milestone)
+      range = clue.range(grid.sources[cell.source].reading, grid.assumptions.delays, milestone)
       if range != calendar.Range {} { parts.push("{label} {range.text()}") }
     }
   }
@@ -206,7 +230,8 @@ fn entry_lines(grid: Grid, findings: Findings, id: PersonId) -> List<Line> {
   var lines = List<Line>()
   for at, source in grid.sources {
     cell = Cell { person: id, source: at }
-    quoted = "{citation(grid, at)}: \"{(grid.entry(cell) else continue).text}\""
+    entry = grid.entry(cell) else continue
+    quoted = "{citation(grid, at)}: \"{entry.text}\""
     lines.push(
       if source.is_set_aside {
         Line { text: "{quoted}. Set aside." }
@@ -217,6 +242,9 @@ fn entry_lines(grid: Grid, findings: Findings, id: PersonId) -> List<Line> {
       }
     )
     lines.push(Line { text: "By itself: {meaning(grid, cell)}.", depth: 1 })
+    for clue in entry.clues {
+      lines.push(Line { text: delay_text(clue, grid.assumptions.delays) else continue, depth: 1 })
+    }
   }
 
   lines

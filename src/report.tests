@@ -1,3 +1,5 @@
+import ./calendar
+import ./clue { Delays }
 import ./helpers { link, source }
 
 test "the report has the assumptions, the sources, the contradictions and every person" {
@@ -101,4 +103,68 @@ test "two ages at death can disagree, though their ranges overlap" {
   expect exported(family).contains("There are no contradictions.")
   expect exported(family).contains("Born: 2 Jan 1810 to 31 Dec 1811\n")
   expect exported(family).contains("Died: 1 Jan 1883 to 31 Dec 1883\n")
+}
+
+test "a baptism limits the birth, and a tolerance widens only a date that it states" {
+  (says, tolerance, born, died): (Str, calendar.Months, Str, Str) = each(
+    ("baptised", 0, "3 May 1809 to 3 May 1810", "3 May 1810 to 3 May 1920"),
+    ("baptised", 12, "3 May 1809 to 3 May 1810", "3 May 1810 to 3 May 1920"),
+    ("christened 3 May 1810", 1, "3 Apr 1809 to 3 Jun 1810", "3 Apr 1810 to 3 Jun 1920"),
+    ("baptized 1810", 0, "1 Jan 1809 to 31 Dec 1810", "1 Jan 1810 to 31 Dec 1920"),
+  )
+  var family = Grid.new()
+  source(edit family, "Register", "3 May 1810", [("Ann", says)], tolerance)
+  expect exported(family).contains("Born: {born}\n") and exported(family).contains("Died: {died}\n")
+}
+
+// Returns just the part of the export that argues the contradictions.
+fn arguments(family: Grid) -> Text {
+  exported(family).split_text("\n\n").filter(part => part.starts_with("CONTRADICTION")).join("\n")
+}
+
+test "a late baptism is a contradiction, unless more is assumed or it gives an age" {
+  var family = about_ann(["baptised 3 May 1810", "born 1 Feb 1805"])
+  expect arguments(family) == """
+    CONTRADICTION 1: [1] A and [2] B disagree about Ann
+      [1] A (1900) says of Ann: "baptised 3 May 1810". A baptism is assumed to be at most 12 months after the birth. So Ann was born on or after 3 May 1809.
+      But [2] B (1900) says of Ann: "born 1 Feb 1805". So Ann was born on or before 1 Feb 1805.
+    """
+  family.assume(Assumptions { delays: Delays { baptism: 63 } })
+  expect arguments(family).contains("at most 63 months")
+  family.assume(Assumptions { delays: Delays { baptism: 64 } })
+  expect arguments(family) == ""
+
+  family = about_ann(["baptised 3 May 1810 aged 5", "born 1 Feb 1805"])
+  expect arguments(family) == ""
+  family.set_aside(1, true)
+  expect exported(family).contains("Born: 4 May 1804 to 3 May 1805\n")
+  expect not exported(family).contains("A baptism is assumed")
+}
+
+test "a burial limits the death, and its age is an age at death" {
+  var family = Grid.new()
+  source(edit family, "Register", "5 May 1883", [("Ann", "buried aged 72")])
+  expect exported(family).contains("Died: 5 Apr 1883 to 5 May 1883\n")
+  expect exported(family).contains("Born: 6 Apr 1810 to 5 May 1811\n")
+  expect exported(family)
+    .contains("1 month after the death. So Ann was born on or after 6 Apr 1810.")
+  expect exported(family).contains(`"buried aged 72". So Ann died on or before 5 May 1883.`)
+
+  source(edit family, "Bible", "1900", [("Ann", "born 20 Apr 1810")])
+  expect exported(family).contains("Died: 5 Apr 1883 to 19 Apr 1883\n")
+
+  family.remove_source(1)
+  source(edit family, "Bible", "1900", [("Ann", "died 4 Apr 1883")])
+  expect arguments(family) == """
+    CONTRADICTION 1: [1] Register and [2] Bible disagree about Ann
+      [1] Register (5 May 1883) says of Ann: "buried aged 72". A burial is assumed to be at most 1 month after the death. So Ann died on or after 5 Apr 1883.
+      But [2] Bible (1900) says of Ann: "died 4 Apr 1883". So Ann died on or before 4 Apr 1883.
+    """
+}
+
+test "an age that stops just short of a burial's days names the assumption that gave them" {
+  family = about_ann(["buried 5 May 1883 aged 72", "born 1800"])
+  expect exported(family).contains(
+    "1 month after the death. It leaves none of the days that this entry allows. So Ann died on or before 4 Apr 1883."
+  )
 }

@@ -13,8 +13,8 @@ pub type AgeLimit { pub readonly statement: Statement, pub readonly gap: Gap }
     and @gap.to.person == @statement.cell.person
     and @gap.from.milestone != @gap.to.milestone
   claim @gap.reach is some(reach)
-    and reach.earliest == @statement.clue.range(@statement.reading, @gap.from.milestone).earliest
-    and reach.latest == @statement.clue.range(@statement.reading, @gap.to.milestone).latest
+    and reach.earliest == @statement.range(@gap.from.milestone).earliest
+    and reach.latest == @statement.range(@gap.to.milestone).latest
 
 // Returns the end of an age at death that keeps an earliest limit's event from being too early. The
 // least age does that for the death, and the greatest for the birth.
@@ -31,8 +31,8 @@ pub fn AgeLimit.beside(earliest: Limit) -> AgeLimit? {
   }
 
   gap.reach = Range {
-    earliest: statement.clue.range(statement.reading, gap.from.milestone).earliest,
-    latest: statement.clue.range(statement.reading, gap.to.milestone).latest,
+    earliest: statement.range(gap.from.milestone).earliest,
+    latest: statement.range(gap.to.milestone).latest,
   }
 
   AgeLimit { statement, gap }
@@ -51,7 +51,7 @@ pub spec fn Tie.is_true(self, history: History) -> Bool {
 pub spec fn Tie.is_from(self, grid: Grid) -> Bool {
   match self {
     :assumed(premise) => premise.is_from(grid.people, grid.assumptions)
-    :aged(age) => age.statement.is_in_use(grid.sources)
+    :aged(age) => age.statement.is_in_use(grid)
   }
 }
 

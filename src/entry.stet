@@ -130,6 +130,8 @@ fn read_ages(words: [Text]) -> Ages? {
   match words {
     ["aged" | "age", "aged" | "age", ..] => none
     ["aged" | "age", ..] => read_ages(words[1..])
+    ["full", "age"] => read_ages(["over", "21"])
+    ["minor"] => read_ages(["under", "21"])
     ["under", ..] => {
       under = (try read_age(words[1..])).months
       if under > 0 { Ages { under } } else { none }

@@ -15,8 +15,8 @@ fn meaning(text: Str) -> Text {
 fn births(text: Str) -> Text { meaning(text).trim_suffix(" / on or after 30 Mar 1851") }
 
 expect births(each("40", "aged forty", "Age 40", "40 years old")) == "31 Mar 1810 to 30 Mar 1811"
-expect births(each("under twenty-one", "aged under 21")) == "31 Mar 1830 to 30 Mar 1851"
-expect births(each("over 21", "at least 21")) == "on or before 30 Mar 1830"
+expect births(each("under twenty-one", "aged under 21", "minor")) == "31 Mar 1830 to 30 Mar 1851"
+expect births(each("over 21", "at least 21", "Full age")) == "on or before 30 Mar 1830"
 expect births(each("40-44", "aged 40 to 44")) == "31 Mar 1806 to 30 Mar 1811"
 expect births("aged 3 months") == "1 Dec 1850 to 30 Dec 1850"
 expect births("1 to 18 months") == "31 Aug 1849 to 28 Feb 1851"

@@ -3,6 +3,7 @@
 import random { Rng }
 import time { Date }
 import ./assumptions { Assumptions, ParentAges }
+import ./clue { Delays }
 import ./grid { Grid, Role }
 import ./helpers
 
@@ -22,15 +23,17 @@ pub type Says =
   | born(Relation, Span)
   | died(Relation, Span)
   | died_aged(Span, Age)
+  | baptised(Span?, Age?)
+  | buried(Span?, Age?)
 
 // One cell. Its tolerance is in months.
 pub data Record { person: Size, dated: Span, tolerance: Int, says: List<Says> }
 pub data Link { child: Size, role: Role, parent: Size }
 pub data Case { size: Size, assumed: Assumptions, links: List<Link>, records: List<Record> }
 
-// Where a source's own date is vague, the truth has one day on which the person was both that age
-// and alive. The ranges take the most generous day for each, as NOTES.md says. For any other clue,
-// these two are the same.
+// Where a source's own date or a baptism's is vague, the truth has one day on which the person was
+// both that age and alive. The ranges take the most generous day for each, as NOTES.md says. For
+// any other clue, these two are the same.
 pub type Standard = strict | generous
 
 // The same day of the month, some months on. It may not exist, so it's only for comparing.
@@ -62,22 +65,44 @@ fn Relation.holds(self, date: Date, span: Span, tolerance: Int) -> Bool {
   }
 }
 
-fn Record.bears_out(self, says: Says, life: Life, standard: Standard) -> Bool {
+// Lists the days on which a baptism or a burial may have been.
+fn Record.days(self, stated: Span?) -> List<Date> {
+  span = stated else return @dated.first.through(@dated.last).list()
+  shifted(span.first, -32 * @tolerance)
+    .through(shifted(span.last, 32 * @tolerance))
+    .filter(day => Relation.within.holds(day, span, @tolerance))
+}
+
+fn Record.is_alive_at(self, age: Age, days: [Date], life: Life, standard: Standard) -> Bool {
+  days.any(on => {
+    age.holds(life.birth, on, @tolerance)
+      and life.death >= if standard == :strict { on } else { days[0] }
+  })
+}
+
+fn Record.bears_out(self, says: Says, life: Life, delays: Delays, standard: Standard) -> Bool {
   match says {
-    :aged(age) => @dated.first.through(@dated.last).any(on => {
-      age.holds(life.birth, on, @tolerance)
-        and life.death >= if standard == :strict { on } else { @dated.first }
-    })
+    :aged(age) => @is_alive_at(age, @days(none), life, standard)
     :deceased => life.death <= @dated.last
     :born(relation, span) => relation.holds(life.birth, span, @tolerance)
     :died(relation, span) => relation.holds(life.death, span, @tolerance)
     :died_aged(span, age) => Relation.within.holds(life.death, span, @tolerance)
       and age.holds(life.birth, life.death, @tolerance)
+    :baptised(stated, none) => {
+      last = min(life.death, anniversary(life.birth, delays.baptism))
+      @days(stated).any(on => life.birth <= on <= last)
+    }
+    :baptised(stated, some(age)) => @is_alive_at(age, @days(stated), life, standard)
+    :buried(stated, stated_age) => {
+      last = anniversary(life.death, delays.burial)
+      @days(stated).any(on => life.death <= on <= last)
+        and not (stated_age is some(age) and not age.holds(life.birth, life.death, @tolerance))
+    }
   }
 }
 
-fn Record.holds(self, life: Life, standard: Standard) -> Bool {
-  @says.all(says => @bears_out(says, life, standard))
+fn Record.holds(self, life: Life, delays: Delays, standard: Standard) -> Bool {
+  @says.all(says => @bears_out(says, life, delays, standard))
 }
 
 fn Link.holds(self, lives: [Life], assumed: Assumptions) -> Bool {
@@ -97,7 +122,7 @@ pub fn Case.holds(self, lives: [Life], standard: Standard = :strict) -> Bool {
   longest = @assumed.longest_life * 12
   lives.all(life => life.birth <= life.death <= anniversary(life.birth, longest))
     and @links.all(link => link.holds(lives, @assumed))
-    and @records.all(record => record.holds(lives[record.person], standard))
+    and @records.all(record => record.holds(lives[record.person], @assumed.delays, standard))
 }
 
 fn Says.text(self) -> Text {
@@ -109,6 +134,9 @@ fn Says.text(self) -> Text {
     :born(relation, span) => "born {relation.name} {span.text}"
     :died(relation, span) => "died {relation.name} {span.text}"
     :died_aged(span, age) => "died {span.text} {age.text}"
+    :baptised(span, age) =>
+      "baptised {span?.text else ""} {age?.text else ""}".words().list().join(" ")
+    :buried(span, age) => "buried {span?.text else ""} {age?.text else ""}".words().list().join(" ")
   }
 }
 
@@ -215,12 +243,35 @@ fn some_clue(edit rng: Rng, life: Life, on: Date) -> Says {
   }
 }
 
+fn some_tolerance(edit rng: Rng) -> Int { [0, 0, 12, 24, 1, 2 + rng.below(17)][rng.below(6)] }
+
+// Returns a baptism or a burial, which is often on the first or the last day that's assumed.
+fn some_register_record(edit rng: Rng, person: Size, life: Life, delays: Delays) -> Record {
+  is_baptism = rng.below(2) == 0
+  (start, months) = if is_baptism {
+    (life.birth, delays.baptism)
+  } else {
+    (life.death, delays.burial)
+  }
+
+  on = some_day_near(edit rng, anniversary(start, months * rng.below(2)))
+  var stated: Span? = none, age: Age? = none
+  if rng.below(2) == 0 { stated = some_span(edit rng, on) }
+  if rng.below(2) == 0 {
+    age = some_age(edit rng, life.birth, if is_baptism { on } else { life.death })
+  }
+
+  says: Says = if is_baptism { :baptised(stated, age) } else { :buried(stated, age) }
+  dated = some_span(edit rng, on)
+  Record { person, dated, tolerance: some_tolerance(edit rng), says: [says] }
+}
+
 fn some_record(edit rng: Rng, person: Size, life: Life) -> Record {
   years = if rng.below(4) == 0 { rng.below(2) } else { rng.below(80) }
   on = some_date(edit rng, life.birth.year + years)
   var says: List<Says> = [some_clue(edit rng, life, on)]
   if rng.below(4) == 0 { says.push(some_clue(edit rng, life, on)) }
-  tolerance = [0, 0, 12, 24, 1, 2 + rng.below(17)][rng.below(6)]
+  tolerance = some_tolerance(edit rng)
   Record { person, dated: some_span(edit rng, on), tolerance, says }
 }
 
@@ -230,7 +281,7 @@ fn some_parent_ages(edit rng: Rng) -> ParentAges {
   ParentAges { youngest, oldest: youngest + if rng.below(8) == 0 { 0 } else { 25 + rng.below(25) } }
 }
 
-pub type Kind = ordinary | graveyard
+pub type Kind = ordinary | graveyard | parish | churchyard
 
 // Returns a family, and what's said of it. One in `error_odds` of the false things that are drawn
 // is kept, or none if that's 0.
@@ -238,8 +289,33 @@ pub fn some_case(seed: u64, error_odds: Size, kind: Kind = :ordinary) -> (Case, 
   match kind {
     :ordinary => some_ordinary_case(seed, error_odds)
     :graveyard => some_graveyard(seed, error_odds)
+    :parish => with_registers(some_ordinary_case(seed, error_odds * 3), ~seed, error_odds)
+    :churchyard => with_registers(some_graveyard(seed, error_odds * 3), ~seed, error_odds)
   }
 }
+
+// Adds what the parish registers say.
+fn with_registers(
+  take drawn: (Case, List<Life>),
+  seed: u64,
+  error_odds: Size,
+) -> (Case, List<Life>) {
+  var rng = random.new(seed), case = drawn.0
+  lives = drawn.1
+  case.assumed.delays = Delays { baptism: rng.below(15), burial: rng.below(3) }
+  for person, life in lives {
+    for _ in 0..rng.below(4) {
+      record = some_register_record(edit rng, person, life, case.assumed.delays)
+      if record.holds(life, case.assumed.delays, :strict) or slips_in(edit rng, error_odds) {
+        case.records.push(record)
+      }
+    }
+  }
+
+  (case, lives)
+}
+
+fn slips_in(edit rng: Rng, odds: Int) -> Bool { odds > 0 and rng.below(odds) == 0 }
 
 fn some_ordinary_case(seed: u64, error_odds: Size) -> (Case, List<Life>) {
   var rng = random.new(seed), lives = List<Life>(), links = List<Link>(), records = List<Record>()
@@ -262,7 +338,7 @@ fn some_ordinary_case(seed: u64, error_odds: Size) -> (Case, List<Life>) {
     records.push(Record { person, dated: year, tolerance: 720, says: [:born(:within, year)] })
     for _ in 0..rng.below(5) {
       record = some_record(edit rng, person, life)
-      if record.holds(life, :strict) or (error_odds > 0 and rng.below(error_odds) == 0) {
+      if record.holds(life, assumed.delays, :strict) or slips_in(edit rng, error_odds) {
         records.push(record)
       }
     }
@@ -272,7 +348,7 @@ fn some_ordinary_case(seed: u64, error_odds: Size) -> (Case, List<Life>) {
     first = rng.below(size)
     for (role, parent) in [(Role.mother, first), (Role.father, (first + 1) % size)] {
       link = Link { child, role, parent }
-      is_kept = link.holds(lives, assumed) or (error_odds > 0 and rng.below(error_odds * 2) == 0)
+      is_kept = link.holds(lives, assumed) or slips_in(edit rng, error_odds * 2)
       if parent != child and is_kept { links.push(link) }
     }
   }
@@ -316,7 +392,7 @@ fn some_graveyard(seed: u64, error_odds: Size) -> (Case, List<Life>) {
       }
 
       record = Record { person, dated, tolerance: rng.below(4) / 3, says: [says] }
-      if record.holds(life, :strict) or (error_odds > 0 and rng.below(error_odds) == 0) {
+      if record.holds(life, assumed.delays, :strict) or slips_in(edit rng, error_odds) {
         records.push(record)
       }
     }

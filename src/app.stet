@@ -2,7 +2,7 @@
 import ./findings { Findings }
 import ./form { Form }
 import ./grid { Cell, Grid, PersonId, Role }
-import ./picker { Picker }
+import ./picker { Choice, Picker }
 import ./reasoning { Line }
 
 // What's open in front of the grid.
@@ -138,6 +138,11 @@ pub fn App.choose_parent(edit self, role: Role) {
   @dialog = :picker(Picker { purpose: :parent(child, role) })
 }
 
+pub fn App.choose_spouse(edit self) {
+  person = @person() else return @ask_for_person()
+  @dialog = :picker(Picker { purpose: :spouse(person) })
+}
+
 pub fn App.explain_person(edit self) {
   person = @person() else return @ask_for_person()
   lines = reasoning.person_lines(@grid.value, @findings.value, person)
@@ -219,16 +224,31 @@ fn App.submit_choice(edit self, picked: Picker) {
   match picked.purpose {
     :find => if choice is :person(id) { @go_to_person(id, @column) }
     :parent(child, role) => @change((edit grid) => {
-      parent: PersonId? = match choice {
-        :person(id) => id
-        :new_person => grid.add_person(picked.typed)
-        :nobody => none
-      }
-
+      parent = chosen_person(edit grid, choice, picked.typed)
       grid.set_parent(child, role, parent)
     }) catch refusal {
       @say(refusal.message)
     }
+    :spouse(person) if choice is :person(spouse) and @grid.are_married(person, spouse) => {
+      @change((edit grid) => grid.remove_marriage(person, spouse))
+      @say("The marriage is removed. Press u to undo.")
+    }
+    :spouse(person) => @change((edit grid) => {
+      if chosen_person(edit grid, choice, picked.typed) is some(spouse) {
+        grid.marry(person, spouse)
+      }
+    }) catch refusal {
+      @say(refusal.message)
+    }
+  }
+}
+
+// Adds the person first, if they're new.
+fn chosen_person(edit grid: Grid, choice: Choice, typed: Str) -> PersonId? {
+  match choice {
+    :person(id) => id
+    :new_person => grid.add_person(typed)
+    :nobody => none
   }
 }
 

@@ -115,7 +115,8 @@ fn show_contradictions(edit selected: Size, grid: Grid, findings: Findings) -> O
 fn show_removal(removal: Removal, grid: Grid) -> Outcome {
   var outcome = Outcome.open
   question = match removal {
-    :person(id) => "Remove the person {grid.label(id)}, with their entries and family links?"
+    :person(id) =>
+      "Remove the person {grid.label(id)}, with their entries, marriages and family links?"
     :source(at) => "Remove the source {reasoning.citation(grid, at)}, with its whole column? To keep its transcriptions, set it aside with x instead."
   }
 

@@ -9,7 +9,14 @@ pub type PersonId = distinct Int where it >= 1
 
 pub type Role = mother | father
 
-pub data Person { name: Text, mother: PersonId? = none, father: PersonId? = none }
+pub data Person {
+  name: Text,
+  mother: PersonId? = none,
+  father: PersonId? = none,
+  // Both spouses list a marriage. They're sorted, so the order of entering them makes no
+  // difference.
+  spouses: List<PersonId> = [],
+}
 
 pub fn Person.parent(self, role: Role) -> PersonId? {
   match role {
@@ -67,6 +74,9 @@ spec fn differ_only_in(now: [Source], was: [Source], person: PersonId, source: I
 pub fn Grid.new() -> Grid { Grid {} }
 
 pub fn Grid.with_people(take people: Map<PersonId, Person>) -> Grid {
+  // Marriages are added afterward, by `marry`.
+  require people.all((_, person) => person.spouses.is_empty())
+
   var grid = Grid { people }
   for _, edit person in grid.people { person.name = read_name(person.name) }
   for id, person in grid.people { grid.check_parents(id, person) }
@@ -94,7 +104,7 @@ pub fn Grid.rename_person(edit self, id: PersonId, name: Str) {
   @find_namesakes()
 }
 
-// Their entries go too, and their children lose the link.
+// Their entries and marriages go too, and their children lose the link.
 pub fn Grid.remove_person(edit self, id: PersonId) {
   claim differ_only_in(@sources, old @sources, id, none)
 
@@ -102,6 +112,7 @@ pub fn Grid.remove_person(edit self, id: PersonId) {
   for _, edit person in @people {
     if person.mother == id { person.mother = none }
     if person.father == id { person.father = none }
+    person.spouses.retain(spouse => spouse != id)
   }
 
   for source in 0..@sources.size { @clear_entry(Cell { person: id, source }) }
@@ -163,6 +174,36 @@ fn Grid.check_parents(self, id: PersonId, person: Person) {
   if person.mother is not none and person.mother == person.father {
     fail mistake("One person can't be both parents of {person.name}.")
   }
+}
+
+pub fn Grid.are_married(self, one: PersonId, other: PersonId) -> Bool {
+  @people[one].spouses.has(other)
+}
+
+// In the order of their rows.
+pub fn Grid.spouses(self, id: PersonId) -> List<PersonId> {
+  @people[id].spouses.sorted_by(
+    spouse => @people.position(spouse) else panic("a spouse is in the grid")
+  )
+}
+
+pub fn Grid.marry(edit self, one: PersonId, other: PersonId) {
+  require @people.has(one), @people.has(other)
+
+  if one == other { fail mistake("{@label(one)} can't be their own spouse.") }
+  if @are_married(one, other) {
+    fail mistake("{@label(one)} and {@label(other)} are already married.")
+  }
+
+  for (id, spouse) in [(one, other), (other, one)] {
+    @people[id].spouses.push(spouse)
+    @people[id].spouses.sort()
+  }
+}
+
+pub fn Grid.remove_marriage(edit self, one: PersonId, other: PersonId) {
+  @people[one].spouses.retain(spouse => spouse != other)
+  @people[other].spouses.retain(spouse => spouse != one)
 }
 
 fn read_title(typed: Str) -> Text {

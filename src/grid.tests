@@ -11,6 +11,8 @@ type Step =
   | remove_person(Pick)
   | swap_rows(Pick, Pick)
   | set_parent(child: Pick, Role, parent: Pick)
+  | marry(Pick, Pick)
+  | remove_marriage(Pick, Pick)
   | add_source(date: Pick)
   | redate(column: Pick, date: Pick)
   | remove_source(Pick)
@@ -30,6 +32,11 @@ type Model {
   rows: List<Row> = [],
   columns: List<Column> = [],
   entries: Map<(Int, Int), Text> = Map(),
+  couples: Set<(Int, Int)> = Set(),
+}
+
+fn Model.couple(self, one: Size, other: Size) -> (Int, Int) {
+  (min(@rows[one].key, @rows[other].key), max(@rows[one].key, @rows[other].key))
 }
 
 fn reading(date: Pick) -> Reading {
@@ -71,6 +78,19 @@ fn take_step(edit grid: Grid, edit model: Model, step: Step, key: Int) {
       expect is_allowed
       if role == :mother { row.mother = chosen } else { row.father = chosen }
     }
+    :marry(one, other) if max(one, other) < rows => {
+      is_allowed = one != other and model.couples.add(model.couple(one, other))
+      grid.marry(grid.people.key_at(one), grid.people.key_at(other)) catch _ {
+        expect not is_allowed
+        return
+      }
+
+      expect is_allowed
+    }
+    :remove_marriage(one, other) if max(one, other) < rows => {
+      grid.remove_marriage(grid.people.key_at(one), grid.people.key_at(other))
+      _ = model.couples.swap_remove(model.couple(one, other))
+    }
     :add_source(date) =>
       model.columns.insert(grid.add_source("{key}", reading(date)), Column { key, date })
     :redate(at, date) if at < columns => {
@@ -106,6 +126,11 @@ fn expect_same(grid: Grid, model: Model) {
   expect grid.people.map((_, person) => person.name) == model.rows.map(row => row.name)
   expect Set.of(grid.people.map((id, _) => grid.label(id))).size == model.rows.size
   for at, row in model.rows {
+    spouses = List
+      .filled_by(model.rows.size, other => other)
+      .filter(other => model.couples.has(model.couple(at, other)))
+    expect grid.spouses(grid.people.key_at(at)) == spouses.map(other => grid.people.key_at(other))
+
     person = grid.people.value_at(at)
     for (parent, key) in [(person.mother, row.mother), (person.father, row.father)] {
       expect parent
@@ -124,13 +149,15 @@ fn expect_same(grid: Grid, model: Model) {
   }
 }
 
-// Three people are in each of two sources, and the first is the child of the others.
+// Three people are in each of two sources, and the first is the child of the others, who are
+// married.
 const opening: List<Step> = [
   :add_person(0),
   :add_person(1),
   :add_person(0),
   :set_parent(0, :mother, 1),
   :set_parent(0, :father, 2),
+  :marry(2, 1),
   :add_source(1),
   :add_source(2),
   :write(0, 0, ""),

@@ -10,6 +10,7 @@ import ./phrases
 data SavedGrid {
   assumptions: SavedAssumptions,
   people: List<SavedPerson>,
+  marriages: List<SavedMarriage> = [],
   sources: List<SavedSource>,
 }
 
@@ -26,6 +27,7 @@ data SavedAssumptions {
 }
 
 data SavedPerson { id: PersonId, name: Text, mother: PersonId?, father: PersonId? }
+data SavedMarriage { person: PersonId, spouse: PersonId }
 
 data SavedSource {
   title: Text,
@@ -77,6 +79,13 @@ pub fn encode(grid: Grid) -> Text {
     father: person.father,
   })
 
+  var marriages = List<SavedMarriage>()
+  for id, person in grid.people {
+    for spouse in person.spouses {
+      if id < spouse { marriages.push(SavedMarriage { person: id, spouse }) }
+    }
+  }
+
   sources = grid.sources.map(source => SavedSource {
     title: source.title,
     date: phrases.period_text(source.reading.dated),
@@ -86,7 +95,7 @@ pub fn encode(grid: Grid) -> Text {
   })
 
   assumed = SavedAssumptions.of(grid.assumptions)
-  json.pretty(json.encode(SavedGrid { assumptions: assumed, people, sources })) + "\n"
+  json.pretty(json.encode(SavedGrid { assumptions: assumed, people, marriages, sources })) + "\n"
 }
 
 // The file may have been edited, so it's held to the same rules as what's typed, except that an
@@ -101,6 +110,11 @@ pub fn decode(bytes: [u8]) -> Grid {
 
   var loaded = Grid.with_people(people)
   loaded.assume(saved.assumptions.restored())
+  for marriage in saved.marriages {
+    for id in [marriage.person, marriage.spouse] { check_id(loaded, id) }
+    loaded.marry(marriage.person, marriage.spouse)
+  }
+
   for source in saved.sources {
     add_source(edit loaded, source) catch refusal {
       fail mistake("In the source \"{source.title}\": {refusal.message}")
@@ -110,13 +124,17 @@ pub fn decode(bytes: [u8]) -> Grid {
   loaded
 }
 
+fn check_id(grid: Grid, id: PersonId) {
+  if not grid.people.has(id) { fail mistake("Nobody has the id {Int(id)}.") }
+}
+
 fn add_source(edit grid: Grid, saved: SavedSource) {
   dated = phrases.read_period(phrases.words(saved.date))
   source = grid.add_source(saved.title, Reading { dated, tolerance: saved.tolerance_months })
   grid.set_aside(source, saved.is_set_aside)
   for entry in saved.entries {
     cell = Cell { person: entry.person, source }
-    if not grid.people.has(cell.person) { fail mistake("Nobody has the id {Int(cell.person)}.") }
+    check_id(grid, cell.person)
     if grid.entry(cell) is not none { fail mistake("{grid.label(cell.person)} has two entries.") }
     grid.restore_entry(cell, entry.says)
   }

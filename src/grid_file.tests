@@ -3,6 +3,7 @@ fn sample() -> Grid {
   ann = family.add_person("Ann \"Nan\" Ó Dálaigh")
   family.set_parent(ann, :mother, family.add_person("Ann"))
   family.set_parent(ann, :father, family.add_person("Ann"))
+  family.marry(PersonId(3), PersonId(2))
   family.assume(Assumptions {
     father: ParentAges { youngest: 16, oldest: 70 },
     delays: Delays { baptism: 3, burial: 2 },
@@ -36,6 +37,9 @@ test "an edited file that breaks a rule is refused, with the reason" {
     (`"mother": 2`, `"mother": 9`, "isn't in the grid"),
     (`"mother": 2`, `"mother": 1`, "their own mother"),
     (`"mother": 2`, `"mother": 3`, "both parents"),
+    (`"spouse": 3`, `"spouse": 2`, "their own spouse"),
+    (`"spouse": 3`, `"spouse": 9`, "Nobody has the id 9"),
+    (`"marriages": [`, `"marriages": [{"person": 3, "spouse": 2},`, "already married"),
     (`"name": "Ann"`, `"name": " "`, "needs a name"),
     (`"person": 1`, `"person": 9`, "Nobody has the id 9"),
     (`"entries": [`, `"entries": [{"person": 1, "says": "3"},`, "two entries"),

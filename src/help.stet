@@ -9,6 +9,7 @@ const text = """
     p  P              add a person, rename one
     s  S              add a source, change its title, date or tolerance
     m  f              choose the mother, the father
+    M                 add a marriage, or remove one by choosing that spouse
     a                 change the assumptions
     x                 set the source aside, or bring it back
     w                 why: the reasoning behind this person's ranges

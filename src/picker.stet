@@ -2,7 +2,7 @@
 import unicode
 import ./grid { Grid, PersonId, Role, name_key }
 
-pub type Purpose = find | parent(child: PersonId, Role)
+pub type Purpose = find | parent(child: PersonId, Role) | spouse(of: PersonId)
 
 pub data Picker { purpose: Purpose, typed: Text = "", selected: Size = 0 }
 
@@ -12,6 +12,7 @@ pub fn Picker.title(self, grid: Grid) -> Text {
   match @purpose {
     :find => "Find a person"
     :parent(child, role) => "The {role.name} of {grid.label(child)}"
+    :spouse(person) => "Add or remove a spouse of {grid.label(person)}"
   }
 }
 
@@ -28,30 +29,29 @@ fn people_matching(grid: Grid, wanted: Str) -> List<PersonId> {
   whole + partial
 }
 
-// With nothing typed, the present parent comes first, so that a stray Enter changes nothing.
+// With nothing typed, the first choice changes nothing, so that a stray Enter does no harm.
 pub fn Picker.choices(self, grid: Grid) -> List<Choice> {
   wanted = name_key(@typed)
-  var matches = people_matching(grid, wanted)
-  :parent(child, role) = @purpose else return matches.map(id => Choice.person(id))
-
-  matches.retain(id => id != child)
-  if not wanted.is_empty() { return matches.map(id => Choice.person(id)) + [:new_person] }
-
-  present = grid.people[child].parent(role)
-  var choices = List<Choice>()
-  if present is some(id) { choices.push(:person(id)) }
-  choices.push(:nobody)
-  for id in matches {
-    if id != present { choices.push(:person(id)) }
+  var matches = people_matching(grid, wanted).map(id => Choice.person(id))
+  (subject, first): (PersonId, List<Choice>) = match @purpose {
+    :find => return matches
+    :parent(child, role) if grid.people[child].parent(role) is some(id) =>
+      (child, [:person(id), :nobody])
+    :parent(child, _) => (child, [:nobody])
+    :spouse(person) => (person, [Choice.nobody] + grid.spouses(person).map(id => Choice.person(id)))
   }
 
-  choices
+  matches.retain(choice => choice != :person(subject))
+  if not wanted.is_empty() { return matches + [:new_person] }
+  first + matches.filter(choice => not first.has(choice))
 }
 
 pub fn Picker.choice_text(self, grid: Grid, choice: Choice) -> Text {
   match choice {
+    :person(id) if @purpose is :spouse(person) and grid.are_married(person, id) =>
+      "Remove the marriage to {grid.label(id)}"
     :person(id) => grid.label(id)
     :new_person => "Add \"{unicode.trim(@typed)}\" as a new person"
-    :nobody => "(not known)"
+    :nobody => if @purpose is :spouse(_) { "(no change)" } else { "(not known)" }
   }
 }

@@ -21,7 +21,7 @@ test "whole names come first and then the other matches, each in row order" (see
   var rng = random.new(seed)
   (family, name) = (some_people(edit rng), some_name(edit rng))
   child = family.people.key_at(0)
-  for purpose in [Purpose.find, :parent(child, :mother), :parent(child, :father)] {
+  for purpose in [Purpose.find, :parent(child, :mother), :parent(child, :father), :spouse(child)] {
     var whole = List<Choice>(), partial = List<Choice>()
     for id, person in family.people {
       if not person.name.contains(name) or (id == child and purpose != :find) { continue }

@@ -91,6 +91,7 @@ fn command_keys(edit app: App) {
   if ui.is_pressed(:char('S')) { app.edit_source() }
   if ui.is_pressed(:char('m')) { app.choose_parent(:mother) }
   if ui.is_pressed(:char('f')) { app.choose_parent(:father) }
+  if ui.is_pressed(:char('M')) { app.choose_spouse() }
   if ui.is_pressed(:char('a')) { app.edit_assumptions() }
   if ui.is_pressed(:char('/')) { app.find_person() }
   if ui.is_pressed(:char('x'), help: "aside") { app.toggle_set_aside() }

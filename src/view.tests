@@ -237,7 +237,17 @@ test "each kind of change can be undone and redone" {
   desk.press(disagreement)
   before = grid_file.encode(desk.app.grid.value)
   desk.press(
-    each("d", "Dy", "hhDy", "x", "J", "fTom\r", "\r; dead\r", assume("15 45 18 70 99 9 6 2 16 3"))
+    each(
+      "d",
+      "Dy",
+      "hhDy",
+      "x",
+      "J",
+      "fTom\r",
+      "MTom\r",
+      "\r; dead\r",
+      assume("15 45 18 70 99 9 6 2 16 3"),
+    )
   )
   after = grid_file.encode(desk.app.grid.value)
   expect after != before
@@ -267,7 +277,7 @@ test "the keys fit on one line, and ? lists the rest" {
 }
 
 test "a screen of any size can be drawn, with any dialog open" (columns: u8, rows: u8, choice: u8) {
-  dialogs: List<Str> = ["", "\r", "a", "m", "w", "c", "?", "D"]
+  dialogs: List<Str> = ["", "\r", "a", "m", "M", "w", "c", "?", "D"]
   var desk = Desk.new()
   desk.press(disagreement + dialogs[choice % dialogs.size])
   desk.session.resize((Int(columns), Int(rows)))
@@ -385,4 +395,22 @@ test "a contradiction of three entries marks them all, and Enter goes to each in
     desk.press("\r")
     expect desk.app.column == column
   }
+}
+
+fn Desk.spouses(self) -> List<Text> {
+  @app.grid.spouses(@app.grid.people.key_at(@app.row)).map(id => @app.grid.label(id))
+}
+
+test "M adds a marriage, or removes it if that spouse is chosen again" {
+  var desk = Desk.new()
+  desk.press(hartleys + "Mann hartley\rMTom\rM\r")
+  expect desk.spouses() == ["Ann Hartley", "Tom #4"]
+  desk.press("kM")
+  expect desk.choices()
+    == ["(no change)", "Remove the marriage to Tom #3", "Mary Ann Hartley", "Tom #4"]
+  expect desk.press("{down}\r").contains("The marriage is removed.") and desk.spouses() == []
+  desk.press("j")
+  expect desk.spouses() == ["Tom #4"]
+  desk.press("u")
+  expect desk.spouses() == ["Tom #3"]
 }

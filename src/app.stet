@@ -257,12 +257,13 @@ fn App.go_to_person(edit self, id: PersonId, column: Size) {
 }
 
 // Goes to an entry that it names, and to the next if the cursor is already on one. An
-// impossible loop names no entries, so that goes to a child in it.
+// impossible loop names no entries, so that goes to a child in it. There always is one, since
+// marriages alone are possible if a life is long enough for a wedding.
 fn App.go_to_contradiction(edit self, at: Size) {
   contradiction = copy @findings.contradictions[at]
   cells = contradiction.cells()
   if cells.is_empty() {
-    links = contradiction.premises().filter_map(premise => premise.link())
+    links = contradiction.premises().flat_map(premise => premise.links())
     return @go_to_person(links[0].child, 0)
   }
 

@@ -1,5 +1,5 @@
 // What the user takes to be true of every life and every family.
-import ./calendar { Months, Years, is_at_most_after, years_old }
+import ./calendar { Day, Months, Years, is_at_most_after, years_old }
 import ./clue { Delays, Life }
 import ./mistake { mistake }
 
@@ -32,6 +32,14 @@ pub spec fn Assumptions.allow_father(self, father: Life, child: Life) -> Bool {
   years_old(father.birth, child.birth) >= @father.youngest
     and is_at_most_after(father.birth, child.birth, @father.oldest * 12)
     and is_at_most_after(father.death, child.birth, @after_fathers_death)
+}
+
+pub spec fn Assumptions.allow_spouse(self, spouse: Life, wedding: Day) -> Bool {
+  years_old(spouse.birth, wedding) >= @youngest_spouse and wedding <= spouse.death
+}
+
+pub spec fn Assumptions.allow_parents_wedding(self, child: Life, wedding: Day) -> Bool {
+  is_at_most_after(child.birth, wedding, @before_wedding)
 }
 
 // Refuses assumptions that no parent or spouse could meet.

@@ -3,7 +3,6 @@ import extra/term_ui as ui
 import ./app { App }
 import ./grid { Cell }
 import ./line_view
-import ./premise
 import ./reasoning { Line }
 
 const height = 7
@@ -26,10 +25,8 @@ fn contents(app: App) -> (Text, List<Line>) {
       ],
     )
 
-  lines: List<Line> = [
-    reasoning.range_line(app.findings.value, premise.birth_of(person)),
-    reasoning.range_line(app.findings.value, premise.death_of(person)),
-  ]
+  lines = reasoning.milestones(person)
+    .map(((label, event)) => reasoning.range_line(app.findings.value, label, event))
   title = "{grid.label(person)} · {reasoning.parents_text(grid, person)}"
   (title, if app.cell() is some(cell) { lines + cell_lines(app, cell) } else { lines })
 }

@@ -1,8 +1,8 @@
-// The limits that the sources in use put on births and deaths.
+// The limits that the sources in use put on births, deaths and weddings.
 import ./calendar { Day, Range }
-import ./clue { Clue, Delays, Milestone, Reading }
+import ./clue { Clue, Delays, Reading }
 import ./grid { Cell, Grid, Source }
-import ./premise { Event, History }
+import ./premise { Event, History, birth_of, death_of }
 
 // An end of a range.
 pub type Side = earliest | latest
@@ -24,9 +24,12 @@ pub fn Side.allows(self, limit: Day, day: Day) -> Bool {
 // One clue, in its place in the grid.
 pub data Statement { cell: Cell, clue: Clue, reading: Reading, delays: Delays }
 
-// Returns when the birth or the death can have been, going by this statement alone.
-pub fn Statement.range(self, milestone: Milestone) -> Range {
-  @clue.range(@reading, @delays, milestone)
+// Returns when the event can have been, going by this statement alone.
+pub fn Statement.range(self, event: Event) -> Range {
+  match event {
+    :life(person, milestone) if person == @cell.person => @clue.range(@reading, @delays, milestone)
+    else => Range {}
+  }
 }
 
 pub spec fn Statement.is_true(self, history: History) -> Bool {
@@ -68,9 +71,9 @@ pub type Limit {
     if @statement.is_true(history) { @side.allows(@day, history.day(@event)) }
   }
 
-fn Statement.limit(self, milestone: Milestone, side: Side) -> Limit? {
-  day = try side.of(@range(milestone))
-  Limit { statement: self, event: Event { person: @cell.person, milestone }, side, day }
+fn Statement.limit(self, event: Event, side: Side) -> Limit? {
+  day = try side.of(@range(event))
+  Limit { statement: self, event, side, day }
 }
 
 spec fn is_true(source: Source, delays: Delays, history: History) -> Bool {
@@ -90,21 +93,19 @@ pub spec fn are_kept(limits: [Limit], side: Side, history: History) -> Bool {
 }
 
 // If the clue gives this end of a range, one of the limits is that day.
-pub spec fn Statement.has_limit(self, limits: [Limit], milestone: Milestone, side: Side) -> Bool {
-  if side.of(@range(milestone)) is some(day) {
+pub spec fn Statement.has_limit(self, limits: [Limit], event: Event, side: Side) -> Bool {
+  if side.of(@range(event)) is some(day) {
     any limit in limits {
-      limit.statement == self
-        and limit.event == Event { person: @cell.person, milestone }
-        and limit.day == day
+      limit.statement == self and limit.event == event and limit.day == day
     }
   }
 }
 
 pub fn source_limits(source: Source, at: Size, delays: Delays, side: Side) -> List<Limit> {
   // No clue is dropped.
-  claim every statement: Statement, milestone: Milestone {
+  claim every statement: Statement, event: Event {
     if statement.cell.source == at and statement.is_from(source, delays) {
-      statement.has_limit(result, milestone, side)
+      statement.has_limit(result, event, side)
     }
   }
 
@@ -118,22 +119,22 @@ pub fn source_limits(source: Source, at: Size, delays: Delays, side: Side) -> Li
 
   var found = List<Limit>()
   for person, entry in source.entries {
-    invariant every done: Statement, milestone: Milestone {
+    invariant every done: Statement, event: Event {
       if done.cell.source == at
           and done.is_from(source, delays)
           and not _rest.has(done.cell.person) {
-        done.has_limit(found, milestone, side)
+        done.has_limit(found, event, side)
       }
     }
 
     spec before = found
     for position, clue in entry.clues {
       invariant every limit in before { found.has(limit) }
-      invariant every done: Statement, milestone: Milestone {
+      invariant every done: Statement, event: Event {
         if done.cell == Cell { person, source: at }
             and done.reading == source.reading
             and entry.clues[..position].has(done.clue) {
-          done.has_limit(found, milestone, side)
+          done.has_limit(found, event, side)
         }
       }
 
@@ -144,8 +145,8 @@ pub fn source_limits(source: Source, at: Size, delays: Delays, side: Side) -> Li
         delays,
       }
 
-      if statement.limit(:birth, side) is some(limit) { found.push(limit) }
-      if statement.limit(:death, side) is some(limit) { found.push(limit) }
+      if statement.limit(birth_of(person), side) is some(limit) { found.push(limit) }
+      if statement.limit(death_of(person), side) is some(limit) { found.push(limit) }
     }
   }
 
@@ -154,8 +155,8 @@ pub fn source_limits(source: Source, at: Size, delays: Delays, side: Side) -> Li
 
 pub fn limits(grid: Grid, side: Side) -> List<Limit> {
   claim every limit in result { limit.statement.is_in_use(grid) }
-  claim every statement: Statement, milestone: Milestone {
-    if statement.is_in_use(grid) { statement.has_limit(result, milestone, side) }
+  claim every statement: Statement, event: Event {
+    if statement.is_in_use(grid) { statement.has_limit(result, event, side) }
   }
 
   claim every history: History {

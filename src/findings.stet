@@ -1,5 +1,4 @@
 // All that follows from a grid. It's worked out afresh after each change.
-import ./clue { Milestone }
 import ./contradictions { Contradiction }
 import ./evidence { Side, Statement }
 import ./grid { Cell, Grid }
@@ -37,12 +36,10 @@ pub fn Findings.of(grid: Grid) -> Findings {
   claim are_marks_of(result.disputed, result.contradictions)
 
   // An entry is marked if its range has an end that leaves none of the days that it allows.
-  claim every statement: Statement, milestone: Milestone, side: Side {
+  claim every statement: Statement, event: Event, side: Side {
     if statement.is_in_use(grid)
-        and side.of(statement.range(milestone)) is some(day)
-        and side.opposite()
-            .of(result.ranges.range(Event { person: statement.cell.person, milestone }))
-          is some(end)
+        and side.of(statement.range(event)) is some(day)
+        and side.opposite().of(result.ranges.range(event)) is some(end)
         and not side.allows(day, end) {
       result.disputed.has(statement.cell)
     }
@@ -63,9 +60,9 @@ pub fn Findings.of(grid: Grid) -> Findings {
 
   found_ranges = Ranges.of(grid)
   found = contradictions.find(found_ranges)
-  prove every statement: Statement, milestone: Milestone, side: Side {
+  prove every statement: Statement, event: Event, side: Side {
     if statement.is_in_use(grid) {
-      statement.has_limit(found_ranges.half(side).limits, milestone, side)
+      statement.has_limit(found_ranges.half(side).limits, event, side)
     }
   }
 

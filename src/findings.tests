@@ -76,7 +76,7 @@ test "what a contradiction names is still contradictory by itself, and isn't the
     named = Case {
       ..case,
       records: contradiction.cells().map(cell => case.records[record_at(family, cell)]),
-      links: contradiction.premises().filter_map(premise => premise.link()).map(link => Link {
+      links: contradiction.premises().flat_map(premise => premise.links()).map(link => Link {
         child: Int(link.child) - 1,
         role: link.role,
         parent: Int(link.parent) - 1,

@@ -14,6 +14,11 @@ pub fn link(edit family: Grid, child: Str, role: Role, parent: Str) {
   family.set_parent(child_id, role, parent_id)
 }
 
+pub fn marry(edit family: Grid, name: Str, spouse: Str) {
+  (id, spouse_id) = (person(edit family, name), person(edit family, spouse))
+  family.marry(id, spouse_id)
+}
+
 // Adds a source. Each entry is a name and what the source says.
 pub fn source(
   edit family: Grid,

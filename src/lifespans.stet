@@ -85,7 +85,7 @@ spec fn Lifespans.has(self, premise: Premise) -> Bool {
 
 fn months_in(run: [Premise]) -> Int { run.sum(premise => premise.gap().months) }
 
-// A life is no longer than the longest, and a parent's is long enough to have the child.
+// A life is no longer than the longest, and is long enough for each child and each wedding.
 fn Lifespans.assumed(premises: [Premise]) -> Lifespans {
   claim every premise: Premise {
     if result.has(premise) { premises.has(premise) }
@@ -96,6 +96,7 @@ fn Lifespans.assumed(premises: [Premise]) -> Lifespans {
     run: List<Premise> = match premises[at..] {
       [:longest_life(_, _), ..] => [premise]
       [:youngest_parent(_, _), _, :living_parent(_, _), ..] => [premise, premises[at + 2]]
+      [:youngest_spouse(_, _, _), :living_spouse(_, _), ..] => [premise, premises[at + 1]]
       else => continue
     }
 

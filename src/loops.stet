@@ -1,6 +1,7 @@
-// Finds the family links that contradict the assumptions whatever the dates are, as when someone is
-// their own grandfather. Limits would go round such a loop for ever, so its links are left out.
-import ./premise { Event, Link, Premise }
+// Finds the family links and marriages that contradict the assumptions whatever the dates are, as
+// when someone is their own grandfather. Limits would go round such a loop for ever, so its links
+// and marriages are left out.
+import ./premise { Event, Link, Marriage, Premise }
 
 pub data Untangled {
   // Each premise's gap begins where the one before it ends, and together they add up to more than
@@ -10,10 +11,21 @@ pub data Untangled {
   usable: List<Premise>,
 }
 
-// One of the loops runs through the premise's link.
+// What the user has said about how two people are related.
+type Bond = link(Link) | marriage(Marriage)
+
+fn bonds(premise: Premise) -> List<Bond> {
+  var found = premise.links().map(link => Bond.link(link))
+  if premise.marriage() is some(marriage) { found.push(:marriage(marriage)) }
+  found
+}
+
+// One of the loops runs through a link or a marriage that the premise rests on.
 pub spec fn is_in_loop(premise: Premise, loops: [List<Premise>]) -> Bool {
-  premise.link() is some(link) and any circle in loops {
-    any other in circle { other.link() == link }
+  any circle in loops {
+    any other in circle {
+      any bond in bonds(other) { bonds(premise).has(bond) }
+    }
   }
 }
 
@@ -32,35 +44,40 @@ pub fn untangle(take premises: List<Premise>) -> Untangled {
     every premise in circle { (old premises).has(premise) }
   }
 
-  // Only the links in those loops are left out.
+  // Only the links and marriages in those loops are left out.
   claim every premise in old premises {
     result.usable.has(premise) or is_in_loop(premise, result.loops)
   }
 
   var usable = premises, loops = List<List<Premise>>(), pushes = Map<Event, Push>()
-  while push_once(edit pushes, usable) {
-    found = circles(pushes)
-    if found.is_empty() { continue }
 
-    broken = Set.of(found.flat_map(circle => circle.filter_map(premise => premise.link())))
-    prove every premise in usable {
-      if premise.link() is some(link) and broken.has(link) { is_in_loop(premise, found) }
+  // Links come first, so that a marriage isn't blamed for a loop that they make without it.
+  for with_marriages in [false, true] {
+    while push_once(edit pushes, usable, with_marriages) {
+      found = circles(pushes)
+      if found.is_empty() { continue }
+
+      broken = Set.of(found.flat_map(circle => circle.flat_map(premise => bonds(premise))))
+      prove every premise in usable {
+        if (any bond in bonds(premise) { broken.has(bond) }) { is_in_loop(premise, found) }
+      }
+
+      usable.retain(premise => not bonds(premise).any(bond => broken.has(bond)))
+      loops.append(found)
+      pushes.clear()
     }
-
-    usable.retain(premise => not (premise.link() is some(link) and broken.has(link)))
-    loops.append(found)
-    pushes.clear()
   }
 
   Untangled { loops, usable }
 }
 
 // Returns true if any event was pushed.
-fn push_once(edit pushes: Map<Event, Push>, premises: [Premise]) -> Bool {
+fn push_once(edit pushes: Map<Event, Push>, premises: [Premise], with_marriages: Bool) -> Bool {
   claim if are_among(old pushes, premises) { are_among(pushes, premises) }
 
   var has_moved = false
   for premise in premises {
+    if not with_marriages and premise.marriage() is not none { continue }
     gap = premise.gap()
     months = (pushes.get(gap.from)?.months else 0) + gap.months
     if months > (pushes.get(gap.to)?.months else 0) {

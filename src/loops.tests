@@ -9,7 +9,7 @@ fn untangled(links: [(Int, Role, Int)]) -> Untangled {
 }
 
 fn children(premises: [Premise]) -> List<Int> {
-  var found = premises.filter_map(premise => premise.link().map(link => Int(link.child))).sorted()
+  var found = premises.flat_map(premise => premise.links()).map(link => Int(link.child)).sorted()
   found.dedup()
   found
 }

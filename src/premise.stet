@@ -1,5 +1,5 @@
-// The user's assumptions, applied to each person and each link. Every premise keeps two events a
-// number of months apart.
+// The user's assumptions, applied to each person, link and marriage. Every premise keeps two events
+// a number of months apart.
 import ./assumptions { Assumptions, ParentAges }
 import ./calendar {
   Day, Months, Range, SignedMonths, Years, is_at_most_after, slots_per_month, years_old,
@@ -7,16 +7,42 @@ import ./calendar {
 import ./clue { Life, Milestone }
 import ./grid { Person, PersonId, Role }
 
-pub data Event { person: PersonId, milestone: Milestone }
+pub type Marriage { pub readonly one: PersonId, pub readonly other: PersonId }
 
-pub fn birth_of(person: PersonId) -> Event { Event { person, milestone: :birth } }
-pub fn death_of(person: PersonId) -> Event { Event { person, milestone: :death } }
+// It's the same marriage whichever spouse is given first.
+pub fn Marriage.of(person: PersonId, spouse: PersonId) -> Marriage {
+  if person < spouse {
+    Marriage { one: person, other: spouse }
+  } else {
+    Marriage { one: spouse, other: person }
+  }
+}
+
+pub type Event = life(PersonId, Milestone) | wedding(Marriage)
+
+pub fn birth_of(person: PersonId) -> Event { :life(person, :birth) }
+pub fn death_of(person: PersonId) -> Event { :life(person, :death) }
+
+pub fn wedding_of(person: PersonId, spouse: PersonId) -> Event {
+  :wedding(Marriage.of(person, spouse))
+}
 
 // One way that things may really have been. Claims range over all of them.
-pub data History { lives: Map<PersonId, Life>, anyone_else: Life }
+pub data History {
+  lives: Map<PersonId, Life>,
+  anyone_else: Life,
+  weddings: Map<Marriage, Day>,
+  any_other_wedding: Day,
+}
 
 pub spec fn History.life(self, person: PersonId) -> Life { @lives.get(person) else @anyone_else }
-pub spec fn History.day(self, event: Event) -> Day { @life(event.person).day(event.milestone) }
+
+pub spec fn History.day(self, event: Event) -> Day {
+  match event {
+    :life(person, milestone) => @life(person).day(milestone)
+    :wedding(marriage) => @weddings.get(marriage) else @any_other_wedding
+  }
+}
 
 pub data Link { child: PersonId, parent: PersonId, role: Role }
 
@@ -27,6 +53,11 @@ pub type Premise =
   | oldest_parent(Link, Years)
   // The child is born no more than this long after the parent's death.
   | living_parent(Link, Months)
+  // The person is old enough at their wedding to that spouse, and is alive at it.
+  | youngest_spouse(PersonId, spouse: PersonId, Years)
+  | living_spouse(PersonId, spouse: PersonId)
+  // The child is born no more than this long before its parents' wedding.
+  | married_parents(child: PersonId, mother: PersonId, father: PersonId, Months)
 
 // What it means for a premise to be true. Every range and contradiction is judged against this.
 pub spec fn Premise.is_true(self, history: History) -> Bool {
@@ -40,6 +71,12 @@ pub spec fn Premise.is_true(self, history: History) -> Bool {
       is_at_most_after(history.life(link.parent).birth, history.life(link.child).birth, years * 12)
     :living_parent(link, months) =>
       is_at_most_after(history.life(link.parent).death, history.life(link.child).birth, months)
+    :youngest_spouse(person, spouse, years) =>
+      years_old(history.life(person).birth, history.day(wedding_of(person, spouse))) >= years
+    :living_spouse(person, spouse) =>
+      history.day(wedding_of(person, spouse)) <= history.life(person).death
+    :married_parents(child, mother, father, months) =>
+      is_at_most_after(history.life(child).birth, history.day(wedding_of(mother, father)), months)
   }
 }
 
@@ -87,31 +124,76 @@ pub fn Premise.gap(self) -> Gap {
     :youngest_parent(link, years) => (birth_of(link.parent), birth_of(link.child), 12 * years)
     :oldest_parent(link, years) => (birth_of(link.child), birth_of(link.parent), -12 * years)
     :living_parent(link, months) => (birth_of(link.child), death_of(link.parent), -months)
+    :youngest_spouse(person, spouse, years) =>
+      (birth_of(person), wedding_of(person, spouse), 12 * years)
+    :living_spouse(person, spouse) => (wedding_of(person, spouse), death_of(person), 0)
+    :married_parents(child, mother, father, months) =>
+      (wedding_of(mother, father), birth_of(child), -months)
   }
 
   Gap { from, to, months }
 }
 
-pub fn Premise.link(self) -> Link? {
+pub fn Premise.links(self) -> List<Link> {
   match self {
-    :born_before_death(_) | :longest_life(_, _) => none
-    :youngest_parent(link, _) | :oldest_parent(link, _) | :living_parent(link, _) => link
+    :born_before_death(_)
+      | :longest_life(_, _)
+      | :youngest_spouse(_, _, _)
+      | :living_spouse(_, _) => []
+    :youngest_parent(link, _) | :oldest_parent(link, _) | :living_parent(link, _) => [link]
+    :married_parents(child, mother, father, _) => [
+      Link { child, parent: mother, role: :mother },
+      Link { child, parent: father, role: :father },
+    ]
   }
 }
 
-// Everyone's life, and everyone's birth to the parents that they're given, is as the user assumes.
+pub fn Premise.marriage(self) -> Marriage? {
+  match self {
+    :youngest_spouse(one, other, _)
+      | :living_spouse(one, other)
+      | :married_parents(_, one, other, _) => Marriage.of(one, other)
+    else => none
+  }
+}
+
+// Every life, every wedding, and every birth to the parents that are given, is as the user assumes.
 pub spec fn History.is_as_assumed(
   self,
   people: Map<PersonId, Person>,
   assumed: Assumptions,
 ) -> Bool {
-  every id, person in people { @suits(id, person, assumed) }
+  every id, person in people {
+    @suits(id, person, assumed) and @suits_marriages(id, person, people, assumed)
+  }
 }
 
 spec fn History.suits(self, id: PersonId, person: Person, assumed: Assumptions) -> Bool {
   assumed.allow_life(@life(id))
     and (if person.mother is some(mother) { assumed.allow_mother(@life(mother), @life(id)) })
     and (if person.father is some(father) { assumed.allow_father(@life(father), @life(id)) })
+}
+
+spec fn are_married(people: Map<PersonId, Person>, one: PersonId, other: PersonId) -> Bool {
+  people.get(one) is some(person) and person.spouses.has(other)
+}
+
+// This covers the person's own weddings, and their parents'.
+spec fn History.suits_marriages(
+  self,
+  id: PersonId,
+  person: Person,
+  people: Map<PersonId, Person>,
+  assumed: Assumptions,
+) -> Bool {
+  (every spouse in person.spouses {
+    assumed.allow_spouse(@life(id), @day(wedding_of(id, spouse)))
+  })
+    and if person.mother is some(mother)
+        and person.father is some(father)
+        and are_married(people, mother, father) {
+          assumed.allow_parents_wedding(@life(id), @day(wedding_of(mother, father)))
+        }
 }
 
 pub spec fn are_true(premises: [Premise], history: History) -> Bool {
@@ -123,7 +205,7 @@ spec fn Link.is_from(self, people: Map<PersonId, Person>) -> Bool {
     and @parent == if @role == :mother { child.mother } else { child.father }
 }
 
-// It's about a person or a link that the user entered, and has the number that she gave for that.
+// It's about a person, link or marriage that the user entered, and has the number that she gave.
 pub spec fn Premise.is_from(self, people: Map<PersonId, Person>, assumed: Assumptions) -> Bool {
   match self {
     :born_before_death(person) => people.has(person)
@@ -135,6 +217,14 @@ pub spec fn Premise.is_from(self, people: Map<PersonId, Person>, assumed: Assump
       and years == if link.role == :mother { assumed.mother.oldest } else { assumed.father.oldest }
     :living_parent(link, months) => link.is_from(people)
       and months == if link.role == :mother { 0 } else { assumed.after_fathers_death }
+    :youngest_spouse(person, spouse, years) =>
+      are_married(people, person, spouse) and years == assumed.youngest_spouse
+    :living_spouse(person, spouse) => are_married(people, person, spouse)
+    :married_parents(child, mother, father, months) => people.get(child) is some(person)
+      and person.mother == mother
+      and person.father == father
+      and are_married(people, mother, father)
+      and months == assumed.before_wedding
   }
 }
 
@@ -142,6 +232,8 @@ spec fn Premise.subject(self) -> PersonId {
   match self {
     :born_before_death(person) | :longest_life(person, _) => person
     :youngest_parent(link, _) | :oldest_parent(link, _) | :living_parent(link, _) => link.child
+    :youngest_spouse(person, _, _) | :living_spouse(person, _) => person
+    :married_parents(child, _, _, _) => child
   }
 }
 
@@ -165,6 +257,7 @@ pub fn premises(people: Map<PersonId, Person>, assumed: Assumptions) -> List<Pre
     }
 
     add_premises(edit found, child, person, assumed)
+    found.append(marriage_premises(child, person, people, assumed))
   }
 
   found
@@ -186,6 +279,32 @@ fn add_premises(edit found: List<Premise>, child: PersonId, person: Person, assu
     link = Link { child, parent, role: :father }
     found.extend(link_premises(link, assumed.father, assumed.after_fathers_death))
   }
+}
+
+fn marriage_premises(
+  id: PersonId,
+  person: Person,
+  people: Map<PersonId, Person>,
+  assumed: Assumptions,
+) -> List<Premise> {
+  claim every history: History {
+    are_true(result, history) == history.suits_marriages(id, person, people, assumed)
+  }
+
+  var found = List<Premise>()
+  for spouse in person.spouses {
+    // `Lifespans.assumed` looks for them in this order.
+    found.push(:youngest_spouse(id, spouse, assumed.youngest_spouse))
+    found.push(:living_spouse(id, spouse))
+  }
+
+  if person.mother is some(mother)
+      and person.father is some(father)
+      and people[mother].spouses.has(father) {
+    found.push(:married_parents(id, mother, father, assumed.before_wedding))
+  }
+
+  found
 }
 
 // `Lifespans.assumed` looks for them in this order.

@@ -7,8 +7,8 @@ test "each link takes the assumptions for its role" {
   family.set_parent(child, :father, father.parent)
 
   found = premises(family.people, Assumptions {})
-  expect found.count(premise => premise.link() is none) == 6
-  expect found.filter(premise => premise.link() is not none) == [
+  expect found.count(premise => premise.links().is_empty()) == 6
+  expect found.filter(premise => not premise.links().is_empty()) == [
     :youngest_parent(mother, 14),
     :oldest_parent(mother, 50),
     :living_parent(mother, 0),

@@ -1,7 +1,6 @@
-// Each person's birth and death ranges, from the whole grid.
+// The range of each birth, death and wedding, from the whole grid.
 import ./bounds { Bound, Bounds }
 import ./calendar { Day, Range }
-import ./clue { Milestone }
 import ./evidence { Limit, Side, Statement }
 import ./grid { Cell, Grid }
 import ./lifespans { DeathAges }
@@ -23,7 +22,7 @@ spec fn Half.is_solved(self, side: Side, gaps: [Gap]) -> Bool {
 }
 
 pub type Ranges {
-  // The family links that were left out, as `loops.untangle` found them.
+  // The family links and marriages that were left out, as `loops.untangle` found them.
   pub readonly loops: List<List<Premise>>,
   premises: List<Premise>,
   pub readonly ages: DeathAges,
@@ -85,15 +84,14 @@ pub fn Ranges.of(grid: Grid) -> Ranges {
   }
 
   // No range is wider than any one clue in use allows.
-  claim every statement: Statement, milestone: Milestone, day: Day {
-    event = Event { person: statement.cell.person, milestone }
+  claim every statement: Statement, event: Event, day: Day {
     if statement.is_in_use(grid) and result.range(event).has(day) {
-      statement.range(milestone).has(day)
+      statement.range(event).has(day)
     }
   }
 
-  // Each assumption carries both ends of the ranges, for every person, and for every link that
-  // isn't in an impossible loop.
+  // Each assumption carries both ends of the ranges, for every person, and for every link and
+  // marriage that isn't in an impossible loop.
   claim every premise: Premise {
     if premise.is_from(grid.people, grid.assumptions)
         and not loops.is_in_loop(premise, result.loops) {

@@ -7,7 +7,7 @@ import ./evidence { Limit, Side, Statement }
 import ./findings { Findings }
 import ./grid { Cell, Grid, PersonId, Role }
 import ./phrases
-import ./premise { Event, Gap, Link, Premise }
+import ./premise { Event, Gap, Link, Marriage, Premise }
 import ./ranges { Chain }
 import ./ties { AgeLimit, Tie }
 
@@ -36,10 +36,19 @@ pub fn citation(grid: Grid, at: Size) -> Text {
   "{source_name(grid, at)} ({phrases.period_text(reading.dated)}{tolerance})"
 }
 
+fn couple(grid: Grid, marriage: Marriage) -> Text {
+  "{grid.label(marriage.one)} and {grid.label(marriage.other)}"
+}
+
 fn conclusion(grid: Grid, event: Event, side: Side, day: Day) -> Text {
-  happened = if event.milestone == :birth { "was born" } else { "died" }
+  happened = match event {
+    :life(person, :birth) => "{grid.label(person)} was born"
+    :life(person, :death) => "{grid.label(person)} died"
+    :wedding(marriage) => "{couple(grid, marriage)} married"
+  }
+
   bound = if side == :earliest { "on or after" } else { "on or before" }
-  "So {grid.label(event.person)} {happened} {bound} {calendar.day_text(day)}."
+  "So {happened} {bound} {calendar.day_text(day)}."
 }
 
 fn quotation(grid: Grid, cell: Cell) -> Text {
@@ -58,7 +67,8 @@ fn delay_text(clue: Clue, delays: Delays) -> Text? {
 
 // Returns what an end of a statement's range rests on, besides its entry.
 fn support(statement: Statement, event: Event, side: Side) -> Text? {
-  if side == :latest or not statement.clue.uses_delay(event.milestone) { return none }
+  :life(_, milestone) = event else return none
+  if side == :latest or not statement.clue.uses_delay(milestone) { return none }
   delay_text(statement.clue, statement.delays)
 }
 
@@ -90,6 +100,10 @@ fn link_text(grid: Grid, link: Link) -> Text {
   "{grid.label(link.parent)} is the {link.role.name} of {grid.label(link.child)}"
 }
 
+fn marriage_text(grid: Grid, person: PersonId, spouse: PersonId) -> Text {
+  "{grid.label(person)} married {grid.label(spouse)}"
+}
+
 fn premise_text(grid: Grid, premise: Premise) -> Text {
   match premise {
     :born_before_death(_) => "Nobody dies before they're born."
@@ -102,6 +116,11 @@ fn premise_text(grid: Grid, premise: Premise) -> Text {
     :living_parent(link, length) =>
       "{link_text(grid, link)}, and is assumed to have died no more than "
         + "{phrases.length_text(length)} before the birth."
+    :youngest_spouse(person, spouse, age) => "{marriage_text(grid, person, spouse)}, and the youngest age at marriage is assumed to be {years(age)}."
+    :living_spouse(person, spouse) =>
+      "{marriage_text(grid, person, spouse)}, and was alive on the day of the wedding."
+    :married_parents(child, mother, father, length) => "{marriage_text(grid, mother, father)}, and they are the mother and father of {grid.label(child)}. "
+      + "A birth is assumed to be at most {months(length)} before the parents' wedding."
   }
 }
 
@@ -140,11 +159,7 @@ fn chain_lines(grid: Grid, chain: Chain, carry: fn(Gap, Side, Day) -> Day) -> Li
 pub fn headline(grid: Grid, contradiction: Contradiction) -> Text {
   cells = contradiction.cells()
   match cells {
-    [] => {
-      var children = contradiction.premises().filter_map(premise => premise.link()?.child).sorted()
-      children.dedup()
-      "The parents given for {children.map(child => grid.label(child)).join(", ")} can't all be right"
-    }
+    [] => loop_headline(grid, contradiction.premises())
     [only] => "{entry_name(grid, only)} can't be true as it stands"
     [first, ..] if cells.all(cell => cell.person == first.person) => {
       sources = cells.map(cell => source_name(grid, cell.source))
@@ -153,6 +168,15 @@ pub fn headline(grid: Grid, contradiction: Contradiction) -> Text {
     [one, other] => "{entry_name(grid, one)} doesn't fit {entry_name(grid, other)}"
     else => "{listed(cells.map(cell => entry_name(grid, cell)))} can't all be true"
   }
+}
+
+fn loop_headline(grid: Grid, premises: [Premise]) -> Text {
+  var children = premises.flat_map(premise => premise.links()).map(link => link.child).sorted()
+  children.dedup()
+  parents = "The parents given for {children.map(child => grid.label(child)).join(", ")}"
+  marriages = Set.of(premises.filter_map(premise => premise.marriage()))
+    .map(marriage => " and the marriage of {couple(grid, marriage)}")
+  "{parents}{marriages.join("")} can't all be right"
 }
 
 fn listed(names: [Text]) -> Text {
@@ -180,12 +204,27 @@ pub fn argument_lines(grid: Grid, contradiction: Contradiction) -> List<Line> {
 fn circle_ending(ties: [Tie]) -> Text {
   if ties.any(tie => tie is :aged(_)) { return "No life fits all of this, whatever the dates." }
   excess = phrases.length_text(ties.sum(tie => tie.gap().months))
-  "Together these miss by {excess}, whatever the dates. Until a parent or an assumption is changed, these links carry no limits."
+  effect = if ties.any(tie => tie is :assumed(premise) and premise.marriage() is not none) {
+    "Until a marriage, a parent or an assumption is changed, these marriages and links carry no limits."
+  } else {
+    "Until a parent or an assumption is changed, these links carry no limits."
+  }
+
+  "Together these miss by {excess}, whatever the dates. {effect}"
 }
 
-pub fn range_line(findings: Findings, event: Event) -> Line {
+// Returns a person's birth and death, each with its heading.
+pub fn milestones(id: PersonId) -> List<(Text, Event)> {
+  [("Born", premise.birth_of(id)), ("Died", premise.death_of(id))]
+}
+
+// Returns a person's weddings, each with its heading.
+pub fn weddings(grid: Grid, id: PersonId) -> List<(Text, Event)> {
+  grid.spouses(id).map(spouse => ("Married {grid.label(spouse)}", premise.wedding_of(id, spouse)))
+}
+
+pub fn range_line(findings: Findings, label: Str, event: Event) -> Line {
   range = findings.ranges.range(event)
-  label = if event.milestone == :birth { "Born" } else { "Died" }
   if range.is_empty() {
     return Line { text: "{label}: {range.text()}", tone: :warning }
   }
@@ -252,8 +291,8 @@ fn entry_lines(grid: Grid, findings: Findings, id: PersonId) -> List<Line> {
 
 pub fn person_lines(grid: Grid, findings: Findings, id: PersonId) -> List<Line> {
   var lines: List<Line> = [Line { text: "Parents: {parents_text(grid, id)}" }]
-  for event in [premise.birth_of(id), premise.death_of(id)] {
-    lines.push(range_line(findings, event))
+  for (label, event) in milestones(id) + weddings(grid, id) {
+    lines.push(range_line(findings, label, event))
     for side in Side.all {
       lines.append(indented(bound_lines(grid, findings, event, side)))
     }

@@ -1,5 +1,6 @@
+import ./assumptions { Assumptions }
 import ./families
-import ./helpers { link, person, source }
+import ./helpers { link, marry, person, source }
 
 fn text(lines: [Line]) -> Text {
   lines.map(line => "  ".repeat(line.depth) + line.text).join("\n")
@@ -113,7 +114,7 @@ test "the words for a contradiction quote just its entries, and give each of its
       expect lines.any(line => line.text.contains(number) and line.text.contains(quote)) == is_named
     }
 
-    for tie in contradiction.premises().filter_map(premise => premise.link()) {
+    for tie in contradiction.premises().flat_map(premise => premise.links()) {
       (parent, child) = (Int(tie.parent) - 1, Int(tie.child) - 1)
       expect text(lines).contains("{parent} is the {tie.role.name} of {child}")
     }
@@ -141,4 +142,47 @@ test "an age's step gives its tolerance, and says when it has left its entry's d
       [1] Bible (1900) says of Ann: "born 1 Feb 1800". So Ann was born on or before 1 Feb 1800.
       [2] Stone (1900, ±6 months) says of Ann: "died 1883 aged 72". With the tolerance, that's under 73 years 6 months on the day of death. It leaves none of the days that this entry allows. So Ann died on or before 30 Jun 1882.
     """
+}
+
+test "a marriage that's impossible whatever the dates is named, and carries no limits" {
+  var family = Grid.new()
+  marry(edit family, "Tom", "Ann")
+  link(edit family, "Bo", :mother, "Ann")
+  link(edit family, "Bo", :father, "Tom")
+  source(edit family, "Bible", "1900", [("Tom", "born 1800")])
+  family.assume(Assumptions { youngest_spouse: 51, before_wedding: 12 })
+  expect Findings.of(family).contradictions.is_empty()
+
+  family.assume(Assumptions { youngest_spouse: 51, before_wedding: 11 })
+  expect first_contradiction(family).contains(
+    each(
+      "The parents given for Bo and the marriage of Tom and Ann can't all be right",
+      "Ann married Tom, and the youngest age at marriage is assumed to be 51 years.",
+      "at most 11 months before the parents' wedding",
+      "at most 50 years older",
+      "miss by 1 month, whatever the dates. Until a marriage,",
+    )
+  )
+  wedding = premise.wedding_of(person(edit family, "Tom"), person(edit family, "Ann"))
+  expect Findings.of(family).ranges.range(wedding).text() == "at any time"
+}
+
+test "a marriage isn't blamed for a loop that the links make without it" {
+  var family = Grid.new()
+  family.assume(Assumptions { youngest_spouse: 21 })
+  marry(edit family, "Tom", "Ann")
+  link(edit family, "Bo", :mother, "Ann")
+  link(edit family, "Bo", :father, "Tom")
+  link(edit family, "Tom", :father, "Bo")
+  expect Findings.of(family).contradictions.size == 1
+  expect not first_contradiction(family).contains("Ann")
+}
+
+test "an age at death that's too small for a spouse is a contradiction, however vague its date" {
+  var family = Grid.new()
+  marry(edit family, "Tom", "Ann")
+  source(edit family, "Stone", "1900", [("Ann", "{each("died", "buried")} 0100 to 9999 aged 13")])
+  argument = first_contradiction(family)
+  expect argument.contains("Ann married Tom, and the youngest age at marriage")
+  expect argument.ends_with("No life fits all of this, whatever the dates.")
 }

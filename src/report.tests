@@ -1,6 +1,6 @@
 import ./calendar
 import ./clue { Delays }
-import ./helpers { link, source }
+import ./helpers { link, marry, source }
 
 test "the report has the assumptions, the sources, the contradictions and every person" {
   var family = Grid.new()
@@ -167,4 +167,39 @@ test "an age that stops just short of a burial's days names the assumption that 
   expect exported(family).contains(
     "1 month after the death. It leaves none of the days that this entry allows. So Ann died on or before 4 Apr 1883."
   )
+}
+
+test "a wedding is limited by both spouses, and by a child of both" {
+  var family = Grid.new()
+  source(edit family, "A", "1900", [("Thomas", "born 10 Jun 1800")])
+  source(edit family, "B", "1900", [("Thomas", "buried 12 Nov 1846")])
+  source(edit family, "C", "1900", [("Ann", "baptised 3 May 1810")])
+  marry(edit family, "Ann", "Thomas")
+  expect exported(family).contains("Married {each("Ann", "Thomas")}: 3 May 1823 to 12 Nov 1846\n")
+
+  source(edit family, "D", "1900", [("William", "born 2 Feb 1831")])
+  link(edit family, "William", :mother, "Ann")
+  expect exported(family).contains("Married Ann: 3 May 1823 to 12 Nov 1846\n")
+  link(edit family, "William", :father, "Thomas")
+  expect exported(family).contains("""
+    Married Ann: 3 May 1823 to 2 Feb 1831
+        The earliest day:
+          [3] C (1900) says of Ann: "baptised 3 May 1810". A baptism is assumed to be at most 12 months after the birth. So Ann was born on or after 3 May 1809.
+          Ann married Thomas, and the youngest age at marriage is assumed to be 14 years. So Thomas and Ann married on or after 3 May 1823.
+        The latest day:
+          [4] D (1900) says of William: "born 2 Feb 1831". So William was born on or before 2 Feb 1831.
+          Ann married Thomas, and they are the mother and father of William. A birth is assumed to be at most 0 months before the parents' wedding. So Thomas and Ann married on or before 2 Feb 1831.
+    """)
+}
+
+test "sharing a child doesn't make a marriage" {
+  var family = Grid.new()
+  link(edit family, "William", :mother, "Ann")
+  link(edit family, "William", :father, "Thomas")
+  source(edit family, "A", "1900", [("William", "born 2 Feb 1831")])
+  family.assume(Assumptions { youngest_spouse: 21 })
+  expect not exported(family).contains("arried")
+  expect exported(family).contains("Born: 2 Feb 1781 to 2 Feb 1817\n")
+  marry(edit family, "Ann", "Thomas")
+  expect exported(family).contains("Born: 2 Feb 1781 to 2 Feb 1810\n")
 }

@@ -9,12 +9,13 @@ pub type AgeLimit { pub readonly statement: Statement, pub readonly gap: Gap }
   claim every history: History {
     if @statement.is_true(history) { @gap.is_kept(history) }
   }
-  claim @gap.from.person == @statement.cell.person
-    and @gap.to.person == @statement.cell.person
-    and @gap.from.milestone != @gap.to.milestone
+  claim (@gap.from, @gap.to) is (:life(one, start), :life(other, end))
+    and one == @statement.cell.person
+    and other == one
+    and start != end
   claim @gap.reach is some(reach)
-    and reach.earliest == @statement.range(@gap.from.milestone).earliest
-    and reach.latest == @statement.range(@gap.to.milestone).latest
+    and reach.earliest == @statement.range(@gap.from).earliest
+    and reach.latest == @statement.range(@gap.to).latest
 
 // Returns the end of an age at death that keeps an earliest limit's event from being too early. The
 // least age does that for the death, and the greatest for the birth.
@@ -24,15 +25,15 @@ pub fn AgeLimit.beside(earliest: Limit) -> AgeLimit? {
   statement = earliest.statement
   ages = try statement.clue.ages_at_death(statement.reading)
   (birth, death) = (birth_of(statement.cell.person), death_of(statement.cell.person))
-  var gap = match earliest.event.milestone {
-    :death if ages.at_least <= 0 => return none
-    :death => Gap { from: birth, to: death, months: ages.at_least }
-    :birth => Gap { from: death, to: birth, months: -(try ages.under), is_strict: true }
+  var gap = match earliest.event {
+    :life(_, :death) if ages.at_least > 0 => Gap { from: birth, to: death, months: ages.at_least }
+    :life(_, :birth) => Gap { from: death, to: birth, months: -(try ages.under), is_strict: true }
+    else => return none
   }
 
   gap.reach = Range {
-    earliest: statement.range(gap.from.milestone).earliest,
-    latest: statement.range(gap.to.milestone).latest,
+    earliest: statement.range(gap.from).earliest,
+    latest: statement.range(gap.to).latest,
   }
 
   AgeLimit { statement, gap }

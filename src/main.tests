@@ -284,3 +284,29 @@ test "a failing disk or a power cut never loses a grid.json that was replaced" w
       or (exit_code != 0 and saved() == "theirs")
   })
 }
+
+test "the example opens as it did, and keeps a marriage and the new assumptions" with scenarios {
+  scenarios.run(main, autostart: false, () => {
+    first = open_example()
+    expect screen(first).contains("5 contradictions")
+    expect grid_file.decode(example).assumptions == Grid.new().assumptions
+    first.type_text("MAnn\ra\r\r\r\r\r\r\x156\r\x152\r\x1516\r\x153\rq")
+    expect first.wait_for_exit(5s) == 0
+
+    exported = run_command("family --export").stdout
+    for kept in [
+      "6 months after the birth",
+      "2 months after the death",
+      "16 years old",
+      "3 months before the parents'",
+    ] {
+      expect exported.contains(kept)
+    }
+
+    second = open()
+    press(second, "", "Married Ann Hartley")
+    press(second, "Dy", "Ann Hartley · mother")
+    expect not screen(second).contains("Married")
+    press(second, "uj", "Married Thomas Hartley")
+  })
+}

@@ -414,3 +414,29 @@ test "M adds a marriage, or removes it if that spouse is chosen again" {
   desk.press("u")
   expect desk.spouses() == ["Tom #3"]
 }
+
+test "the panel shows the weddings that fit and counts the rest, and w gives them all" {
+  var desk = Desk.new()
+  desk.press("pTom\rsBible\r1900\r\r\rborn 1800\r")
+  for name in ["Ann", "Bea", "Cis", "Dot"] { desk.press("M{name}\r") }
+  expect desk.press("")
+      .contains("Married {each("Ann", "Bea", "Cis", "Dot")}: 1 Jan 1814 to 31 Dec 1910")
+    and not desk.press("").contains("more")
+
+  screen = desk.press("MEve\r")
+  expect screen.contains("Married Cis") and screen.contains("And 2 more spouses")
+  expect screen.contains("By itself")
+  expect desk.press("x").contains("And 3 more spouses")
+    and desk.press("").contains("Press x to bring")
+  expect desk.press("xw\x1b[F").contains("Married Eve: 1 Jan 1814 to 31 Dec 1910")
+  expect desk.press("qj").contains("Married Tom: 1 Jan 1814 to 31 Dec 1910")
+}
+
+test "an empty or doubtful wedding is flagged, however long the spouse's name is" {
+  var desk = Desk.new()
+  desk.press(disagreement + "M{each("Jo", "Josephine Mary Elizabeth Featherstonehaugh")}\r")
+  expect desk.press("").contains("31 Mar 1834 to 7 Apr 1926 (rests on a disputed entry)")
+  expect desk.press("jj\rdied 1830\r")
+    .contains("no day fits: not before 31 Mar 1834, yet not after 31 Dec 1830")
+  expect desk.press("kk").contains("no day fits: not before 31 Mar 1834, yet not after 31 Dec 1830")
+}

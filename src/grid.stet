@@ -16,7 +16,11 @@ pub data Person {
   // Both spouses list a marriage. They're sorted, so the order of entering them makes no
   // difference.
   spouses: List<PersonId> = [],
+  // Their name could be taken for someone else's.
+  has_namesake: Bool = false,
 }
+
+pub type People = Map<PersonId, Person>
 
 pub fn Person.parent(self, role: Role) -> PersonId? {
   match role {
@@ -40,12 +44,10 @@ pub data Cell { person: PersonId, source: Size }
 
 pub type Grid {
   // In the order of their rows.
-  pub readonly people: Map<PersonId, Person> = Map(),
+  pub readonly people: People = Map(),
   // In the order of their dates.
   pub readonly sources: List<Source> = [],
   pub readonly assumptions: Assumptions = Assumptions {},
-  // The people whose name could be taken for someone else's.
-  namesakes: Set<PersonId> = Set(),
 }
   // Only these touch a source. Each says which transcriptions it keeps.
   claim every method except [
@@ -73,7 +75,7 @@ spec fn differ_only_in(now: [Source], was: [Source], person: PersonId, source: I
 
 pub fn Grid.new() -> Grid { Grid {} }
 
-pub fn Grid.with_people(take people: Map<PersonId, Person>) -> Grid {
+pub fn Grid.with_people(take people: People) -> Grid {
   // Marriages are added afterward, by `marry`.
   require people.all((_, person) => person.spouses.is_empty())
 
@@ -137,15 +139,25 @@ fn Grid.find_namesakes(edit self) {
     counts.increment(numbered(key, id))
   }
 
-  @namesakes = Set.of(keys.filter(((_, key)) => counts[key] > 1).map(((id, _)) => id))
+  for (id, key) in keys { @people[id].has_namesake = counts[key] > 1 }
 }
 
 fn numbered(name: Str, id: PersonId) -> Text { "{name} #{Int(id)}" }
 
 // Families reuse names, so namesakes are told apart by a number.
-pub fn Grid.label(self, id: PersonId) -> Text {
-  name = @people[id].name
-  if @namesakes.has(id) { numbered(name, id) } else { name }
+pub fn Person.label(self, id: PersonId) -> Text {
+  if @has_namesake { numbered(@name, id) } else { @name }
+}
+
+pub fn Grid.label(self, id: PersonId) -> Text { @people[id].label(id) }
+
+// How much of a person's name was typed. A name is whole with or without its number.
+pub type Likeness = whole | partial | unlike
+
+pub fn Person.likeness(self, id: PersonId, typed_key: Str) -> Likeness {
+  label = name_key(@label(id))
+  if not label.contains(typed_key) { return :unlike }
+  if label == typed_key or name_key(@name) == typed_key { :whole } else { :partial }
 }
 
 pub fn Grid.set_parent(edit self, child: PersonId, role: Role, parent: PersonId?) {

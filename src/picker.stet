@@ -20,10 +20,11 @@ pub fn Picker.title(self, grid: Grid) -> Text {
 fn people_matching(grid: Grid, wanted: Str) -> List<PersonId> {
   var whole = List<PersonId>(), partial = List<PersonId>()
   for id, person in grid.people {
-    label = name_key(grid.label(id))
-    if not label.contains(wanted) { continue }
-    is_whole = label == wanted or name_key(person.name) == wanted
-    if is_whole { whole.push(id) } else { partial.push(id) }
+    match person.likeness(id, wanted) {
+      :whole => whole.push(id)
+      :partial => partial.push(id)
+      :unlike => {}
+    }
   }
 
   whole + partial

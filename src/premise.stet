@@ -5,7 +5,7 @@ import ./calendar {
   Day, Months, Range, SignedMonths, Years, is_at_most_after, slots_per_month, years_old,
 }
 import ./clue { Life, Milestone }
-import ./grid { Person, PersonId, Role }
+import ./grid { People, Person, PersonId, Role }
 
 pub type Marriage { pub readonly one: PersonId, pub readonly other: PersonId }
 
@@ -158,11 +158,7 @@ pub fn Premise.marriage(self) -> Marriage? {
 }
 
 // Every life, every wedding, and every birth to the parents that are given, is as the user assumes.
-pub spec fn History.is_as_assumed(
-  self,
-  people: Map<PersonId, Person>,
-  assumed: Assumptions,
-) -> Bool {
+pub spec fn History.is_as_assumed(self, people: People, assumed: Assumptions) -> Bool {
   every id, person in people {
     @suits(id, person, assumed) and @suits_marriages(id, person, people, assumed)
   }
@@ -174,7 +170,7 @@ spec fn History.suits(self, id: PersonId, person: Person, assumed: Assumptions) 
     and (if person.father is some(father) { assumed.allow_father(@life(father), @life(id)) })
 }
 
-spec fn are_married(people: Map<PersonId, Person>, one: PersonId, other: PersonId) -> Bool {
+spec fn are_married(people: People, one: PersonId, other: PersonId) -> Bool {
   people.get(one) is some(person) and person.spouses.has(other)
 }
 
@@ -183,7 +179,7 @@ spec fn History.suits_marriages(
   self,
   id: PersonId,
   person: Person,
-  people: Map<PersonId, Person>,
+  people: People,
   assumed: Assumptions,
 ) -> Bool {
   (every spouse in person.spouses {
@@ -200,13 +196,13 @@ pub spec fn are_true(premises: [Premise], history: History) -> Bool {
   every premise in premises { premise.is_true(history) }
 }
 
-spec fn Link.is_from(self, people: Map<PersonId, Person>) -> Bool {
+spec fn Link.is_from(self, people: People) -> Bool {
   people.get(@child) is some(child)
     and @parent == if @role == :mother { child.mother } else { child.father }
 }
 
 // It's about a person, link or marriage that the user entered, and has the number that she gave.
-pub spec fn Premise.is_from(self, people: Map<PersonId, Person>, assumed: Assumptions) -> Bool {
+pub spec fn Premise.is_from(self, people: People, assumed: Assumptions) -> Bool {
   match self {
     :born_before_death(person) => people.has(person)
     :longest_life(person, years) => people.has(person) and years == assumed.longest_life
@@ -237,7 +233,7 @@ spec fn Premise.subject(self) -> PersonId {
   }
 }
 
-pub fn premises(people: Map<PersonId, Person>, assumed: Assumptions) -> List<Premise> {
+pub fn premises(people: People, assumed: Assumptions) -> List<Premise> {
   claim every premise in result { premise.is_from(people, assumed) }
   claim every premise: Premise {
     if premise.is_from(people, assumed) { result.has(premise) }
@@ -284,7 +280,7 @@ fn add_premises(edit found: List<Premise>, child: PersonId, person: Person, assu
 fn marriage_premises(
   id: PersonId,
   person: Person,
-  people: Map<PersonId, Person>,
+  people: People,
   assumed: Assumptions,
 ) -> List<Premise> {
   claim every history: History {

@@ -216,3 +216,39 @@ pub proof fn a_definite_clue_is_exact(clue: Clue, reading: Reading, delays: Dela
     == (clue.range(reading, delays, :birth).has(life.birth)
       and clue.range(reading, delays, :death).has(life.death))
 }
+
+// What a document can say about one of a person's marriages.
+pub type MarriageClue =
+  | married(Range)
+  | already_married  // by the document's date
+  | widowed          // the spouse was dead by the document's date
+
+pub spec fn MarriageClue.is_true(self, reading: Reading, wedding: Day, spouse: Life) -> Bool {
+  match self {
+    :married(range) => is_near(wedding, range, reading.tolerance)
+    :already_married => wedding <= reading.dated.last
+    :widowed => spouse.death <= reading.dated.last
+  }
+}
+
+pub fn MarriageClue.wedding(self, reading: Reading) -> Range {
+  match self {
+    :married(range) => widened_range(range, reading.tolerance)
+    :already_married => Range { latest: reading.dated.last }
+    :widowed => Range {}
+  }
+}
+
+pub fn MarriageClue.spouses_death(self, reading: Reading) -> Range {
+  if self == :widowed { Range { latest: reading.dated.last } } else { Range {} }
+}
+
+pub proof fn a_marriage_clue_is_exact(
+  clue: MarriageClue,
+  reading: Reading,
+  wedding: Day,
+  spouse: Life,
+) {
+  claim clue.is_true(reading, wedding, spouse)
+    == (clue.wedding(reading).has(wedding) and clue.spouses_death(reading).has(spouse.death))
+}

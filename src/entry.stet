@@ -1,13 +1,17 @@
 // A cell of the grid: the transcription as it was typed, and the clues that were read from it.
 import unicode
 import ./calendar { Ages, Period, Range }
-import ./clue { Clue }
+import ./clue { Clue, MarriageClue }
 import ./mistake { mistake }
 import ./phrases { Length, Unit }
+
+// A clue about a marriage, and the spouse's name if one was typed.
+pub data NamedClue { clue: MarriageClue, name: Text? }
 
 pub type Entry {
   pub readonly text: Text,
   pub readonly clues: List<Clue>,
+  pub readonly marriage_clues: List<NamedClue> = [],
   // Why a saved text can't be read, if it can't. It then has no clues.
   pub readonly problem: Text? = none,
 }
@@ -16,13 +20,19 @@ pub type Entry {
 pub fn Entry.parse(text: Str) -> Entry {
   claim if succeeds { result.text == text }
 
-  var clues = List<Clue>()
-  for phrase in without_notes(text).split(';') {
-    words = phrases.words(phrase)
-    if not words.is_empty() { clues.push(read_clue(words, unicode.trim(phrase))) }
+  var clues = List<Clue>(), marriage_clues = List<NamedClue>()
+  for phrase in split_clues(text) {
+    (words, name) = words_and_name(phrase)
+    if read_marriage_clue(words) is some(clue) {
+      marriage_clues.push(NamedClue { clue, name })
+    } else if name is not none {
+      fail not_understood(phrase)
+    } else if not words.is_empty() {
+      clues.push(read_clue(words, phrase))
+    }
   }
 
-  Entry { text, clues }
+  Entry { text, clues, marriage_clues }
 }
 
 // An earlier version may have saved a text that's refused today, and it mustn't be lost.
@@ -32,20 +42,32 @@ pub fn Entry.from_saved(text: Str) -> Entry {
   Entry.parse(text) catch refusal { Entry { text, clues: [], problem: refusal.message } }
 }
 
-fn without_notes(text: Str) -> Text {
+// Returns the text of each clue, without the notes. What's in round brackets is kept whole, since a
+// name may have brackets or a semicolon of its own.
+fn split_clues(text: Str) -> List<Text> {
   chars = " {text} ".char_list()
-  var outside = "", depth = 0
+  var found = List<Text>(), outside = "", depth = 0, name_depth = 0
   for at in 1..chars.size - 1 {
     (before, char, after) = (chars[at - 1], chars[at], chars[at + 1])
-    if char == '[' { depth += 1 }
-    if depth == 1 and char == '[' { check_apart(before, after) }
-    if depth == 1 and char == ']' { check_apart(after, before) }
-    outside.push_char(if depth == 0 { char } else { ' ' })
-    if char == ']' and depth > 0 { depth -= 1 }
+    if depth == 0 and char == '(' { name_depth += 1 }
+    if name_depth > 0 {
+      outside.push_char(char)
+      if char == ')' { name_depth -= 1 }
+    } else if depth == 0 and char == ';' {
+      found.push(replace(edit outside, ""))
+    } else {
+      if char == '[' { depth += 1 }
+      if depth == 1 and char == '[' { check_apart(before, after) }
+      if depth == 1 and char == ']' { check_apart(after, before) }
+      outside.push_char(if depth == 0 { char } else { ' ' })
+      if char == ']' and depth > 0 { depth -= 1 }
+    }
   }
 
   if depth > 0 { fail mistake("A note needs its closing ].") }
-  outside
+  if name_depth > 0 { fail mistake("A spouse's name needs its closing ).") }
+  found.push(outside)
+  found
 }
 
 // Transcribers also bracket what's hard to read, as in "4[0]", "4[?]" or "seven[teen]", and then
@@ -55,6 +77,32 @@ fn check_apart(outside: Char, inside: Char) {
     fail mistake(
       "What's in brackets isn't read. Write the clue in full, then a space and the note."
     )
+  }
+}
+
+// A spouse's name comes before the date, or at the end.
+fn words_and_name(phrase: Str) -> (List<Text>, Text?) {
+  (before, rest) = phrase.cut('(')
+  opening = phrases.words(before)
+  (inside, after) = (rest else return (opening, none)).cut_last(')')
+  ending = phrases.words(after else fail not_understood(phrase))
+  name: Text = unicode.trim(inside)
+  if name.is_empty() or not (opening is ["married"] or ending.is_empty()) {
+    fail not_understood(phrase)
+  }
+
+  (opening + ending, name)
+}
+
+// Returns none if the words are about something else.
+fn read_marriage_clue(words: [Text]) -> MarriageClue? {
+  match words {
+    ["married"] =>
+      fail mistake("Say when, as in married 3 May 1830, or else write already married.")
+    ["married", ..] => :married(read_dates(words[1..]))
+    ["already", "married"] => :already_married
+    ["widow" | "widower"] => :widowed
+    else => none
   }
 }
 
@@ -101,7 +149,7 @@ fn read_date_and_age(words: [Text], phrase: Str) -> (Period?, Ages?) {
 }
 
 fn not_understood(phrase: Str) -> mistake.Mistake {
-  mistake("\"{phrase}\" isn't a clue. Put any other words in [square brackets].")
+  mistake("\"{unicode.trim(phrase)}\" isn't a clue. Put any other words in [square brackets].")
 }
 
 fn without_preposition(words: [Text]) -> [Text] {

@@ -53,14 +53,14 @@ test "what isn't understood is refused, and never guessed at" {
     "born 30 Feb 1810",
     "40 [widow",
     "40]",
-    "40; widow",
+    "40; lodger",
     "died before 1840 aged 3",
   )
   expect meaning(text).starts_with("refused")
 }
 
 test "no run of words makes the reader panic" (choices: List<u8>) {
-  vocabulary = "aged age under over at least to old born died baptised buried before after by in 40 0 999 twenty one hundred and months years Mar 30 1851 9999 0001 ; [ ] - é".words()
+  vocabulary = "aged age under over at least to old born died baptised buried married already widow ( ) before after by in 40 0 999 twenty one hundred and months years Mar 30 1851 9999 0001 ; [ ] - é".words()
     .list()
   _ = meaning(choices.map(choice => vocabulary[choice % vocabulary.size]).join(" "))
 }
@@ -196,4 +196,47 @@ test "a baptism or a burial takes only a plain date, and then an age" {
     "30 Feb 1810",
   )
   expect meaning("{each("baptised", "buried")} {rest}").starts_with("refused")
+}
+
+fn names_in(text: Str) -> List<Text> {
+  Entry.parse(text).marriage_clues.map(said => said.name else "nobody")
+}
+
+expect names_in("40; widow; already married (Ann)") == ["nobody", "Ann"]
+
+expect names_in(each("Married( Ann )by 1830", "married 1830 (Ann).", "widower [(Bo] (Ann) [)]"))
+  == ["Ann"]
+
+expect names_in("widower (Ann (Nan) [Lee; Leigh]); 40") == ["Ann (Nan) [Lee; Leigh]"]
+
+test "married takes just the dates that born does" {
+  for word in ["", "in", "on", "before", "after", "by", "about"] {
+    for date in ["", "1830", "Feb 1830", "3 May 1830", "1830 to 1832", "1830 aged 20"] {
+      born = Entry.from_saved("born {word} {date}").clues
+        .filter_map(said => if said is :born(range) {
+          some(MarriageClue.married(range))
+        } else {
+          none
+        })
+
+      expect Entry.from_saved("married {word} {date}").marriage_clues.map(said => said.clue) == born
+    }
+  }
+}
+
+test "round brackets are only for one spouse's name" {
+  text = each(
+    "married (Ann)",
+    "married () 1830",
+    "married (Ann 1830",
+    "married Ann) 1830",
+    "married 1(2) May 1830",
+    "(Ann) married 1830",
+    "(Ann)",
+    "40 (Ann)",
+    "buried (Ely)",
+    "widow 1830",
+    "already married 1830",
+  )
+  expect meaning(text).starts_with("refused")
 }

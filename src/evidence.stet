@@ -1,8 +1,9 @@
 // The limits that the sources in use put on births, deaths and weddings.
 import ./calendar { Day, Range }
-import ./clue { Clue, Delays, Reading }
-import ./grid { Cell, Grid, Source }
-import ./premise { Event, History, birth_of, death_of }
+import ./clue { Delays, Reading }
+import ./facts { Fact }
+import ./grid { Cell, Grid, People, Source }
+import ./premise { Event, History, birth_of, death_of, wedding_of }
 
 // An end of a range.
 pub type Side = earliest | latest
@@ -22,42 +23,60 @@ pub fn Side.allows(self, limit: Day, day: Day) -> Bool {
 }
 
 // One clue, in its place in the grid.
-pub data Statement { cell: Cell, clue: Clue, reading: Reading, delays: Delays }
+pub data Statement { cell: Cell, fact: Fact, reading: Reading, delays: Delays }
 
 // Returns when the event can have been, going by this statement alone.
 pub fn Statement.range(self, event: Event) -> Range {
-  match event {
-    :life(person, milestone) if person == @cell.person => @clue.range(@reading, @delays, milestone)
+  claim result == Range {} or event == @events().0 or event == @events().1
+
+  match (@fact, event) {
+    (:own(clue), :life(person, milestone)) if person == @cell.person =>
+      clue.range(@reading, @delays, milestone)
+    (:marital(spouse, clue), _) if event == wedding_of(@cell.person, spouse) =>
+      clue.wedding(@reading)
+    (:marital(spouse, clue), _) if event == death_of(spouse) => clue.spouses_death(@reading)
     else => Range {}
+  }
+}
+
+// Returns the only events that it can limit.
+pub fn Statement.events(self) -> (Event, Event) {
+  match @fact {
+    :own(_) => (birth_of(@cell.person), death_of(@cell.person))
+    :marital(spouse, _) => (wedding_of(@cell.person, spouse), death_of(spouse))
   }
 }
 
 pub spec fn Statement.is_true(self, history: History) -> Bool {
   opaque
-  @clue.is_true(@reading, @delays, history.life(@cell.person))
+  match @fact {
+    :own(clue) => clue.is_true(@reading, @delays, history.life(@cell.person))
+    :marital(spouse, clue) =>
+      clue.is_true(@reading, history.day(wedding_of(@cell.person, spouse)), history.life(spouse))
+  }
 }
 
-spec fn Statement.is_from(self, source: Source, delays: Delays) -> Bool {
+spec fn Statement.is_from(self, source: Source, people: People, delays: Delays) -> Bool {
   @reading == source.reading
     and @delays == delays
     and source.entries.get(@cell.person) is some(entry)
-    and entry.clues.has(@clue)
+    and facts.of(entry, @cell.person, people).has(@fact)
 }
 
-// The grid really says this in the statement's cell, in a source that isn't set aside.
-pub spec fn Statement.is_in_use(self, grid: Grid) -> Bool {
+// The grid really says this in the statement's cell.
+spec fn Statement.is_in(self, grid: Grid) -> Bool {
   grid.sources.get(@cell.source) is some(source)
-    and not source.is_set_aside
-    and @is_from(source, grid.assumptions.delays)
+    and @is_from(source, grid.people, grid.assumptions.delays)
+}
+
+pub spec fn Statement.is_in_use(self, grid: Grid) -> Bool {
+  @is_in(grid) and not grid.sources[@cell.source].is_set_aside
 }
 
 // Every clue in the cell is true.
 pub spec fn is_entry_true(cell: Cell, grid: Grid, history: History) -> Bool {
-  if grid.sources.get(cell.source) is some(source)
-      and source.entries.get(cell.person) is some(entry) {
-    every clue in entry.clues {
-      clue.is_true(source.reading, grid.assumptions.delays, history.life(cell.person))
-    }
+  every statement: Statement {
+    if statement.cell == cell and statement.is_in(grid) { statement.is_true(history) }
   }
 }
 
@@ -76,15 +95,9 @@ fn Statement.limit(self, event: Event, side: Side) -> Limit? {
   Limit { statement: self, event, side, day }
 }
 
-spec fn is_true(source: Source, delays: Delays, history: History) -> Bool {
-  every person, entry in source.entries {
-    every clue in entry.clues { clue.is_true(source.reading, delays, history.life(person)) }
-  }
-}
-
 pub spec fn are_true(grid: Grid, history: History) -> Bool {
-  every source in grid.sources {
-    source.is_set_aside or is_true(source, grid.assumptions.delays, history)
+  every statement: Statement {
+    if statement.is_in_use(grid) { statement.is_true(history) }
   }
 }
 
@@ -101,52 +114,64 @@ pub spec fn Statement.has_limit(self, limits: [Limit], event: Event, side: Side)
   }
 }
 
-pub fn source_limits(source: Source, at: Size, delays: Delays, side: Side) -> List<Limit> {
+pub fn source_limits(
+  source: Source,
+  at: Size,
+  people: People,
+  delays: Delays,
+  side: Side,
+) -> List<Limit> {
   // No clue is dropped.
   claim every statement: Statement, event: Event {
-    if statement.cell.source == at and statement.is_from(source, delays) {
+    if statement.cell.source == at and statement.is_from(source, people, delays) {
       statement.has_limit(result, event, side)
     }
   }
 
   claim every limit in result {
-    limit.statement.cell.source == at and limit.statement.is_from(source, delays)
+    limit.statement.cell.source == at and limit.statement.is_from(source, people, delays)
   }
 
   claim every history: History {
-    if is_true(source, delays, history) { are_kept(result, side, history) }
+    if (every statement: Statement {
+      if statement.is_from(source, people, delays) { statement.is_true(history) }
+    }) {
+      are_kept(result, side, history)
+    }
   }
 
   var found = List<Limit>()
   for person, entry in source.entries {
     invariant every done: Statement, event: Event {
       if done.cell.source == at
-          and done.is_from(source, delays)
+          and done.is_from(source, people, delays)
           and not _rest.has(done.cell.person) {
         done.has_limit(found, event, side)
       }
     }
 
     spec before = found
-    for position, clue in entry.clues {
+    said = facts.of(entry, person, people)
+    for position, fact in said {
       invariant every limit in before { found.has(limit) }
       invariant every done: Statement, event: Event {
         if done.cell == Cell { person, source: at }
             and done.reading == source.reading
-            and entry.clues[..position].has(done.clue) {
+            and said[..position].has(done.fact) {
           done.has_limit(found, event, side)
         }
       }
 
       statement = Statement {
         cell: Cell { person, source: at },
-        clue,
+        fact,
         reading: source.reading,
         delays,
       }
 
-      if statement.limit(birth_of(person), side) is some(limit) { found.push(limit) }
-      if statement.limit(death_of(person), side) is some(limit) { found.push(limit) }
+      (one, other) = statement.events()
+      if statement.limit(one, side) is some(limit) { found.push(limit) }
+      if statement.limit(other, side) is some(limit) { found.push(limit) }
     }
   }
 
@@ -165,22 +190,23 @@ pub fn limits(grid: Grid, side: Side) -> List<Limit> {
 
   // They're the limits of the sources in use, and no others.
   claim every at, source in grid.sources {
-    source.is_set_aside or every limit in source_limits(source, at, grid.assumptions.delays, side) {
-      result.has(limit)
-    }
+    source.is_set_aside
+      or every limit in source_limits(source, at, grid.people, grid.assumptions.delays, side) {
+        result.has(limit)
+      }
   }
 
   claim every limit in result {
     any at, source in grid.sources {
       not source.is_set_aside
-        and source_limits(source, at, grid.assumptions.delays, side).has(limit)
+        and source_limits(source, at, grid.people, grid.assumptions.delays, side).has(limit)
     }
   }
 
   var found = List<Limit>()
   for at, source in grid.sources {
     if not source.is_set_aside {
-      found.append(source_limits(source, at, grid.assumptions.delays, side))
+      found.append(source_limits(source, at, grid.people, grid.assumptions.delays, side))
     }
   }
 

@@ -12,6 +12,8 @@ pub type Findings {
   pub readonly disputed: Map<Cell, Size>,
   // For each source, how many contradictions name it.
   pub readonly disputes: List<Int>,
+  // For each source, how many of its entries are NOT READ.
+  pub readonly unread: List<Int>,
 }
 
 pub fn Findings.of(grid: Grid) -> Findings {
@@ -73,6 +75,7 @@ pub fn Findings.of(grid: Grid) -> Findings {
   Findings {
     disputed: first_mentions(found),
     disputes: count_by_source(found, grid.sources.size),
+    unread: grid.sources.map(source => grid.unread_count(source)),
     ranges: found_ranges,
     contradictions: found,
   }

@@ -3,6 +3,7 @@ import unicode
 import ./assumptions { Assumptions }
 import ./clue { Reading }
 import ./entry { Entry }
+import ./facts
 import ./mistake { mistake }
 
 pub type PersonId = distinct Int where it >= 1
@@ -36,8 +37,6 @@ pub data Source {
   // Frozen, so that the versions that undo keeps share the columns that didn't change.
   entries: Frozen<Map<PersonId, Entry>> = Frozen.of(Map()),
 }
-
-pub fn Source.unread_count(self) -> Int { @entries.count((_, entry) => entry.problem is not none) }
 
 // Where a person's row meets a source's column.
 pub data Cell { person: PersonId, source: Size }
@@ -286,6 +285,15 @@ pub fn Grid.entry(self, cell: Cell) -> read Entry? {
   @sources[cell.source].entries.get(cell.person)
 }
 
+// Returns why the cell's entry is NOT READ, if it is.
+pub fn Grid.problem(self, cell: Cell) -> Text? {
+  facts.problem(try @entry(cell), cell.person, @people)
+}
+
+pub fn Grid.unread_count(self, source: Source) -> Int {
+  source.entries.count((person, entry) => facts.problem(entry, person, @people) is not none)
+}
+
 // Blank text empties the cell.
 pub fn Grid.transcribe(edit self, cell: Cell, text: Str) {
   require @people.has(cell.person)
@@ -298,6 +306,7 @@ pub fn Grid.transcribe(edit self, cell: Cell, text: Str) {
 
   if text.is_blank() { return @clear_entry(cell) }
   parsed = Entry.parse(text)
+  if facts.problem(parsed, cell.person, @people) is some(problem) { fail mistake(problem) }
   @sources[cell.source].entries.edit_value(entries => entries[cell.person] = parsed)
 }
 

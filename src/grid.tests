@@ -112,7 +112,7 @@ fn take_step(edit grid: Grid, edit model: Model, step: Step, key: Int) {
       model.entries[(model.rows[row].key, model.columns[at].key)] = text
     }
     :write_nonsense(row, at) if row < rows and at < columns => {
-      expect grid.transcribe(grid.cell(row, at), "40; widow") fails mistake.Mistake { .. }
+      expect grid.transcribe(grid.cell(row, at), "40; lodger") fails mistake.Mistake { .. }
     }
     :erase(row, at) if row < rows and at < columns => {
       grid.transcribe(grid.cell(row, at), " ")

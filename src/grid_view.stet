@@ -118,7 +118,7 @@ fn draw_source(edit frame: Frame, app: App, at: Size, x: Int, width: Size, rows:
 
 fn mark_of(app: App, cell: Cell) -> (Text, Style) {
   if app.findings.disputed.has(cell) { return ("! ", Style { color: :red }) }
-  if app.grid.entry(cell)?.problem is not none { return ("? ", caution) }
+  if app.grid.problem(cell) is not none { return ("? ", caution) }
   ("", Style {})
 }
 

@@ -53,7 +53,8 @@ fn age_to_carry(earliest: Limit, assumed: Lifespans) -> AgeLimit? {
   claim if result is some(age) { AgeLimit.beside(earliest) == age }
 
   age = try AgeLimit.beside(earliest)
-  is_definite = age.statement.clue.is_definite(age.statement.reading, age.statement.delays)
+  is_definite = age.statement.fact is :own(clue)
+    and clue.is_definite(age.statement.reading, age.statement.delays)
   if is_definite or assumed.circle_with(age) is not none { none } else { age }
 }
 

@@ -1,9 +1,10 @@
 // Puts the reasoning behind ranges and contradictions into words, for the screen and the export.
 import ./bounds
-import ./calendar { Day }
-import ./clue { Clue, Delays, Milestone }
+import ./calendar { Day, Range }
+import ./clue { Clue, Delays, Reading }
 import ./contradictions { Contradiction }
 import ./evidence { Limit, Side, Statement }
+import ./facts { Fact }
 import ./findings { Findings }
 import ./grid { Cell, Grid, PersonId, Role }
 import ./phrases
@@ -66,10 +67,13 @@ fn delay_text(clue: Clue, delays: Delays) -> Text? {
 }
 
 // Returns what an end of a statement's range rests on, besides its entry.
-fn support(statement: Statement, event: Event, side: Side) -> Text? {
-  :life(_, milestone) = event else return none
-  if side == :latest or not statement.clue.uses_delay(milestone) { return none }
-  delay_text(statement.clue, statement.delays)
+fn support(grid: Grid, statement: Statement, event: Event, side: Side) -> Text? {
+  match (statement.fact, event) {
+    (:own(clue), :life(_, milestone)) if side == :earliest and clue.uses_delay(milestone) =>
+      delay_text(clue, statement.delays)
+    (:marital(spouse, :widowed), _) => "{marriage_text(grid, statement.cell.person, spouse)}."
+    else => none
+  }
 }
 
 fn followed_by(sentence: Str, next: Text?) -> Text {
@@ -79,7 +83,7 @@ fn followed_by(sentence: Str, next: Text?) -> Text {
 fn limit_text(grid: Grid, limit: Limit) -> Text {
   reason = followed_by(
     quotation(grid, limit.statement.cell),
-    support(limit.statement, limit.event, limit.side),
+    support(grid, limit.statement, limit.event, limit.side),
   )
   "{reason} {conclusion(grid, limit.event, limit.side, limit.day)}"
 }
@@ -144,7 +148,7 @@ fn chain_lines(grid: Grid, chain: Chain, carry: fn(Gap, Side, Day) -> Day) -> Li
       if chain.ties.get(at + 1) is some(next) and given.has(next) { continue }
       "The steps above apply again, and tighten the limit each time round."
     } else if tie is :aged(age) and bounds.is_out_of_reach(gap, side, day) {
-      assumed = support(age.statement, bounds.end_of(gap, side), side.opposite())
+      assumed = support(grid, age.statement, bounds.end_of(gap, side), side.opposite())
       "{followed_by(age_text(grid, age), assumed)} It leaves none of the days that this entry allows."
     } else {
       tie_text(grid, tie)
@@ -252,17 +256,30 @@ pub fn parents_text(grid: Grid, id: PersonId) -> Text {
 // Says what an entry gives by itself, with its source's tolerance.
 pub fn meaning(grid: Grid, cell: Cell) -> Text {
   entry = grid.entry(cell) else return ""
-  if entry.problem is some(problem) { return "NOT READ. {problem.trim_suffix(".")}" }
+  if grid.problem(cell) is some(problem) { return "NOT READ. {problem.trim_suffix(".")}" }
 
   var parts = List<Text>()
-  for clue in entry.clues {
-    for (milestone, label) in [(Milestone.birth, "born"), (Milestone.death, "died")] {
-      range = clue.range(grid.sources[cell.source].reading, grid.assumptions.delays, milestone)
-      if range != calendar.Range {} { parts.push("{label} {range.text()}") }
+  for fact in facts.of(entry, cell.person, grid.people) {
+    for (label, range) in labeled_ranges(grid, fact, grid.sources[cell.source].reading) {
+      if range != Range {} { parts.push("{label} {range.text()}") }
     }
   }
 
   if parts.is_empty() { "no limits" } else { parts.join("; ") }
+}
+
+fn labeled_ranges(grid: Grid, fact: Fact, reading: Reading) -> [(Text, Range); 2] {
+  delays = grid.assumptions.delays
+  match fact {
+    :own(clue) => [
+      ("born", clue.range(reading, delays, :birth)),
+      ("died", clue.range(reading, delays, :death)),
+    ]
+    :marital(spouse, clue) => [
+      ("married {grid.label(spouse)}", clue.wedding(reading)),
+      ("{grid.label(spouse)} died", clue.spouses_death(reading)),
+    ]
+  }
 }
 
 fn entry_lines(grid: Grid, findings: Findings, id: PersonId) -> List<Line> {
@@ -281,7 +298,8 @@ fn entry_lines(grid: Grid, findings: Findings, id: PersonId) -> List<Line> {
       }
     )
     lines.push(Line { text: "By itself: {meaning(grid, cell)}.", depth: 1 })
-    for clue in entry.clues {
+    for fact in facts.of(entry, id, grid.people) {
+      :own(clue) = fact else continue
       lines.push(Line { text: delay_text(clue, grid.assumptions.delays) else continue, depth: 1 })
     }
   }

@@ -65,7 +65,7 @@ fn source_lines(grid: Grid, findings: Findings) -> List<Line> {
     }
 
     entries = source.entries.size.with_noun("entry", "entries")
-    unread = if source.unread_count() > 0 { " ({source.unread_count()} NOT READ)" } else { "" }
+    unread = if findings.unread[at] > 0 { " ({findings.unread[at]} NOT READ)" } else { "" }
     lines.push(Line { text: "{reasoning.citation(grid, at)}: {entries}{unread}, {standing}." })
   }
 

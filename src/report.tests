@@ -190,6 +190,17 @@ test "a wedding is limited by both spouses, and by a child of both" {
           [4] D (1900) says of William: "born 2 Feb 1831". So William was born on or before 2 Feb 1831.
           Ann married Thomas, and they are the mother and father of William. A birth is assumed to be at most 0 months before the parents' wedding. So Thomas and Ann married on or before 2 Feb 1831.
     """)
+
+  source(edit family, "E", "1900", [("Ann", "married 1832")])
+  expect arguments(family) == """
+    CONTRADICTION 1: William in [4] D doesn't fit Ann in [5] E
+      [5] E (1900) says of Ann: "married 1832". So Thomas and Ann married on or after 1 Jan 1832.
+      Ann married Thomas, and they are the mother and father of William. A birth is assumed to be at most 0 months before the parents' wedding. So William was born on or after 1 Jan 1832.
+      But [4] D (1900) says of William: "born 2 Feb 1831". So William was born on or before 2 Feb 1831.
+    """
+  family.assume(Assumptions { before_wedding: 12 })
+  expect arguments(family) == ""
+    and exported(family).contains("Married Ann: 1 Jan 1832 to 2 Feb 1832\n")
 }
 
 test "sharing a child doesn't make a marriage" {
@@ -202,4 +213,46 @@ test "sharing a child doesn't make a marriage" {
   expect exported(family).contains("Born: 2 Feb 1781 to 2 Feb 1817\n")
   marry(edit family, "Ann", "Thomas")
   expect exported(family).contains("Born: 2 Feb 1781 to 2 Feb 1810\n")
+}
+
+test "a wedding limits both spouses, and a widow's entry limits her husband's death" {
+  var family = Grid.new()
+  marry(edit family, "Thomas", "Ann")
+  source(edit family, "Register", "1830", [("Ann", "married 3 May 1830")])
+  expect exported(family).count("Born: 3 May 1720 to 3 May 1816\n") == 2
+  expect exported(family).count("Died: 3 May 1830 to 3 May 1926\n") == 2
+
+  source(edit family, "Census", "30 Mar 1851", [("Ann", "40; widow")])
+  (his, _) = exported(family).cut_text("PERSON: Ann")
+  expect his.contains("Died: 3 May 1830 to 30 Mar 1851\n")
+  expect his.contains(
+    `says of Ann: "40; widow". Ann married Thomas. So Thomas died on or before 30 Mar 1851.`
+  )
+
+  source(edit family, "Census", "7 Apr 1861", [("Thomas", "alive")])
+  expect arguments(family).contains("1: Ann in [2] Census doesn't fit Thomas in [3] Census")
+  expect Findings.of(family).disputed.keys().map(cell => (Int(cell.person), cell.source))
+    == [(2, 1), (1, 2)]
+  family.set_aside(1, true)
+  expect arguments(family) == "" and exported(family).contains("Died: 7 Apr 1861 to 3 May 1926\n")
+}
+
+test "widow isn't widened, and doesn't say that she was alive" {
+  var family = about_ann(["died 1840"])
+  marry(edit family, "Thomas", "Ann")
+  source(edit family, "Will", "1851", [("Ann", "widow")], 12)
+  expect arguments(family) == "" and exported(family).contains("Died: 1 Jan 1744 to 31 Dec 1851\n")
+  expect exported(family).contains("By itself: Thomas died on or before 31 Dec 1851.")
+}
+
+test "already married isn't widened, and a spouse can't have died as a child" {
+  var family = Grid.new()
+  marry(edit family, "Thomas", "Ann")
+  source(edit family, "Census", "30 Mar 1851", [("Ann", "already married")], 12)
+  expect exported(family).contains("Married Ann: on or before 30 Mar 1851\n")
+
+  source(edit family, "Stone", "1900", [("Ann", "died 1820 aged 10")])
+  expect arguments(family).contains("1: Ann in [2] Stone can't be true")
+  expect arguments(family)
+    .contains("Ann married Thomas, and the youngest age at marriage is assumed to be 14 years.")
 }

@@ -23,7 +23,8 @@ pub fn AgeLimit.beside(earliest: Limit) -> AgeLimit? {
   claim if result is some(age) { age.statement == earliest.statement }
 
   statement = earliest.statement
-  ages = try statement.clue.ages_at_death(statement.reading)
+  :own(clue) = statement.fact else return none
+  ages = try clue.ages_at_death(statement.reading)
   (birth, death) = (birth_of(statement.cell.person), death_of(statement.cell.person))
   var gap = match earliest.event {
     :life(_, :death) if ages.at_least > 0 => Gap { from: birth, to: death, months: ages.at_least }

@@ -64,7 +64,7 @@ fn kept_warnings(app: App) {
 }
 
 fn unread_warning(app: App) {
-  count = app.grid.sources.sum(source => source.unread_count())
+  count = app.findings.unread.sum()
   if count == 0 { return }
   ui.label(
     " NOT READ: {count.with_noun("entry", "entries")}, marked ?, will give no limits until corrected.",

@@ -440,3 +440,48 @@ test "an empty or doubtful wedding is flagged, however long the spouse's name is
     .contains("no day fits: not before 31 Mar 1834, yet not after 31 Dec 1830")
   expect desk.press("kk").contains("no day fits: not before 31 Mar 1834, yet not after 31 Dec 1830")
 }
+
+fn Desk.exported(self) -> Text { report.text(@app.grid.value, @app.findings.value) }
+
+test "a clue is read only while it fits exactly one marriage" {
+  var desk = Desk.new()
+  dated = "Married Ann Lee: 3 May 1830"
+  expect desk.press("pThomas\rMAnn Lee\rsBanns\r1830\r\r\rmarried 3 May 1830\r").contains(dated)
+  unread = desk.press("MMary Ann Lee\r")
+  expect unread.contains("NOT READ: 1 entry") and unread.contains("? married 3 May 1830")
+  expect unread.count("Ann Lee: at any time") == 2 and unread.contains("has several spouses")
+  expect desk.press("u").contains(dated) and not desk.press("").contains("NOT READ")
+  expect desk.press("r") == unread
+
+  expect desk.press("\r{clear_field}married (Lee) 3 May 1830\r")
+    .contains(`"Lee" fits several spouses of Thomas: Ann Lee, Mary Ann Lee.`)
+  named = desk.press("{clear_field}married (ann lee) 3 May 1830\r")
+  expect named.contains(dated) and named.contains("Married Mary Ann Lee: 3 May 1734 to 3 May 1926")
+
+  second = "married (Mary) 9 Jan 1840; widower (Ann Lee); full age"
+  expect desk.press("sRegister\r9 Jan 1840\r\r\r{second}\r")
+    .contains("Born: 9 Jan 1730 to 3 May 1816")
+  expect desk.press("j").contains("Died: 3 May 1830 to 9 Jan 1840")
+  expect desk.press("khx").contains("Born: 9 Jan 1730 to 9 Jan 1819")
+
+  renamed = desk.press("jjP{clear_field}Polly Lee\rkkl")
+  expect renamed.contains(`NOT READ. "Mary" fits no spouse of Thomas`)
+    and renamed.contains("Born: at any time")
+  expect desk.exported().contains("\"{second}\"") and desk.exported().contains("(1 NOT READ)")
+  expect grid_file.decode(grid_file.encode(desk.app.grid.value)) == desk.app.grid.value
+}
+
+test "a register's clue that's refused says why, and changes nothing" {
+  (moves, text, reason) = each(
+    ("", "married", "or else write already married"),
+    ("", "married before 1830 to 1832", "one date"),
+    ("", "baptised before 1810", "can't be before, after or by"),
+    ("", "widow (Bo)", `"Bo" fits no spouse of Ann`),
+    ("k", "widow", "Bo has no marriage"),
+  )
+  var desk = Desk.new()
+  desk.press("pBo\rpAnn\rMThomas\rsCensus\r1851\r\r\r40\r")
+  before = desk.app.grid.value
+  expect desk.press("{moves}\r{clear_field}{text}\r").contains(reason)
+  expect desk.app.grid.value == before
+}

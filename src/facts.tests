@@ -1,0 +1,91 @@
+// Makes any run of changes around a man and his wives, and sees whom his entry limits.
+import ./calendar
+import ./findings { Findings }
+import ./grid { Cell, Grid }
+import ./grid_file
+import ./helpers
+import ./premise
+
+type Pick = Int where 0 <= it <= 4
+
+const names: [Str; 5] = ["Ann", "Ann Lee", "Mary Ann Lee", "Polly", "Ann (Nan) [Lee; Leigh]"]
+
+const typed_names: [Str; 7] = [
+  "",
+  "Ann",
+  "Ann Lee",
+  "Lee",
+  "Polly",
+  "Ann #2",
+  "Ann (Nan) [Lee; Leigh]",
+]
+
+// A row counts from the one below his.
+type Change =
+  | add(name: Pick, is_wife: Bool)
+  | rename(row: Pick, name: Pick)
+  | remove(row: Pick)
+  | toggle_marriage(row: Pick)
+
+const thomas = PersonId(1)
+
+fn Change.apply(self, edit family: Grid) {
+  women = family.people.keys().filter(id => id != thomas)
+  match self {
+    :add(name, is_wife) => {
+      id = family.add_person(names[name])
+      if is_wife { family.marry(id, thomas) }
+    }
+    :rename(row, name) => family.rename_person(women.get(row) else return, names[name])
+    :remove(row) => family.remove_person(women.get(row) else return)
+    :toggle_marriage(row) => {
+      id = women.get(row) else return
+      if family.are_married(id, thomas) {
+        family.remove_marriage(id, thomas)
+      } else {
+        family.marry(id, thomas)
+      }
+    }
+  }
+}
+
+// The ticket's rule, in its own words.
+fn expected_wife(family: Grid, name: Str) -> PersonId? {
+  wives = family.spouses(thomas)
+  var fit = wives.filter(id => family.people[id].name == name or family.label(id) == name)
+  if fit.is_empty() { fit = wives.filter(id => family.label(id).contains(name)) }
+  if fit.size == 1 { fit[0] } else { none }
+}
+
+test "whatever is added, renamed or removed, a clue limits only the one wife that it fits" (
+  changes: List<Change>,
+) {
+  for name in typed_names {
+    var family = Grid.new()
+    helpers.source(edit family, "Register", "1840", [])
+    cell = Cell { person: family.add_person("Thomas"), source: 0 }
+    bracketed = if name.is_empty() { "" } else { "( {name.upper_ascii()})" }
+    text = "married {bracketed} 1830; widower {bracketed}"
+    family.restore_entry(cell, text)
+
+    for change in [Change.add(0, true)] + changes.first_items(15) {
+      change.apply(edit family)
+      (wife, findings) = (expected_wife(family, name), Findings.of(family))
+      expect family.entry(cell)?.text == text and (findings.unread[0] == 1) == (wife is none)
+      for id, _ in family.people {
+        for (event, year) in [
+          (premise.wedding_of(thomas, id), 1830),
+          (premise.death_of(id), 1840),
+        ] {
+          end = findings.ranges.range(event).latest
+          expect (end == calendar.date(year, 12, 31)) == (id == wife)
+          if wife is none { expect end is none }
+        }
+      }
+
+      var loaded = grid_file.decode(grid_file.encode(family)), is_refused = false
+      loaded.transcribe(cell, text) catch _ { is_refused = true }
+      expect loaded == family and is_refused == (wife is none)
+    }
+  }
+}

@@ -9,6 +9,11 @@ import ./helpers
 
 pub data Life { birth: Date, death: Date }
 
+// There's a life for each of a case's people, and a wedding for each of its couples.
+pub data Truth { lives: List<Life>, weddings: Map<Couple, Date> = Map() }
+
+pub data Couple { one: Size, other: Size } where one < other
+
 // A day, a month, a year or a run of those, and how it's written.
 pub data Span { first: Date, last: Date, text: Text }
 
@@ -25,11 +30,24 @@ pub type Says =
   | died_aged(Span, Age)
   | baptised(Span?, Age?)
   | buried(Span?, Age?)
+  | married(Spouse, Relation, Span)
+  | already_married(Spouse)
+  | widowed(Spouse)
+
+// The text is their name in brackets, or is empty.
+pub data Spouse { person: Size, couple: Couple, text: Text }
 
 // One cell. Its tolerance is in months.
 pub data Record { person: Size, dated: Span, tolerance: Int, says: List<Says> }
 pub data Link { child: Size, role: Role, parent: Size }
-pub data Case { size: Size, assumed: Assumptions, links: List<Link>, records: List<Record> }
+
+pub data Case {
+  size: Size,
+  assumed: Assumptions,
+  links: List<Link>,
+  couples: List<Couple> = [],
+  records: List<Record>,
+}
 
 // Where a source's own date or a baptism's is vague, the truth has one day on which the person was
 // both that age and alive. The ranges take the most generous day for each, as NOTES.md says. For
@@ -80,7 +98,8 @@ fn Record.is_alive_at(self, age: Age, days: [Date], life: Life, standard: Standa
   })
 }
 
-fn Record.bears_out(self, says: Says, life: Life, delays: Delays, standard: Standard) -> Bool {
+fn Record.bears_out(self, says: Says, truth: Truth, delays: Delays, standard: Standard) -> Bool {
+  life = truth.lives[@person]
   match says {
     :aged(age) => @is_alive_at(age, @days(none), life, standard)
     :deceased => life.death <= @dated.last
@@ -98,11 +117,15 @@ fn Record.bears_out(self, says: Says, life: Life, delays: Delays, standard: Stan
       @days(stated).any(on => life.death <= on <= last)
         and not (stated_age is some(age) and not age.holds(life.birth, life.death, @tolerance))
     }
+    :married(spouse, relation, span) =>
+      relation.holds(truth.weddings[spouse.couple], span, @tolerance)
+    :already_married(spouse) => truth.weddings[spouse.couple] <= @dated.last
+    :widowed(spouse) => truth.lives[spouse.person].death <= @dated.last
   }
 }
 
-fn Record.holds(self, life: Life, delays: Delays, standard: Standard) -> Bool {
-  @says.all(says => @bears_out(says, life, delays, standard))
+fn Record.holds(self, truth: Truth, delays: Delays, standard: Standard) -> Bool {
+  @says.all(says => @bears_out(says, truth, delays, standard))
 }
 
 fn Link.holds(self, lives: [Life], assumed: Assumptions) -> Bool {
@@ -118,11 +141,33 @@ fn Link.holds(self, lives: [Life], assumed: Assumptions) -> Bool {
     and born <= anniversary(parent.death, after_death)
 }
 
-pub fn Case.holds(self, lives: [Life], standard: Standard = :strict) -> Bool {
-  longest = @assumed.longest_life * 12
+fn Case.children(self, couple: Couple) -> List<Size> {
+  @links
+    .filter(link => link.parent == couple.one)
+    .map(link => link.child)
+    .filter(child => @links.any(link => link.child == child and link.parent == couple.other))
+}
+
+// Returns the first and the last day on which the couple could have married.
+fn Case.wedding_days(self, couple: Couple, lives: [Life]) -> (Date, Date) {
+  (one, other) = (lives[couple.one], lives[couple.other])
+  var last = min(one.death, other.death)
+  for child in @children(couple) {
+    last = min(last, anniversary(lives[child].birth, @assumed.before_wedding))
+  }
+
+  (anniversary(max(one.birth, other.birth), @assumed.youngest_spouse * 12), last)
+}
+
+pub fn Case.holds(self, truth: Truth, standard: Standard = :strict) -> Bool {
+  (lives, longest) = (truth.lives, @assumed.longest_life * 12)
   lives.all(life => life.birth <= life.death <= anniversary(life.birth, longest))
     and @links.all(link => link.holds(lives, @assumed))
-    and @records.all(record => record.holds(lives[record.person], @assumed.delays, standard))
+    and @couples.all(couple => {
+      (first, last) = @wedding_days(couple, lives)
+      first <= truth.weddings[couple] <= last
+    })
+    and @records.all(record => record.holds(truth, @assumed.delays, standard))
 }
 
 fn Says.text(self) -> Text {
@@ -137,7 +182,18 @@ fn Says.text(self) -> Text {
     :baptised(span, age) =>
       "baptised {span?.text else ""} {age?.text else ""}".words().list().join(" ")
     :buried(span, age) => "buried {span?.text else ""} {age?.text else ""}".words().list().join(" ")
+    :married(spouse, :within, span) => "married{spouse.text} {span.text}"
+    :married(spouse, relation, span) => "married{spouse.text} {relation.name} {span.text}"
+    :already_married(spouse) => "already married{spouse.text}"
+    :widowed(spouse) => "widow{spouse.text}"
   }
+}
+
+pub fn Record.mentions(self, couple: Couple) -> Bool {
+  @says.any(
+    says => says is :married(spouse, _, _) | :already_married(spouse) | :widowed(spouse)
+      and spouse.couple == couple
+  )
 }
 
 pub fn Record.text(self) -> Text { @says.map(says => says.text()).join("; ") }
@@ -151,6 +207,7 @@ pub fn Case.grid(self) -> Grid {
     helpers.link(edit family, "{link.child}", link.role, "{link.parent}")
   }
 
+  for couple in @couples { helpers.marry(edit family, "{couple.one}", "{couple.other}") }
   for at, record in @records {
     (name, text) = ("{record.person}", record.text())
     helpers.source(edit family, "{at}", record.dated.text, [(name[..], text[..])], record.tolerance)
@@ -285,7 +342,7 @@ pub type Kind = ordinary | graveyard | parish | churchyard
 
 // Returns a family, and what's said of it. One in `error_odds` of the false things that are drawn
 // is kept, or none if that's 0.
-pub fn some_case(seed: u64, error_odds: Size, kind: Kind = :ordinary) -> (Case, List<Life>) {
+pub fn some_case(seed: u64, error_odds: Size, kind: Kind = :ordinary) -> (Case, Truth) {
   match kind {
     :ordinary => some_ordinary_case(seed, error_odds)
     :graveyard => some_graveyard(seed, error_odds)
@@ -294,30 +351,102 @@ pub fn some_case(seed: u64, error_odds: Size, kind: Kind = :ordinary) -> (Case, 
   }
 }
 
-// Adds what the parish registers say.
-fn with_registers(
-  take drawn: (Case, List<Life>),
-  seed: u64,
-  error_odds: Size,
-) -> (Case, List<Life>) {
-  var rng = random.new(seed), case = drawn.0
-  lives = drawn.1
+// Adds marriages, and what the parish registers say.
+fn with_registers(take drawn: (Case, Truth), seed: u64, error_odds: Size) -> (Case, Truth) {
+  var rng = random.new(seed), case = drawn.0, truth = drawn.1
+  var records = List<Record>()
   case.assumed.delays = Delays { baptism: rng.below(15), burial: rng.below(3) }
-  for person, life in lives {
+  for person, life in truth.lives {
     for _ in 0..rng.below(4) {
-      record = some_register_record(edit rng, person, life, case.assumed.delays)
-      if record.holds(life, case.assumed.delays, :strict) or slips_in(edit rng, error_odds) {
-        case.records.push(record)
-      }
+      records.push(some_register_record(edit rng, person, life, case.assumed.delays))
     }
   }
 
-  (case, lives)
+  add_missing_parents(edit case, truth.lives)
+  add_marriages(edit rng, edit case, edit truth, error_odds)
+  for couple, wedding in truth.weddings {
+    for _ in 0..rng.below(3) {
+      records.push(some_marriage_record(edit rng, case, truth.lives, couple, wedding))
+    }
+  }
+
+  for record in records {
+    if record.holds(truth, case.assumed.delays, :strict) or slips_in(edit rng, error_odds) {
+      case.records.push(record)
+    }
+  }
+
+  (case, truth)
+}
+
+// Otherwise few children would have two.
+fn add_missing_parents(edit case: Case, lives: [Life]) {
+  for child in 0..case.size {
+    for parent in 0..case.size {
+      for role in Role.all {
+        link = Link { child, role, parent }
+        is_taken = case.links.any(
+          other => other.child == child and (other.role == role or other.parent == parent)
+        )
+        if not is_taken and link.holds(lives, case.assumed) { case.links.push(link) }
+      }
+    }
+  }
+}
+
+// Most parents marry, and so do some others, often on the first or the last day that they could.
+fn add_marriages(edit rng: Rng, edit case: Case, edit truth: Truth, error_odds: Size) {
+  oldest = if rng.below(6) == 0 {
+    case.assumed.longest_life
+  } else {
+    case.assumed.mother.youngest + 1
+  }
+
+  case.assumed.youngest_spouse = rng.below(oldest + 1)
+  case.assumed.before_wedding = rng.below(2) * rng.below(30)
+  for other in 0..case.size {
+    for one in 0..other {
+      couple = Couple { one, other }
+      if rng.below(4) >= if case.children(couple).is_empty() { 1 } else { 3 } { continue }
+      (first, last) = case.wedding_days(couple, truth.lives)
+      if first > last and not slips_in(edit rng, error_odds) { continue }
+      case.couples.push(couple)
+      truth.weddings[couple] =
+        [first, last, max(first, shifted(last, -rng.below(999)))][rng.below(3)]
+    }
+  }
+}
+
+fn some_marriage_record(
+  edit rng: Rng,
+  case: Case,
+  lives: [Life],
+  couple: Couple,
+  wedding: Date,
+) -> Record {
+  (person, other) = if rng.below(2) == 0 {
+    (couple.one, couple.other)
+  } else {
+    (couple.other, couple.one)
+  }
+
+  is_only = case.couples.count(each => each.one == person or each.other == person) == 1
+  spouse = Spouse { person: other, couple, text: if is_only { "" } else { " ({other})" } }
+  on = some_day_near(edit rng, wedding)
+  relation = Relation.all[rng.below(4)]
+  (says, written): (Says, Date) = match rng.below(4) {
+    0 => (:widowed(spouse), some_day_near(edit rng, lives[other].death))
+    1 => (:already_married(spouse), on)
+    else => (:married(spouse, relation, some_span_for(edit rng, relation, on)), on)
+  }
+
+  dated = some_span(edit rng, written)
+  Record { person, dated, tolerance: some_tolerance(edit rng), says: [says] }
 }
 
 fn slips_in(edit rng: Rng, odds: Int) -> Bool { odds > 0 and rng.below(odds) == 0 }
 
-fn some_ordinary_case(seed: u64, error_odds: Size) -> (Case, List<Life>) {
+fn some_ordinary_case(seed: u64, error_odds: Size) -> (Case, Truth) {
   var rng = random.new(seed), lives = List<Life>(), links = List<Link>(), records = List<Record>()
   size = 1 + rng.below(7)
   assumed = Assumptions {
@@ -338,7 +467,7 @@ fn some_ordinary_case(seed: u64, error_odds: Size) -> (Case, List<Life>) {
     records.push(Record { person, dated: year, tolerance: 720, says: [:born(:within, year)] })
     for _ in 0..rng.below(5) {
       record = some_record(edit rng, person, life)
-      if record.holds(life, assumed.delays, :strict) or slips_in(edit rng, error_odds) {
+      if record.holds(Truth { lives }, assumed.delays, :strict) or slips_in(edit rng, error_odds) {
         records.push(record)
       }
     }
@@ -353,12 +482,12 @@ fn some_ordinary_case(seed: u64, error_odds: Size) -> (Case, List<Life>) {
     }
   }
 
-  (Case { size, assumed, links, records }, lives)
+  (Case { size, assumed, links, records }, Truth { lives })
 }
 
 // Returns a tangled family of young parents, who die soon after their last child is born. Each has
 // gravestones that may be a little out, so the ages at death decide most of the ranges.
-fn some_graveyard(seed: u64, error_odds: Size) -> (Case, List<Life>) {
+fn some_graveyard(seed: u64, error_odds: Size) -> (Case, Truth) {
   var rng = random.new(seed), lives = List<Life>(), links = List<Link>(), records = List<Record>()
   ages = ParentAges { youngest: 1, oldest: 9 }
   assumed = Assumptions {
@@ -392,11 +521,11 @@ fn some_graveyard(seed: u64, error_odds: Size) -> (Case, List<Life>) {
       }
 
       record = Record { person, dated, tolerance: rng.below(4) / 3, says: [says] }
-      if record.holds(life, assumed.delays, :strict) or slips_in(edit rng, error_odds) {
+      if record.holds(Truth { lives }, assumed.delays, :strict) or slips_in(edit rng, error_odds) {
         records.push(record)
       }
     }
   }
 
-  (Case { size, assumed, links, records }, lives)
+  (Case { size, assumed, links, records }, Truth { lives })
 }

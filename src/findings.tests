@@ -2,7 +2,7 @@
 // families.tests.
 import time { Date }
 import ./calendar
-import ./families { Case, Kind, Life, Link, shifted, some_case }
+import ./families { Case, Couple, Kind, Life, Link, Truth, shifted, some_case }
 import ./grid { PersonId }
 
 fn as_date(end: calendar.Day?) -> Date {
@@ -11,12 +11,22 @@ fn as_date(end: calendar.Day?) -> Date {
     else panic("no such day")
 }
 
-// Returns the lives in which everything happens at that end of its range.
-fn extreme_lives(case: Case, findings: Findings, side: Side) -> List<Life> {
-  List.filled_by(case.size, person => Life {
+fn marriage_of(couple: Couple) -> premise.Marriage {
+  premise.Marriage.of(PersonId(couple.one + 1), PersonId(couple.other + 1))
+}
+
+// Returns the history in which everything happens at that end of its range.
+fn extreme(case: Case, findings: Findings, side: Side) -> Truth {
+  lives = List.filled_by(case.size, person => Life {
     birth: as_date(side.of(findings.ranges.range(premise.birth_of(PersonId(person + 1))))),
     death: as_date(side.of(findings.ranges.range(premise.death_of(PersonId(person + 1))))),
   })
+
+  weddings = Map.of(case.couples, couple => {
+    (couple, as_date(side.of(findings.ranges.range(:wedding(marriage_of(couple))))))
+  })
+
+  Truth { lives, weddings }
 }
 
 fn record_at(family: Grid, cell: Cell) -> Int {
@@ -27,14 +37,17 @@ test "true records never contradict each other, and the truth is inside the rang
   seed: u64,
   kind: Kind,
 ) {
-  (case, lives) = some_case(seed, 0, kind)
+  (case, truth) = some_case(seed, 0, kind)
   findings = Findings.of(case.grid())
-  expect case.holds(lives) and findings.contradictions.is_empty()
-  (earliest, latest) =
-    (extreme_lives(case, findings, :earliest), extreme_lives(case, findings, :latest))
-  for person, life in lives {
-    expect earliest[person].birth <= life.birth <= latest[person].birth
-    expect earliest[person].death <= life.death <= latest[person].death
+  expect case.holds(truth) and findings.contradictions.is_empty()
+  (earliest, latest) = (extreme(case, findings, :earliest), extreme(case, findings, :latest))
+  for person, life in truth.lives {
+    expect earliest.lives[person].birth <= life.birth <= latest.lives[person].birth
+    expect earliest.lives[person].death <= life.death <= latest.lives[person].death
+  }
+
+  for couple, wedding in truth.weddings {
+    expect earliest.weddings[couple] <= wedding <= latest.weddings[couple]
   }
 }
 
@@ -42,9 +55,7 @@ test "with no contradiction, both ends of every range are possible" (seed: u64, 
   (case, _) = some_case(seed, 6, kind)
   findings = Findings.of(case.grid())
   if not findings.contradictions.is_empty() { return }
-  for side in Side.all {
-    expect case.holds(extreme_lives(case, findings, side), :generous)
-  }
+  for side in Side.all { expect case.holds(extreme(case, findings, side), :generous) }
 }
 
 test "with no contradiction, the day beyond each end is impossible" (seed: u64, kind: Kind) {
@@ -52,16 +63,22 @@ test "with no contradiction, the day beyond each end is impossible" (seed: u64, 
   findings = Findings.of(case.grid())
   if not findings.contradictions.is_empty() { return }
   for (side, step) in [(Side.earliest, -1), (Side.latest, 1)] {
-    lives = extreme_lives(case, findings, side)
-    for person, life in lives {
+    truth = extreme(case, findings, side)
+    for person, life in truth.lives {
       for beyond in [
         Life { ..life, birth: shifted(life.birth, step) },
         Life { ..life, death: shifted(life.death, step) },
       ] {
-        var moved = copy lives
-        moved[person] = beyond
+        var moved = copy truth
+        moved.lives[person] = beyond
         expect not case.holds(moved, :generous)
       }
+    }
+
+    for couple, wedding in truth.weddings {
+      var moved = copy truth
+      moved.weddings[couple] = shifted(wedding, step)
+      expect not case.holds(moved, :generous)
     }
   }
 }
@@ -70,12 +87,17 @@ test "what a contradiction names is still contradictory by itself, and isn't the
   seed: u64,
   kind: Kind,
 ) {
-  (case, lives) = some_case(seed, 2, kind)
+  (case, truth) = some_case(seed, 2, kind)
   family = case.grid()
   for contradiction in Findings.of(family).contradictions {
+    records = contradiction.cells().map(cell => case.records[record_at(family, cell)])
+    marriages = contradiction.premises().filter_map(premise => premise.marriage())
     named = Case {
       ..case,
-      records: contradiction.cells().map(cell => case.records[record_at(family, cell)]),
+      records,
+      couples: case.couples.filter(couple => {
+        marriages.has(marriage_of(couple)) or records.any(record => record.mentions(couple))
+      }),
       links: contradiction.premises().flat_map(premise => premise.links()).map(link => Link {
         child: Int(link.child) - 1,
         role: link.role,
@@ -84,7 +106,7 @@ test "what a contradiction names is still contradictory by itself, and isn't the
     }
 
     expect named.links.all(link => case.links.has(link))
-    expect not named.holds(lives) and not Findings.of(named.grid()).contradictions.is_empty()
+    expect not named.holds(truth) and not Findings.of(named.grid()).contradictions.is_empty()
   }
 }
 
@@ -119,7 +141,8 @@ test "as sources are set aside one after another, no end of a range moves in" (
     after = Findings.of(family)
     expect after.disputes[..=source].sum() == 0
     for person in family.people.keys() {
-      for event in [premise.birth_of(person), premise.death_of(person)] {
+      weddings = family.spouses(person).map(spouse => premise.wedding_of(person, spouse))
+      for event in weddings + [premise.birth_of(person), premise.death_of(person)] {
         (was, now) = (before.ranges.range(event), after.ranges.range(event))
         if now.earliest is some(day) { expect was.earliest is some(bound) and day <= bound }
         if now.latest is some(day) { expect was.latest is some(bound) and day >= bound }
@@ -157,4 +180,24 @@ test "true records of every kind are drawn, with and without a tolerance" {
       record => record.says is [:aged(_), ..] and record.dated.first < record.dated.last
     ) >= 10
   }
+}
+
+test "the drawn parishes include every new clue, and marriages that clash or are impossible" {
+  texts = List
+    .filled_by(800, seed => some_case(u64(seed), 0, :parish).0.records)
+    .flat_map(drawn => drawn.map(record => record.text()))
+  for word in [
+    "baptised 1", "baptised aged", "buried 1", "buried aged", "married 1", "married (",
+    "married before", "already", "widow",
+  ] {
+    expect texts.count(text => text.contains(word)) >= 5
+  }
+
+  all = List.filled_by(400, seed => Findings.of(some_case(u64(seed), 2, :parish).0.grid()))
+  expect all.count(found => found.contradictions.is_empty()) > 20
+  through_parents = all
+    .flat_map(found => found.contradictions)
+    .filter(one => one.premises().any(premise => premise is :married_parents(_, _, _, _)))
+  expect through_parents.count(one => one.cells().is_empty()) >= 5
+  expect through_parents.count(one => one.cells().size >= 2) >= 5
 }

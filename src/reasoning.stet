@@ -123,7 +123,10 @@ fn premise_text(grid: Grid, premise: Premise) -> Text {
     :youngest_spouse(person, spouse, age) => "{marriage_text(grid, person, spouse)}, and the youngest age at marriage is assumed to be {years(age)}."
     :living_spouse(person, spouse) =>
       "{marriage_text(grid, person, spouse)}, and was alive on the day of the wedding."
-    :married_parents(child, mother, father, length) => "{marriage_text(grid, mother, father)}, and they are the mother and father of {grid.label(child)}. "
+    :married_parents(_, mother, father, length) => premise.links()
+        .map(link => link_text(grid, link))
+        .join(", ")
+      + ", and {marriage_text(grid, mother, father)}. "
       + "A birth is assumed to be at most {months(length)} before the parents' wedding."
   }
 }

@@ -84,12 +84,23 @@ test "the reasoning for each end arrives at the very day that the range shows" (
   family = families.some_case(seed, 2, kind).0.grid()
   findings = Findings.of(family)
   for id, person in family.people {
-    for (event, verb) in [(premise.birth_of(id), "was born"), (premise.death_of(id), "died")] {
+    weddings = person.spouses
+      .filter(spouse => id < spouse)
+      .map(spouse => (premise.wedding_of(id, spouse), "and {family.label(spouse)} married"))
+    for (event, verb) in weddings
+        + [(premise.birth_of(id), "was born"), (premise.death_of(id), "died")] {
       range = findings.ranges.range(event)
       for (side, word, end) in [
         (Side.earliest, "after", range.earliest),
         (Side.latest, "before", range.latest),
       ] {
+        // A marriage in an impossible loop carries no limits.
+        if end is none and event is :wedding(_) and not findings.ranges.loops.is_empty() {
+          expect text(bound_lines(family, findings, event, side))
+            == "Nothing gives the {side.name} day."
+          continue
+        }
+
         day = calendar.day_text(end else panic("a drawn range has two ends"))
         expect text(bound_lines(family, findings, event, side))
           .ends_with(" So {person.name} {verb} on or {word} {day}.")
@@ -117,6 +128,12 @@ test "the words for a contradiction quote just its entries, and give each of its
     for tie in contradiction.premises().flat_map(premise => premise.links()) {
       (parent, child) = (Int(tie.parent) - 1, Int(tie.child) - 1)
       expect text(lines).contains("{parent} is the {tie.role.name} of {child}")
+    }
+
+    for marriage in contradiction.premises().filter_map(premise => premise.marriage()) {
+      (one, other) = (Int(marriage.one) - 1, Int(marriage.other) - 1)
+      expect text(lines).contains("{one} married {other}")
+        or text(lines).contains("{other} married {one}")
     }
   }
 }

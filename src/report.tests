@@ -188,14 +188,14 @@ test "a wedding is limited by both spouses, and by a child of both" {
           Ann married Thomas, and the youngest age at marriage is assumed to be 14 years. So Thomas and Ann married on or after 3 May 1823.
         The latest day:
           [4] D (1900) says of William: "born 2 Feb 1831". So William was born on or before 2 Feb 1831.
-          Ann married Thomas, and they are the mother and father of William. A birth is assumed to be at most 0 months before the parents' wedding. So Thomas and Ann married on or before 2 Feb 1831.
+          Ann is the mother of William, Thomas is the father of William, and Ann married Thomas. A birth is assumed to be at most 0 months before the parents' wedding. So Thomas and Ann married on or before 2 Feb 1831.
     """)
 
   source(edit family, "E", "1900", [("Ann", "married 1832")])
   expect arguments(family) == """
     CONTRADICTION 1: William in [4] D doesn't fit Ann in [5] E
       [5] E (1900) says of Ann: "married 1832". So Thomas and Ann married on or after 1 Jan 1832.
-      Ann married Thomas, and they are the mother and father of William. A birth is assumed to be at most 0 months before the parents' wedding. So William was born on or after 1 Jan 1832.
+      Ann is the mother of William, Thomas is the father of William, and Ann married Thomas. A birth is assumed to be at most 0 months before the parents' wedding. So William was born on or after 1 Jan 1832.
       But [4] D (1900) says of William: "born 2 Feb 1831". So William was born on or before 2 Feb 1831.
     """
   family.assume(Assumptions { before_wedding: 12 })

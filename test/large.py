@@ -27,12 +27,12 @@ for n, year in enumerate(born):
         sources[year + age - 1500]["entries"].append({"person": n + 1, "says": f"aged {age}"})
 
 
-def export(folder):
+def export(folder, **extra):
     assumptions = {"mother": {"youngest": 14, "oldest": 50}, "father": {"youngest": 14, "oldest": 80},
                    "after_fathers_death": 10, "longest_life": 110}
     os.makedirs(folder)
     with open(f"{folder}/grid.json", "w") as file:
-        json.dump({"assumptions": assumptions, "people": people, "sources": sources}, file)
+        json.dump({"assumptions": assumptions, "people": people, "sources": sources, **extra}, file)
     command = [os.environ["PROGRAM"], folder, "--export"]
     return subprocess.run(command, check=True, capture_output=True, text=True, timeout=120).stdout
 
@@ -50,6 +50,24 @@ for says in [lambda n: f"died 1 Jul {born[n] + 70}",
 named = re.findall(rf"^CONTRADICTION .* and \[{SOURCES + 2}\] Roll disagree about Person (\d+)$",
                    export("stones"), re.MULTILINE)
 assert set(map(int, named)) == set(range(1, PEOPLE + 1, 5))
+del sources[SOURCES:]
+
+# Everyone is baptised. All parents marry a year before their first child, and one spouse's entry
+# names the other.
+weddings, register = {}, {n + 1: [f"baptised 8 Jun {year}"] for n, year in enumerate(born)}
+for n in range(PER_GENERATION, PEOPLE):
+    couple = tuple(sorted([people[n]["mother"], people[n]["father"]]))
+    weddings[couple] = min(weddings.get(couple, 9999), born[n] - 1)
+for (person, spouse), year in weddings.items():
+    register[person].append(f"married (Person {spouse}) 1 May {year}")
+
+marriages = [{"person": person, "spouse": spouse} for person, spouse in weddings]
+entries = [{"person": person, "says": "; ".join(clues)} for person, clues in register.items()]
+sources.append({**sources[-1], "entries": entries})
+report = export("registers", marriages=marriages)
+assert "There are no contradictions." in report and "NOT READ" not in report
+expected = [f"{spouse}: 1 May {year}" for couple, year in weddings.items() for spouse in couple]
+assert sorted(re.findall(r"^  Married Person (.*)$", report, re.MULTILINE)) == sorted(expected)
 del sources[SOURCES:]
 
 # One wrong entry, and fifty pairs of people who are each other's mother.

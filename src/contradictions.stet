@@ -166,7 +166,9 @@ fn argument_against(limit: Limit, side: Side, ranges: Ranges) -> Argument? {
   }
 
   other_side = side.opposite()
-  if side.allows(limit.day, try other_side.of(ranges.range(limit.event))) { return none }
+  if side.allows(limit.day, try ranges.day(Bound { event: limit.event }, other_side)) {
+    return none
+  }
 
   chain = try ranges.chain(limit.event, other_side)
   match side {

@@ -203,7 +203,9 @@ pub fn limits(grid: Grid, side: Side) -> List<Limit> {
     }
   }
 
+  // Most entries have one clue, which gives a limit or two on each side.
   var found = List<Limit>()
+  found.reserve(2 * grid.sources.sum(source => source.entries.size))
   for at, source in grid.sources {
     if not source.is_set_aside {
       found.append(source_limits(source, at, grid.people, grid.assumptions.delays, side))

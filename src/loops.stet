@@ -80,7 +80,7 @@ fn push_once(edit pushes: Map<Event, Push>, premises: [Premise], with_marriages:
     if not with_marriages and premise.marriage() is not none { continue }
     gap = premise.gap()
     months = (pushes.get(gap.from)?.months else 0) + gap.months
-    if months > (pushes.get(gap.to)?.months else 0) {
+    if months > 0 and months > (pushes.get(gap.to)?.months else 0) {
       pushes[gap.to] = Push { months, premise }
       has_moved = true
     }

@@ -29,6 +29,11 @@ pub data Statement { cell: Cell, fact: Fact, reading: Reading, delays: Delays }
 pub fn Statement.range(self, event: Event) -> Range {
   claim result == Range {} or event == @events().0 or event == @events().1
 
+  // A clue about a marriage limits only that wedding, or that spouse's death.
+  claim if @fact is :marital(spouse, clue) and result != Range {} {
+    event == if clue == :widowed { death_of(spouse) } else { wedding_of(@cell.person, spouse) }
+  }
+
   match (@fact, event) {
     (:own(clue), :life(person, milestone)) if person == @cell.person =>
       clue.range(@reading, @delays, milestone)
@@ -129,7 +134,9 @@ pub fn source_limits(
   }
 
   claim every limit in result {
-    limit.statement.cell.source == at and limit.statement.is_from(source, people, delays)
+    limit.side == side
+      and limit.statement.cell.source == at
+      and limit.statement.is_from(source, people, delays)
   }
 
   claim every history: History {
@@ -142,6 +149,12 @@ pub fn source_limits(
 
   var found = List<Limit>()
   for person, entry in source.entries {
+    invariant every limit in found {
+      limit.side == side
+        and limit.statement.cell.source == at
+        and limit.statement.is_from(source, people, delays)
+    }
+
     invariant every done: Statement, event: Event {
       if done.cell.source == at
           and done.is_from(source, people, delays)
@@ -153,10 +166,17 @@ pub fn source_limits(
     spec before = found
     said = facts.of(entry, person, people)
     for position, fact in said {
+      invariant every limit in found {
+        limit.side == side
+          and limit.statement.cell.source == at
+          and limit.statement.is_from(source, people, delays)
+      }
+
       invariant every limit in before { found.has(limit) }
       invariant every done: Statement, event: Event {
         if done.cell == Cell { person, source: at }
             and done.reading == source.reading
+            and done.delays == delays
             and said[..position].has(done.fact) {
           done.has_limit(found, event, side)
         }
@@ -207,6 +227,11 @@ pub fn limits(grid: Grid, side: Side) -> List<Limit> {
   var found = List<Limit>()
   found.reserve(2 * grid.sources.sum(source => source.entries.size))
   for at, source in grid.sources {
+    invariant every limit in found { limit.side == side and limit.statement.is_in_use(grid) }
+    invariant every done: Statement, event: Event {
+      if done.cell.source < at and done.is_in_use(grid) { done.has_limit(found, event, side) }
+    }
+
     if not source.is_set_aside {
       found.append(source_limits(source, at, grid.people, grid.assumptions.delays, side))
     }

@@ -48,6 +48,12 @@ pub type Grid {
   pub readonly sources: List<Source> = [],
   pub readonly assumptions: Assumptions = Assumptions {},
 }
+  // A marriage is between two people who are in the grid, and both of them list it.
+  claim every id, person in @people {
+    every spouse in person.spouses {
+      spouse != id and @people.get(spouse) is some(other) and other.spouses.has(id)
+    }
+  }
   // Only these touch a source. Each says which transcriptions it keeps.
   claim every method except [
     remove_person,
@@ -105,17 +111,33 @@ pub fn Grid.rename_person(edit self, id: PersonId, name: Str) {
   @find_namesakes()
 }
 
+fn Person.without(take self, gone: PersonId) -> Person {
+  claim every spouse: PersonId {
+    result.spouses.has(spouse) == (spouse != gone and (old @spouses).has(spouse))
+  }
+
+  if @mother == gone { @mother = none }
+  if @father == gone { @father = none }
+  @spouses.retain(spouse => spouse != gone)
+  self
+}
+
+fn everyone_but(gone: PersonId, people: People) -> People {
+  claim every id: PersonId { result.has(id) == (id != gone and people.has(id)) }
+  claim every id, person in result {
+    every spouse: PersonId {
+      person.spouses.has(spouse) == (spouse != gone and people[id].spouses.has(spouse))
+    }
+  }
+
+  Map.of(people.keys().filter(id => id != gone), id => (id, people[id].without(gone)))
+}
+
 // Their entries and marriages go too, and their children lose the link.
 pub fn Grid.remove_person(edit self, id: PersonId) {
   claim differ_only_in(@sources, old @sources, id, none)
 
-  @people.retain((other, _) => other != id)
-  for _, edit person in @people {
-    if person.mother == id { person.mother = none }
-    if person.father == id { person.father = none }
-    person.spouses.retain(spouse => spouse != id)
-  }
-
+  @people = everyone_but(id, @people)
   for source in 0..@sources.size { @clear_entry(Cell { person: id, source }) }
   @find_namesakes()
 }
@@ -206,10 +228,8 @@ pub fn Grid.marry(edit self, one: PersonId, other: PersonId) {
     fail mistake("{@label(one)} and {@label(other)} are already married.")
   }
 
-  for (id, spouse) in [(one, other), (other, one)] {
-    @people[id].spouses.push(spouse)
-    @people[id].spouses.sort()
-  }
+  @people[one].spouses = (@people[one].spouses + [other]).sorted()
+  @people[other].spouses = (@people[other].spouses + [one]).sorted()
 }
 
 pub fn Grid.remove_marriage(edit self, one: PersonId, other: PersonId) {

@@ -283,12 +283,33 @@ fn marriage_premises(
   people: People,
   assumed: Assumptions,
 ) -> List<Premise> {
+  proved require people.get(id) == person
+  claim every premise in result { premise.is_from(people, assumed) }
+  claim every premise: Premise {
+    if premise.is_from(people, assumed)
+        and premise.subject() == id
+        and premise.marriage() is not none {
+      result.has(premise)
+    }
+  }
+
   claim every history: History {
     are_true(result, history) == history.suits_marriages(id, person, people, assumed)
   }
 
   var found = List<Premise>()
-  for spouse in person.spouses {
+  for at, spouse in person.spouses {
+    invariant every done in person.spouses[..at] {
+      found.has(:youngest_spouse(id, done, assumed.youngest_spouse))
+        and found.has(:living_spouse(id, done))
+    }
+
+    invariant every history: History {
+      are_true(found, history) == every done in person.spouses[..at] {
+        assumed.allow_spouse(history.life(id), history.day(wedding_of(id, done)))
+      }
+    }
+
     // `Lifespans.assumed` looks for them in this order.
     found.push(:youngest_spouse(id, spouse, assumed.youngest_spouse))
     found.push(:living_spouse(id, spouse))

@@ -64,6 +64,8 @@ pub fn source(grid: Grid, at: Size) -> Form {
 const clue_help = """
   aged forty · 40-44 · 3 months · under 21 · over 21 · alive · deceased
   born 2 May 1810 · born before 1812 · died after 1860 · died 1880 aged 72
+  baptised · baptised 3 May 1810 aged 5 · buried aged 72 · full age · minor
+  married 1830 · married (Ann) by 1830 · already married · widower (Ann)
   Put ; between clues, and any other words in [square brackets].
   """
 

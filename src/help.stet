@@ -25,18 +25,50 @@ const text = """
   Clues
     40, aged forty, 40-44, 3 months    alive at that age on the source's date
     under 21, over 21                  over 21 includes 21
+    minor, full age                    the same as those two
     alive, deceased                    on the source's date
     born 2 May 1810, died Mar 1880     also 1810, or 1810 to 1812
     born before 1812, died after 1860  also by 1860
     died 3 May 1880 aged 72            the age at death
     40; born in 1810 [widow]           two clues, and a note
 
+  Baptisms and burials
+    baptised, buried                   on the source's date
+    baptised 3 May 1810, buried 1883   but not before, after or by a date
+    baptised 3 May 1810 aged 5         the age that day
+    buried aged 72                     the age at death
+    baptized, christened               the same as baptised
+    Press a to set the longest from birth to baptism, and from death to
+    burial. An age at baptism replaces the first.
+
+  Marriages
+    married 3 May 1830                 or any other date that born takes
+    already married                    on or before the source's date
+    widow, widower                     the spouse was dead by that date
+    married (Ann) 1830, widower (Ann)  names one of several spouses
+    Add the marriage with M first. A clue has to fit exactly one, by the
+    spouse's whole name, or failing that by a part. If a change leaves it
+    fitting none or several, its entry is NOT READ until it fits again.
+    Both spouses are alive at a wedding. Press a to set the youngest age at
+    marriage, and the longest that a birth precedes the parents' wedding.
+    The panel shows the weddings that it has room for, and w gives them all.
+
+  What can be missed
+    A tolerance widens stated dates and ages, and never an assumption or the
+    source's own date. A vague date takes its most generous day for each
+    limit, so an age at a baptism, or in a source, of 1851 can pass even if
+    the person died that year before reaching it.
+    Nothing is assumed between marriages, so two may overlap. widow doesn't
+    say that she was alive, and sharing a child doesn't make a marriage.
+    An entry that's NOT READ gives no limits, and nor do links and marriages
+    that are reported as impossible. One contradiction can hide another.
+
   Marks
     1810–1811   the years of the range; the panel gives the days
     1810–1811?  the range rests on an entry that's disputed
     conflict    no day fits
     ! aged 40   a contradiction names this entry
-    ? 40ish     this saved entry can't be read, and gives no limits
+    ? 40ish     this entry is NOT READ, and gives no limits
     2!          two contradictions name this source
   """
 

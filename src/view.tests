@@ -485,3 +485,11 @@ test "a register's clue that's refused says why, and changes nothing" {
   expect desk.press("{moves}\r{clear_field}{text}\r").contains(reason)
   expect desk.app.grid.value == before
 }
+
+test "the help covers the registers' clues, and none of its lines has to wrap" {
+  lines = help.page().lines
+  word =
+    each("M  ", "christened", "buried", "already married", "widower (Ann)", "full age", "missed")
+  expect lines.any(line => line.text.contains(word))
+  expect lines.all(line => tui.display_width(line.text) <= 75)
+}

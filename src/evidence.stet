@@ -61,6 +61,20 @@ pub spec fn Statement.is_true(self, history: History) -> Bool {
   }
 }
 
+// The claims that no clue is dropped go by a statement's ranges, so those have to be its clue's.
+pub proof fn a_statement_has_its_clues_ranges(statement: Statement) {
+  spec person = statement.cell.person
+  claim match statement.fact {
+    :own(clue) => statement.range(birth_of(person))
+        == clue.range(statement.reading, statement.delays, :birth)
+      and statement.range(death_of(person))
+        == clue.range(statement.reading, statement.delays, :death)
+    :marital(spouse, clue) => statement.range(wedding_of(spouse, person))
+        == clue.wedding(statement.reading)
+      and statement.range(death_of(spouse)) == clue.spouses_death(statement.reading)
+  }
+}
+
 spec fn Statement.is_from(self, source: Source, people: People, delays: Delays) -> Bool {
   @reading == source.reading
     and @delays == delays

@@ -163,12 +163,6 @@ pub fn source_limits(
 
   var found = List<Limit>()
   for person, entry in source.entries {
-    invariant every limit in found {
-      limit.side == side
-        and limit.statement.cell.source == at
-        and limit.statement.is_from(source, people, delays)
-    }
-
     invariant every done: Statement, event: Event {
       if done.cell.source == at
           and done.is_from(source, people, delays)

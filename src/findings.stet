@@ -95,8 +95,6 @@ fn first_mentions(found: [Contradiction]) -> Map<Cell, Size> {
 
   var marks = Map<Cell, Size>()
   for at, contradiction in found {
-    invariant are_marks_of(marks, found[..at])
-
     spec before = marks
     cells = contradiction.cells()
     for position, cell in cells {

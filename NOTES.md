@@ -1,7 +1,7 @@
 # Notes
 
 ## Open questions
-None.
+- Should a stated birth still excuse a late baptism while its source is set aside? It does, since bringing the assumed time back could narrow a range, against rule 4. To have the assumption again, clear that `born`, or put it in [square brackets].
 
 ## Rules that must always hold
 1. An age on a known date gives me a range of birthdays, exact to the day.
@@ -12,6 +12,8 @@ None.
 6. What I typed is kept as I typed it, and I'm told if it couldn't be saved.
 7. A save never destroys a grid.json that it finds something else has changed.
 8. A clue about a marriage limits only the one marriage, or spouse, that it fits, whatever I add, rename or remove.
+9. No limit or contradiction rests on the assumed time to the baptism of someone who has a stated birth.
+10. A baptism always rules out a later birth and an earlier death.
 
 ## Other rules
 - Every date is Gregorian. Julian and Old Style dates have to be converted before they're entered.
@@ -27,7 +29,8 @@ None.
 - A bare number at the start of a span of ages is in the first unit after it, so `1 to 18 months` starts at a month, and `2 to 3 years 6 months` at two years.
 - An age at death, widened by its source's tolerance, holds on the day that the person really died. So the death narrows the birth, the birth narrows the death, and those limits carry through the family.
 - An age at death carries a limit at most one day past the days that its own entry allows, which is enough to show a `conflict`. One that's too great for any life, or too small for a parent, is a contradiction, and that end of it gives only its entry's own limits.
-- Someone is alive at their baptism, and born at most the assumed time before it. An age in that clue is their age that day, and replaces the assumption.
+- Someone is alive at their baptism, and born at most the assumed time before it. An age in that clue is their age that day, and replaces the assumption. With no age, the baptism of someone who has a stated birth says only that they were alive that day.
+- A stated birth is `born` with a day, a month, a year or a span, in any cell of that person's row, whatever its tolerance, and even if it's disputed or set aside. Ages and entries that are `NOT READ` don't count. Nor do `born before`, `born after` and `born by`, even if two of them give both ends.
 - Someone dies on the day of their burial, or at most the assumed time before. An age in that clue is an age at death.
 - A baptism or a burial with no date is on its source's date, and `before`, `after` and `by` are refused. A date that's vague, or that a tolerance widens, takes its most generous day for each end of each range.
 - Any other age, in a source whose date isn't one exact day, takes the most generous day of that date for each end of each range. So does `alive` or `deceased`.

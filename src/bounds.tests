@@ -1,3 +1,4 @@
+import ./births
 import ./clue { Reading }
 import ./evidence
 import ./grid { Cell, Grid, PersonId }
@@ -14,7 +15,7 @@ fn limits_of(entries: [Str], side: Side) -> List<Limit> {
     family.transcribe(Cell { person: family.add_person("Ann"), source }, text)
   }
 
-  evidence.limits(family, side)
+  evidence.limits(family, births.stated(family), side)
 }
 
 fn Bounds.text(self, person: Int) -> Text {

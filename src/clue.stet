@@ -82,6 +82,17 @@ pub spec fn Clue.is_true(self, reading: Reading, delays: Delays, life: Life) -> 
   }
 }
 
+// `born before`, `born after` and `born by` leave an end open.
+pub fn Clue.is_stated_birth(self) -> Bool {
+  self is :born(Range { earliest: some(_), latest: some(_) })
+}
+
+// Returns how to take the clue for someone who has a stated birth. A baptism that gives no age may
+// then be at any age.
+pub fn Clue.excused(self) -> Clue {
+  if self is :baptised(stated, none) { :baptised(stated, Ages {}) } else { self }
+}
+
 // It doesn't give an age on a day that's in doubt, which would tie the birth to the death. A
 // baptism always gives an age, or else assumes one.
 pub fn Clue.is_definite(self, reading: Reading, delays: Delays) -> Bool {

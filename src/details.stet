@@ -74,7 +74,7 @@ fn cell_lines(app: App, cell: Cell) -> List<Line> {
   entry = grid.entry(cell) else return [Line { text: "{citation}: press Enter to type a clue." }]
   var lines: List<Line> = [
     Line { text: "{citation}: \"{entry.text}\"" },
-    Line { text: "By itself: {reasoning.meaning(grid, cell)}" },
+    Line { text: "By itself: {reasoning.meaning(grid, app.findings.value, cell)}" },
   ]
 
   if grid.sources[cell.source].is_set_aside {

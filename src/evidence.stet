@@ -1,4 +1,5 @@
 // The limits that the sources in use put on births, deaths and weddings.
+import ./births { StatedBirths }
 import ./calendar { Day, Range }
 import ./clue { Delays, Reading }
 import ./facts { Fact }
@@ -75,17 +76,23 @@ pub proof fn a_statement_has_its_clues_ranges(statement: Statement) {
   }
 }
 
-spec fn Statement.is_from(self, source: Source, people: People, delays: Delays) -> Bool {
+spec fn Statement.is_from(
+  self,
+  source: Source,
+  people: People,
+  stated: StatedBirths,
+  delays: Delays,
+) -> Bool {
   @reading == source.reading
     and @delays == delays
     and source.entries.get(@cell.person) is some(entry)
-    and facts.of(entry, @cell.person, people).has(@fact)
+    and facts.as_taken(entry, @cell.person, people, stated).has(@fact)
 }
 
 // The grid really says this in the statement's cell.
 spec fn Statement.is_in(self, grid: Grid) -> Bool {
   grid.sources.get(@cell.source) is some(source)
-    and @is_from(source, grid.people, grid.assumptions.delays)
+    and @is_from(source, grid.people, births.stated(grid), grid.assumptions.delays)
 }
 
 pub spec fn Statement.is_in_use(self, grid: Grid) -> Bool {
@@ -137,12 +144,13 @@ pub fn source_limits(
   source: Source,
   at: Size,
   people: People,
+  stated: StatedBirths,
   delays: Delays,
   side: Side,
 ) -> List<Limit> {
   // No clue is dropped.
   claim every statement: Statement, event: Event {
-    if statement.cell.source == at and statement.is_from(source, people, delays) {
+    if statement.cell.source == at and statement.is_from(source, people, stated, delays) {
       statement.has_limit(result, event, side)
     }
   }
@@ -150,12 +158,12 @@ pub fn source_limits(
   claim every limit in result {
     limit.side == side
       and limit.statement.cell.source == at
-      and limit.statement.is_from(source, people, delays)
+      and limit.statement.is_from(source, people, stated, delays)
   }
 
   claim every history: History {
     if (every statement: Statement {
-      if statement.is_from(source, people, delays) { statement.is_true(history) }
+      if statement.is_from(source, people, stated, delays) { statement.is_true(history) }
     }) {
       are_kept(result, side, history)
     }
@@ -165,19 +173,19 @@ pub fn source_limits(
   for person, entry in source.entries {
     invariant every done: Statement, event: Event {
       if done.cell.source == at
-          and done.is_from(source, people, delays)
+          and done.is_from(source, people, stated, delays)
           and not _rest.has(done.cell.person) {
         done.has_limit(found, event, side)
       }
     }
 
     spec before = found
-    said = facts.of(entry, person, people)
+    said = facts.as_taken(entry, person, people, stated)
     for position, fact in said {
       invariant every limit in found {
         limit.side == side
           and limit.statement.cell.source == at
-          and limit.statement.is_from(source, people, delays)
+          and limit.statement.is_from(source, people, stated, delays)
       }
 
       invariant every limit in before { found.has(limit) }
@@ -206,7 +214,8 @@ pub fn source_limits(
   found
 }
 
-pub fn limits(grid: Grid, side: Side) -> List<Limit> {
+pub fn limits(grid: Grid, stated: StatedBirths, side: Side) -> List<Limit> {
+  proved require identical(stated, births.stated(grid))
   claim every limit in result { limit.statement.is_in_use(grid) }
   claim every statement: Statement, event: Event {
     if statement.is_in_use(grid) { statement.has_limit(result, event, side) }
@@ -219,7 +228,9 @@ pub fn limits(grid: Grid, side: Side) -> List<Limit> {
   // They're the limits of the sources in use, and no others.
   claim every at, source in grid.sources {
     source.is_set_aside
-      or every limit in source_limits(source, at, grid.people, grid.assumptions.delays, side) {
+      or every limit in source_limits(
+        source, at, grid.people, stated, grid.assumptions.delays, side,
+      ) {
         result.has(limit)
       }
   }
@@ -227,7 +238,7 @@ pub fn limits(grid: Grid, side: Side) -> List<Limit> {
   claim every limit in result {
     any at, source in grid.sources {
       not source.is_set_aside
-        and source_limits(source, at, grid.people, grid.assumptions.delays, side).has(limit)
+        and source_limits(source, at, grid.people, stated, grid.assumptions.delays, side).has(limit)
     }
   }
 
@@ -241,7 +252,7 @@ pub fn limits(grid: Grid, side: Side) -> List<Limit> {
     }
 
     if not source.is_set_aside {
-      found.append(source_limits(source, at, grid.people, grid.assumptions.delays, side))
+      found.append(source_limits(source, at, grid.people, stated, grid.assumptions.delays, side))
     }
   }
 

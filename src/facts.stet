@@ -2,6 +2,7 @@
 //
 // The match is never stored. It's made afresh from today's names and marriages, so that no change
 // can leave a clue pointing at someone whom it doesn't fit.
+import ./births { StatedBirths }
 import ./clue { Clue, MarriageClue }
 import ./entry { Entry }
 import ./grid { Likeness, People, PersonId, name_key }
@@ -80,6 +81,18 @@ pub fn of(entry: Entry, person: PersonId, people: People) -> List<Fact> {
   }
 
   found
+}
+
+// Returns the facts that give limits, once a stated birth has excused a late baptism.
+pub fn as_taken(
+  entry: Entry,
+  person: PersonId,
+  people: People,
+  stated: StatedBirths,
+) -> List<Fact> {
+  said = of(entry, person, people)
+  if not stated.has(person) { return said }
+  said.map(fact => if fact is :own(clue) { Fact.own(clue.excused()) } else { fact })
 }
 
 // Returns why the entry isn't read, if it isn't.

@@ -47,6 +47,7 @@ pub data Case {
   links: List<Link>,
   couples: List<Couple> = [],
   records: List<Record>,
+  set_aside: List<Record> = [],
 }
 
 // Where a source's own date or a baptism's is vague, the truth has one day on which the person was
@@ -98,8 +99,26 @@ fn Record.is_alive_at(self, age: Age, days: [Date], life: Life, standard: Standa
   })
 }
 
-fn Record.bears_out(self, says: Says, truth: Truth, delays: Delays, standard: Standard) -> Bool {
-  life = truth.lives[@person]
+fn Record.states_birth_of(self, person: Size) -> Bool {
+  @person == person and @says.any(says => says is :born(:within, _))
+}
+
+pub fn Record.has_plain_baptism(self) -> Bool { @says.any(says => says is :baptised(_, none)) }
+
+pub fn Case.has_stated_birth(self, person: Size) -> Bool {
+  (@records + @set_aside).any(record => record.states_birth_of(person))
+}
+
+// Leaves just these records in use. A birth that excused one of their baptisms is kept, set aside.
+pub fn Case.with_only(self, take records: List<Record>) -> Case {
+  set_aside = records
+    .filter(record => record.has_plain_baptism())
+    .flat_map(baptism => @records.filter(other => other.states_birth_of(baptism.person)))
+  Case { ..self, records, set_aside }
+}
+
+fn Record.bears_out(self, says: Says, truth: Truth, case: Case, standard: Standard) -> Bool {
+  (life, delays) = (truth.lives[@person], case.assumed.delays)
   match says {
     :aged(age) => @is_alive_at(age, @days(none), life, standard)
     :deceased => life.death <= @dated.last
@@ -107,6 +126,8 @@ fn Record.bears_out(self, says: Says, truth: Truth, delays: Delays, standard: St
     :died(relation, span) => relation.holds(life.death, span, @tolerance)
     :died_aged(span, age) => Relation.within.holds(life.death, span, @tolerance)
       and age.holds(life.birth, life.death, @tolerance)
+    :baptised(stated, none) if case.has_stated_birth(@person) =>
+      @days(stated).any(on => life.birth <= on <= life.death)
     :baptised(stated, none) => {
       last = min(life.death, anniversary(life.birth, delays.baptism))
       @days(stated).any(on => life.birth <= on <= last)
@@ -124,8 +145,8 @@ fn Record.bears_out(self, says: Says, truth: Truth, delays: Delays, standard: St
   }
 }
 
-fn Record.holds(self, truth: Truth, delays: Delays, standard: Standard) -> Bool {
-  @says.all(says => @bears_out(says, truth, delays, standard))
+fn Record.holds(self, truth: Truth, case: Case, standard: Standard) -> Bool {
+  @says.all(says => @bears_out(says, truth, case, standard))
 }
 
 fn Link.holds(self, lives: [Life], assumed: Assumptions) -> Bool {
@@ -167,7 +188,7 @@ pub fn Case.holds(self, truth: Truth, standard: Standard = :strict) -> Bool {
       (first, last) = @wedding_days(couple, lives)
       first <= truth.weddings[couple] <= last
     })
-    and @records.all(record => record.holds(truth, @assumed.delays, standard))
+    and @records.all(record => record.holds(truth, self, standard))
 }
 
 fn Says.text(self) -> Text {
@@ -208,9 +229,13 @@ pub fn Case.grid(self) -> Grid {
   }
 
   for couple in @couples { helpers.marry(edit family, "{couple.one}", "{couple.other}") }
-  for at, record in @records {
+  for at, record in @records + @set_aside {
     (name, text) = ("{record.person}", record.text())
     helpers.source(edit family, "{at}", record.dated.text, [(name[..], text[..])], record.tolerance)
+    if at >= @records.size {
+      column = family.sources.find_where(source => source.title == "{at}") else panic("it's added")
+      family.set_aside(column, true)
+    }
   }
 
   family
@@ -357,6 +382,8 @@ fn with_registers(take drawn: (Case, Truth), seed: u64, error_odds: Size) -> (Ca
   var records = List<Record>()
   case.assumed.delays = Delays { baptism: rng.below(15), burial: rng.below(3) }
   for person, life in truth.lives {
+    // Everyone comes with a stated birth, which would leave no baptism under the assumption.
+    if rng.below(2) == 0 { unstate_births(edit case, person) }
     for _ in 0..rng.below(4) {
       records.push(some_register_record(edit rng, person, life, case.assumed.delays))
     }
@@ -371,12 +398,26 @@ fn with_registers(take drawn: (Case, Truth), seed: u64, error_odds: Size) -> (Ca
   }
 
   for record in records {
-    if record.holds(truth, case.assumed.delays, :strict) or slips_in(edit rng, error_odds) {
+    if record.holds(truth, case, :strict) or slips_in(edit rng, error_odds) {
       case.records.push(record)
     }
   }
 
   (case, truth)
+}
+
+// Says the same of the person's birth with `after` and `by`.
+fn unstate_births(edit case: Case, person: Size) {
+  for edit record in case.records {
+    if record.person != person { continue }
+    record.says = record.says.flat_map(says => says.unstated())
+  }
+}
+
+fn Says.unstated(self) -> List<Says> {
+  :born(:within, span) = self else return [self]
+  eve = shifted(span.first, -1)
+  [:born(:after, Span { first: eve, last: eve, text: "{eve}" }), :born(:by, span)]
 }
 
 // Otherwise few children would have two.
@@ -467,7 +508,8 @@ fn some_ordinary_case(seed: u64, error_odds: Size) -> (Case, Truth) {
     records.push(Record { person, dated: year, tolerance: 720, says: [:born(:within, year)] })
     for _ in 0..rng.below(5) {
       record = some_record(edit rng, person, life)
-      if record.holds(Truth { lives }, assumed.delays, :strict) or slips_in(edit rng, error_odds) {
+      if record.holds(Truth { lives }, Case { size, assumed, links, records }, :strict)
+          or slips_in(edit rng, error_odds) {
         records.push(record)
       }
     }
@@ -521,7 +563,8 @@ fn some_graveyard(seed: u64, error_odds: Size) -> (Case, Truth) {
       }
 
       record = Record { person, dated, tolerance: rng.below(4) / 3, says: [says] }
-      if record.holds(Truth { lives }, assumed.delays, :strict) or slips_in(edit rng, error_odds) {
+      if record.holds(Truth { lives }, Case { size, assumed, links, records }, :strict)
+          or slips_in(edit rng, error_odds) {
         records.push(record)
       }
     }

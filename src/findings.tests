@@ -93,8 +93,7 @@ test "what a contradiction names is still contradictory by itself, and isn't the
     records = contradiction.cells().map(cell => case.records[record_at(family, cell)])
     marriages = contradiction.premises().filter_map(premise => premise.marriage())
     named = Case {
-      ..case,
-      records,
+      ..case.with_only(records),
       couples: case.couples.filter(couple => {
         marriages.has(marriage_of(couple)) or records.any(record => record.mentions(couple))
       }),
@@ -121,8 +120,8 @@ test "any entry that disagrees with another, or with itself, is named" (seed: u6
   for at, record in case.records {
     if disputed.has(at) { continue }
     for other in disputed + [at] {
-      pair = Case { ..case, records: [record, case.records[other]] }
-      alone = Case { ..case, records: [case.records[other]] }
+      pair = case.with_only([record, case.records[other]])
+      alone = case.with_only([case.records[other]])
       if other == at or Findings.of(alone.grid()).contradictions.is_empty() {
         expect Findings.of(pair.grid()).contradictions.is_empty()
       }
@@ -200,4 +199,20 @@ test "the drawn parishes include every new clue, and marriages that clash or are
     .filter(one => one.premises().any(premise => premise is :married_parents(_, _, _, _)))
   expect through_parents.count(one => one.cells().is_empty()) >= 5
   expect through_parents.count(one => one.cells().size >= 2) >= 5
+}
+
+test "the drawn parishes include baptisms under the assumption, and late ones that are excused" {
+  var assumed = 0, late = 0
+  for seed in 0..400 {
+    (case, truth) = some_case(u64(seed), 0, :parish)
+    for record in case.records.filter(record => record.has_plain_baptism()) {
+      if not case.has_stated_birth(record.person) {
+        assumed += 1
+      } else if record.dated.first > shifted(truth.lives[record.person].birth, 500) {
+        late += 1
+      }
+    }
+  }
+
+  expect assumed >= 100 and late >= 10
 }

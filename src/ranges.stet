@@ -1,4 +1,5 @@
 // The range of each birth, death and wedding, from the whole grid.
+import ./births { StatedBirths }
 import ./bounds { Bound, Bounds }
 import ./calendar { Day, Range }
 import ./evidence { Limit, Side, Statement }
@@ -25,6 +26,7 @@ pub type Ranges {
   // The family links and marriages that were left out, as `loops.untangle` found them.
   pub readonly loops: List<List<Premise>>,
   premises: List<Premise>,
+  pub readonly stated_births: StatedBirths,
   pub readonly ages: DeathAges,
   // One for each premise, and then one for each age that's carried.
   gaps: List<Gap>,
@@ -110,16 +112,18 @@ pub fn Ranges.of(grid: Grid) -> Ranges {
   claim result.draws_on(grid)
   claim result.ages == DeathAges.of(result.earliest.limits, family_of(grid).usable)
   claim result.gaps == gaps_of(family_of(grid).usable, result.ages.carried)
-  claim result.earliest.limits == evidence.limits(grid, :earliest)
-  claim result.latest.limits == evidence.limits(grid, :latest)
+  claim identical(result.stated_births, births.stated(grid))
+  claim result.earliest.limits == evidence.limits(grid, births.stated(grid), :earliest)
+  claim result.latest.limits == evidence.limits(grid, births.stated(grid), :latest)
   claim result.earliest.is_solved(:earliest, result.gaps)
     and result.latest.is_solved(:latest, result.gaps)
 
   family = family_of(grid)
-  limits = evidence.limits(grid, :earliest)
+  stated_births = births.stated(grid)
+  limits = evidence.limits(grid, stated_births, :earliest)
   ages = DeathAges.of(limits, family.usable)
   gaps = gaps_of(family.usable, ages.carried)
-  latest = settle(evidence.limits(grid, :latest), :latest, gaps)
+  latest = settle(evidence.limits(grid, stated_births, :latest), :latest, gaps)
   prove every age in ages.carried { age.statement.is_in_use(grid) }
   prove every history: History {
     if is_true(grid, history) {
@@ -147,7 +151,15 @@ pub fn Ranges.of(grid: Grid) -> Ranges {
   }
 
   earliest = settle(limits, :earliest, gaps)
-  Ranges { loops: family.loops, premises: family.usable, ages, gaps, earliest, latest }
+  Ranges {
+    loops: family.loops,
+    premises: family.usable,
+    stated_births,
+    ages,
+    gaps,
+    earliest,
+    latest,
+  }
 }
 
 pub fn Ranges.range(self, event: Event) -> Range {

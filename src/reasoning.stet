@@ -66,6 +66,11 @@ fn delay_text(clue: Clue, delays: Delays) -> Text? {
   }
 }
 
+fn excuse_text(grid: Grid, source: Size) -> Text {
+  standing = if grid.sources[source].is_set_aside { ", even though it's set aside" } else { "" }
+  "The assumed time to a baptism isn't applied, since {citation(grid, source)} states the birth{standing}."
+}
+
 // Returns what an end of a statement's range rests on, besides its entry.
 fn support(grid: Grid, statement: Statement, event: Event, side: Side) -> Text? {
   match (statement.fact, event) {
@@ -257,12 +262,12 @@ pub fn parents_text(grid: Grid, id: PersonId) -> Text {
 }
 
 // Says what an entry gives by itself, with its source's tolerance.
-pub fn meaning(grid: Grid, cell: Cell) -> Text {
+pub fn meaning(grid: Grid, findings: Findings, cell: Cell) -> Text {
   entry = grid.entry(cell) else return ""
   if grid.problem(cell) is some(problem) { return "NOT READ. {problem.trim_suffix(".")}" }
 
   var parts = List<Text>()
-  for fact in facts.of(entry, cell.person, grid.people) {
+  for fact in facts.as_taken(entry, cell.person, grid.people, findings.ranges.stated_births) {
     for (label, range) in labeled_ranges(grid, fact, grid.sources[cell.source].reading) {
       if range != Range {} { parts.push("{label} {range.text()}") }
     }
@@ -300,10 +305,16 @@ fn entry_lines(grid: Grid, findings: Findings, id: PersonId) -> List<Line> {
         Line { text: "{quoted}." }
       }
     )
-    lines.push(Line { text: "By itself: {meaning(grid, cell)}.", depth: 1 })
+    lines.push(Line { text: "By itself: {meaning(grid, findings, cell)}.", depth: 1 })
     for fact in facts.of(entry, id, grid.people) {
       :own(clue) = fact else continue
-      lines.push(Line { text: delay_text(clue, grid.assumptions.delays) else continue, depth: 1 })
+      note = if findings.ranges.stated_births.get(id) is some(stating) and clue.excused() != clue {
+        some(excuse_text(grid, stating))
+      } else {
+        delay_text(clue, grid.assumptions.delays)
+      }
+
+      lines.push(Line { text: note else continue, depth: 1 })
     }
   }
 

@@ -122,12 +122,12 @@ fn arguments(family: Grid) -> Text {
   exported(family).split_text("\n\n").filter(part => part.starts_with("CONTRADICTION")).join("\n")
 }
 
-test "a late baptism is a contradiction, unless more is assumed or it gives an age" {
-  var family = about_ann(["baptised 3 May 1810", "born 1 Feb 1805"])
+test "with no stated birth, a late baptism is a contradiction, unless more is assumed or it gives an age" {
+  var family = about_ann(["baptised 3 May 1810", "born by 1 Feb 1805"])
   expect arguments(family) == """
     CONTRADICTION 1: [1] A and [2] B disagree about Ann
       [1] A (1900) says of Ann: "baptised 3 May 1810". A baptism is assumed to be at most 12 months after the birth. So Ann was born on or after 3 May 1809.
-      But [2] B (1900) says of Ann: "born 1 Feb 1805". So Ann was born on or before 1 Feb 1805.
+      But [2] B (1900) says of Ann: "born by 1 Feb 1805". So Ann was born on or before 1 Feb 1805.
     """
   family.assume(Assumptions { delays: Delays { baptism: 63 } })
   expect arguments(family).contains("at most 63 months")

@@ -471,6 +471,22 @@ test "a clue is read only while it fits exactly one marriage" {
   expect grid_file.decode(grid_file.encode(desk.app.grid.value)) == desk.app.grid.value
 }
 
+test "a stated birth excuses a baptism only while its entry is there, and is read" {
+  var desk = Desk.new()
+  desk.press("pAnn\rMThomas\rsRegister\r3 May 1810\r\r\rbaptised\r")
+  excused = desk.press("sBible\r1830\r\r\rborn 1 Feb 1805; married 1830\rh")
+  expect excused.contains("Born: 1 Feb 1805  ")
+  expect excused.contains("By itself: born on or before 3 May 1810; died on or after 3 May 1810")
+  expect desk.press("w\x1b[F").contains("isn't applied, since [2] Bible")
+
+  unread = desk.press("qMThomas\r")
+  expect unread.contains("Born: 3 May 1809 to 3 May 1810")
+  expect unread.contains("By itself: born 3 May 1809 to 3 May 1810;")
+  expect desk.exported().contains("(1 NOT READ)")
+  expect desk.press("u").contains("Born: 1 Feb 1805  ")
+  expect desk.press("ld").contains("Born: 3 May 1809 to 3 May 1810")
+}
+
 test "a register's clue that's refused says why, and changes nothing" {
   (moves, text, reason) = each(
     ("", "married", "or else write already married"),

@@ -39,7 +39,10 @@ const text = """
     buried aged 72                     the age at death
     baptized, christened               the same as baptised
     Press a to set the longest from birth to baptism, and from death to
-    burial. An age at baptism replaces the first.
+    burial. An age at baptism replaces the first. Nor is the first applied
+    to anyone who has a stated birth: born with a day, a month, a year or a
+    span, in any source, even one that's set aside. Ages, entries that are
+    NOT READ, and born before, after or by don't count.
 
   Marriages
     married 3 May 1830                 or any other date that born takes

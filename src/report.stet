@@ -43,7 +43,7 @@ fn assumption_lines(assumed: Assumptions) -> List<Line> {
     },
     Line { text: "A life lasts at most {years(assumed.longest_life)}." },
     Line {
-      text: "A baptism is at most {months(assumed.delays.baptism)} after the birth, unless it gives an age.",
+      text: "A baptism is at most {months(assumed.delays.baptism)} after the birth, unless it gives an age, or any source states the birth, even one that's set aside.",
     },
     Line { text: "A burial is at most {months(assumed.delays.burial)} after the death." },
     Line {

@@ -13,7 +13,7 @@ test "the report has the assumptions, the sources, the contradictions and every 
     "  A mother is 14 to 50 years older than her child, and is alive on the day of the birth.",
     "  A father is 14 to 80 years older than his child, and dies no more than 10 months before the birth.",
     "  A life lasts at most 110 years.",
-    "  A baptism is at most 12 months after the birth, unless it gives an age.",
+    "  A baptism is at most 12 months after the birth, unless it gives an age, or any source states the birth, even one that's set aside.",
     "  A burial is at most 1 month after the death.",
     "  Both spouses are alive at their wedding, and at least 14 years old.",
     "  A birth is at most 0 months before the parents' wedding.",

@@ -504,8 +504,16 @@ test "a register's clue that's refused says why, and changes nothing" {
 
 test "the help covers the registers' clues, and none of its lines has to wrap" {
   lines = help.page().lines
-  word =
-    each("M  ", "christened", "buried", "already married", "widower (Ann)", "full age", "missed")
+  word = each(
+    "M  ",
+    "christened",
+    "buried",
+    "already married",
+    "widower (Ann)",
+    "full age",
+    "stated birth",
+    "missed",
+  )
   expect lines.any(line => line.text.contains(word))
   expect lines.all(line => tui.display_width(line.text) <= 75)
 }

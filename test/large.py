@@ -70,6 +70,17 @@ expected = [f"{spouse}: 1 May {year}" for couple, year in weddings.items() for s
 assert sorted(re.findall(r"^  Married Person (.*)$", report, re.MULTILINE)) == sorted(expected)
 del sources[SOURCES:]
 
+# Everyone is baptised at five, and a Bible states every birth but each fifth.
+for entries in [[{"person": n + 1, "says": f"baptised {year + 5}"} for n, year in enumerate(born)],
+                [{"person": n + 1, "says": f"born {year}"} for n, year in enumerate(born) if n % 5]]:
+    sources.append({**sources[-1], "entries": entries})
+
+report = export("late")
+named = re.findall(r"^CONTRADICTION .* disagree about Person (\d+)$", report, re.MULTILINE)
+assert set(map(int, named)) == set(range(1, PEOPLE + 1, 5))
+assert report.count(f"isn't applied, since [{SOURCES + 2}] Roll") == PEOPLE * 4 // 5
+del sources[SOURCES:]
+
 # One wrong entry, and fifty pairs of people who are each other's mother.
 sources[-1]["entries"].append({"person": 1, "says": "born 1510"})
 for n in range(PEOPLE - 100, PEOPLE, 2):

@@ -90,6 +90,17 @@ pub fn Clue.is_stated_birth(self) -> Bool {
 // Returns how to take the clue for someone who has a stated birth. A baptism that gives no age may
 // then be at any age.
 pub fn Clue.excused(self) -> Clue {
+  claim if self is not :baptised(_, none) { result == self }
+
+  // It says just that the person was alive that day.
+  claim every reading: Reading, delays: Delays, life: Life {
+    if self is :baptised(stated, none) {
+      result.is_true(reading, delays, life) == any on: Day {
+        reading.allows(stated, on) and life.birth <= on <= life.death
+      }
+    }
+  }
+
   if self is :baptised(stated, none) { :baptised(stated, Ages {}) } else { self }
 }
 
@@ -226,6 +237,20 @@ pub proof fn a_definite_clue_is_exact(clue: Clue, reading: Reading, delays: Dela
   claim clue.is_true(reading, delays, life)
     == (clue.range(reading, delays, :birth).has(life.birth)
       and clue.range(reading, delays, :death).has(life.death))
+}
+
+pub proof fn a_baptism_rules_out_a_later_birth_and_an_earlier_death(
+  stated: Period?,
+  age: Ages?,
+  reading: Reading,
+  delays: Delays,
+) {
+  spec baptism = Clue.baptised(stated, age)
+  claim every clue in [baptism, baptism.excused()] {
+    clue.range(reading, delays, :birth).latest is some(latest)
+      and latest <= reading.days(stated).last
+      and clue.range(reading, delays, :death).earliest == reading.days(stated).first
+  }
 }
 
 // What a document can say about one of a person's marriages.

@@ -1,6 +1,6 @@
 // The limits that the sources in use put on births, deaths and weddings.
 import ./births { StatedBirths }
-import ./calendar { Day, Range }
+import ./calendar { Day, Months, Range }
 import ./clue { Delays, Reading }
 import ./facts { Fact }
 import ./grid { Cell, Grid, People, Source }
@@ -97,6 +97,21 @@ spec fn Statement.is_in(self, grid: Grid) -> Bool {
 
 pub spec fn Statement.is_in_use(self, grid: Grid) -> Bool {
   @is_in(grid) and not grid.sources[@cell.source].is_set_aside
+}
+
+// Limits and contradictions come only from statements in use. If the birth is stated, any other
+// time to a baptism would do as well in those.
+pub proof fn a_stated_birth_leaves_out_the_assumed_time(
+  statement: Statement,
+  grid: Grid,
+  baptism: Months,
+) {
+  require statement.is_in_use(grid)
+  require births.stated(grid).has(statement.cell.person)
+
+  spec other = Statement { ..statement, delays: Delays { ..statement.delays, baptism } }
+  claim every event: Event { other.range(event) == statement.range(event) }
+  claim every history: History { other.is_true(history) == statement.is_true(history) }
 }
 
 // Every clue in the cell is true.

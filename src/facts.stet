@@ -31,7 +31,7 @@ spec fn fits_only(people: People, person: PersonId, name: Text?, spouse: PersonI
   }
 }
 
-spec fn all_fit(entry: Entry, person: PersonId, people: People) -> Bool {
+pub spec fn all_fit(entry: Entry, person: PersonId, people: People) -> Bool {
   every said in entry.marriage_clues {
     any spouse: PersonId { fits_only(people, person, said.name, spouse) }
   }
@@ -90,6 +90,12 @@ pub fn as_taken(
   people: People,
   stated: StatedBirths,
 ) -> List<Fact> {
+  claim result.size == of(entry, person, people).size
+  claim every at, fact in of(entry, person, people) {
+    result[at]
+      == if stated.has(person) and fact is :own(clue) { Fact.own(clue.excused()) } else { fact }
+  }
+
   said = of(entry, person, people)
   if not stated.has(person) { return said }
   said.map(fact => if fact is :own(clue) { Fact.own(clue.excused()) } else { fact })

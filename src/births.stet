@@ -37,10 +37,6 @@ fn stated_in(columns: [Column], people: People) -> StatedBirths {
 
   var found = StatedBirths()
   for at, column in columns {
-    invariant every person: PersonId {
-      found.get(person) == columns[..at].find_where(done => is_stated_in(done, person, people))
-    }
-
     spec before = found
     for person, entry in column {
       invariant every other: PersonId {

@@ -261,7 +261,6 @@ pub fn limits(grid: Grid, stated: StatedBirths, side: Side) -> List<Limit> {
   var found = List<Limit>()
   found.reserve(2 * grid.sources.sum(source => source.entries.size))
   for at, source in grid.sources {
-    invariant every limit in found { limit.side == side and limit.statement.is_in_use(grid) }
     invariant every done: Statement, event: Event {
       if done.cell.source < at and done.is_in_use(grid) { done.has_limit(found, event, side) }
     }

@@ -1,7 +1,7 @@
 # Notes
 
 ## Open questions
-- Should a stated birth still excuse a late baptism while its source is set aside? It does, since bringing the assumed time back could narrow a range, against rule 4. To have the assumption again, clear that `born`, or put it in [square brackets].
+None.
 
 ## Rules that must always hold
 1. An age on a known date gives me a range of birthdays, exact to the day.

@@ -1,7 +1,7 @@
 // These tests run the real main on a simulated machine, where waiting takes no time.
 import extra/tui
 import server/scenarios {
-  HostProcess, becomes_true, main_host, power_loss, read_file, run_command, start_command,
+  HostProcess, becomes_true, main_host, power_loss, read_file, run_command, start_command, wait,
   write_file,
 }
 
@@ -308,5 +308,34 @@ test "the example opens as it did, and keeps a marriage and the new assumptions"
     press(second, "Dy", "Ann Hartley · mother")
     expect not screen(second).contains("Married")
     press(second, "uj", "Married Thomas Hartley")
+  })
+}
+
+const escape = "\x1b"
+
+// A terminal sends Alt with a key as Esc and then that key.
+fn alt(key: Str) -> Text { escape + key }
+
+// Returns the screen once the keys have had time to act, and any change to be saved.
+fn screen_after(app: HostProcess, keys: Str) -> Text {
+  app.type_text(keys)
+  wait(300ms)
+  screen(app)
+}
+
+test "the word keys don't close a form or a list, so what follows isn't a command" with scenarios {
+  scenarios.run(main, autostart: false, () => {
+    app = open_example()
+    expect screen_after(app, "l\r\x15died 1840\rjj\r\x1521").contains("died 1840")
+    corrected = saved()
+    expect screen_after(app, alt("b") + "under ").contains("Says  under 21")
+    for key in ["d", "f"] { expect screen_after(app, alt(key)).contains("Says  under  ") }
+
+    closed = screen_after(app, escape)
+    expect not closed.contains("Esc cancel") and closed.contains("father Thomas")
+    expect closed.contains(`"under twenty-one"`) and closed.contains("died 1840")
+    for key in ["d", "u", "x", "q"] { expect screen_after(app, alt(key)) == closed }
+    expect screen_after(app, "m" + alt("b")).contains("The mother of William")
+    expect saved() == corrected
   })
 }

@@ -339,3 +339,43 @@ test "the word keys don't close a form or a list, so what follows isn't a comman
     expect saved() == corrected
   })
 }
+
+// Each is as it's sent without Alt.
+const word_keys: List<Text> = ["b", "f", "d", "\x7f", "\x1b[C", "\x1b[D"]
+
+// Some terminals put Esc before any key, and others put a 3 in the sequence of one like Delete.
+fn other_alt_keys() -> List<Text> {
+  var plain = List.filled_by(128, code => "{Char(u8(code))}") + ["é", "\x1bOM"]
+  var marked: List<Text> = ["\x1b[13;3u", "\x1b[27;3u"]
+  for letter in "ABEFGHZ".chars {
+    plain.push("\x1b[{letter}")
+    marked.push("\x1b[1;3{letter}")
+  }
+
+  for number in [2, 3, 5, 6, 20] {
+    plain.push("\x1b[{number}~")
+    marked.push("\x1b[{number};3~")
+  }
+
+  plain.filter(key => not word_keys.has(key)).map(key => alt(key)) + marked
+}
+
+test "with Alt, a key edits by a word where I'm typing, or else does nothing" with scenarios {
+  set_time_limit(120s)
+  scenarios.run(main, autostart: false, () => {
+    typing: List<Text> = ["\r", "S\r", "mann h"]
+    opening = each(typing + ["", "d", "du", "w", "c", "?", "D"])
+    app = open_example()
+    before = screen_after(app, "jjl" + opening)
+    file = saved()
+    for key in other_alt_keys() { expect (key, screen_after(app, key)) == (key, before) }
+    for key in word_keys {
+      after = screen_after(app, alt(key))
+      expect if typing.has(opening) { after.contains("Esc cancel") } else { after == before }
+    }
+
+    expect saved() == file and app.exit_code() is none
+    expect screen_after(app, escape).contains("William Hartley · mother")
+    expect screen_after(app, "p").contains("New person")
+  })
+}

@@ -14,6 +14,7 @@ None.
 8. A clue about a marriage limits only the one marriage, or spouse, that it fits, whatever I add, rename or remove.
 9. No limit or contradiction rests on the assumed time to the baptism of someone who has a stated birth.
 10. A baptism always rules out a later birth and an earlier death.
+11. No key pressed with Alt closes a form or changes the grid.
 
 ## Other rules
 - Every date is Gregorian. Julian and Old Style dates have to be converted before they're entered.

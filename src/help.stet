@@ -21,6 +21,8 @@ const text = """
     D                 remove the source, or on a name, the person
     u  r              undo, redo
     q                 quit; every change is saved as it's made
+    Alt-B, Alt-F      where you're typing, move back a word, or on a word
+    Alt-D             delete the next word (Alt-Backspace, the one before)
 
   Clues
     40, aged forty, 40-44, 3 months    alive at that age on the source's date

@@ -12,6 +12,7 @@ import ./app { App }
 import ./findings { Findings }
 import ./grid { Grid }
 import ./grid_file
+import ./keyboard
 import ./report
 import ./view
 
@@ -139,13 +140,15 @@ fn export_if_asked(folder: Path, edit app: App) {
 // Takes over the terminal, runs the view until it ends, and then puts the terminal back.
 fn run_on_screen(folder: Path, edit state: State) -> ui.Ending {
   // With the mouse off, the terminal lets the user select and copy text.
-  options = ui.Options { uses_mouse: false, uses_alt: false }
+  options = ui.Options { uses_mouse: false }
   (ending, received) = terminal.full_screen(time_to_stop, screen => with ScreenIo = screen.io() {
-    ui.run(edit state, options, (edit draft, edit provider) => with ui.View = edit provider {
-      view.show(edit draft.app)
-      export_if_asked(folder, edit draft.app)
-      autosave(folder, edit draft)
-    })
+    with ScreenIo = keyboard.AltFilter {} {
+      ui.run(edit state, options, (edit draft, edit provider) => with ui.View = edit provider {
+        view.show(edit draft.app)
+        export_if_asked(folder, edit draft.app)
+        autosave(folder, edit draft)
+      })
+    }
   }) catch e {
     fail Failure { message: "can't use the terminal: {e}" }
   }

@@ -12,7 +12,8 @@ const max_kept_warnings = 3
 
 // This runs again after every key, so it changes the state only inside a handler.
 pub fn show(edit app: App) {
-  ui.intercept_keys(_ => {
+  ui.intercept_keys(event => {
+    if is_ignored(app, event) { return true }
     app.notice.clear()
     false
   })
@@ -38,6 +39,13 @@ pub fn show(edit app: App) {
   }
 
   dialogs.show(edit app)
+}
+
+// With Alt, a key can only move or delete by a word, where the user is typing.
+fn is_ignored(app: App, event: tui.Event) -> Bool {
+  :key(key, mods) = event else return false
+  is_word_key = mods == :alt and key is :char('b' | 'f' | 'd') | :backspace | :left | :right
+  mods.has_alt and not (is_word_key and app.dialog is some(:form(_) | :picker(_)))
 }
 
 fn title_bar(app: App) {

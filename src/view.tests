@@ -20,7 +20,7 @@ fn Desk.frame(edit self) -> tui.Frame {
 
 // Returns the screen after these keys.
 fn Desk.press(edit self, keys: Str) -> ignorable Text {
-  @session.send_keys(keys, uses_alt: false)
+  @session.send_keys(keys)
   @frame().text()
 }
 
@@ -294,7 +294,7 @@ test "whatever is pressed, the cursor stays in the grid and the grid can be save
   for choice in choices.first_items(60) {
     events = desk.session.active_events()
     if desk.app.dialog is some(:form(_) | :picker(_)) {
-      desk.session.send_keys(texts[choice % texts.size], uses_alt: false)
+      desk.session.send_keys(texts[choice % texts.size])
     } else {
       desk.session.send_event(events[choice % events.size])
     }
@@ -516,4 +516,11 @@ test "the help covers the registers' clues, and none of its lines has to wrap" {
   )
   expect lines.any(line => line.text.contains(word))
   expect lines.all(line => tui.display_width(line.text) <= 75)
+}
+
+test "Alt moves and deletes by a word in a form" {
+  (back, on) = each(("\x1bb", "\x1bf"), ("\x1b[1;3D", "\x1b[1;3C"))
+  var desk = Desk.new()
+  desk.press("pMary Ann Lee Hart\x1b\x7f{back.repeat(3)}{on}\x1bd\r")
+  expect desk.names() == ["Mary Lee"]
 }

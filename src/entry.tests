@@ -240,3 +240,25 @@ test "round brackets are only for one spouse's name" {
   )
   expect meaning(text).starts_with("refused")
 }
+
+test "an age in weeks or days is refused, with advice to use months and not brackets" {
+  refusal = meaning(each("3 weeks", "buried aged 3 days"))
+  expect refusal.contains("under 1 month") and not refusal.contains("bracket")
+}
+
+test "a baby isn't made years old by a unit in a note" {
+  text = each(
+    "3 [weeks]",
+    "3[Wks.]",
+    "three [weeks old]",
+    "3 [months]",
+    "2-3 [mos]",
+    "buried aged 3 [days]",
+    "died 1850 aged 1 [day]",
+  )
+  expect meaning(text).starts_with("refused")
+}
+
+expect births("under 1 month [3 weeks]") == "1 Mar 1851 to 30 Mar 1851"
+expect births("40 [day labourer]") == "31 Mar 1810 to 30 Mar 1811"
+expect births("3 years [4 days]") == "31 Mar 1847 to 30 Mar 1848"

@@ -524,3 +524,15 @@ test "Alt moves and deletes by a word in a form" {
   desk.press("pMary Ann Lee Hart\x1b\x7f{back.repeat(3)}{on}\x1bd\r")
   expect desk.names() == ["Mary Lee"]
 }
+
+test "the form says how to write 3 weeks, and a saved 3 [weeks] is NOT READ" {
+  var desk = Desk.new()
+  desk.press("pAnn\rsCensus\r30 Mar 1851\r\r\raged 40\r")
+  saved = grid_file.encode(desk.app.grid.value)
+  expect desk.press("\r{clear_field}3 weeks\r").contains("under 1 month")
+
+  desk.app = App.new(grid_file.decode(saved.replace("aged 40", "3 [weeks]")))
+  screen = desk.press("l")
+  expect screen.contains("NOT READ: 1 entry") and screen.contains("? 3 [weeks]")
+  expect screen.contains("Born: at any time") and screen.contains("Died: at any time")
+}

@@ -262,3 +262,62 @@ test "a baby isn't made years old by a unit in a note" {
 expect births("under 1 month [3 weeks]") == "1 Mar 1851 to 30 Mar 1851"
 expect births("40 [day labourer]") == "31 Mar 1810 to 30 Mar 1811"
 expect births("3 years [4 days]") == "31 Mar 1847 to 30 Mar 1848"
+
+const short_units: List<Text> = ["day", "days", "week", "weeks", "wk", "wks"]
+
+// Every form of age that has no unit, in every kind of clue that takes one.
+fn bare_ages() -> List<Text> {
+  openings: List<Text> = ["", "age ", "died 1850 aged ", "baptised aged ", "[a] buried 1850, aged "]
+  ages: List<Text> = [
+    "1", "three", "twenty one", "a hundred", "2-3", "two to 3", "under 3", "over 3", "at least 3",
+  ]
+  openings.flat_map(opening => ages.map(age => opening + age))
+}
+
+fn spellings(unit: Str) -> List<Text> {
+  [unit, "{unit.upper_ascii()}.", "{unit} old", "{unit}. Old", " {unit}  old. "]
+}
+
+test "any age in weeks or days is refused with advice to use months" {
+  for age in bare_ages() + ["a", "about 3", "3 months 2", "died 1883 aged 72y 3m 4"] {
+    for unit in short_units.flat_map(unit => spellings(unit) + ["{unit}-old", "{unit} [son]"]) {
+      for between in if age[age.size - 1].is_digit() { [" ", "-", ""] } else { [" ", "-", ", "] } {
+        text = age + between + unit
+        expect meaning(text).contains("under 1 month") and not meaning(text).contains("bracket")
+      }
+    }
+  }
+}
+
+test "a note that's only a unit is refused just after an age that has none, and nowhere else" {
+  for unit in (short_units + ["month", "months", "mo", "mos"]).flat_map(unit => spellings(unit)) {
+    for age in bare_ages() {
+      for rest in ["", " old", " [sic]", "; alive"] {
+        expect meaning("dead; {age} [{unit}]{rest}").contains("under 1 month")
+      }
+
+      for text in [
+        "{age} years [{unit}]",
+        "{age} [{unit}] years",
+        "{age}; [{unit}]",
+        "[{unit}] {age}",
+        "{age} [4 {unit}]",
+        "{age} [{unit} labourer]",
+        "{age} [sic] [{unit}]",
+      ] {
+        expect Entry.parse(text).clues == Entry.parse(age).clues
+      }
+    }
+
+    for text in ["2 [] to 3", "2 [] to 3 months", "3, []", "3 old []", "6 months to 2 []"] {
+      expect meaning(text.replace("[]", "[{unit}]")).contains("under 1 month")
+    }
+
+    for text in ["minor []", "full age []", "born 1850 []", "died 3 [] May 1850 [] aged 3 [y]"] {
+      expect Entry.parse(text.replace("[]", "[{unit}]")).clues == Entry.parse(text).clues
+    }
+  }
+}
+
+expect meaning(each("40 day labourer", "40 paid by the week")).contains("[square brackets]")
+expect meaning(each("3 weeks daughter", "1 day son")).contains("under 1 month")

@@ -1,7 +1,7 @@
 # Notes
 
 ## Open questions
-None.
+- Should more notes after a bare age be refused? Only the units that you listed are, and only in the first note. So `3 [hours]`, `3 [w]`, `3 [weeks?]`, `3 [weeks, daughter]` and `3 [sic] [weeks]` are still 3 years.
 
 ## Rules that must always hold
 1. An age on a known date gives me a range of birthdays, exact to the day.
@@ -23,9 +23,9 @@ None.
 - `over 21` includes 21. `full age` and `minor` can stand wherever `over 21` and `under 21` can.
 - Someone born on 29 February turns a year older on 1 March in other years. Likewise, months of age, or of an assumption, that would end on a missing day end on the first of the next month.
 - `alive`, `deceased` and `by` include the date itself. `before` and `after` don't, and they take one date, so `born before 1810 to 1812` is refused. `by` a span means by its end.
-- Ages are in years or months, and under 1,000 years. For weeks or days, write `under 1 month` or a range of months. Years have four digits. Text that could mean two things, such as `3/4/1851`, `1810-11` or `40th year`, is refused.
+- Ages are in years or months, and under 1,000 years. The advice to write an age in months is given wherever a number comes before `day`, `week` or `wk` in text that isn't a clue, except for a trade, as in `40 day labourer`. Years have four digits. Text that could mean two things, such as `3/4/1851`, `1810-11` or `40th year`, is refused.
 - An `m` joined to a number means months only after years, as in `72Y 3M`, or if it's a small letter and the number is under 24. So `18m` is 18 months, and `18M`, `18 m` and `40m` are refused. `mo` always means months.
-- Notes are never read, so `3 [months]` is 3 years. A note that could be part of the word or number that it touches is refused, as in `4[0]`, `4[?]` or `seven[teen]`. Words may touch a number, as in `40[widow]`.
+- Notes give no limits. A note that's only a unit is refused after either end of a span of ages, unless that end has a unit of its own, so `2 [weeks] to 3 months` is refused. A note that could be part of the word or number that it touches is refused, as in `4[0]`, `4[?]` or `seven[teen]`. Words may touch a number, as in `40[widow]`.
 - A number of months is one word, as in `23` or `twenty-three`. `twenty three months` is refused, since it could mean twenty years and three months.
 - A bare number at the start of a span of ages is in the first unit after it, so `1 to 18 months` starts at a month, and `2 to 3 years 6 months` at two years.
 - An age at death, widened by its source's tolerance, holds on the day that the person really died. So the death narrows the birth, the birth narrows the death, and those limits carry through the family.

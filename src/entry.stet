@@ -16,19 +16,26 @@ pub type Entry {
   pub readonly problem: Text? = none,
 }
 
+// The text of one clue, with spaces in place of its notes.
+data Phrase { text: Text = "", notes: List<Note> = [] }
+
+// What's inside a pair of square brackets, and where they end in the phrase's text.
+data Note { text: Text, end: Size }
+
 // Semicolons separate clues, and anything in [square brackets] is a note.
 pub fn Entry.parse(text: Str) -> Entry {
   claim if succeeds { result.text == text }
 
   var clues = List<Clue>(), marriage_clues = List<NamedClue>()
   for phrase in split_clues(text) {
-    (words, name) = words_and_name(phrase)
+    (words, name) = words_and_name(phrase.text)
     if read_marriage_clue(words) is some(clue) {
       marriage_clues.push(NamedClue { clue, name })
     } else if name is not none {
-      fail not_understood(phrase)
+      fail not_understood(phrase.text)
     } else if not words.is_empty() {
-      clues.push(read_clue(words, phrase))
+      clues.push(read_clue(words, phrase.text))
+      check_no_unit_in_note(words, phrase)
     }
   }
 
@@ -42,31 +49,37 @@ pub fn Entry.from_saved(text: Str) -> Entry {
   Entry.parse(text) catch refusal { Entry { text, clues: [], problem: refusal.message } }
 }
 
-// Returns the text of each clue, without the notes. What's in round brackets is kept whole, since a
-// name may have brackets or a semicolon of its own.
-fn split_clues(text: Str) -> List<Text> {
+// What's in round brackets is kept whole, since a name may have brackets or a semicolon of its own.
+fn split_clues(text: Str) -> List<Phrase> {
   chars = " {text} ".char_list()
-  var found = List<Text>(), outside = "", depth = 0, name_depth = 0
+  var found = List<Phrase>(), phrase = Phrase {}, note = "", depth = 0, name_depth = 0
   for at in 1..chars.size - 1 {
     (before, char, after) = (chars[at - 1], chars[at], chars[at + 1])
     if depth == 0 and char == '(' { name_depth += 1 }
     if name_depth > 0 {
-      outside.push_char(char)
+      phrase.text.push_char(char)
       if char == ')' { name_depth -= 1 }
     } else if depth == 0 and char == ';' {
-      found.push(replace(edit outside, ""))
+      found.push(replace(edit phrase, Phrase {}))
     } else {
       if char == '[' { depth += 1 }
       if depth == 1 and char == '[' { check_apart(before, after) }
       if depth == 1 and char == ']' { check_apart(after, before) }
-      outside.push_char(if depth == 0 { char } else { ' ' })
+      phrase.text.push_char(if depth == 0 { char } else { ' ' })
+      if depth == 1 and char == ']' {
+        phrase.notes.push(Note { end: phrase.text.size, text: note.trim_prefix("[") })
+        note.clear()
+      } else if depth > 0 {
+        note.push_char(char)
+      }
+
       if char == ']' and depth > 0 { depth -= 1 }
     }
   }
 
   if depth > 0 { fail mistake("A note needs its closing ].") }
   if name_depth > 0 { fail mistake("A spouse's name needs its closing ).") }
-  found.push(outside)
+  found.push(phrase)
   found
 }
 
@@ -78,6 +91,31 @@ fn check_apart(outside: Char, inside: Char) {
       "What's in brackets isn't read. Write the clue in full, then a space and the note."
     )
   }
+}
+
+// A note isn't read, so "3 [weeks]" would be three years.
+fn check_no_unit_in_note(words: [Text], phrase: Phrase) {
+  var from = 0, words_before = 0
+  for note in phrase.notes {
+    since_last_note = phrases.words(phrase.text[from..note.end]).size
+    from = note.end
+    words_before += since_last_note
+    if since_last_note > 0 and is_only_a_unit(note.text) and ends_bare_age(words, words_before) {
+      fail mistake("Write the unit outside the note, as in 3 months or under 1 month.")
+    }
+  }
+}
+
+fn is_only_a_unit(note: Str) -> Bool {
+  phrases.words(note) is [unit] | [unit, "old"]
+    and (phrases.is_weeks_or_days(unit) or phrases.unit_named(unit) == :months)
+}
+
+// Returns whether a clue's first `end` words end in an age that has no unit.
+fn ends_bare_age(words: [Text], end: Size) -> Bool {
+  age = without_old(words[(words[..end].find("aged") else 0)..end])
+  has_unit_next = words.get(end) is some(next) and phrases.unit_named(next) is not none
+  age is [.., last] and phrases.is_number(last) and read_ages(age) is not none and not has_unit_next
 }
 
 // A spouse's name comes before the date, or at the end.
@@ -149,6 +187,11 @@ fn read_date_and_age(words: [Text], phrase: Str) -> (Period?, Ages?) {
 }
 
 fn not_understood(phrase: Str) -> mistake.Mistake {
+  // Brackets around the unit would leave a number of years.
+  if phrases.counts_weeks_or_days(phrase) {
+    return mistake("Write the age in months, as in under 1 month, not in weeks or days.")
+  }
+
   mistake("\"{unicode.trim(phrase)}\" isn't a clue. Put any other words in [square brackets].")
 }
 
@@ -196,10 +239,11 @@ fn read_ages(words: [Text]) -> Ages? {
 }
 
 fn read_age(words: [Text], usual_unit: Unit = :years) -> Length? {
-  phrases.read_length(
-    if words.last() == "old" { words[..words.size - 1] } else { words },
-    usual_unit,
-  )
+  phrases.read_length(without_old(words), usual_unit)
+}
+
+fn without_old(words: [Text]) -> [Text] {
+  if words.last() == "old" { words[..words.size - 1] } else { words }
 }
 
 // Someone stays 40 for a year, and 3 months old for a month.

@@ -28,6 +28,7 @@ const text = """
     40, aged forty, 40-44, 3 months    alive at that age on the source's date
     under 21, over 21                  over 21 includes 21
     minor, full age                    the same as those two
+    under 1 month [3 weeks]            weeks and days are written in months
     alive, deceased                    on the source's date
     born 2 May 1810, died Mar 1880     also 1810, or 1810 to 1812
     born before 1812, died after 1860  also by 1860

@@ -74,6 +74,8 @@ fn number_below_hundred(words: [Text]) -> Int? {
   if parts.size == 2 and 1 <= ones <= 9 { tens + ones } else { none }
 }
 
+pub fn is_number(word: Str) -> Bool { word == "hundred" or read_number([word]) is not none }
+
 pub table Unit | in_months: Int {
   years        | 12
   months       | 1
@@ -84,6 +86,29 @@ pub table unit_named(word: Str) -> Unit? {
   "years" or "year" or "yrs" or "yr" or "y" => Unit.years
   "months" or "month" or "mos" or "mo"      => Unit.months
   else                                      => none
+}
+
+// No length is read in these.
+pub fn is_weeks_or_days(word: Str) -> Bool { word.trim_suffix("s") is "week" | "wk" | "day" }
+
+// True of "3 weeks", "3wks" and "a day old", but not of "40 day labourer".
+pub fn counts_weeks_or_days(text: Str) -> Bool {
+  var parts = List<Text>()
+  for run in unicode.split_where(text, char => not (unicode.is_letter(char) or char.is_digit())) {
+    (digits, rest) = unicode.split_prefix_where(run, char => char.is_digit())
+    for part in [digits, rest] {
+      if not part.is_empty() { parts.push(part.lower_ascii()) }
+    }
+  }
+
+  for at in 1..parts.size {
+    (count, unit) = (parts[at - 1], parts[at])
+    is_trade = unit == "day" and parts.get(at + 1) is some(next) and next != "old"
+    is_count = count is "1" | "one" | "a" or (is_number(count) and not is_trade)
+    if is_count and is_weeks_or_days(unit) { return true }
+  }
+
+  false
 }
 
 // A length of time, and the unit that it was counted in.

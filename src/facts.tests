@@ -89,3 +89,55 @@ test "whatever is added, renamed or removed, a clue limits only the one wife tha
     }
   }
 }
+
+fn married_to(wives: [Str]) -> Grid {
+  var family = Grid.new()
+  helpers.source(edit family, "Census", "30 Mar 1851", [("Tom", "")])
+  for name in wives {
+    wife = family.add_person(name)
+    family.marry(thomas, wife)
+  }
+
+  family
+}
+
+const his_cell = Cell { person: thomas, source: 0 }
+
+fn is_accepted(take family: Grid, text: Str) -> Bool {
+  family.transcribe(his_cell, text) catch _ { return false }
+  true
+}
+
+fn range_text(family: Grid, event: premise.Event) -> Text {
+  Findings.of(family).ranges.range(event).text()
+}
+
+test "Ann isn't Hannah" {
+  var family = married_to(["Ann Lee", "Hannah Lee"])
+  (ann, hannah) = (PersonId(2), PersonId(3))
+  family.transcribe(his_cell, "widower (Ann)")
+  expect range_text(family, premise.death_of(ann)).ends_with("on or before 30 Mar 1851")
+
+  family.remove_marriage(thomas, ann)
+  loaded = grid_file.decode(grid_file.encode(family))
+  expect loaded.entry(his_cell)?.text == "widower (Ann)" and loaded.problem(his_cell) is not none
+  expect range_text(loaded, premise.death_of(hannah)) == "at any time"
+}
+
+expect is_accepted(married_to([each("Mary-Ann Lee", "Lee, Ann", "Hannah Ann")]), "widower (Ann)")
+expect not is_accepted(married_to(["Annie Lee"]), "widower (Ann)")
+
+test "a second marriage isn't the one to Mary #2" {
+  var family = married_to(["Mary", "Mary"])
+  expect not is_accepted(family, "married (2) 1840")
+  family.transcribe(his_cell, "married ({each("Mary #3", "#3")}) 1840")
+  expect range_text(family, premise.wedding_of(thomas, PersonId(3))) == "1 Jan 1840 to 31 Dec 1840"
+}
+
+test "Mary #2 isn't Mary #23" {
+  var family = married_to([])
+  for _ in 2..=23 { _ = family.add_person("Mary") }
+  family.marry(thomas, PersonId(23))
+  expect is_accepted(family, "married (Mary #23) 1840")
+  expect not is_accepted(family, "married (Mary #2) 1840")
+}

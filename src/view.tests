@@ -536,3 +536,9 @@ test "the form says how to write 3 weeks, and a saved 3 [weeks] is NOT READ" {
   expect screen.contains("NOT READ: 1 entry") and screen.contains("? 3 [weeks]")
   expect screen.contains("Born: at any time") and screen.contains("Died: at any time")
 }
+
+test "the lists match any part of a name" {
+  var desk = Desk.new()
+  desk.press("pHannah Lee\rpAnn Lee\rpTom\r{each("m", "f", "M", "/")}ann")
+  expect desk.choices()[..2] == ["Hannah Lee", "Ann Lee"]
+}

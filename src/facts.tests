@@ -6,9 +6,16 @@ import ./grid_file
 import ./helpers
 import ./premise
 
-type Pick = Int where 0 <= it <= 4
+type Pick = Int where 0 <= it <= 5
 
-const names: [Str; 5] = ["Ann", "Ann Lee", "Mary Ann Lee", "Polly", "Ann (Nan) [Lee; Leigh]"]
+const names: [Str; 6] = [
+  "Ann",
+  "Ann Lee",
+  "Mary Ann Lee",
+  "Hannah Leeson",
+  "Polly",
+  "Ann (Nan) [Lee; Leigh]",
+]
 
 const typed_names: [Str; 7] = [
   "",
@@ -49,11 +56,23 @@ fn Change.apply(self, edit family: Grid) {
   }
 }
 
+// Puts a space at both ends of every word.
+fn spaced_out(name: Str) -> Text {
+  var spaced = " {name} "
+  for mark in "()[];".chars { spaced = spaced.replace("{mark}", " {mark} ") }
+  spaced
+}
+
 // The ticket's rule, in its own words.
 fn expected_wife(family: Grid, name: Str) -> PersonId? {
   wives = family.spouses(thomas)
   var fit = wives.filter(id => family.people[id].name == name or family.label(id) == name)
-  if fit.is_empty() { fit = wives.filter(id => family.label(id).contains(name)) }
+  if fit.is_empty() {
+    fit = wives.filter(
+      id => name.is_empty() or spaced_out(family.label(id)).contains(spaced_out(name))
+    )
+  }
+
   if fit.size == 1 { fit[0] } else { none }
 }
 
@@ -140,4 +159,51 @@ test "Mary #2 isn't Mary #23" {
   family.marry(thomas, PersonId(23))
   expect is_accepted(family, "married (Mary #23) 1840")
   expect not is_accepted(family, "married (Mary #2) 1840")
+}
+
+// These hold one another. The last two end in a mark that belongs to the letter before it.
+const name_words: List<Text> = [
+  "Ann",
+  "Hannah",
+  "Joann",
+  "Ann2",
+  "Ann#",
+  "2",
+  "#2",
+  "#23",
+  "Zo",
+  "Zoë",
+  "Éann",
+  "Ọlọ\u{301}",
+  "सीता",
+]
+
+const name_marks: List<Text> = [" ", "-", ",", ".", "'"]
+
+test "a part of a name fits exactly when it's a run of its words" (choices: List<(u8, u8)>) {
+  var pieces: List<Text> = ["Hannah"]
+  for (mark, word) in choices.first_items(3) {
+    pieces.push(name_marks[mark % name_marks.size])
+    if mark % 2 == 1 and pieces.last() != " " { pieces.push(" ") }
+    pieces.push(name_words[word % name_words.size])
+  }
+
+  var runs = Set<Text>()
+  for first in 0..pieces.size {
+    for last in first..pieces.size {
+      beside = [first - 1, last + 1].filter_map(at => pieces.get(at))
+      if not beside.any(piece => name_words.has(piece)) {
+        runs.add(pieces[first..last + 1].join("").lower_ascii())
+      }
+    }
+  }
+
+  (family, chars) = (married_to([pieces.join("")]), pieces.join("").char_list())
+  for first in 0..chars.size {
+    var part = ""
+    for char in chars[first..] {
+      part.push_char(char)
+      expect is_accepted(family, "widower ({part})") == runs.has(part.trim().lower_ascii())
+    }
+  }
 }

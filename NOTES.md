@@ -15,6 +15,7 @@
 9. No limit or contradiction rests on the assumed time to the baptism of someone who has a stated birth.
 10. A baptism always rules out a later birth and an earlier death.
 11. No key pressed with Alt closes a form or changes the grid.
+12. A clue never goes to a spouse whose name it matches only inside a word or a number.
 
 ## Other rules
 - Every date is Gregorian. Julian and Old Style dates have to be converted before they're entered.
@@ -43,7 +44,7 @@
 - Both spouses are alive and old enough at their wedding, and a child of both is born at most the assumed time before it. Nothing is assumed between one marriage and another.
 - Marriages belong to no source, and go when a spouse is removed. One that's impossible whatever the dates is reported with the links that make it so, and none of them carries limits, though the clues about it still give their own. A child limits a wedding only while both of its links carry limits.
 - `widow` and `widower` say only that the spouse was dead by the source's date, and not that this person was alive, or outlived them. `already married` includes the source's date. Plain `married` is refused.
-- A spouse's name goes in round brackets, before the date or at the end of the clue. All that's between them is the name, even a `;` or a `[`, since names can have those. Spouses with that whole name fit, or failing any, those that `m` would match. With no name, every spouse fits.
+- A spouse's name goes in round brackets, before the date or at the end of the clue. All that's between them is the name, even a `;` or a `[`, since names can have those. Spouses with that whole name fit, or failing any, those whose name, as it's shown with any number, has it as whole words. Letters and digits of any script count, and an accent is part of its letter. With no name, every spouse fits.
 - A clue that doesn't fit exactly one marriage is refused. If a later change leaves it so, its whole entry is `NOT READ` until it fits again. What it fits goes by today's names and marriages, so it can come to fit another spouse.
 - A contradiction doesn't stop limits from being carried. A range whose ends cross shows as `conflict`, and one that rests on a disputed entry gets a `?`. So an entry can be named because it disagrees with what two others give together, even if those two also disagree.
 - Not every pair that disagrees is listed. Each entry that disagrees is listed against the one that it disagrees with most.

@@ -14,13 +14,14 @@ fn likeness(people: People, id: PersonId, name: Str) -> Likeness {
 }
 
 // With no name, every spouse fits. Otherwise those with that whole name do, or failing any, those
-// whose name has it as a part.
+// whose name has it as whole words.
 spec fn fits(people: People, person: PersonId, name: Text?, spouse: PersonId) -> Bool {
   people.get(person) is some(own)
     and own.spouses.has(spouse)
     and if name is some(typed) {
       has_whole = any other in own.spouses { likeness(people, other, typed) == :whole }
-      likeness(people, spouse, typed) == if has_whole { Likeness.whole } else { Likeness.partial }
+      likeness(people, spouse, typed)
+        == if has_whole { Likeness.whole } else { Likeness.whole_words }
     }
 }
 
@@ -44,7 +45,7 @@ fn fitting(people: People, person: PersonId, name: Text?) -> List<PersonId> {
   typed = name else return spouses
   whole = spouses.filter(id => likeness(people, id, typed) == :whole)
   if whole.is_empty() {
-    spouses.filter(id => likeness(people, id, typed) == :partial)
+    spouses.filter(id => likeness(people, id, typed) == :whole_words)
   } else {
     whole
   }

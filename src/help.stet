@@ -53,8 +53,9 @@ const text = """
     widow, widower                     the spouse was dead by that date
     married (Ann) 1830, widower (Ann)  names one of several spouses
     Add the marriage with M first. A clue has to fit exactly one, by the
-    spouse's whole name, or failing that by a part. If a change leaves it
-    fitting none or several, its entry is NOT READ until it fits again.
+    spouse's whole name, or failing that by whole words of it, so (Ann)
+    doesn't fit Hannah, nor (2) Mary #2. If a change leaves it fitting none
+    or several, its entry is NOT READ until it fits again.
     Both spouses are alive at a wedding. Press a to set the youngest age at
     marriage, and the longest that a birth precedes the parents' wedding.
     The panel shows the weddings that it has room for, and w gives them all.

@@ -22,7 +22,7 @@ fn people_matching(grid: Grid, wanted: Str) -> List<PersonId> {
   for id, person in grid.people {
     match person.likeness(id, wanted) {
       :whole => whole.push(id)
-      :partial => partial.push(id)
+      :whole_words | :partial => partial.push(id)
       :unlike => {}
     }
   }

@@ -379,3 +379,32 @@ test "with Alt, a key edits by a word where I'm typing, or else does nothing" wi
     expect screen_after(app, "p").contains("New person")
   })
 }
+
+type Closing = q | ctrl_c | sigterm | sigint | sighup | sigquit
+
+// Returns the exit code.
+fn close(app: HostProcess, way: Closing) -> Int {
+  match way {
+    :q => app.type_text("q")
+    :ctrl_c => app.type_text("\x03")
+    :sigterm => app.signal(:term)
+    :sigint => app.signal(:int)
+    :sighup => app.signal(:hup)
+    :sigquit => app.signal(:quit)
+  }
+
+  app.wait_for_exit(5s) else panic("it's still running")
+}
+
+test "closing saves my work again if a sync has put the older grid.json back" with scenarios {
+  scenarios.run(main, autostart: false, () => {
+    app = open_example()
+    add_person(app, "Zed")
+    wait(1s)
+    write_file("family/grid.json", example)
+    (way, exit_code) = each((Closing.q, 0), (:ctrl_c, 130))
+    expect close(app, way) == exit_code
+    expect saved().contains("Zed") and other(1) == example.utf8() and other(2) is none
+    expect app.terminal_output().contains("kept as family/grid.other-1.json")
+  })
+}

@@ -408,3 +408,56 @@ test "closing saves my work again if a sync has put the older grid.json back" wi
     expect app.terminal_output().contains("kept as family/grid.other-1.json")
   })
 }
+
+test "however it closes, whatever was found, my changes are saved and no file is lost"
+    with scenarios {
+  set_time_limit(120s)
+  scenarios.run(main, autostart: false, () => {
+    app = open_example()
+    (keys, has_changed) = each(("jP\r", false), ("pZed\r", true), ("pZed\ru", true))
+    _ = screen_after(app, keys)
+    mine = saved()
+    found = each(none, some(mine), some(""), some(mine.replace("Mary", "Mara")))
+    if found is some(text) { write_file("family/grid.json", text) } else { remove_grid() }
+    _ = close(app, each(Closing.all))
+
+    kept = if has_changed and found != mine { found } else { none }
+    expect read_file("family/grid.json") == if has_changed { some(mine) } else { found }
+    expect other(1) == kept and other(2) is none
+    expect app.terminal_output().contains("kept as family/grid.other-1.json") == (kept is not none)
+  })
+}
+
+test "work that was overwritten, and can't be saved again on closing, is printed" with scenarios {
+  scenarios.run(main, autostart: false, () => {
+    app = open_example()
+    _ = screen_after(app, "pZed\r")
+    write_file("family/grid.json", "theirs")
+    if each(true, false) {
+      main_host().edit_disk(disk => disk.free_bytes = 0)
+    } else {
+      main_host().edit_disk(disk => disk.denied = ["family/grid.json"])
+    }
+
+    expect close(app, each(Closing.all)) != 0
+    expect app.terminal_output().contains(`"name": "Zed"`) and saved() == "theirs"
+  })
+}
+
+test "a failing disk on closing loses neither version without saying so" with scenarios {
+  scenarios.run(main, autostart: false, () => {
+    app = open_example()
+    _ = screen_after(app, "pZed\r")
+    write_file("family/grid.json", "theirs")
+    var exit_code: Int? = none
+    simulate(() => {
+      app.type_text("q")
+      exit_code = app.wait_for_exit(60s)
+    })
+
+    if exit_code == 1 { expect app.terminal_output().contains(`"name": "Zed"`) }
+    power_loss()
+    expect (other(1) == "theirs" and saved().contains("Zed"))
+      or (exit_code != 0 and saved() == "theirs")
+  })
+}

@@ -1,5 +1,8 @@
 #!/usr/bin/env python3
-"""Ends the built program, $PROGRAM, in each way that a real terminal can, just after a change."""
+"""Ends the built program, $PROGRAM, in each way that a real terminal can, just after a change.
+
+A sync may replace grid.json before that change, or after it's saved.
+"""
 import fcntl
 import itertools
 import os
@@ -8,6 +11,7 @@ import signal
 import struct
 import subprocess
 import termios
+import time
 
 
 def wait_for(keyboard, text):
@@ -16,10 +20,15 @@ def wait_for(keyboard, text):
         output += os.read(keyboard, 4096)
 
 
+def replace_grid(folder):
+    with open(f"{folder}/grid.json", "w") as file:
+        file.write("theirs")
+
+
 signal.alarm(60)
 endings = [("quit", 0), ("interrupt", 130), ("term", -15), ("hangup", -1)]
-for (ending, exit_code), is_replaced in itertools.product(endings, [False, True]):
-    folder = f"{ending}-{is_replaced}"
+for (ending, exit_code), replaced in itertools.product(endings, ["never", "before", "after"]):
+    folder = f"{ending}-{replaced}"
     keyboard, terminal = pty.openpty()
     fcntl.ioctl(terminal, termios.TIOCSWINSZ, struct.pack("4H", 24, 80, 0, 0))
     settings = termios.tcgetattr(terminal)
@@ -27,12 +36,15 @@ for (ending, exit_code), is_replaced in itertools.product(endings, [False, True]
         [os.environ["PROGRAM"], folder], stdin=terminal, stdout=terminal, start_new_session=True,
         preexec_fn=lambda: fcntl.ioctl(0, termios.TIOCSCTTY, 0))
     wait_for(keyboard, b"Person")
-    if is_replaced:
-        with open(f"{folder}/grid.json", "w") as file:
-            file.write("theirs")
+    if replaced == "before":
+        replace_grid(folder)
 
     os.write(keyboard, b"pAnn\r")
     wait_for(keyboard, b"Born:")
+    if replaced == "after":
+        while not os.path.exists(f"{folder}/grid.json"):
+            time.sleep(0.01)
+        replace_grid(folder)
 
     if ending == "hangup":
         os.close(keyboard)
@@ -46,7 +58,7 @@ for (ending, exit_code), is_replaced in itertools.product(endings, [False, True]
     with open(f"{folder}/grid.json") as file:
         assert '"Ann"' in file.read(), ending
 
-    if is_replaced:
+    if replaced != "never":
         with open(f"{folder}/grid.other-1.json") as file:
             assert file.read() == "theirs", ending
         if ending != "hangup":

@@ -85,11 +85,11 @@ fn keep_copy(folder: Path) -> Text {
   }
 }
 
-fn save_changes(folder: Path, edit state: State) {
+fn save(folder: Path, edit state: State) {
   // A version only counts as saved once its grid has been written.
   claim if fails { state.saved_version == old state.saved_version }
   claim state.app.version == old state.app.version and identical(state.app.grid, old state.app.grid)
-  claim if succeeds and old state.saved_version != old state.app.version {
+  claim if succeeds {
     any io.save(path, bytes, _) returned _ {
       path == grid_path(folder) and bytes == grid_file.encode(state.app.grid.value).bytes
     }
@@ -104,7 +104,6 @@ fn save_changes(folder: Path, edit state: State) {
       or (any file_details.copy_new(from, _, _) returned _ { from == path })
   }
 
-  if state.saved_version == state.app.version { return }
   if read_grid_file(folder) is some(found)
       and not (state.known_file is some(known) and known.value == found) {
     state.app.kept_files.push(keep_copy(folder))
@@ -122,8 +121,30 @@ fn save_changes(folder: Path, edit state: State) {
 fn autosave(folder: Path, edit state: State) {
   delay = if state.app.save_problem is none { save_delay } else { retry_delay }
   if state.saved_version != state.app.version and ui.every("save", delay) {
-    save_changes(folder, edit state) catch e { state.app.save_problem = "{e}" }
+    save(folder, edit state) catch e { state.app.save_problem = "{e}" }
   }
+}
+
+// A sync may have replaced or removed grid.json since the last change was saved.
+fn save_on_closing(folder: Path, edit state: State) {
+  // If the grid was ever changed, it's now written to grid.json, or is found there.
+  claim if succeeds and old state.app.version != 0 {
+    (any io.save(path, bytes, _) returned _ {
+      path == grid_path(folder) and bytes == grid_file.encode(state.app.grid.value).bytes
+    })
+      or (any io.read(path, _) returned bytes {
+        path == grid_path(folder) and bytes == grid_file.encode(state.app.grid.value).bytes
+      })
+  }
+
+  claim identical(state.app.grid, old state.app.grid)
+  claim if old state.app.version == 0 { io.save never called }
+
+  if state.app.version == 0 { return }
+  is_saved = state.saved_version == state.app.version
+    and read_grid_file(folder) is some(found)
+    and found == grid_file.encode(state.app.grid.value).bytes
+  if not is_saved { save(folder, edit state) }
 }
 
 fn export_if_asked(folder: Path, edit app: App) {
@@ -164,15 +185,23 @@ fn edit_grid(folder: Path) -> ui.Ending {
   app = App.new(loaded?.0 else Grid.new())
   known_file = loaded.map(((_, bytes)) => Frozen.of(bytes))
   var state = State { saved_version: app.version, app, known_file }
-  ending = run_on_screen(folder, edit state)
-  save_changes(folder, edit state) catch e {
+  ending = run_on_screen(folder, edit state) catch failure {
+    close_grid(folder, edit state)
+    fail failure
+  }
+
+  close_grid(folder, edit state)
+  ending
+}
+
+fn close_grid(folder: Path, edit state: State) {
+  save_on_closing(folder, edit state) catch e {
     Console.print(grid_file.encode(state.app.grid.value))
     print_kept_files(folder, state.app)
     fail Failure { message: "can't save, so the text of grid.json is printed above: {e}" }
   }
 
   print_kept_files(folder, state.app)
-  ending
 }
 
 fn print_kept_files(folder: Path, app: App) {

@@ -461,3 +461,30 @@ test "a failing disk on closing loses neither version without saying so" with sc
       or (exit_code != 0 and saved() == "theirs")
   })
 }
+
+fn link(name: Str, target: Str) {
+  file_details.make_symlink_below(io.Folder.open_to_edit("family"), name, target)
+}
+
+test "e doesn't write the reasoning over a grid that it's linked with" with scenarios {
+  scenarios.run(main, autostart: false, () => {
+    (name, target) = each(
+      ("reasoning.txt", "grid.json"),
+      ("grid.json", "reasoning.txt"),
+      ("reasoning.txt", "grid.other-1.json"),
+    )
+    write_file("family/{target}", example)
+    main_host().run_function(() => link(name, target) catch e { panic("{e}") })
+    press(open(), "e", "Not exported")
+    expect read_file("family/{target}") == example.utf8()
+  })
+}
+
+test "e follows a link to an ordinary file" with scenarios {
+  scenarios.run(main, autostart: false, () => {
+    write_file("family/notes.txt", "old")
+    main_host().run_function(() => link("reasoning.txt", "notes.txt") catch e { panic("{e}") })
+    press(open_example(), "e", "The reasoning is in family/reasoning.txt")
+    expect read_file("family/notes.txt") == run_command("family --export").stdout
+  })
+}

@@ -1,4 +1,5 @@
 // These tests run the real main on a simulated machine, where waiting takes no time.
+import system { FakeDisk }
 import extra/tui
 import server/scenarios {
   HostProcess, becomes_true, main_host, power_loss, read_file, run_command, start_command, wait,
@@ -487,4 +488,48 @@ test "e follows a link to an ordinary file" with scenarios {
     press(open_example(), "e", "The reasoning is in family/reasoning.txt")
     expect read_file("family/notes.txt") == run_command("family --export").stdout
   })
+}
+
+// The second and third are grids.
+const folder_names: List<Text> = [
+  "reasoning.txt", "grid.json", "grid.other-12.json", "grid.other-notes.json",
+]
+
+// What a name in the folder is. A link is to one of those names.
+type Place = missing | file | link(Size)
+
+const places: List<Place> = [:missing, :file, :link(0), :link(1), :link(2), :link(3)]
+
+// Returns the name where the links end, or none if they go round.
+fn end_of_links(folder: [Place], start: Size) -> Size? {
+  var at = start
+  for _ in folder {
+    :link(next) = folder[at] else return at
+    at = next
+  }
+
+  none
+}
+
+test "whichever way links run, an export writes nothing if it would change or make a grid"
+    with Fs, Disk, FileInfo, FileControl = FakeDisk.new() {
+  folder = [each(places), each(places), each(places), each(places)]
+  io.make_folders("family")
+  for at, name in folder_names {
+    if folder[at] is :file { io.save("family/{name}", name) }
+    if folder[at] is :link(to) { link(name, folder_names[to]) }
+  }
+
+  var expected = copy Fs.files, app = App.new(Grid.new())
+  app.wants_export = true
+  export_if_asked("family", edit app)
+  if end_of_links(folder, 0) is some(end) and [1, 2].all(at => end_of_links(folder, at) != end) {
+    expected["family/{folder_names[end]}"] =
+      report.text(app.grid.value, app.findings.value).into_bytes()
+    expect app.notice.starts_with("The reasoning is in")
+  } else {
+    expect app.notice.starts_with("Not exported")
+  }
+
+  expect Fs.files == expected
 }

@@ -17,6 +17,7 @@
 11. No key pressed with Alt closes a form or changes the grid.
 12. A clue never goes to a spouse whose name it matches only inside a word or a number.
 13. When I quit, my changes are in grid.json, or I'm told that they aren't.
+14. Exporting never changes a saved grid.
 
 ## Other rules
 - Every date is Gregorian. Julian and Old Style dates have to be converted before they're entered.
@@ -55,4 +56,5 @@
 - Only one window can have a grid open. A grid.json that can't be read at the start is left alone. If a save fails, a warning stays up and it's tried again, and if it still fails at the end, the grid is printed.
 - A change that was undone still counts as a change, so that window looks at grid.json again when it closes.
 - A `KEPT AS` warning stays up until the program is closed, for the latest three files. Every kept file's name is then printed. If grid.json can't be opened to compare it, or can't be copied, it's left alone, and the save has failed.
+- An export is also refused if a link would have it make a grid.json or a grid.other-N.json that's missing. A reasoning.txt that's a hard link to a grid is replaced, which leaves the grid as it was.
 - A saved entry that can't be read, as when an earlier version accepted it, doesn't stop the grid from opening. It's kept as typed, marked `?`, and gives no limits. The screen and the export say `NOT READ` until it's corrected.

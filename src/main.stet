@@ -12,6 +12,7 @@ import ./app { App }
 import ./findings { Findings }
 import ./grid { Grid }
 import ./grid_file
+import ./grid_links
 import ./keyboard
 import ./report
 import ./view
@@ -149,13 +150,19 @@ fn save_on_closing(folder: Path, edit state: State) {
 
 fn export_if_asked(folder: Path, edit app: App) {
   if not replace(edit app.wants_export, false) { return }
+  app.notice = export(folder, app) catch e { "Not exported: {e}" }
+}
+
+// Returns what to tell the user.
+fn export(folder: Path, app: App) -> Text {
   path: Path = "{folder}/reasoning.txt"
-  io.save(path, report.text(app.grid.value, app.findings.value)) catch e {
-    app.notice = "Not exported: {e}"
-    return
+  text = report.text(app.grid.value, app.findings.value)
+  if grid_links.grid_changed_by_writing(folder, path) is some(name) {
+    return "Not exported: a link makes reasoning.txt the same file as {name}."
   }
 
-  app.notice = "The reasoning is in {path.display()}"
+  io.save(path, text)
+  "The reasoning is in {path.display()}"
 }
 
 // Takes over the terminal, runs the view until it ends, and then puts the terminal back.

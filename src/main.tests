@@ -533,3 +533,19 @@ test "whichever way links run, an export writes nothing if it would change or ma
 
   expect Fs.files == expected
 }
+
+type HarmlessLink = hard | same_name | elsewhere
+
+test "a link that leaves every grid as it was doesn't stop an export"
+    with Fs, Disk, FileInfo, FileControl = FakeDisk.new() {
+  io.make_folders("family/old")
+  io.save("family/grid.json", example)
+  match each(HarmlessLink.all) {
+    :hard => file_details.make_hard_link("family/grid.json", "family/reasoning.txt")
+    :same_name => link("reasoning.txt", "old/grid.json")
+    :elsewhere => link("grid.other-1.json", each(".", "gone/grid.json", "grid.json/below"))
+  }
+
+  expect export("family", App.new(Grid.new())).starts_with("The reasoning is in")
+  expect io.read("family/grid.json") == example
+}

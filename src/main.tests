@@ -549,3 +549,13 @@ test "a link that leaves every grid as it was doesn't stop an export"
   expect export("family", App.new(Grid.new())).starts_with("The reasoning is in")
   expect io.read("family/grid.json") == example
 }
+
+test "a link to the grid in other capitals is refused on a disk that ignores them"
+    with Fs, Disk, FileInfo, FileControl = FakeDisk.new() {
+  Fs.ignores_case = true
+  io.make_folders("family")
+  io.save("family/grid.json", example)
+  link("reasoning.txt", "Grid.JSON")
+  expect export("family", App.new(Grid.new())).starts_with("Not exported")
+  expect io.read("family/grid.json") == example
+}

@@ -1,8 +1,5 @@
 import ./calendar { Months }
-import ./findings { Findings }
-import ./helpers { link, person, source }
-import ./premise
-import ./report
+import ./helpers { all_agree, exported, life, link, only_argument, source }
 
 // Ann is in a register of 3 May 1810, and each other entry is in a Bible of its own.
 fn baptised_ann(others: [Str], baptism: Str = "baptised", tolerance: Months = 0) -> Grid {
@@ -15,29 +12,16 @@ fn baptised_ann(others: [Str], baptism: Str = "baptised", tolerance: Months = 0)
   family
 }
 
-// Returns the ranges of the birth and the death, in a grid that has no contradiction.
-fn life(take family: Grid, name: Str = "Ann") -> (Text, Text) {
-  (id, findings) = (person(edit family, name), Findings.of(family))
-  expect findings.contradictions.is_empty()
-  (
-    findings.ranges.range(premise.birth_of(id)).text(),
-    findings.ranges.range(premise.death_of(id)).text(),
-  )
-}
-
-fn exported(family: Grid) -> Text { report.text(family, Findings.of(family)) }
-
-fn only_argument(family: Grid) -> Text {
-  written = exported(family)
-  arguments = written.split_text("\n\n").filter(part => part.starts_with("CONTRADICTION"))
-  expect arguments.size == 1
-  arguments[0]
+fn undisputed_life(family: Grid, name: Str = "Ann") -> Text {
+  expect all_agree(family)
+  life(family, name)
 }
 
 test "a stated birth excuses a late baptism, even from the baptism's own cell" {
-  expect life(baptised_ann(["born 1 Feb 1805"])) == ("1 Feb 1805", "3 May 1810 to 1 Feb 1915")
-  expect life(baptised_ann([], "baptised; born 1 Feb 1805"))
-    == ("1 Feb 1805", "3 May 1810 to 1 Feb 1915")
+  expect undisputed_life(baptised_ann(["born 1 Feb 1805"]))
+    == "1 Feb 1805 / 3 May 1810 to 1 Feb 1915"
+  expect undisputed_life(baptised_ann([], "baptised; born 1 Feb 1805"))
+    == "1 Feb 1805 / 3 May 1810 to 1 Feb 1915"
 }
 
 test "an excused baptism is listed without the assumed time, and cites the leftmost stated birth" {
@@ -62,7 +46,7 @@ test "a month, a year or a span is a stated birth, with any tolerance" {
     ("born 1805", 12, "1 Jan 1804 to 31 Dec 1806"),
     ("born 1808 to 1811", 0, "1 Jan 1808 to 3 May 1810"),
   )
-  expect life(baptised_ann([says], tolerance: tolerance)).0 == born
+  expect undisputed_life(baptised_ann([says], tolerance: tolerance)).starts_with("{born} / ")
 }
 
 test "an excused baptism still rules out a later birth and an earlier death" {
@@ -76,12 +60,13 @@ test "an excused baptism still rules out a later birth and an earlier death" {
       [1] Register (3 May 1810) says of Ann: "baptised". So Ann died on or after 3 May 1810.
       But [3] Bible (1830) says of Ann: "died 1808". So Ann died on or before 31 Dec 1808.
     """
-  expect life(baptised_ann(["born 3 May 1810", "died 3 May 1810"])) == ("3 May 1810", "3 May 1810")
+  expect undisputed_life(baptised_ann(["born 3 May 1810", "died 3 May 1810"]))
+    == "3 May 1810 / 3 May 1810"
 }
 
 test "before, after and by don't state a birth" {
   says = each("born after 1800", "born by 1811", "born after 1800; born before 1812", "[born 1805]")
-  expect life(baptised_ann([says])).0 == "3 May 1809 to 3 May 1810"
+  expect undisputed_life(baptised_ann([says])).starts_with("3 May 1809 to 3 May 1810 / ")
   expect only_argument(baptised_ann(["born before 1806"]))
     .contains(each("[1] Register and [2] Bible disagree", "at most 12 months after the birth"))
 }
@@ -93,7 +78,7 @@ test "an age doesn't state a birth, but stops disagreeing once one is stated" {
     .contains(each("[1] Register and [2] Census disagree", "at most 12 months after the birth"))
 
   source(edit family, "Bible", "1830", [("Ann", "born 1 Feb 1805")])
-  expect life(family) == ("1 Feb 1805", "30 Mar 1851 to 1 Feb 1915")
+  expect undisputed_life(family) == "1 Feb 1805 / 30 Mar 1851 to 1 Feb 1915"
 }
 
 test "a stated birth doesn't excuse an age at a baptism, or a late burial" {
@@ -109,17 +94,17 @@ test "a brother's baptism isn't excused, and both births limit their mother" {
   source(edit family, "Register", "3 May 1810", [("Ann", "baptised"), ("John", "baptised")])
   source(edit family, "Bible", "1830", [("Ann", "born 1 Feb 1805")])
   for child in ["Ann", "John"] { link(edit family, child, :mother, "Mary") }
-  expect life(family, "John").0 == "3 May 1809 to 3 May 1810"
-  expect life(family, "Mary") == ("3 May 1759 to 1 Feb 1791", "3 May 1809 to 1 Feb 1901")
+  expect undisputed_life(family, "John").starts_with("3 May 1809 to 3 May 1810 / ")
+  expect undisputed_life(family, "Mary") == "3 May 1759 to 1 Feb 1791 / 3 May 1809 to 1 Feb 1901"
   expect exported(family).count("isn't applied") == 1
 }
 
 test "setting a stated birth aside doesn't bring the assumed time back" {
   var family = baptised_ann(["born 1 Feb 1805"])
   family.set_aside(1, true)
-  expect life(family) == ("3 May 1700 to 3 May 1810", "3 May 1810 to 3 May 1920")
+  expect undisputed_life(family) == "3 May 1700 to 3 May 1810 / 3 May 1810 to 3 May 1920"
   expect exported(family).contains("[2] Bible (1830) states the birth, even though it's set aside.")
 
   family.remove_source(1)
-  expect life(family).0 == "3 May 1809 to 3 May 1810"
+  expect undisputed_life(family).starts_with("3 May 1809 to 3 May 1810 / ")
 }

@@ -1,6 +1,6 @@
 import ./calendar
 import ./clue { Delays }
-import ./helpers { link, marry, source }
+import ./helpers { all_agree, exported, link, marry, only_argument, source }
 
 test "the report has the assumptions, the sources, the contradictions and every person" {
   var family = Grid.new()
@@ -43,8 +43,6 @@ fn about_ann(entries: [Str]) -> Grid {
 
   family
 }
-
-fn exported(family: Grid) -> Text { text(family, Findings.of(family)) }
 
 const wrong_stone: [Str; 3] = ["born 1 Feb 1810", "died 1883 aged 72", "died 1 Dec 1883"]
 
@@ -117,25 +115,20 @@ test "a baptism limits the birth, and a tolerance widens only a date that it sta
   expect exported(family).contains("Born: {born}\n") and exported(family).contains("Died: {died}\n")
 }
 
-// Returns just the part of the export that argues the contradictions.
-fn arguments(family: Grid) -> Text {
-  exported(family).split_text("\n\n").filter(part => part.starts_with("CONTRADICTION")).join("\n")
-}
-
 test "with no stated birth, a late baptism is a contradiction, unless more is assumed or it gives an age" {
   var family = about_ann(["baptised 3 May 1810", "born by 1 Feb 1805"])
-  expect arguments(family) == """
+  expect only_argument(family) == """
     CONTRADICTION 1: [1] A and [2] B disagree about Ann
       [1] A (1900) says of Ann: "baptised 3 May 1810". A baptism is assumed to be at most 12 months after the birth. So Ann was born on or after 3 May 1809.
       But [2] B (1900) says of Ann: "born by 1 Feb 1805". So Ann was born on or before 1 Feb 1805.
     """
   family.assume(Assumptions { delays: Delays { baptism: 63 } })
-  expect arguments(family).contains("at most 63 months")
+  expect only_argument(family).contains("at most 63 months")
   family.assume(Assumptions { delays: Delays { baptism: 64 } })
-  expect arguments(family) == ""
+  expect all_agree(family)
 
   family = about_ann(["baptised 3 May 1810 aged 5", "born 1 Feb 1805"])
-  expect arguments(family) == ""
+  expect all_agree(family)
   family.set_aside(1, true)
   expect exported(family).contains("Born: 4 May 1804 to 3 May 1805\n")
   expect not exported(family).contains("A baptism is assumed")
@@ -155,7 +148,7 @@ test "a burial limits the death, and its age is an age at death" {
 
   family.remove_source(1)
   source(edit family, "Bible", "1900", [("Ann", "died 4 Apr 1883")])
-  expect arguments(family) == """
+  expect only_argument(family) == """
     CONTRADICTION 1: [1] Register and [2] Bible disagree about Ann
       [1] Register (5 May 1883) says of Ann: "buried aged 72". A burial is assumed to be at most 1 month after the death. So Ann died on or after 5 Apr 1883.
       But [2] Bible (1900) says of Ann: "died 4 Apr 1883". So Ann died on or before 4 Apr 1883.
@@ -192,15 +185,14 @@ test "a wedding is limited by both spouses, and by a child of both" {
     """)
 
   source(edit family, "E", "1900", [("Ann", "married 1832")])
-  expect arguments(family) == """
+  expect only_argument(family) == """
     CONTRADICTION 1: William in [4] D doesn't fit Ann in [5] E
       [5] E (1900) says of Ann: "married 1832". So Thomas and Ann married on or after 1 Jan 1832.
       Ann is the mother of William, Thomas is the father of William, and Ann married Thomas. A birth is assumed to be at most 0 months before the parents' wedding. So William was born on or after 1 Jan 1832.
       But [4] D (1900) says of William: "born 2 Feb 1831". So William was born on or before 2 Feb 1831.
     """
   family.assume(Assumptions { before_wedding: 12 })
-  expect arguments(family) == ""
-    and exported(family).contains("Married Ann: 1 Jan 1832 to 2 Feb 1832\n")
+  expect all_agree(family) and exported(family).contains("Married Ann: 1 Jan 1832 to 2 Feb 1832\n")
 }
 
 test "sharing a child doesn't make a marriage" {
@@ -230,18 +222,18 @@ test "a wedding limits both spouses, and a widow's entry limits her husband's de
   )
 
   source(edit family, "Census", "7 Apr 1861", [("Thomas", "alive")])
-  expect arguments(family).contains("1: Ann in [2] Census doesn't fit Thomas in [3] Census")
+  expect only_argument(family).contains("1: Ann in [2] Census doesn't fit Thomas in [3] Census")
   expect Findings.of(family).disputed.keys().map(cell => (Int(cell.person), cell.source))
     == [(2, 1), (1, 2)]
   family.set_aside(1, true)
-  expect arguments(family) == "" and exported(family).contains("Died: 7 Apr 1861 to 3 May 1926\n")
+  expect all_agree(family) and exported(family).contains("Died: 7 Apr 1861 to 3 May 1926\n")
 }
 
 test "widow isn't widened, and doesn't say that she was alive" {
   var family = about_ann(["died 1840"])
   marry(edit family, "Thomas", "Ann")
   source(edit family, "Will", "1851", [("Ann", "widow")], 12)
-  expect arguments(family) == "" and exported(family).contains("Died: 1 Jan 1744 to 31 Dec 1851\n")
+  expect all_agree(family) and exported(family).contains("Died: 1 Jan 1744 to 31 Dec 1851\n")
   expect exported(family).contains("By itself: Thomas died on or before 31 Dec 1851.")
 }
 
@@ -252,7 +244,7 @@ test "already married isn't widened, and a spouse can't have died as a child" {
   expect exported(family).contains("Married Ann: on or before 30 Mar 1851\n")
 
   source(edit family, "Stone", "1900", [("Ann", "died 1820 aged 10")])
-  expect arguments(family).contains("1: Ann in [2] Stone can't be true")
-  expect arguments(family)
+  expect only_argument(family).contains("1: Ann in [2] Stone can't be true")
+  expect only_argument(family)
     .contains("Ann married Thomas, and the youngest age at marriage is assumed to be 14 years.")
 }

@@ -1,7 +1,7 @@
 // These tests type into the whole interface, with no terminal.
 import ./grid { Grid }
 import ./grid_file
-import ./report
+import ./helpers { exported }
 
 const up = "\x1b[A"
 const down = "\x1b[B"
@@ -314,17 +314,25 @@ test "a range with one end shows the other as open" {
   expect desk.press("\r{clear_field}deceased\r").count(" –1860") == 2
 }
 
+const ann_aged_40 = "pAnn\rsCensus\r1851\r\r\raged 40\r"
+
+// Puts a text that can't be read in place of her age, by way of the saved file, and expects it to
+// give no limits. Returns the screen, with the cursor on that entry.
+fn Desk.plant_unread(edit self, text: Str) -> Text {
+  @app = App.new(grid_file.decode(grid_file.encode(@app.grid.value).replace("aged 40", text)))
+  screen = @press("l")
+  expect screen.contains("NOT READ: 1 entry")
+  expect screen.contains("Born: at any time") and screen.contains("Died: at any time")
+  screen
+}
+
 test "a saved entry that can't be read is flagged on the screen and in the export until corrected" {
   var desk = Desk.new()
-  desk.press("pAnn\rsCensus\r1851\r\r\raged 40\r")
-  saved = grid_file.encode(desk.app.grid.value).replace("aged 40", "40ish")
-  desk.app = App.new(grid_file.decode(saved))
-  screen = desk.press("l")
-  expect screen.contains("NOT READ: 1 entry") and screen.contains("? 40ish")
-  expect screen.contains("Born: at any time")
-  exported = report.text(desk.app.grid.value, desk.app.findings.value)
-  expect exported.contains("1 entry (1 NOT READ)")
-  expect exported.contains(`By itself: NOT READ. "40ish" isn't a clue.`)
+  desk.press(ann_aged_40)
+  expect desk.plant_unread("40ish").contains("? 40ish")
+  written = exported(desk.app.grid.value)
+  expect written.contains("1 entry (1 NOT READ)")
+  expect written.contains(`By itself: NOT READ. "40ish" isn't a clue.`)
 
   corrected = desk.press("\r{clear_field}40\r")
   expect corrected.contains("1810–1811") and not corrected.contains("NOT READ")
@@ -344,15 +352,11 @@ test "a name that was pasted with a no-break space is found by typing it" {
 test "before or after a span leaves the cell as it was, and is NOT READ if it's already saved" {
   text = each("born before 1810 to 1812", "died after 1860 to 1862")
   var desk = Desk.new()
-  desk.press("pAnn\rsCensus\r1851\r\r\raged 40\r")
+  desk.press(ann_aged_40)
   saved = grid_file.encode(desk.app.grid.value)
   expect desk.press("\r{clear_field}{text}\r").contains("one date")
   expect grid_file.encode(desk.app.grid.value) == saved
-
-  desk.app = App.new(grid_file.decode(saved.replace("aged 40", text)))
-  screen = desk.press("l")
-  expect screen.contains("NOT READ: 1 entry") and screen.contains("\"{text}\"")
-  expect screen.contains("Born: at any time") and screen.contains("Died: at any time")
+  expect desk.plant_unread(text).contains("\"{text}\"")
 }
 
 fn Desk.choices(self) -> List<Text> {
@@ -441,8 +445,6 @@ test "an empty or doubtful wedding is flagged, however long the spouse's name is
   expect desk.press("kk").contains("no day fits: not before 31 Mar 1834, yet not after 31 Dec 1830")
 }
 
-fn Desk.exported(self) -> Text { report.text(@app.grid.value, @app.findings.value) }
-
 test "a clue is read only while it fits exactly one marriage" {
   var desk = Desk.new()
   dated = "Married Ann Lee: 3 May 1830"
@@ -467,7 +469,8 @@ test "a clue is read only while it fits exactly one marriage" {
   renamed = desk.press("jjP{clear_field}Polly Lee\rkkl")
   expect renamed.contains(`NOT READ. "Mary" fits no spouse of Thomas`)
     and renamed.contains("Born: at any time")
-  expect desk.exported().contains("\"{second}\"") and desk.exported().contains("(1 NOT READ)")
+  written = exported(desk.app.grid.value)
+  expect written.contains("\"{second}\"") and written.contains("(1 NOT READ)")
   expect grid_file.decode(grid_file.encode(desk.app.grid.value)) == desk.app.grid.value
 }
 
@@ -482,7 +485,7 @@ test "a stated birth excuses a baptism only while its entry is there, and is rea
   unread = desk.press("qMThomas\r")
   expect unread.contains("Born: 3 May 1809 to 3 May 1810")
   expect unread.contains("By itself: born 3 May 1809 to 3 May 1810;")
-  expect desk.exported().contains("(1 NOT READ)")
+  expect exported(desk.app.grid.value).contains("(1 NOT READ)")
   expect desk.press("u").contains("Born: 1 Feb 1805  ")
   expect desk.press("ld").contains("Born: 3 May 1809 to 3 May 1810")
 }
@@ -527,14 +530,9 @@ test "Alt moves and deletes by a word in a form" {
 
 test "the form says how to write 3 weeks, and a saved 3 [weeks] is NOT READ" {
   var desk = Desk.new()
-  desk.press("pAnn\rsCensus\r30 Mar 1851\r\r\raged 40\r")
-  saved = grid_file.encode(desk.app.grid.value)
+  desk.press(ann_aged_40)
   expect desk.press("\r{clear_field}3 weeks\r").contains("under 1 month")
-
-  desk.app = App.new(grid_file.decode(saved.replace("aged 40", "3 [weeks]")))
-  screen = desk.press("l")
-  expect screen.contains("NOT READ: 1 entry") and screen.contains("? 3 [weeks]")
-  expect screen.contains("Born: at any time") and screen.contains("Died: at any time")
+  expect desk.plant_unread("3 [weeks]").contains("? 3 [weeks]")
 }
 
 test "the lists match any part of a name" {

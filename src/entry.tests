@@ -1,5 +1,5 @@
 import ./clue { Delays, Reading }
-import ./families
+import ./random_families
 
 // Returns what the text says about the birth and the death, in a census of 30 March 1851.
 fn meaning(text: Str) -> Text {
@@ -102,7 +102,7 @@ test "a restored or unreadable digit in brackets isn't dropped from its number" 
 }
 
 test "brackets that cut a word or a number are refused" (seed: u64) {
-  drawn = families.some_case(seed, 2).0.records.map(record => record.text())
+  drawn = random_families.some_case(seed, 2).0.records.map(record => record.text())
   for text in drawn.last_items(3)
       + ["aged sixty-seven", "under nineteen", "one hundred and sixteen"] {
     expect not Entry.parse(text).clues.is_empty()

@@ -2,8 +2,9 @@
 // families.tests.
 import time { Date }
 import ./calendar
-import ./families { Case, Couple, Kind, Life, Link, Truth, shifted, some_case }
+import ./families { Case, Couple, Life, Link, Truth, shifted }
 import ./grid { PersonId }
+import ./random_families { Kind, some_case }
 
 fn as_date(end: calendar.Day?) -> Date {
   day = end else panic("the range is open")
@@ -150,69 +151,4 @@ test "as sources are set aside one after another, no end of a range moves in" (
 
     before = after
   }
-}
-
-test "the drawn cases include agreement, clashes through a family, and impossible loops" {
-  all = List.filled_by(200, seed => Findings.of(some_case(u64(seed), 2).0.grid()))
-  expect all.count(found => found.contradictions.is_empty()) > 20
-  expect all.count(found => not found.ranges.loops.is_empty()) > 5
-  expect all.count(
-    found => found.contradictions.any(one => one.cells().size == 2 and one.premises().size > 1)
-  ) > 20
-}
-
-test "true records of every kind are drawn, with and without a tolerance" {
-  records = List.filled_by(300, seed => some_case(u64(seed), 0).0.records).flat_map(drawn => drawn)
-  for is_exact in [true, false] {
-    drawn = records.filter(record => (record.tolerance == 0) == is_exact)
-    for word in [
-      "alive", "deceased", "under", "over", "months", "before", "after", "by", " to ", ";",
-    ] {
-      expect drawn.count(record => record.text().contains(word)) >= 10
-    }
-
-    expect drawn.count(
-      record => record.says is [:died_aged(span, _), ..] and span.first == span.last
-    ) >= 5
-    expect drawn.count(record => record.says is [:aged(age), ..] and age.text.contains("-")) >= 5
-    expect drawn.count(
-      record => record.says is [:aged(_), ..] and record.dated.first < record.dated.last
-    ) >= 10
-  }
-}
-
-test "the drawn parishes include every new clue, and marriages that clash or are impossible" {
-  texts = List
-    .filled_by(800, seed => some_case(u64(seed), 0, :parish).0.records)
-    .flat_map(drawn => drawn.map(record => record.text()))
-  for word in [
-    "baptised 1", "baptised aged", "buried 1", "buried aged", "married 1", "married (",
-    "married before", "already", "widow",
-  ] {
-    expect texts.count(text => text.contains(word)) >= 5
-  }
-
-  all = List.filled_by(400, seed => Findings.of(some_case(u64(seed), 2, :parish).0.grid()))
-  expect all.count(found => found.contradictions.is_empty()) > 20
-  through_parents = all
-    .flat_map(found => found.contradictions)
-    .filter(one => one.premises().any(premise => premise is :married_parents(_, _, _, _)))
-  expect through_parents.count(one => one.cells().is_empty()) >= 5
-  expect through_parents.count(one => one.cells().size >= 2) >= 5
-}
-
-test "the drawn parishes include baptisms under the assumption, and late ones that are excused" {
-  var assumed = 0, late = 0
-  for seed in 0..400 {
-    (case, truth) = some_case(u64(seed), 0, :parish)
-    for record in case.records.filter(record => record.has_plain_baptism()) {
-      if not case.has_stated_birth(record.person) {
-        assumed += 1
-      } else if record.dated.first > shifted(truth.lives[record.person].birth, 500) {
-        late += 1
-      }
-    }
-  }
-
-  expect assumed >= 100 and late >= 10
 }

@@ -1,6 +1,6 @@
 import ./assumptions { Assumptions }
-import ./families
 import ./helpers { link, marry, person, source }
+import ./random_families
 
 fn text(lines: [Line]) -> Text {
   lines.map(line => "  ".repeat(line.depth) + line.text).join("\n")
@@ -79,9 +79,9 @@ test "an entry that contradicts itself is quoted for both ends" {
 
 test "the reasoning for each end arrives at the very day that the range shows" (
   seed: u64,
-  kind: families.Kind,
+  kind: random_families.Kind,
 ) {
-  family = families.some_case(seed, 2, kind).0.grid()
+  family = random_families.some_case(seed, 2, kind).0.grid()
   findings = Findings.of(family)
   for id, person in family.people {
     weddings = person.spouses
@@ -111,9 +111,9 @@ test "the reasoning for each end arrives at the very day that the range shows" (
 
 test "the words for a contradiction quote just its entries, and give each of its links" (
   seed: u64,
-  kind: families.Kind,
+  kind: random_families.Kind,
 ) {
-  (case, _) = families.some_case(seed, 2, kind)
+  (case, _) = random_families.some_case(seed, 2, kind)
   family = case.grid()
   for contradiction in Findings.of(family).contradictions {
     (title, lines) = (headline(family, contradiction), argument_lines(family, contradiction))

@@ -63,7 +63,7 @@ fn spaced_out(name: Str) -> Text {
   spaced
 }
 
-// The ticket's rule, in its own words.
+// A name fits the wives whose whole name it is, or failing any, those who have it as whole words.
 fn expected_wife(family: Grid, name: Str) -> PersonId? {
   wives = family.spouses(thomas)
   var fit = wives.filter(id => family.people[id].name == name or family.label(id) == name)

@@ -286,7 +286,7 @@ test "a failing disk or a power cut never loses a grid.json that was replaced" w
   })
 }
 
-test "the example opens as it did, and keeps a marriage and the new assumptions" with scenarios {
+test "the example opens, and keeps a marriage and the assumptions for registers" with scenarios {
   scenarios.run(main, autostart: false, () => {
     first = open_example()
     expect screen(first).contains("5 contradictions")

@@ -367,7 +367,7 @@ test "true records of every kind are drawn, with and without a tolerance" {
   }
 }
 
-test "the drawn parishes include every new clue, and marriages that clash or are impossible" {
+test "the drawn parishes have every clue of a register, and marriages that clash or are impossible" {
   texts = List
     .filled_by(800, seed => some_case(u64(seed), 0, :parish).0.records)
     .flat_map(drawn => drawn.map(record => record.text()))

@@ -38,24 +38,3 @@ fn after_first_key(typed: [u8]) -> [u8] {
   if typed.starts_with(paste_end) or parser.next() is none { return typed }
   typed[parser.last_bytes().size..]
 }
-
-test "Alt-Esc is dropped, and the keys and pastes around it are kept" {
-  (typed, kept) = each(
-    ("a\x1b", "a\x1b"),
-    ("a\x1b\x1b", "a"),
-    ("\x1b\x1b\x1b", "\x1b"),
-    ("a\x1b\x1b[Gb\x1bb", "ab\x1bb"),
-    // These may be Esc and then Alt-D or Alt-Delete, so no command may be left.
-    ("\x1b\x1bd", ""),
-    ("\x1b\x1b\x1b[3~", ""),
-    ("\x1b\x1b[200~ud", "\x1b[200~ud"),
-    ("\x1b\x1b[200~ud\x1b\x1b[201~", "\x1b[200~ud\x1b[201~"),
-  )
-  expect without_alt_escapes(typed) == kept.bytes
-}
-
-test "any bytes can be filtered" (choices: List<u8>) {
-  alphabet = "\x1b\x1b\x1b[O]P201;~dé".bytes
-  typed = choices.map(choice => alphabet[choice % alphabet.size])
-  expect not without_alt_escapes(typed).contains("\x1b\x1b")
-}

@@ -1,32 +1,10 @@
 // These tests run the real main on a simulated machine, where waiting takes no time.
 import system { FakeDisk }
-import extra/tui
 import server/scenarios {
   HostProcess, becomes_true, main_host, power_loss, read_file, run_command, start_command, wait,
   write_file,
 }
-
-const census = "pAnn\rsCensus\r30 Mar 1851\r\r\raged forty\r"
-
-fn screen(app: HostProcess) -> Text {
-  var pane = tui.Pane.new(80, 24, 0)
-  _ = pane.push(app.terminal_output().bytes)
-  pane.frame(0).text()
-}
-
-// Types the keys, and waits for the screen to show the text.
-fn press(app: HostProcess, keys: Str, expected: Str) {
-  app.type_text(keys)
-  expect becomes_true(5s, () => screen(app).contains(expected))
-}
-
-fn open() -> HostProcess {
-  app = start_command("family", has_terminal: true)
-  press(app, "", "Person")
-  app
-}
-
-fn saved() -> Text { read_file("family/grid.json") else "" }
+import ./windows { census, example, open, open_example, press, saved, screen, screen_after }
 
 test "work is saved however the program is ended, and is there next time" with scenarios {
   scenarios.run(main, autostart: false, () => {
@@ -145,13 +123,6 @@ test "a failing disk or a power cut leaves the whole grid, from before a change 
     power_loss()
     expect saved() == after or (exit_code != 0 and saved() == before)
   })
-}
-
-const example: [u8] = embed "../examples/hartley/grid.json"
-
-fn open_example() -> HostProcess {
-  write_file("family/grid.json", example)
-  open()
 }
 
 fn other(number: Int) -> Text? { read_file("family/grid.other-{number}.json") }
@@ -309,75 +280,6 @@ test "the example opens, and keeps a marriage and the assumptions for registers"
     press(second, "Dy", "Ann Hartley · mother")
     expect not screen(second).contains("Married")
     press(second, "uj", "Married Thomas Hartley")
-  })
-}
-
-const escape = "\x1b"
-
-// A terminal sends Alt with a key as Esc and then that key.
-fn alt(key: Str) -> Text { escape + key }
-
-// Returns the screen once the keys have had time to act, and any change to be saved.
-fn screen_after(app: HostProcess, keys: Str) -> Text {
-  app.type_text(keys)
-  wait(300ms)
-  screen(app)
-}
-
-test "the word keys don't close a form or a list, so what follows isn't a command" with scenarios {
-  scenarios.run(main, autostart: false, () => {
-    app = open_example()
-    expect screen_after(app, "l\r\x15died 1840\rjj\r\x1521").contains("died 1840")
-    corrected = saved()
-    expect screen_after(app, alt("b") + "under ").contains("Says  under 21")
-    for key in ["d", "f"] { expect screen_after(app, alt(key)).contains("Says  under  ") }
-
-    closed = screen_after(app, escape)
-    expect not closed.contains("Esc cancel") and closed.contains("father Thomas")
-    expect closed.contains(`"under twenty-one"`) and closed.contains("died 1840")
-    for key in ["d", "u", "x", "q"] { expect screen_after(app, alt(key)) == closed }
-    expect screen_after(app, "m" + alt("b")).contains("The mother of William")
-    expect saved() == corrected
-  })
-}
-
-// Each is as it's sent without Alt.
-const word_keys: List<Text> = ["b", "f", "d", "\x7f", "\x1b[C", "\x1b[D"]
-
-// Some terminals put Esc before any key, and others put a 3 in the sequence of one like Delete.
-fn other_alt_keys() -> List<Text> {
-  var plain = List.filled_by(128, code => "{Char(u8(code))}") + ["é", "\x1bOM"]
-  var marked: List<Text> = ["\x1b[13;3u", "\x1b[27;3u"]
-  for letter in "ABEFGHZ".chars {
-    plain.push("\x1b[{letter}")
-    marked.push("\x1b[1;3{letter}")
-  }
-
-  for number in [2, 3, 5, 6, 20] {
-    plain.push("\x1b[{number}~")
-    marked.push("\x1b[{number};3~")
-  }
-
-  plain.filter(key => not word_keys.has(key)).map(key => alt(key)) + marked
-}
-
-test "with Alt, a key edits by a word where I'm typing, or else does nothing" with scenarios {
-  set_time_limit(120s)
-  scenarios.run(main, autostart: false, () => {
-    typing: List<Text> = ["\r", "S\r", "mann h"]
-    opening = each(typing + ["", "d", "du", "w", "c", "?", "D"])
-    app = open_example()
-    before = screen_after(app, "jjl" + opening)
-    file = saved()
-    for key in other_alt_keys() { expect (key, screen_after(app, key)) == (key, before) }
-    for key in word_keys {
-      after = screen_after(app, alt(key))
-      expect if typing.has(opening) { after.contains("Esc cancel") } else { after == before }
-    }
-
-    expect saved() == file and app.exit_code() is none
-    expect screen_after(app, escape).contains("William Hartley · mother")
-    expect screen_after(app, "p").contains("New person")
   })
 }
 

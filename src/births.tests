@@ -39,6 +39,17 @@ test "an excused baptism is listed without the assumed time, and cites the leftm
   expect exported(family).contains("since [2] Letter (1807) states the birth.")
 }
 
+test "an excuse and an assumed time are listed in the order of their clues" {
+  var family = Grid.new()
+  says = "born 1 Feb 1805; baptised 3 May 1810; buried 5 May 1883"
+  source(edit family, "Bible", "1900", [("Ann", says)])
+  expect undisputed_life(family) == "1 Feb 1805 / 5 Apr 1883 to 5 May 1883"
+  expect exported(family).contains("""
+    The assumed time to a baptism isn't applied, since [1] Bible (1900) states the birth.
+          A burial is assumed to be at most 1 month after the death.
+    """)
+}
+
 test "a month, a year or a span is a stated birth, with any tolerance" {
   (says, tolerance, born): (Str, Months, Str) = each(
     ("born Feb 1805", 0, "1 Feb 1805 to 28 Feb 1805"),

@@ -1,4 +1,6 @@
 import ./clue { Delays, Reading }
+import ./grid
+import ./helpers
 import ./random_families
 
 // Returns what the text says about the birth and the death, in a census of 30 March 1851.
@@ -37,6 +39,23 @@ test "a cell can hold several clues, and notes" {
   expect meaning("[illegible]") == ""
   expect births(each("40[widow]", "[head]40", "40 [?][4[0]]", "40,[1]", "[a]; 40 []"))
     == births("40")
+}
+
+expect meaning("40 [widow") == "refused: A note needs its closing ]."
+expect meaning("married (Ann 1830") == "refused: A spouse's name needs its closing )."
+
+test "a mistake in the brackets is told first, and otherwise the leftmost one is" {
+  (text, message) = each(
+    ("lodger; 4[0]", "What's in brackets isn't read."),
+    ("4[0", "What's in brackets isn't read."),
+    ("lodger; 3 [weeks]", `"lodger" isn't a clue.`),
+    ("3 [weeks]; lodger", "Write the unit outside the note"),
+  )
+  expect meaning(text).starts_with("refused: {message}")
+}
+
+test "a refusal quotes the clue with its notes blanked out" {
+  expect meaning("40 [né] widow [sic]").starts_with(`refused: "40      widow" isn't a clue.`)
 }
 
 test "what isn't understood is refused, and never guessed at" {
@@ -182,6 +201,13 @@ test "a month from a death at the end of January runs to 1 March" {
   expect meaning("buried") == "at any time / 1 Mar 1851 to 30 Mar 1851"
 }
 
+test "after a semicolon, an age is a clue of its own, and not the burial's" {
+  var family = grid.Grid.new()
+  helpers.source(edit family, "Register", "5 May 1883", [("Ann", "buried; aged 72")])
+  expect Entry.parse("buried; aged 72").clues.size == 2
+  expect helpers.life(family, "Ann") == "6 May 1810 to 5 May 1811 / 5 May 1883"
+}
+
 test "a baptism or a burial takes only a plain date, and then an age" {
   rest = each(
     "before 1810",
@@ -257,6 +283,12 @@ test "a baby isn't made years old by a unit in a note" {
     "died 1850 aged 1 [day]",
   )
   expect meaning(text).starts_with("refused")
+}
+
+test "only the listed units are refused in a note, whatever letters come before them" {
+  expect births(each("3 [hours]", "3 [weeks?]", "[née Ó Dálaigh] 3 [weeks, daughter]"))
+    == "31 Mar 1847 to 30 Mar 1848"
+  expect Entry.from_saved("[née Ó Dálaigh] 3 [weeks]").problem is not none
 }
 
 expect births("under 1 month [3 weeks]") == "1 Mar 1851 to 30 Mar 1851"

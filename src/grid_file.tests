@@ -1,3 +1,5 @@
+import ./helpers
+
 fn sample() -> Grid {
   var family = Grid.new()
   ann = family.add_person("Ann \"Nan\" Ó Dálaigh")
@@ -70,4 +72,33 @@ test "an older file opens with the starting assumptions, even if no life lasts 1
   ).assumptions
   expect assumed.delays == Delays { baptism: 12, burial: 1 } and assumed.before_wedding == 0
   expect assumed.longest_life == longest and assumed.youngest_spouse == youngest_spouse
+}
+
+test "a file that gives no assumptions has all the starting ones" {
+  written = helpers.exported(decode(`{"people": [], "sources": [], "assumptions": {}}`))
+  for assumed in [
+    "A mother is 14 to 50 years older",
+    "A father is 14 to 80 years older",
+    "no more than 10 months before the birth",
+    "A life lasts at most 110 years",
+    "A baptism is at most 12 months after",
+    "A burial is at most 1 month after",
+    "at least 14 years old",
+    "at most 0 months before the parents' wedding",
+  ] {
+    expect written.contains(assumed)
+  }
+}
+
+test "only an assumption for registers may be null" {
+  file = `{"people": [], "sources": [], "assumptions": {"NAME": null}}`
+  for name in ["mother", "father", "after_fathers_death", "longest_life"] {
+    expect refusal(file.replace("NAME", name)).contains("is null")
+  }
+
+  for name in [
+    "birth_to_baptism", "death_to_burial", "youngest_at_marriage", "birth_before_wedding",
+  ] {
+    expect decode(file.replace("NAME", name)) == Grid.new()
+  }
 }

@@ -95,6 +95,17 @@ test "e exports the reasoning, and --export prints the same" with scenarios {
   })
 }
 
+test "exporting from a new folder leaves only reasoning.txt there" with scenarios {
+  scenarios.run(main, autostart: false, () => {
+    app = open()
+    app.type_text("eq")
+    expect app.wait_for_exit(5s) == 0
+    main_host().run_function(() => {
+      expect (io.list_names("family") catch e { panic("{e}") }) == ["reasoning.txt"]
+    })
+  })
+}
+
 test "an export that fails says so" with scenarios {
   scenarios.run(main, autostart: false, () => {
     app = open()
@@ -149,6 +160,28 @@ test "a grid.json that was replaced is kept under a new name, which is shown" wi
     // Typing on clears neither name.
     press(app, "jkcqpWyn\r", "Wyn")
     expect screen(app).contains("grid.other-1.json") and screen(app).contains("grid.other-2.json")
+  })
+}
+
+test "the latest three kept files have a warning, and all are named on quitting" with scenarios {
+  scenarios.run(main, autostart: false, () => {
+    app = open_example()
+    for number in 1..=4 {
+      write_file("family/grid.json", "theirs {number}")
+      add_person(app, "Child {number}")
+    }
+
+    warnings = screen_after(app, "").lines().filter(line => line.contains("KEPT AS")).join("\n")
+    expect warnings
+      == [2, 3, 4]
+        .map(number => " KEPT AS grid.other-{number}.json: something else had changed grid.json.")
+        .join("\n")
+
+    expect close(app, :q) == 0
+    printed = app.terminal_output()
+    expect printed.words().filter(word => word.starts_with("family/")).join(" ")
+      == [1, 2, 3, 4].map(number => "family/grid.other-{number}.json").join(" ")
+    for number in 1..=4 { expect other(number) == "theirs {number}" }
   })
 }
 

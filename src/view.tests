@@ -147,6 +147,12 @@ test "assumptions that nobody could meet are refused" {
   expect Desk.new().press(assume("15 45 18 70 1000 9 6 2 16 3")).contains("below 1000")
 }
 
+test "of several assumptions that aren't numbers, the topmost is named" {
+  expect Desk.new()
+    .press(assume("15 45 18 70 x x 6 2 x 3"))
+    .contains("Longest life, in years: write")
+}
+
 test "the youngest age at marriage is no more than the longest life" {
   var desk = Desk.new()
   expect desk.press(assume("14 50 14 80 110 10 12 1 111 0")).contains("more than the longest life")

@@ -1,6 +1,7 @@
 // Finds the saved grid that a write would change, by way of symbolic links in either direction.
 import file_details
 import io
+import ./grid_folder { is_grid_name }
 
 // Returns that grid's name. It needn't exist yet, since a write through a link makes the file.
 pub fn grid_changed_by_writing(folder: Path, path: Path) -> Text? {
@@ -11,11 +12,6 @@ pub fn grid_changed_by_writing(folder: Path, path: Path) -> Text? {
   }
 
   none
-}
-
-fn is_grid_name(name: Str) -> Bool {
-  number = name.strip_prefix("grid.other-")?.strip_suffix(".json") else return name == "grid.json"
-  not number.is_empty() and number.bytes.all(byte => byte.is_digit())
 }
 
 // This is only compared, so a link doesn't choose what's read or written.

@@ -5,13 +5,14 @@ import cli
 import file_details
 import io
 import screen_io { ScreenIo }
-import system
 import terminal
 import extra/term_ui as ui
 import ./app { App }
+import ./failure { Failure }
 import ./findings { Findings }
 import ./grid { Grid }
 import ./grid_file
+import ./grid_folder { grid_path, read_grid_file }
 import ./grid_links
 import ./keyboard
 import ./report
@@ -31,59 +32,12 @@ const time_to_stop = 5s
 const save_delay = 100ms
 const retry_delay = 2s
 
-type Failure { message: LogLine }
-
 type State {
   app: App,
   // The version of the grid that was last read from the folder or written to it.
   saved_version: Int,
   // What a save may overwrite: the grid.json that this window last read, wrote or kept a copy of.
   known_file: Frozen<List<u8>>?,
-}
-
-fn grid_path(folder: Path) -> Path { "{folder}/grid.json" }
-
-// Two copies of the program would overwrite each other's work.
-fn reserve(folder: Path) -> io.Lock {
-  io.make_folders(folder) catch e { fail Failure { message: "can't make the folder: {e}" } }
-  io.lock("{folder}/", 0s) catch e {
-    if e.reason is :busy {
-      fail Failure { message: "that grid is already open in another window" }
-    }
-
-    fail Failure { message: "can't use the folder: {e}" }
-  }
-}
-
-// Returns none if there's no grid.json.
-fn read_grid_file(folder: Path) -> List<u8>? {
-  io.read(grid_path(folder)) catch io.Error { reason: :missing, .. } { none }
-}
-
-// Returns the grid and its file, or none if nothing has been saved yet.
-fn load(folder: Path) -> (Grid, List<u8>)? {
-  found = read_grid_file(folder) catch e { fail Failure { message: "can't read the grid: {e}" } }
-  bytes = try found
-  loaded = grid_file.decode(bytes) catch refusal {
-    fail Failure { message: "can't read grid.json: {system.unquoted_line(refusal.message)}" }
-  }
-
-  (loaded, bytes)
-}
-
-// Returns the copy's name. If grid.json were moved, a failed save would leave the folder with none.
-fn keep_copy(folder: Path) -> Text {
-  var number = 1
-  loop {
-    name = "grid.other-{number}.json"
-    path: Path = "{folder}/{name}"
-    if not io.exists(path) {
-      file_details.copy_new(grid_path(folder), path)
-      return name
-    }
-
-    number += 1
-  }
 }
 
 fn save(folder: Path, edit state: State) {
@@ -107,7 +61,7 @@ fn save(folder: Path, edit state: State) {
 
   if read_grid_file(folder) is some(found)
       and not (state.known_file is some(known) and known.value == found) {
-    state.app.kept_files.push(keep_copy(folder))
+    state.app.kept_files.push(grid_folder.keep_copy(folder))
     state.known_file = Frozen.of(found)
   }
 
@@ -187,8 +141,8 @@ fn run_on_screen(folder: Path, edit state: State) -> ui.Ending {
 }
 
 fn edit_grid(folder: Path) -> ui.Ending {
-  _lock = reserve(folder)
-  loaded = load(folder)
+  _lock = grid_folder.reserve(folder)
+  loaded = grid_folder.load(folder)
   app = App.new(loaded?.0 else Grid.new())
   known_file = loaded.map(((_, bytes)) => Frozen.of(bytes))
   var state = State { saved_version: app.version, app, known_file }
@@ -219,7 +173,8 @@ fn print_kept_files(folder: Path, app: App) {
 }
 
 fn print_reasoning(folder: Path) {
-  (saved, _) = load(folder) else fail Failure { message: "there's no grid.json in that folder" }
+  (saved, _) = grid_folder.load(folder)
+    else fail Failure { message: "there's no grid.json in that folder" }
   Console.print(report.text(saved, Findings.of(saved)).trim_suffix("\n"))
 }
 

@@ -8,12 +8,12 @@ import screen_io { ScreenIo }
 import terminal
 import extra/term_ui as ui
 import ./app { App }
+import ./exporting
 import ./failure { Failure }
 import ./findings { Findings }
 import ./grid { Grid }
 import ./grid_file
 import ./grid_folder { grid_path, read_grid_file }
-import ./grid_links
 import ./keyboard
 import ./report
 import ./view
@@ -102,23 +102,6 @@ fn save_on_closing(folder: Path, edit state: State) {
   if not is_saved { save(folder, edit state) }
 }
 
-fn export_if_asked(folder: Path, edit app: App) {
-  if not replace(edit app.wants_export, false) { return }
-  app.notice = export(folder, app) catch e { "Not exported: {e}" }
-}
-
-// Returns what to tell the user.
-fn export(folder: Path, app: App) -> Text {
-  path: Path = "{folder}/reasoning.txt"
-  text = report.text(app.grid.value, app.findings.value)
-  if grid_links.grid_changed_by_writing(folder, path) is some(name) {
-    return "Not exported: a link makes reasoning.txt the same file as {name}."
-  }
-
-  io.save(path, text)
-  "The reasoning is in {path.display()}"
-}
-
 // Takes over the terminal, runs the view until it ends, and then puts the terminal back.
 fn run_on_screen(folder: Path, edit state: State) -> ui.Ending {
   // With the mouse off, the terminal lets the user select and copy text.
@@ -127,7 +110,7 @@ fn run_on_screen(folder: Path, edit state: State) -> ui.Ending {
     with ScreenIo = keyboard.AltFilter {} {
       ui.run(edit state, options, (edit draft, edit provider) => with ui.View = edit provider {
         view.show(edit draft.app)
-        export_if_asked(folder, edit draft.app)
+        exporting.export_if_asked(folder, edit draft.app)
         autosave(folder, edit draft)
       })
     }

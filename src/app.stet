@@ -24,6 +24,9 @@ const max_undo_steps = 100
 // A grid to go back to, and where the cursor was when it changed.
 data Version { grid: Frozen<Grid>, row: Size, column: Size }
 
+// The version of a grid that has had no change since it was opened, not even one that was undone.
+pub const never_changed = 0
+
 pub type App {
   // Frozen, because the whole App is copied at every key.
   pub readonly grid: Frozen<Grid>,
@@ -31,11 +34,7 @@ pub type App {
   earlier: List<Version> = [],
   undone: List<Version> = [],
   // This goes up whenever the grid changes.
-  pub readonly version: Int = 0,
-  // Why the latest changes aren't saved, if a save has failed.
-  pub save_problem: Text? = none,
-  // The names under which saves have kept a grid.json that something else had changed.
-  pub kept_files: List<Text> = [],
+  pub readonly version: Int = never_changed,
   // The view sets this, and whoever has the files exports the reasoning and clears it.
   pub wants_export: Bool = false,
   pub readonly row: Size = 0,
@@ -53,6 +52,8 @@ pub type App {
   }
 
 pub fn App.new(take grid: Grid) -> App {
+  claim result.version == never_changed
+
   App { findings: Frozen.of(Findings.of(grid)), grid: Frozen.of(grid) }
 }
 

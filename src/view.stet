@@ -6,12 +6,13 @@ import ./details
 import ./dialogs
 import ./grid_view
 import ./help
+import ./saving { Saver }
 
 // More would crowd out the table.
 const max_kept_warnings = 3
 
 // This runs again after every key, so it changes the state only inside a handler.
-pub fn show(edit app: App) {
+pub fn show(edit app: App, saver: Saver) {
   ui.intercept_keys(event => {
     if is_ignored(app, event) { return true }
     app.notice.clear()
@@ -19,11 +20,11 @@ pub fn show(edit app: App) {
   })
 
   title_bar(app)
-  if app.save_problem is some(problem) {
+  if saver.problem is some(problem) {
     ui.label(" NOT SAVED: {problem}", style: Style { color: :red, bold: true, reverse: true })
   }
 
-  kept_warnings(app)
+  kept_warnings(saver)
   unread_warning(app)
   ui.with_size((_, rows) => {
     ui.canvas((edit frame) => grid_view.draw(edit frame, app))
@@ -61,8 +62,8 @@ fn title_bar(app: App) {
 }
 
 // These stay until the program is closed, and it then prints every name.
-fn kept_warnings(app: App) {
-  for name in app.kept_files.last_items(max_kept_warnings) {
+fn kept_warnings(saver: Saver) {
+  for name in saver.kept_files.last_items(max_kept_warnings) {
     ui.label(" KEPT AS {name}: something else had changed grid.json.", style: Style {
       color: :red,
       bold: true,

@@ -15,7 +15,8 @@ fn Desk.new(size: (Int, Int) = (80, 24)) -> Desk {
 }
 
 fn Desk.frame(edit self) -> tui.Frame {
-  @session.render((edit provider) => with ui.View = edit provider { show(edit @app) })
+  saver = Saver.new(@app, none)
+  @session.render((edit provider) => with ui.View = edit provider { show(edit @app, saver) })
 }
 
 // Returns the screen after these keys.

@@ -3,7 +3,7 @@ import system { FakeDisk }
 import server/scenarios { main_host, read_file, run_command, write_file }
 import ./grid { Grid }
 import ./main
-import ./windows { census, example, open, open_example, press }
+import ./window_helpers { census, example, open, open_example, press }
 
 test "e exports the reasoning, and --export prints the same" with scenarios {
   scenarios.run(main.main, autostart: false, () => {

@@ -1,7 +1,7 @@
 // Tests what Alt does, from the bytes that a terminal sends to the screen.
 import server/scenarios
 import ./main
-import ./windows { open_example, saved, screen_after }
+import ./window_helpers { open_example, saved, screen_after }
 
 test "Alt-Esc is dropped, and the keys and pastes around it are kept" {
   (typed, kept) = each(

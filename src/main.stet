@@ -3,20 +3,11 @@
 // Shows the grid that's kept in FOLDER until the user quits, and saves each change there.
 import cli
 import io
-import screen_io { ScreenIo }
-import terminal
-import extra/term_ui as ui
-import ./app { App }
-import ./exporting
 import ./failure { Failure }
 import ./findings { Findings }
-import ./grid { Grid }
-import ./grid_file
 import ./grid_folder
-import ./keyboard
 import ./report
-import ./saving { Saver }
-import ./view
+import ./window
 
 // Works out birth and death ranges from what old records say. The grid is kept in FOLDER, which is
 // made if it's new.
@@ -26,65 +17,6 @@ data Options {
 }
 
 Options is cli.Cli { folder as "FOLDER" }
-
-// How long the program has to finish after a signal such as SIGTERM.
-const time_to_stop = 5s
-
-type State { app: App, saver: Saver }
-
-// Takes over the terminal, runs the view until it ends, and then puts the terminal back.
-fn run_on_screen(folder: Path, edit state: State) -> ui.Ending {
-  // With the mouse off, the terminal lets the user select and copy text.
-  options = ui.Options { uses_mouse: false }
-  (ending, received) = terminal.full_screen(time_to_stop, screen => with ScreenIo = screen.io() {
-    with ScreenIo = keyboard.AltFilter {} {
-      ui.run(edit state, options, (edit draft, edit provider) => with ui.View = edit provider {
-        view.show(edit draft.app, draft.saver)
-        exporting.export_if_asked(folder, edit draft.app)
-        if draft.saver.delay(draft.app) is some(delay) and ui.every("save", delay) {
-          draft.saver.autosave(folder, draft.app)
-        }
-      })
-    }
-  }) catch e {
-    fail Failure { message: "can't use the terminal: {e}" }
-  }
-
-  // If a signal stopped the program, it exits by that signal once main has returned.
-  if received is some(signal) { Signals.exit_with_signal(signal) }
-  ending
-}
-
-fn edit_grid(folder: Path) -> ui.Ending {
-  _lock = grid_folder.reserve(folder)
-  loaded = grid_folder.load(folder)
-  app = App.new(loaded?.0 else Grid.new())
-  var state = State { saver: Saver.new(app, loaded?.1), app }
-  ending = run_on_screen(folder, edit state) catch failure {
-    close_grid(folder, edit state)
-    fail failure
-  }
-
-  close_grid(folder, edit state)
-  ending
-}
-
-fn close_grid(folder: Path, edit state: State) {
-  state.saver.save_on_closing(folder, state.app) catch e {
-    Console.print(grid_file.encode(state.app.grid.value))
-    print_kept_files(folder, state.saver)
-    fail Failure { message: "can't save, so the text of grid.json is printed above: {e}" }
-  }
-
-  print_kept_files(folder, state.saver)
-}
-
-fn print_kept_files(folder: Path, saver: Saver) {
-  for name in saver.kept_files {
-    path: Path = "{folder}/{name}"
-    Console.print("Something else had changed grid.json. That file is kept as {path.display()}")
-  }
-}
 
 fn print_reasoning(folder: Path) {
   (saved, _) = grid_folder.load(folder)
@@ -98,7 +30,7 @@ fn run(options: Options) -> u8 {
     return 0
   }
 
-  match edit_grid(options.folder.path()) {
+  match window.edit_grid(options.folder.path()) {
     :quit => 0
     :interrupted => 130  // as a shell reports Ctrl-C
   }

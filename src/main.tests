@@ -3,7 +3,9 @@ import server/scenarios {
   HostProcess, becomes_true, main_host, power_loss, read_file, run_command, start_command, wait,
   write_file,
 }
-import ./windows { census, example, open, open_example, press, saved, screen, screen_after }
+import ./window_helpers { census, example, open, open_example, press, saved, screen, screen_after }
+import ./grid_file
+import ./grid { Grid }
 
 test "work is saved however the program is ended, and is there next time" with scenarios {
   scenarios.run(main, autostart: false, () => {

@@ -4,6 +4,7 @@ import ./calendar { Ages, Period, Range }
 import ./clue { Clue, MarriageClue }
 import ./mistake { mistake }
 import ./phrases { Length, Unit }
+import ./transcription { Note }
 
 // A clue about a marriage, and the spouse's name if one was typed.
 pub data NamedClue { clue: MarriageClue, name: Text? }
@@ -16,18 +17,12 @@ pub type Entry {
   pub readonly problem: Text? = none,
 }
 
-// The text of one clue, with spaces in place of its notes.
-data Phrase { text: Text = "", notes: List<Note> = [] }
-
-// What's inside a pair of square brackets, and where they end in the phrase's text.
-data Note { text: Text, end: Size }
-
 // Semicolons separate clues, and anything in [square brackets] is a note.
 pub fn Entry.parse(text: Str) -> Entry {
   claim if succeeds { result.text == text }
 
   var clues = List<Clue>(), marriage_clues = List<NamedClue>()
-  for phrase in split_clues(text) {
+  for phrase in transcription.split(text) {
     (words, name) = words_and_name(phrase.text)
     if read_marriage_clue(words) is some(clue) {
       marriage_clues.push(NamedClue { clue, name })
@@ -35,7 +30,7 @@ pub fn Entry.parse(text: Str) -> Entry {
       fail not_understood(phrase.text)
     } else if not words.is_empty() {
       clues.push(read_clue(words, phrase.text))
-      check_no_unit_in_note(words, phrase)
+      check_no_unit_in_note(words, phrase.notes)
     }
   }
 
@@ -49,60 +44,10 @@ pub fn Entry.from_saved(text: Str) -> Entry {
   Entry.parse(text) catch refusal { Entry { text, clues: [], problem: refusal.message } }
 }
 
-// What's in round brackets is kept whole, since a name may have brackets or a semicolon of its own.
-fn split_clues(text: Str) -> List<Phrase> {
-  chars = " {text} ".char_list()
-  var found = List<Phrase>(), phrase = Phrase {}, note = "", depth = 0, name_depth = 0
-  for at in 1..chars.size - 1 {
-    (before, char, after) = (chars[at - 1], chars[at], chars[at + 1])
-    if depth == 0 and char == '(' { name_depth += 1 }
-    if name_depth > 0 {
-      phrase.text.push_char(char)
-      if char == ')' { name_depth -= 1 }
-    } else if depth == 0 and char == ';' {
-      found.push(replace(edit phrase, Phrase {}))
-    } else {
-      if char == '[' { depth += 1 }
-      if depth == 1 and char == '[' { check_apart(before, after) }
-      if depth == 1 and char == ']' { check_apart(after, before) }
-      phrase.text.push_char(if depth == 0 { char } else { ' ' })
-      if depth == 1 and char == ']' {
-        phrase.notes.push(Note { end: phrase.text.size, text: note.trim_prefix("[") })
-        note.clear()
-      } else if depth > 0 {
-        note.push_char(char)
-      }
-
-      if char == ']' and depth > 0 { depth -= 1 }
-    }
-  }
-
-  if depth > 0 { fail mistake("A note needs its closing ].") }
-  if name_depth > 0 { fail mistake("A spouse's name needs its closing ).") }
-  found.push(phrase)
-  found
-}
-
-// Transcribers also bracket what's hard to read, as in "4[0]", "4[?]" or "seven[teen]", and then
-// what's left is another number. Words beside a number, as in "40[widow]", are just a note.
-fn check_apart(outside: Char, inside: Char) {
-  if unicode.is_letter(outside) or (outside.is_digit() and not unicode.is_letter(inside)) {
-    fail mistake(
-      "What's in brackets isn't read. Write the clue in full, then a space and the note."
-    )
-  }
-}
-
 // A note isn't read, so "3 [weeks]" would be three years.
-fn check_no_unit_in_note(words: [Text], phrase: Phrase) {
-  var from = 0, words_before = 0
-  for note in phrase.notes {
-    since_last_note = phrases.words(phrase.text[from..note.end]).size
-    from = note.end
-    words_before += since_last_note
-    if since_last_note > 0 and is_only_a_unit(note.text) and ends_bare_age(words, words_before) {
-      fail mistake("Write the unit outside the note, as in 3 months or under 1 month.")
-    }
+fn check_no_unit_in_note(words: [Text], notes: [Note]) {
+  if notes.any(note => is_only_a_unit(note.text) and ends_bare_age(words, note.words_before)) {
+    fail mistake("Write the unit outside the note, as in 3 months or under 1 month.")
   }
 }
 

@@ -26,7 +26,7 @@ pub fn words(text: Str) -> List<Text> {
     (digits, suffix) = unicode.split_prefix_where(word, char => char.is_digit())
     if parts.size == 2 and parts.all(part => is_digits(part)) {
       found.append([parts[0], "to", parts[1]])
-    } else if number_below_hundred([word]) is not none {
+    } else if digits.is_empty() and number_below_hundred([word]) is not none {
       found.push(word)
     } else if parts.size == 2 and digits.is_empty() and not parts.has("") {
       found.append([parts[0], parts[1]])
@@ -91,8 +91,10 @@ pub table unit_named(word: Str) -> Unit? {
 // No length is read in these.
 pub fn is_weeks_or_days(word: Str) -> Bool { word.trim_suffix("s") is "week" | "wk" | "day" }
 
-// True of "3 weeks", "3wks" and "a day old", but not of "40 day labourer".
-pub fn counts_weeks_or_days(text: Str) -> Bool {
+// Splits at every mark, and after a word's leading digits. `words` won't do for finding a unit in
+// text that was refused, since it only splits the forms that can be read, and so leaves "3wks",
+// "3-weeks" and "weeks?" whole.
+fn loose_words(text: Str) -> List<Text> {
   var parts = List<Text>()
   for run in unicode.split_where(text, char => not (unicode.is_letter(char) or char.is_digit())) {
     (digits, rest) = unicode.split_prefix_where(run, char => char.is_digit())
@@ -101,6 +103,12 @@ pub fn counts_weeks_or_days(text: Str) -> Bool {
     }
   }
 
+  parts
+}
+
+// True of "3 weeks", "3wks" and "a day old", but not of "40 day labourer".
+pub fn counts_weeks_or_days(text: Str) -> Bool {
+  parts = loose_words(text)
   for at in 1..parts.size {
     (count, unit) = (parts[at - 1], parts[at])
     is_trade = unit == "day" and parts.get(at + 1) is some(next) and next != "old"

@@ -16,47 +16,7 @@ fn meaning(text: Str) -> Text {
 
 fn births(text: Str) -> Text { meaning(text).trim_suffix(" / on or after 30 Mar 1851") }
 
-expect births(each("40", "aged forty", "Age 40", "40 years old")) == "31 Mar 1810 to 30 Mar 1811"
-expect births(each("under twenty-one", "aged under 21", "minor")) == "31 Mar 1830 to 30 Mar 1851"
-expect births(each("over 21", "at least 21", "Full age")) == "on or before 30 Mar 1830"
-expect births(each("40-44", "aged 40 to 44")) == "31 Mar 1806 to 30 Mar 1811"
-expect births("aged 3 months") == "1 Dec 1850 to 30 Dec 1850"
-expect births("1 to 18 months") == "31 Aug 1849 to 28 Feb 1851"
-expect births("2 to 3 years 6 months") == "31 Aug 1847 to 30 Mar 1849"
-expect births("0") == "31 Mar 1850 to 30 Mar 1851"
-expect births("alive") == "on or before 30 Mar 1851"
-
-expect meaning(each("already deceased", "Dead.")) == "at any time / on or before 30 Mar 1851"
-expect meaning("born on 2 May 1810") == "2 May 1810 / at any time"
-expect meaning("born before 1810") == "on or before 31 Dec 1809 / at any time"
-expect meaning("died after Feb 1810") == "at any time / on or after 1 Mar 1810"
-expect meaning("died by 1810") == "at any time / on or before 31 Dec 1810"
-expect meaning("died 3 May 1840, aged 72") == "4 May 1767 to 3 May 1768 / 3 May 1840"
-
-test "a cell can hold several clues, and notes" {
-  expect meaning("born 1810 [or 16?; blotted [sic]]; dead")
-    == "1 Jan 1810 to 31 Dec 1810 / at any time; at any time / on or before 30 Mar 1851"
-  expect meaning("[illegible]") == ""
-  expect births(each("40[widow]", "[head]40", "40 [?][4[0]]", "40,[1]", "[a]; 40 []"))
-    == births("40")
-}
-
-expect meaning("40 [widow") == "refused: A note needs its closing ]."
-expect meaning("married (Ann 1830") == "refused: A spouse's name needs its closing )."
-
-test "a mistake in the brackets is told first, and otherwise the leftmost one is" {
-  (text, message) = each(
-    ("lodger; 4[0]", "What's in brackets isn't read."),
-    ("4[0", "What's in brackets isn't read."),
-    ("lodger; 3 [weeks]", `"lodger" isn't a clue.`),
-    ("3 [weeks]; lodger", "Write the unit outside the note"),
-  )
-  expect meaning(text).starts_with("refused: {message}")
-}
-
-test "a refusal quotes the clue with its notes blanked out" {
-  expect meaning("40 [né] widow [sic]").starts_with(`refused: "40      widow" isn't a clue.`)
-}
+// ## Any text
 
 test "what isn't understood is refused, and never guessed at" {
   text = each(
@@ -84,6 +44,18 @@ test "no run of words makes the reader panic" (choices: List<u8>) {
   _ = meaning(choices.map(choice => vocabulary[choice % vocabulary.size]).join(" "))
 }
 
+// ## Ages
+
+expect births(each("40", "aged forty", "Age 40", "40 years old")) == "31 Mar 1810 to 30 Mar 1811"
+expect births(each("under twenty-one", "aged under 21", "minor")) == "31 Mar 1830 to 30 Mar 1851"
+expect births(each("over 21", "at least 21", "Full age")) == "on or before 30 Mar 1830"
+expect births(each("40-44", "aged 40 to 44")) == "31 Mar 1806 to 30 Mar 1811"
+expect births("aged 3 months") == "1 Dec 1850 to 30 Dec 1850"
+expect births("1 to 18 months") == "31 Aug 1849 to 28 Feb 1851"
+expect births("2 to 3 years 6 months") == "31 Aug 1847 to 30 Mar 1849"
+expect births("0") == "31 Mar 1850 to 30 Mar 1851"
+expect births("alive") == "on or before 30 Mar 1851"
+
 test "words that only look like an age are refused" {
   // Someone in her 40th year is 39, and M is for male or married.
   expect meaning(each("40th year", "40th", "40 M", "40, m")).starts_with("refused")
@@ -110,27 +82,6 @@ test "no letter after an age in years makes it another age" {
       for between in ["", " ", ",", "-", "/"] {
         is_baby = years < 24 and between == "" and letter == 'm'
         expect_not_misread("{years}{between}{letter}", if is_baby { years } else { years * 12 })
-      }
-    }
-  }
-}
-
-test "a restored or unreadable digit in brackets isn't dropped from its number" {
-  expect meaning(each("4[0]", "4[?]", "[4]5", "born 1[2] May 1810", "seven[teen]"))
-    .starts_with("refused")
-}
-
-test "brackets that cut a word or a number are refused" (seed: u64) {
-  drawn = random_families.some_case(seed, 2).0.records.map(record => record.text())
-  for text in drawn.last_items(3)
-      + ["aged sixty-seven", "under nineteen", "one hundred and sixteen"] {
-    expect not Entry.parse(text).clues.is_empty()
-    for cut in 1..text.size {
-      if text[cut - 1] is ' ' | ';' or text[cut] is ' ' | ';' { continue }
-      for other in 0..=text.size {
-        (start, end) = (min(cut, other), max(cut, other))
-        bracketed = "{text[..start]}[{text[start..end]}]{text[end..]}"
-        expect Entry.parse(bracketed) fails mistake.Mistake { .. }
       }
     }
   }
@@ -164,6 +115,51 @@ test "years and months never run together into one number" {
   }
 }
 
+// ## Ages in weeks or days
+
+test "an age in weeks or days is refused, with advice to use months and not brackets" {
+  refusal = meaning(each("3 weeks", "buried aged 3 days"))
+  expect refusal.contains("under 1 month") and not refusal.contains("bracket")
+}
+
+expect meaning(each("40 day labourer", "40 paid by the week")).contains("[square brackets]")
+expect meaning(each("3 weeks daughter", "1 day son")).contains("under 1 month")
+
+const short_units: List<Text> = ["day", "days", "week", "weeks", "wk", "wks"]
+
+// Every form of age that has no unit, in every kind of clue that takes one.
+fn bare_ages() -> List<Text> {
+  openings: List<Text> = ["", "age ", "died 1850 aged ", "baptised aged ", "[a] buried 1850, aged "]
+  ages: List<Text> = [
+    "1", "three", "twenty one", "a hundred", "2-3", "two to 3", "under 3", "over 3", "at least 3",
+  ]
+  openings.flat_map(opening => ages.map(age => opening + age))
+}
+
+fn spellings(unit: Str) -> List<Text> {
+  [unit, "{unit.upper_ascii()}.", "{unit} old", "{unit}. Old", " {unit}  old. "]
+}
+
+test "any age in weeks or days is refused with advice to use months" {
+  for age in bare_ages() + ["a", "about 3", "3 months 2", "died 1883 aged 72y 3m 4"] {
+    for unit in short_units.flat_map(unit => spellings(unit) + ["{unit}-old", "{unit} [son]"]) {
+      for between in if age[age.size - 1].is_digit() { [" ", "-", ""] } else { [" ", "-", ", "] } {
+        text = age + between + unit
+        expect meaning(text).contains("under 1 month") and not meaning(text).contains("bracket")
+      }
+    }
+  }
+}
+
+// ## Births and deaths
+
+expect meaning(each("already deceased", "Dead.")) == "at any time / on or before 30 Mar 1851"
+expect meaning("born on 2 May 1810") == "2 May 1810 / at any time"
+expect meaning("born before 1810") == "on or before 31 Dec 1809 / at any time"
+expect meaning("died after Feb 1810") == "at any time / on or after 1 Mar 1810"
+expect meaning("died by 1810") == "at any time / on or before 31 Dec 1810"
+expect meaning("died 3 May 1840, aged 72") == "4 May 1767 to 3 May 1768 / 3 May 1840"
+
 test "before or after a span is refused, and by a span isn't" {
   expect meaning(each("born before 1810 to 1812", "died after 1860 to 1862")).contains("one date")
   expect meaning("born by 1810 to 1812") == "on or before 31 Dec 1812 / at any time"
@@ -189,6 +185,8 @@ test "a clue with a span is refused, or allows every day that it would with one 
     }
   }
 }
+
+// ## Baptisms and burials
 
 expect births(each("baptised", "Baptized.", "christened on 30 Mar 1851"))
   == "30 Mar 1850 to 30 Mar 1851"
@@ -223,6 +221,8 @@ test "a baptism or a burial takes only a plain date, and then an age" {
   )
   expect meaning("{each("baptised", "buried")} {rest}").starts_with("refused")
 }
+
+// ## Marriages
 
 fn names_in(text: Str) -> List<Text> {
   Entry.parse(text).marriage_clues.map(said => said.name else "nobody")
@@ -267,10 +267,55 @@ test "round brackets are only for one spouse's name" {
   expect meaning(text).starts_with("refused")
 }
 
-test "an age in weeks or days is refused, with advice to use months and not brackets" {
-  refusal = meaning(each("3 weeks", "buried aged 3 days"))
-  expect refusal.contains("under 1 month") and not refusal.contains("bracket")
+// ## Notes
+
+test "a cell can hold several clues, and notes" {
+  expect meaning("born 1810 [or 16?; blotted [sic]]; dead")
+    == "1 Jan 1810 to 31 Dec 1810 / at any time; at any time / on or before 30 Mar 1851"
+  expect meaning("[illegible]") == ""
+  expect births(each("40[widow]", "[head]40", "40 [?][4[0]]", "40,[1]", "[a]; 40 []"))
+    == births("40")
 }
+
+expect meaning("40 [widow") == "refused: A note needs its closing ]."
+expect meaning("married (Ann 1830") == "refused: A spouse's name needs its closing )."
+
+test "a mistake in the brackets is told first, and otherwise the leftmost one is" {
+  (text, message) = each(
+    ("lodger; 4[0]", "What's in brackets isn't read."),
+    ("4[0", "What's in brackets isn't read."),
+    ("lodger; 3 [weeks]", `"lodger" isn't a clue.`),
+    ("3 [weeks]; lodger", "Write the unit outside the note"),
+  )
+  expect meaning(text).starts_with("refused: {message}")
+}
+
+test "a refusal quotes the clue with its notes blanked out" {
+  expect meaning("40 [né] widow [sic]").starts_with(`refused: "40      widow" isn't a clue.`)
+}
+
+test "a restored or unreadable digit in brackets isn't dropped from its number" {
+  expect meaning(each("4[0]", "4[?]", "[4]5", "born 1[2] May 1810", "seven[teen]"))
+    .starts_with("refused")
+}
+
+test "brackets that cut a word or a number are refused" (seed: u64) {
+  drawn = random_families.some_case(seed, 2).0.records.map(record => record.text())
+  for text in drawn.last_items(3)
+      + ["aged sixty-seven", "under nineteen", "one hundred and sixteen"] {
+    expect not Entry.parse(text).clues.is_empty()
+    for cut in 1..text.size {
+      if text[cut - 1] is ' ' | ';' or text[cut] is ' ' | ';' { continue }
+      for other in 0..=text.size {
+        (start, end) = (min(cut, other), max(cut, other))
+        bracketed = "{text[..start]}[{text[start..end]}]{text[end..]}"
+        expect Entry.parse(bracketed) fails mistake.Mistake { .. }
+      }
+    }
+  }
+}
+
+// ## A unit in a note
 
 test "a baby isn't made years old by a unit in a note" {
   text = each(
@@ -294,32 +339,6 @@ test "only the listed units are refused in a note, whatever letters come before 
 expect births("under 1 month [3 weeks]") == "1 Mar 1851 to 30 Mar 1851"
 expect births("40 [day labourer]") == "31 Mar 1810 to 30 Mar 1811"
 expect births("3 years [4 days]") == "31 Mar 1847 to 30 Mar 1848"
-
-const short_units: List<Text> = ["day", "days", "week", "weeks", "wk", "wks"]
-
-// Every form of age that has no unit, in every kind of clue that takes one.
-fn bare_ages() -> List<Text> {
-  openings: List<Text> = ["", "age ", "died 1850 aged ", "baptised aged ", "[a] buried 1850, aged "]
-  ages: List<Text> = [
-    "1", "three", "twenty one", "a hundred", "2-3", "two to 3", "under 3", "over 3", "at least 3",
-  ]
-  openings.flat_map(opening => ages.map(age => opening + age))
-}
-
-fn spellings(unit: Str) -> List<Text> {
-  [unit, "{unit.upper_ascii()}.", "{unit} old", "{unit}. Old", " {unit}  old. "]
-}
-
-test "any age in weeks or days is refused with advice to use months" {
-  for age in bare_ages() + ["a", "about 3", "3 months 2", "died 1883 aged 72y 3m 4"] {
-    for unit in short_units.flat_map(unit => spellings(unit) + ["{unit}-old", "{unit} [son]"]) {
-      for between in if age[age.size - 1].is_digit() { [" ", "-", ""] } else { [" ", "-", ", "] } {
-        text = age + between + unit
-        expect meaning(text).contains("under 1 month") and not meaning(text).contains("bracket")
-      }
-    }
-  }
-}
 
 test "a note that's only a unit is refused just after an age that has none, and nowhere else" {
   for unit in (short_units + ["month", "months", "mo", "mos"]).flat_map(unit => spellings(unit)) {
@@ -350,6 +369,3 @@ test "a note that's only a unit is refused just after an age that has none, and 
     }
   }
 }
-
-expect meaning(each("40 day labourer", "40 paid by the week")).contains("[square brackets]")
-expect meaning(each("3 weeks daughter", "1 day son")).contains("under 1 month")

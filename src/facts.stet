@@ -5,12 +5,14 @@
 import ./births { StatedBirths }
 import ./clue { Clue, MarriageClue }
 import ./entry { Entry }
-import ./grid { Likeness, People, PersonId, name_key }
+import ./grid { People, PersonId }
+import ./names { Likeness, name_key }
 
 pub type Fact = own(Clue) | marital(spouse: PersonId, MarriageClue)
 
 fn likeness(people: People, id: PersonId, name: Str) -> Likeness {
-  people[id].likeness(id, name_key(name))
+  person = people[id]
+  names.likeness(person.name, person.label(id), name_key(name))
 }
 
 // With no name, every spouse fits. Otherwise those with that whole name do, or failing any, those

@@ -8,7 +8,7 @@ import ./premise
 
 type Pick = Int where 0 <= it <= 5
 
-const names: [Str; 6] = [
+const sample_names: [Str; 6] = [
   "Ann",
   "Ann Lee",
   "Mary Ann Lee",
@@ -40,10 +40,10 @@ fn Change.apply(self, edit family: Grid) {
   women = family.people.keys().filter(id => id != thomas)
   match self {
     :add(name, is_wife) => {
-      id = family.add_person(names[name])
+      id = family.add_person(sample_names[name])
       if is_wife { family.marry(id, thomas) }
     }
-    :rename(row, name) => family.rename_person(women.get(row) else return, names[name])
+    :rename(row, name) => family.rename_person(women.get(row) else return, sample_names[name])
     :remove(row) => family.remove_person(women.get(row) else return)
     :toggle_marriage(row) => {
       id = women.get(row) else return

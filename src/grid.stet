@@ -5,6 +5,7 @@ import ./clue { Reading }
 import ./entry { Entry }
 import ./facts
 import ./mistake { mistake }
+import ./names { name_key }
 
 pub type PersonId = distinct Int where it >= 1
 
@@ -148,9 +149,6 @@ pub fn Grid.swap_rows(edit self, one: Size, other: Size) {
   @people = Map.of(order, id => (id, @people[id]))
 }
 
-// Names that differ only in capitals, in spacing or in how an accent is encoded have the same key.
-pub fn name_key(name: Str) -> Text { unicode.name_key(unicode.words(name).join(" ")) }
-
 // A name can match another name, or another name with its number.
 fn Grid.find_namesakes(edit self) {
   keys = @people.map((id, person) => (id, name_key(person.name)))
@@ -171,38 +169,6 @@ pub fn Person.label(self, id: PersonId) -> Text {
 }
 
 pub fn Grid.label(self, id: PersonId) -> Text { @people[id].label(id) }
-
-// How much of a person's name was typed. A name is whole with or without its number.
-pub type Likeness = whole | whole_words | partial | unlike
-
-pub fn Person.likeness(self, id: PersonId, typed_key: Str) -> Likeness {
-  label = name_key(@label(id))
-  if not label.contains(typed_key) { return :unlike }
-  if label == typed_key or name_key(@name) == typed_key { return :whole }
-  if has_whole_words(label, typed_key) { :whole_words } else { :partial }
-}
-
-// Returns whether the part is somewhere in the name with no word touching either end of it.
-fn has_whole_words(name: Str, part: Str) -> Bool {
-  var is_after_word = false
-  for (at, char) in unicode.char_indices(name) {
-    if not is_after_word and name[at..].strip_prefix(part) is some(rest) {
-      if not (rest.chars.first() is some(next) and is_in_word(next)) { return true }
-    }
-
-    is_after_word = is_in_word(char)
-  }
-
-  false
-}
-
-// An accent or a vowel sign belongs to its letter, and a # to a namesake's number.
-fn is_in_word(char: Char) -> Bool {
-  unicode.is_letter(char)
-    or unicode.is_digit(char)
-    or char == '#'
-    or unicode.category(char) is :nonspacing_mark | :spacing_mark
-}
 
 pub fn Grid.set_parent(edit self, child: PersonId, role: Role, parent: PersonId?) {
   var person = copy @people[child]

@@ -21,7 +21,7 @@ type Step =
   | write_nonsense(row: Pick, column: Pick)
   | erase(row: Pick, column: Pick)
 
-const names: [Str; 4] = ["Ann", "Bo", "Ann Ó \"Nan\"", "\\"]
+const sample_names: [Str; 4] = ["Ann", "Bo", "Ann Ó \"Nan\"", "\\"]
 const dates: [Str; 4] = ["29 Feb 1840", "1851", "1 Jan 1851 to Mar 1852", "Dec 1851"]
 
 // Each row and column has a key that's never used again, and an entry is found by those.
@@ -50,12 +50,12 @@ fn take_step(edit grid: Grid, edit model: Model, step: Step, key: Int) {
   (rows, columns) = (model.rows.size, model.columns.size)
   match step {
     :add_person(name) => {
-      _ = grid.add_person(names[name])
-      model.rows.push(Row { key, name: names[name] })
+      _ = grid.add_person(sample_names[name])
+      model.rows.push(Row { key, name: sample_names[name] })
     }
     :rename(row, name) if row < rows => {
-      grid.rename_person(grid.people.key_at(row), names[name])
-      model.rows[row].name = names[name]
+      grid.rename_person(grid.people.key_at(row), sample_names[name])
+      model.rows[row].name = sample_names[name]
     }
     :remove_person(row) if row < rows => {
       grid.remove_person(grid.people.key_at(row))

@@ -1,6 +1,7 @@
 // Choosing a person by typing part of a name.
 import unicode
-import ./grid { Grid, PersonId, Role, name_key }
+import ./grid { Grid, PersonId, Role }
+import ./names { likeness, name_key }
 
 pub type Purpose = find | parent(child: PersonId, Role) | spouse(of: PersonId)
 
@@ -20,7 +21,7 @@ pub fn Picker.title(self, grid: Grid) -> Text {
 fn people_matching(grid: Grid, wanted: Str) -> List<PersonId> {
   var whole = List<PersonId>(), partial = List<PersonId>()
   for id, person in grid.people {
-    match person.likeness(id, wanted) {
+    match likeness(person.name, person.label(id), wanted) {
       :whole => whole.push(id)
       :whole_words | :partial => partial.push(id)
       :unlike => {}

@@ -1,4 +1,4 @@
-import ./births
+import ./baptisms
 import ./clue { Reading }
 import ./evidence
 import ./grid { Cell, Grid, PersonId }
@@ -15,7 +15,7 @@ fn limits_of(entries: [Str], side: Side) -> List<Limit> {
     family.transcribe(Cell { person: family.add_person("Ann"), source }, text)
   }
 
-  evidence.limits(family, births.stated(family), side)
+  evidence.limits(family, baptisms.stated_births(family), side)
 }
 
 fn Bounds.text(self, person: Int) -> Text {

@@ -1,5 +1,5 @@
 // The limits that the sources in use put on births, deaths and weddings.
-import ./births { StatedBirths }
+import ./baptisms { StatedBirths }
 import ./calendar { Day, Months, Range }
 import ./clue { Delays, Reading }
 import ./facts { Fact }
@@ -86,13 +86,13 @@ spec fn Statement.is_from(
   @reading == source.reading
     and @delays == delays
     and source.entries.get(@cell.person) is some(entry)
-    and facts.as_taken(entry, @cell.person, people, stated).has(@fact)
+    and baptisms.facts_as_taken(entry, @cell.person, people, stated).has(@fact)
 }
 
 // The grid really says this in the statement's cell.
 spec fn Statement.is_in(self, grid: Grid) -> Bool {
   grid.sources.get(@cell.source) is some(source)
-    and @is_from(source, grid.people, births.stated(grid), grid.assumptions.delays)
+    and @is_from(source, grid.people, baptisms.stated_births(grid), grid.assumptions.delays)
 }
 
 pub spec fn Statement.is_in_use(self, grid: Grid) -> Bool {
@@ -107,7 +107,7 @@ pub proof fn a_stated_birth_leaves_out_the_assumed_time(
   baptism: Months,
 ) {
   require statement.is_in_use(grid)
-  require births.stated(grid).has(statement.cell.person)
+  require baptisms.stated_births(grid).has(statement.cell.person)
 
   spec other = Statement { ..statement, delays: Delays { ..statement.delays, baptism } }
   claim every event: Event { other.range(event) == statement.range(event) }
@@ -195,7 +195,7 @@ pub fn source_limits(
     }
 
     spec before = found
-    said = facts.as_taken(entry, person, people, stated)
+    said = baptisms.facts_as_taken(entry, person, people, stated)
     for position, fact in said {
       invariant every limit in found {
         limit.side == side
@@ -230,7 +230,7 @@ pub fn source_limits(
 }
 
 pub fn limits(grid: Grid, stated: StatedBirths, side: Side) -> List<Limit> {
-  proved require identical(stated, births.stated(grid))
+  proved require identical(stated, baptisms.stated_births(grid))
   claim every limit in result { limit.statement.is_in_use(grid) }
   claim every statement: Statement, event: Event {
     if statement.is_in_use(grid) { statement.has_limit(result, event, side) }

@@ -2,7 +2,6 @@
 //
 // The match is never stored. It's made afresh from today's names and marriages, so that no change
 // can leave a clue pointing at someone whom it doesn't fit.
-import ./births { StatedBirths }
 import ./clue { Clue, MarriageClue }
 import ./entry { Entry }
 import ./grid { People, PersonId }
@@ -84,24 +83,6 @@ pub fn of(entry: Entry, person: PersonId, people: People) -> List<Fact> {
   }
 
   found
-}
-
-// Returns the facts that give limits, once a stated birth has excused a late baptism.
-pub fn as_taken(
-  entry: Entry,
-  person: PersonId,
-  people: People,
-  stated: StatedBirths,
-) -> List<Fact> {
-  claim result.size == of(entry, person, people).size
-  claim every at, fact in of(entry, person, people) {
-    result[at]
-      == if stated.has(person) and fact is :own(clue) { Fact.own(clue.excused()) } else { fact }
-  }
-
-  said = of(entry, person, people)
-  if not stated.has(person) { return said }
-  said.map(fact => if fact is :own(clue) { Fact.own(clue.excused()) } else { fact })
 }
 
 // Returns why the entry isn't read, if it isn't.

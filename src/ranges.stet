@@ -1,5 +1,5 @@
 // The range of each birth, death and wedding, from the whole grid.
-import ./births { StatedBirths }
+import ./baptisms { StatedBirths }
 import ./bounds { Bound, Bounds }
 import ./calendar { Day, Range }
 import ./evidence { Limit, Side, Statement }
@@ -112,14 +112,14 @@ pub fn Ranges.of(grid: Grid) -> Ranges {
   claim result.draws_on(grid)
   claim result.ages == DeathAges.of(result.earliest.limits, family_of(grid).usable)
   claim result.gaps == gaps_of(family_of(grid).usable, result.ages.carried)
-  claim identical(result.stated_births, births.stated(grid))
-  claim result.earliest.limits == evidence.limits(grid, births.stated(grid), :earliest)
-  claim result.latest.limits == evidence.limits(grid, births.stated(grid), :latest)
+  claim identical(result.stated_births, baptisms.stated_births(grid))
+  claim result.earliest.limits == evidence.limits(grid, baptisms.stated_births(grid), :earliest)
+  claim result.latest.limits == evidence.limits(grid, baptisms.stated_births(grid), :latest)
   claim result.earliest.is_solved(:earliest, result.gaps)
     and result.latest.is_solved(:latest, result.gaps)
 
   family = family_of(grid)
-  stated_births = births.stated(grid)
+  stated_births = baptisms.stated_births(grid)
   limits = evidence.limits(grid, stated_births, :earliest)
   ages = DeathAges.of(limits, family.usable)
   gaps = gaps_of(family.usable, ages.carried)

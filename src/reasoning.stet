@@ -1,4 +1,5 @@
 // Puts the reasoning behind ranges and contradictions into words, for the screen and the export.
+import ./baptisms
 import ./bounds
 import ./calendar { Day, Range }
 import ./clue { Clue, Delays, Reading }
@@ -266,8 +267,9 @@ pub fn meaning(grid: Grid, findings: Findings, cell: Cell) -> Text {
   entry = grid.entry(cell) else return ""
   if grid.problem(cell) is some(problem) { return "NOT READ. {problem.trim_suffix(".")}" }
 
+  stated = findings.ranges.stated_births
   var parts = List<Text>()
-  for fact in facts.as_taken(entry, cell.person, grid.people, findings.ranges.stated_births) {
+  for fact in baptisms.facts_as_taken(entry, cell.person, grid.people, stated) {
     for (label, range) in labeled_ranges(grid, fact, grid.sources[cell.source].reading) {
       if range != Range {} { parts.push("{label} {range.text()}") }
     }
@@ -308,7 +310,7 @@ fn entry_lines(grid: Grid, findings: Findings, id: PersonId) -> List<Line> {
     lines.push(Line { text: "By itself: {meaning(grid, findings, cell)}.", depth: 1 })
     for fact in facts.of(entry, id, grid.people) {
       :own(clue) = fact else continue
-      note = if findings.ranges.stated_births.get(id) is some(stating) and clue.excused() != clue {
+      note = if baptisms.excusing_source(clue, id, findings.ranges.stated_births) is some(stating) {
         some(excuse_text(grid, stating))
       } else {
         delay_text(clue, grid.assumptions.delays)

@@ -1,6 +1,7 @@
 // Sorts out the ages at death: which carry limits, and which can't be right whatever the dates.
+import ./assumptions { Assumptions }
 import ./evidence { Limit }
-import ./premise { Event, Premise }
+import ./premise { Event, Premise, has_companions }
 import ./ties { AgeLimit, Tie }
 
 pub data DeathAges {
@@ -13,7 +14,8 @@ spec fn is_stated(age: AgeLimit, earliest: [Limit]) -> Bool {
   any limit in earliest { limit.statement == age.statement }
 }
 
-pub fn DeathAges.of(earliest: [Limit], premises: [Premise]) -> DeathAges {
+pub fn DeathAges.of(earliest: [Limit], premises: [Premise], assumptions: Assumptions) -> DeathAges {
+  proved require has_companions(premises, assumptions)
   claim every age in result.carried { is_stated(age, earliest) }
   claim every circle in result.wrong {
     every tie in circle {
@@ -31,9 +33,9 @@ pub fn DeathAges.of(earliest: [Limit], premises: [Premise]) -> DeathAges {
   }
 
   // Whether an age is carried doesn't depend on any other entry.
-  claim result.carried == ages_to_carry(earliest, Lifespans.assumed(premises))
+  claim result.carried == ages_to_carry(earliest, Lifespans.assumed(premises, assumptions))
 
-  (ages, assumed) = (ages_in(earliest), Lifespans.assumed(premises))
+  (ages, assumed) = (ages_in(earliest), Lifespans.assumed(premises, assumptions))
   DeathAges {
     carried: ages_to_carry(earliest, assumed),
     wrong: ages.filter_map(age => assumed.circle_with(age)) + disagreements(ages),
@@ -87,18 +89,18 @@ spec fn Lifespans.has(self, premise: Premise) -> Bool {
 fn months_in(run: [Premise]) -> Int { run.sum(premise => premise.gap().months) }
 
 // A life is no longer than the longest, and is long enough for each child and each wedding.
-fn Lifespans.assumed(premises: [Premise]) -> Lifespans {
+fn Lifespans.assumed(premises: [Premise], assumptions: Assumptions) -> Lifespans {
+  proved require has_companions(premises, assumptions)
   claim every premise: Premise {
     if result.has(premise) { premises.has(premise) }
   }
 
   var tightest = Map<Event, List<Premise>>()
-  for at, premise in premises {
-    run: List<Premise> = match premises[at..] {
-      [:longest_life(_, _), ..] => [premise]
-      [:youngest_parent(_, _), _, :living_parent(_, _), ..] => [premise, premises[at + 2]]
-      [:youngest_spouse(_, _, _), :living_spouse(_, _), ..] => [premise, premises[at + 1]]
-      else => continue
+  for premise in premises {
+    run: List<Premise> = if premise is :longest_life(_, _) {
+      [premise]
+    } else {
+      [premise, premise.companion(assumptions) else continue]
     }
 
     start = premise.gap().from

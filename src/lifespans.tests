@@ -14,3 +14,12 @@ test "an age at death that's too small is set against whatever needs the longest
   expect argument.contains("Ann married Tom") == is_marriage
   expect argument.contains("Ann is the mother of Bo") != is_marriage
 }
+
+test "the premises may come in any order" {
+  var family = Grid.new()
+  marry(edit family, "Ann", "Tom")
+  link(edit family, "Ann", :mother, "Mary")
+  premises = premise.premises(family.people, family.assumptions)
+  expect Lifespans.assumed(premises.reversed(), family.assumptions)
+    == Lifespans.assumed(premises, family.assumptions)
+}

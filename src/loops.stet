@@ -49,6 +49,13 @@ pub fn untangle(take premises: List<Premise>) -> Untangled {
     result.usable.has(premise) or is_in_loop(premise, result.loops)
   }
 
+  // Premises that rest on the same links and marriage stay or go together.
+  claim every kept in result.usable {
+    every other in old premises {
+      if bonds(other) == bonds(kept) { result.usable.has(other) }
+    }
+  }
+
   var usable = premises, loops = List<List<Premise>>(), pushes = Map<Event, Push>()
 
   // Links come first, so that a marriage isn't blamed for a loop that they make without it.

@@ -1,6 +1,6 @@
 // The user's assumptions, applied to each person, link and marriage. Every premise keeps two events
 // a number of months apart.
-import ./assumptions { Assumptions, ParentAges }
+import ./assumptions { Assumptions }
 import ./calendar {
   Day, Months, Range, SignedMonths, Years, is_at_most_after, slots_per_month, years_old,
 }
@@ -45,6 +45,11 @@ pub spec fn History.day(self, event: Event) -> Day {
 }
 
 pub data Link { child: PersonId, parent: PersonId, role: Role }
+
+// The longest that the child can be born after the parent's death.
+fn Link.after_death(self, assumed: Assumptions) -> Months {
+  if @role == :mother { 0 } else { assumed.after_fathers_death }
+}
 
 pub type Premise =
   | born_before_death(PersonId)
@@ -154,6 +159,22 @@ pub fn Premise.marriage(self) -> Marriage? {
       | :living_spouse(one, other)
       | :married_parents(_, one, other, _) => Marriage.of(one, other)
     else => none
+  }
+}
+
+// Whoever has to be old enough for a child or a wedding also has to live long enough for it. Given
+// the first premise, this returns the second.
+pub fn Premise.companion(self, assumed: Assumptions) -> Premise? {
+  match self {
+    :youngest_parent(link, _) => :living_parent(link, link.after_death(assumed))
+    :youngest_spouse(person, spouse, _) => :living_spouse(person, spouse)
+    else => none
+  }
+}
+
+pub spec fn has_companions(premises: [Premise], assumed: Assumptions) -> Bool {
+  every premise in premises {
+    if premise.companion(assumed) is some(companion) { premises.has(companion) }
   }
 }
 
@@ -268,12 +289,11 @@ fn add_premises(edit found: List<Premise>, child: PersonId, person: Person, assu
   found.push(:born_before_death(child))
   found.push(:longest_life(child, assumed.longest_life))
   if person.mother is some(parent) {
-    found.extend(link_premises(Link { child, parent, role: :mother }, assumed.mother, 0))
+    found.extend(link_premises(Link { child, parent, role: :mother }, assumed))
   }
 
   if person.father is some(parent) {
-    link = Link { child, parent, role: :father }
-    found.extend(link_premises(link, assumed.father, assumed.after_fathers_death))
+    found.extend(link_premises(Link { child, parent, role: :father }, assumed))
   }
 }
 
@@ -310,7 +330,6 @@ fn marriage_premises(
       }
     }
 
-    // `Lifespans.assumed` looks for them in this order.
     found.push(:youngest_spouse(id, spouse, assumed.youngest_spouse))
     found.push(:living_spouse(id, spouse))
   }
@@ -324,11 +343,11 @@ fn marriage_premises(
   found
 }
 
-// `Lifespans.assumed` looks for them in this order.
-fn link_premises(link: Link, ages: ParentAges, after_death: Months) -> [Premise; 3] {
+fn link_premises(link: Link, assumed: Assumptions) -> [Premise; 3] {
+  ages = if link.role == :mother { assumed.mother } else { assumed.father }
   [
     :youngest_parent(link, ages.youngest),
     :oldest_parent(link, ages.oldest),
-    :living_parent(link, after_death),
+    :living_parent(link, link.after_death(assumed)),
   ]
 }

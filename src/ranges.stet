@@ -62,6 +62,8 @@ fn settle(take limits: List<Limit>, side: Side, gaps: [Gap]) -> Half {
 
 // The sources play no part in this, so setting one aside can't change it.
 fn family_of(grid: Grid) -> Untangled {
+  claim premise.has_companions(result.usable, grid.assumptions)
+
   loops.untangle(premise.premises(grid.people, grid.assumptions))
 }
 
@@ -110,7 +112,8 @@ pub fn Ranges.of(grid: Grid) -> Ranges {
   }
 
   claim result.draws_on(grid)
-  claim result.ages == DeathAges.of(result.earliest.limits, family_of(grid).usable)
+  claim result.ages
+    == DeathAges.of(result.earliest.limits, family_of(grid).usable, grid.assumptions)
   claim result.gaps == gaps_of(family_of(grid).usable, result.ages.carried)
   claim identical(result.stated_births, baptisms.stated_births(grid))
   claim result.earliest.limits == evidence.limits(grid, baptisms.stated_births(grid), :earliest)
@@ -121,7 +124,7 @@ pub fn Ranges.of(grid: Grid) -> Ranges {
   family = family_of(grid)
   stated_births = baptisms.stated_births(grid)
   limits = evidence.limits(grid, stated_births, :earliest)
-  ages = DeathAges.of(limits, family.usable)
+  ages = DeathAges.of(limits, family.usable, grid.assumptions)
   gaps = gaps_of(family.usable, ages.carried)
   latest = settle(evidence.limits(grid, stated_births, :latest), :latest, gaps)
   prove every age in ages.carried { age.statement.is_in_use(grid) }

@@ -266,58 +266,67 @@ pub fn premises(people: People, assumed: Assumptions) -> List<Premise> {
   }
 
   var found = List<Premise>()
-  for child, person in people {
+  for id, person in people {
     invariant every premise: Premise {
       if premise.is_from(people, assumed) and not _rest.has(premise.subject()) {
         found.has(premise)
       }
     }
 
-    add_premises(edit found, child, person, assumed)
-    found.append(marriage_premises(child, person, people, assumed))
+    add_life_premises(edit found, id, person, assumed)
+    add_marriage_premises(edit found, id, person, people, assumed)
   }
 
   found
 }
 
-fn add_premises(edit found: List<Premise>, child: PersonId, person: Person, assumed: Assumptions) {
+// These are about the person's own life, and their links to their parents.
+fn add_life_premises(
+  edit found: List<Premise>,
+  id: PersonId,
+  person: Person,
+  assumed: Assumptions,
+) {
   claim every history: History {
     are_true(found, history)
-      == (are_true(old found, history) and history.suits(child, person, assumed))
+      == (are_true(old found, history) and history.suits(id, person, assumed))
   }
 
-  found.push(:born_before_death(child))
-  found.push(:longest_life(child, assumed.longest_life))
+  found.push(:born_before_death(id))
+  found.push(:longest_life(id, assumed.longest_life))
   if person.mother is some(parent) {
-    found.extend(link_premises(Link { child, parent, role: :mother }, assumed))
+    found.extend(link_premises(Link { child: id, parent, role: :mother }, assumed))
   }
 
   if person.father is some(parent) {
-    found.extend(link_premises(Link { child, parent, role: :father }, assumed))
+    found.extend(link_premises(Link { child: id, parent, role: :father }, assumed))
   }
 }
 
-fn marriage_premises(
+// These are about the person's own weddings, and their parents'.
+fn add_marriage_premises(
+  edit found: List<Premise>,
   id: PersonId,
   person: Person,
   people: People,
   assumed: Assumptions,
-) -> List<Premise> {
+) {
   proved require people.get(id) == person
-  claim every premise in result { premise.is_from(people, assumed) }
+  claim every premise in old found { found.has(premise) }
+  claim every premise in found { (old found).has(premise) or premise.is_from(people, assumed) }
   claim every premise: Premise {
     if premise.is_from(people, assumed)
         and premise.subject() == id
         and premise.marriage() is not none {
-      result.has(premise)
+      found.has(premise)
     }
   }
 
   claim every history: History {
-    are_true(result, history) == history.suits_marriages(id, person, people, assumed)
+    are_true(found, history)
+      == (are_true(old found, history) and history.suits_marriages(id, person, people, assumed))
   }
 
-  var found = List<Premise>()
   for at, spouse in person.spouses {
     invariant every done in person.spouses[..at] {
       found.has(:youngest_spouse(id, done, assumed.youngest_spouse))
@@ -325,9 +334,10 @@ fn marriage_premises(
     }
 
     invariant every history: History {
-      are_true(found, history) == every done in person.spouses[..at] {
-        assumed.allow_spouse(history.life(id), history.day(wedding_of(id, done)))
-      }
+      are_true(found, history)
+        == (are_true(old found, history) and every done in person.spouses[..at] {
+          assumed.allow_spouse(history.life(id), history.day(wedding_of(id, done)))
+        })
     }
 
     found.push(:youngest_spouse(id, spouse, assumed.youngest_spouse))
@@ -339,8 +349,6 @@ fn marriage_premises(
       and people[mother].spouses.has(father) {
     found.push(:married_parents(id, mother, father, assumed.before_wedding))
   }
-
-  found
 }
 
 fn link_premises(link: Link, assumed: Assumptions) -> [Premise; 3] {

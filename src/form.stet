@@ -1,7 +1,7 @@
 // The forms that the user fills in, and what each does to the grid.
-import ./assumptions { Assumptions, ParentAges }
+import ./assumptions { Assumptions }
 import ./calendar { Months }
-import ./clue { Delays, Reading }
+import ./clue { Reading }
 import ./grid { Cell, Grid, PersonId }
 import ./mistake { mistake }
 import ./phrases
@@ -78,30 +78,60 @@ pub fn entry(grid: Grid, cell: Cell) -> Form {
   }
 }
 
+// The fields of the form of assumptions, from top to bottom.
+table Assumption      | label: Str {
+  youngest_mother     | "Youngest mother, in years"
+  oldest_mother       | "Oldest mother, in years"
+  youngest_father     | "Youngest father, in years"
+  oldest_father       | "Oldest father, in years"
+  longest_life        | "Longest life, in years"
+  after_fathers_death | "Birth after father's death, in months"
+  baptism_delay       | "Longest from birth to baptism, in months"
+  burial_delay        | "Longest from death to burial, in months"
+  youngest_spouse     | "Youngest at marriage, in years"
+  before_wedding      | "Birth before parents' wedding, in months"
+}
+
+type SmallNumber = Int where 0 <= it <= 999
+
+fn Assumption.get(self, assumed: Assumptions) -> Int {
+  match self {
+    :youngest_mother => assumed.mother.youngest
+    :oldest_mother => assumed.mother.oldest
+    :youngest_father => assumed.father.youngest
+    :oldest_father => assumed.father.oldest
+    :longest_life => assumed.longest_life
+    :after_fathers_death => assumed.after_fathers_death
+    :baptism_delay => assumed.delays.baptism
+    :burial_delay => assumed.delays.burial
+    :youngest_spouse => assumed.youngest_spouse
+    :before_wedding => assumed.before_wedding
+  }
+}
+
+fn Assumption.set(self, edit assumed: Assumptions, number: SmallNumber) {
+  match self {
+    :youngest_mother => assumed.mother.youngest = number
+    :oldest_mother => assumed.mother.oldest = number
+    :youngest_father => assumed.father.youngest = number
+    :oldest_father => assumed.father.oldest = number
+    :longest_life => assumed.longest_life = number
+    :after_fathers_death => assumed.after_fathers_death = number
+    :baptism_delay => assumed.delays.baptism = number
+    :burial_delay => assumed.delays.burial = number
+    :youngest_spouse => assumed.youngest_spouse = number
+    :before_wedding => assumed.before_wedding = number
+  }
+}
+
 pub fn assumptions(assumed: Assumptions) -> Form {
   Form {
     purpose: :assumptions,
     title: "Assumptions",
-    fields: [
-      Field { label: "Youngest mother, in years", text: "{assumed.mother.youngest}" },
-      Field { label: "Oldest mother, in years", text: "{assumed.mother.oldest}" },
-      Field { label: "Youngest father, in years", text: "{assumed.father.youngest}" },
-      Field { label: "Oldest father, in years", text: "{assumed.father.oldest}" },
-      Field { label: "Longest life, in years", text: "{assumed.longest_life}" },
-      Field {
-        label: "Birth after father's death, in months",
-        text: "{assumed.after_fathers_death}",
-      },
-      Field { label: "Longest from birth to baptism, in months", text: "{assumed.delays.baptism}" },
-      Field { label: "Longest from death to burial, in months", text: "{assumed.delays.burial}" },
-      Field { label: "Youngest at marriage, in years", text: "{assumed.youngest_spouse}" },
-      Field { label: "Birth before parents' wedding, in months", text: "{assumed.before_wedding}" },
-    ],
+    fields: Assumption.all.map(row => Field { label: row.label, text: "{row.get(assumed)}" }),
     help: "Years run to the birthday, so an oldest mother of 50 has her last child by the day that she turns 50.",
   }
 }
-
-type SmallNumber = Int where 0 <= it <= 999
 
 fn Field.number(self) -> SmallNumber {
   if @text.trim().parse_digits(10) is some(number) and number <= 999 { return number }
@@ -109,15 +139,9 @@ fn Field.number(self) -> SmallNumber {
 }
 
 fn Form.assumed(self) -> Assumptions {
-  Assumptions {
-    mother: ParentAges { youngest: @fields[0].number(), oldest: @fields[1].number() },
-    father: ParentAges { youngest: @fields[2].number(), oldest: @fields[3].number() },
-    longest_life: @fields[4].number(),
-    after_fathers_death: @fields[5].number(),
-    delays: Delays { baptism: @fields[6].number(), burial: @fields[7].number() },
-    youngest_spouse: @fields[8].number(),
-    before_wedding: @fields[9].number(),
-  }
+  var assumed = Assumptions {}
+  for at, row in Assumption.all { row.set(edit assumed, @fields[at].number()) }
+  assumed
 }
 
 fn read_tolerance(text: Str) -> Months {

@@ -14,12 +14,16 @@ data SavedGrid {
   sources: List<SavedSource>,
 }
 
+const starting = Assumptions {}
+
+// An assumption that the file leaves out has its starting value.
 data SavedAssumptions {
-  mother: ParentAges = ParentAges { youngest: 14, oldest: 50 },
-  father: ParentAges = ParentAges { youngest: 14, oldest: 80 },
-  after_fathers_death: Months = 10,
-  longest_life: Years = 110,
-  // Older files lack these.
+  mother: ParentAges = starting.mother,
+  father: ParentAges = starting.father,
+  after_fathers_death: Months = starting.after_fathers_death,
+  longest_life: Years = starting.longest_life,
+  // `restored` fills these in, since a default would refuse a file that has one as null, and the
+  // youngest age at marriage depends on the longest life.
   birth_to_baptism: Months?,
   death_to_burial: Months?,
   youngest_at_marriage: Years?,
@@ -55,7 +59,6 @@ fn SavedAssumptions.of(assumed: Assumptions) -> SavedAssumptions {
 }
 
 fn SavedAssumptions.restored(self) -> Assumptions {
-  starting = Assumptions {}
   Assumptions {
     mother: @mother,
     father: @father,

@@ -34,7 +34,7 @@ Neither SPEC.md nor README.md gives these.
 
 ### Notes
 - A note that could be part of the word or number that it touches is refused, as in `4[0]`, `4[?]` or `seven[teen]`. Words may touch a number, as in `40[widow]`.
-- A note that's only a unit is refused after either end of a span of ages, unless that end has a unit of its own, so `2 [weeks] to 3 months` is refused.
+- A note that's only a unit is refused after either end of a span of ages, unless that end has a unit of its own, so `2 [weeks] to 3 months` is refused. It can be missed if an earlier note parts years from an `M` for months, so `2y [sic] 3M to 5 [weeks]` runs to 5 years.
 
 ### People and sources
 - Sources stand in the order of their dates, and are cited by their column's number.
@@ -43,7 +43,6 @@ Neither SPEC.md nor README.md gives these.
 - The last 100 changes can be undone, until the program is closed.
 
 ### Assumptions
-- They start as: a mother is 14 to 50 years older than her child, a father 14 to 80, a father dies at most 10 months before the birth, and a life lasts at most 110 years. A mother is always alive on the day of the birth.
 - Assumptions that no parent could meet are refused.
 - If a saved grid gives no youngest age at marriage, and its longest life is under 14 years, that age starts as the longest life.
 

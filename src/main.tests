@@ -4,6 +4,14 @@ import ./grid { Grid }
 import ./grid_file
 import ./window_helpers { census, example, open, open_example, press, saved, screen }
 
+test "the first grid in README.md gives the ranges that it shows" with scenarios {
+  scenarios.run(main, autostart: false, () => {
+    app = open()
+    press(app, census, "Born: 31 Mar 1810 to 30 Mar 1811")
+    expect screen(app).contains("Died: 30 Mar 1851 to 30 Mar 1921")
+  })
+}
+
 test "of two windows that open a grid at once, only one gets it" with scenarios {
   scenarios.run(main, autostart: false, () => {
     apps = [

@@ -28,6 +28,8 @@ fn read_phrase(edit scanner: Scanner) -> Phrase {
 
     note = read_note(edit scanner)
     phrase.text.add(" ".repeat("[{note}]".char_count()))
+
+    // Each wording is counted by itself, which leaves the count one short after "2y [sic] 3M".
     words = phrases.words(wording)
     words_before += words.size
     if not words.is_empty() { phrase.notes.push(Note { text: note, words_before }) }

@@ -106,8 +106,8 @@ fn take_step(edit grid: Grid, edit model: Model, step: Step, key: Int) {
       model.columns[at].is_set_aside = is_set_aside
     }
     :write(row, at, note) if row < rows and at < columns => {
-      // A bracket would end the note or begin another.
-      text = " Aged  {key} [{note.replace("[", "(").replace("]", ")")}] "
+      // Any note may follow an age that has a unit, but a bracket would end it or begin another.
+      text = " Aged  {key} years [{note.replace("[", "(").replace("]", ")")}] "
       grid.transcribe(grid.cell(row, at), text)
       model.entries[(model.rows[row].key, model.columns[at].key)] = text
     }
@@ -160,7 +160,7 @@ const opening: List<Step> = [
   :marry(2, 1),
   :add_source(1),
   :add_source(2),
-  :write(0, 0, ""),
+  :write(0, 0, "mo"),
   :write(1, 0, ""),
   :write(2, 0, ""),
   :write(0, 1, ""),
